@@ -1,0 +1,45 @@
+fn parse_rows(rows: Str) -> List<Record> { parse("sent_ms,received_ms\n{rows}", Layout {}) }
+
+test "an empty received time is a lost packet" {
+  expect parse_rows("0,40.25\n20,\n")
+    == [Record { sent_us: 0, received_us: 40_250 }, Record { sent_us: 20_000, received_us: none }]
+}
+
+test "rows are put in sending order, and ties keep the table's order" {
+  expect parse_rows("5,9\n1,8\n1,7\n").map(record => record.received_us else 0)
+    == [8_000, 7_000, 9_000]
+}
+
+test "a time since 1970 keeps its microseconds" (unit: Unit) {
+  cell = match unit {
+    :s => "1799471759.123457"
+    :ms => "1799471759123.457"
+    :us => "1799471759123457"
+    :ns => "1799471759123457000"
+  }
+
+  expect parse_time(cell, unit) == 1_799_471_759_123_457
+}
+
+test "a table may have other columns, separators and marks" {
+  layout = Layout { sent_column: "tx", received_column: "rx", unit: :s, lost_mark: "-1" }
+  text = "\u{feff}rx,size, tx\r\n-1,900, 0.5\r\n2,900,1\r\n".replace(",", each(",", ";", "\t"))
+  expect parse(text, layout) == [
+    Record { sent_us: 500_000, received_us: none },
+    Record { sent_us: 1_000_000, received_us: 2_000_000 },
+  ]
+}
+
+test "a cell that isn't a time is refused, and isn't taken for a loss" {
+  cell = each("soon", "nan", "inf", "1e300", "9000000000001")
+  expect parse_rows("0,1\n1,{cell}\n") fails BadTable.bad_time(3, "received_ms", _)
+  expect parse_rows("{cell},1\n") fails BadTable.bad_time(2, "sent_ms", _)
+}
+
+test "an incomplete table is refused" {
+  expect parse("", Layout {}) fails BadTable.no_packets
+  expect parse_rows("") fails BadTable.no_packets
+  expect parse_rows(",1\n") fails BadTable.bad_time(2, "sent_ms", "")
+  expect parse_rows("0,1\n20") fails csv.ParseError { line: 3, kind: :wrong_cell_count }
+  expect parse("sent_ms,size\n0,1\n", Layout {}) fails BadTable.missing_column("received_ms")
+}
