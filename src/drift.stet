@@ -5,8 +5,7 @@
 // mistake a change of route for drift. So they're split wherever the delay steps, and the pairs
 // within each part vote on the slope.
 import ./records { Record }
-
-type Thousandths = Decimal(3)
+import ./units { Thousandths }
 
 // Microseconds gained in each second. No clock stands still, or runs twice as fast as another.
 pub type Ppm = Thousandths where -1_000_000 < it < 1_000_000

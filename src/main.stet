@@ -2,7 +2,11 @@
 import cli
 import io
 import system
+import ./drift
+import ./recording { Recording }
 import ./records
+import ./report
+import ./units
 
 const exit_bad_input: u8 = 2
 
@@ -13,6 +17,8 @@ data Options {
   received: Text = "received_ms",  // the column of times when they were received
   unit: records.Unit = :ms,        // the unit of those times
   lost: Text?,                     // what marks a lost packet, besides an empty cell
+  drift_ppm: drift.Ppm?,           // how fast the receiver's clock gains, in place of measuring it
+  base_delay_ms: units.Millis?,    // the true delay of the quickest packet
 } where sent != received, "--sent and --received name the same column"
 
 Options is cli.Cli {
@@ -21,6 +27,8 @@ Options is cli.Cli {
   received as "--received COLUMN"
   unit as "--unit"
   lost as "--lost MARK"
+  drift_ppm as "--drift-ppm PPM"
+  base_delay_ms as "--base-delay-ms MS"
 }
 
 type Recordings = List<cli.File> where it.size > 0
@@ -38,6 +46,8 @@ fn Options.layout(self) -> records.Layout {
 data Failure { exit_code: u8, message: Text }
 
 fn read_records(file: cli.File, layout: records.Layout) -> List<records.Record> {
+  claim if succeeds { result.size > 0 and records.is_in_order(result) }
+
   text = io.read_text(file.path()) catch e {
     fail Failure { exit_code: exit_bad_input, message: "{e.unquoted()}" }
   }
@@ -49,7 +59,9 @@ fn read_records(file: cli.File, layout: records.Layout) -> List<records.Record> 
 
 fn condense(file: cli.File, options: Options) {
   rows = read_records(file, options.layout())
-  Console.print("{file.text()}: {rows.size.with_noun("packet", "packets")}")
+  drift_ppm = options.drift_ppm else drift.estimate(rows)
+  call = Recording.new(rows, drift_ppm, options.base_delay_ms)
+  Console.print(report.text(file.text(), call))
 }
 
 fn main() -> u8 {

@@ -35,6 +35,23 @@ test "the options describe another layout" with scenarios {
   })
 }
 
+test "the options replace what's measured of the clocks" with scenarios {
+  with_tool(() => {
+    report = run_command("steady.csv --drift-ppm -12.5 --base-delay-ms 7.5").stdout
+    expect report.contains("Clock drift removed: -12.5 ppm\n")
+    expect report.contains("The quickest packet is taken to need 7.5 ms.")
+  })
+}
+
+test "a mark for lost packets that wasn't declared gets a warning" with scenarios {
+  with_tool(() => {
+    write_file("marked.csv", "sent_ms,received_ms\n5000,5040\n5020,-1\n5040,5080\n")
+    expect run_command("marked.csv").stdout
+      .contains("Warning: the packet sent at 0.020 s arrived 5.041 s before")
+    expect not run_command("marked.csv --lost -1").stdout.contains("Warning")
+  })
+}
+
 test "a wrong command line is refused" with scenarios {
   with_tool(() => {
     outcome = run_command(each("", "steady.csv --unit h", "steady.csv --sent received_ms"))

@@ -48,9 +48,15 @@ fn find_column(names: [Text], wanted: Str) -> Int {
   names.find_where(name => name.trim() == wanted) else fail BadTable.missing_column(wanted)
 }
 
+pub spec fn is_in_order(rows: [Record]) -> Bool {
+  every later in 0..rows.size {
+    every earlier in 0..later { rows[earlier].sent_us <= rows[later].sent_us }
+  }
+}
+
 // Returns a record for each row, in the order in which the packets were sent.
 pub fn parse(text: Str, layout: Layout) -> List<Record> {
-  claim if succeeds { result.size > 0 }
+  claim if succeeds { result.size > 0 and is_in_order(result) }
 
   if text.is_blank() { fail BadTable.no_packets }
   var rows = csv.named_reader(text, csv.guess_separator(text)), records = List<Record>()
