@@ -1,5 +1,6 @@
 // Makes up calls over a network whose behavior is known.
 import random
+import ./recording { Recording }
 import ./records { Record }
 
 // A time during which the network is steady.
@@ -45,4 +46,37 @@ pub fn call(
   }
 
   rows
+}
+
+pub fn recorded(script: [Conditions], seed: Int = 1, interval_ms: Int = 20) -> Recording {
+  Recording.new(call(script, seed, interval_ms: interval_ms), 0, none)
+}
+
+// A call with a packet every 20 ms: a dot is delivered, an x is lost, and a space isn't sent.
+pub fn drawn(picture: Str) -> Recording {
+  var rows = List<Record>()
+  for at, mark in picture.bytes {
+    sent_us = at * 20_000
+    if mark != ' ' {
+      rows.push(Record { sent_us, received_us: if mark == 'x' { none } else { sent_us + 40_000 } })
+    }
+  }
+
+  Recording.new(rows, 0, none)
+}
+
+// For generated calls. The gaps are small, so that packets often share a millisecond.
+pub type Gap = Int where 0 <= it <= 4
+pub data Step { gap_ms: Gap, delay_ms: u8, is_lost: Bool }
+pub type Steps = List<Step> where it.size > 0
+
+pub fn stepped(steps: Steps) -> Recording {
+  var rows = List<Record>(), sent_us = 0
+  for step in steps {
+    sent_us += step.gap_ms * 1000
+    received_us = sent_us + Int(step.delay_ms) * 1000
+    rows.push(Record { sent_us, received_us: if step.is_lost { none } else { received_us } })
+  }
+
+  Recording.new(rows, 0, none)
 }

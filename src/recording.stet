@@ -87,6 +87,14 @@ pub fn Recording.duration_ms(self) -> Int {
   @packets[@packets.size - 1].sent_ms + 1
 }
 
+// How many packets were sent before this millisecond.
+pub fn Recording.count_before(self, ms: Int) -> Size {
+  claim result <= @packets.size
+  claim every at, packet in @packets { (at < result) == (packet.sent_ms < ms) }
+
+  @packets.partition_point(packet => packet.sent_ms < ms)
+}
+
 pub data Overtaking { sent_ms: Int, lead_us: Int }
 
 // Finds the first packet that arrived unbelievably long before one that was sent earlier. That's
