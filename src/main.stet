@@ -6,23 +6,29 @@ import ./drift
 import ./recording { Recording }
 import ./records
 import ./report
+import ./timeline
 import ./units
 
+const exit_too_complex: u8 = 1
 const exit_bad_input: u8 = 2
 
 // Condenses recordings of test calls into profiles for a network emulator.
 data Options {
   recordings: Recordings,
-  sent: Text = "sent_ms",          // the column of times when packets were sent
+  max_phases: timeline.PhaseCount = 8,  // the most phases that the emulator accepts
+  outage_ms: Size = 500,  // a longer outage gets a phase of its own
+  sent: Text = "sent_ms",  // the column of times when packets were sent
   received: Text = "received_ms",  // the column of times when they were received
-  unit: records.Unit = :ms,        // the unit of those times
-  lost: Text?,                     // what marks a lost packet, besides an empty cell
-  drift_ppm: drift.Ppm?,           // how fast the receiver's clock gains, in place of measuring it
-  base_delay_ms: units.Millis?,    // the true delay of the quickest packet
+  unit: records.Unit = :ms,  // the unit of those times
+  lost: Text?,  // what marks a lost packet, besides an empty cell
+  drift_ppm: drift.Ppm?,  // how fast the receiver's clock gains, in place of measuring it
+  base_delay_ms: units.Millis?,  // the true delay of the quickest packet
 } where sent != received, "--sent and --received name the same column"
 
 Options is cli.Cli {
   recordings as "RECORDING"
+  max_phases as "-n --max-phases N"
+  outage_ms as "--outage-ms MS"
   sent as "--sent COLUMN"
   received as "--received COLUMN"
   unit as "--unit"
@@ -40,6 +46,10 @@ fn Options.layout(self) -> records.Layout {
     unit: @unit,
     lost_mark: @lost else "",
   }
+}
+
+fn Options.limits(self) -> timeline.Limits {
+  timeline.Limits { max_phases: @max_phases, outage_ms: @outage_ms }
 }
 
 // Why one recording got no profile.
@@ -61,7 +71,14 @@ fn condense(file: cli.File, options: Options) {
   rows = read_records(file, options.layout())
   drift_ppm = options.drift_ppm else drift.estimate(rows)
   call = Recording.new(rows, drift_ppm, options.base_delay_ms)
-  Console.print(report.text(file.text(), call))
+  spans = timeline.divide(call, options.limits()) catch e {
+    fail Failure {
+      exit_code: exit_too_complex,
+      message: "{file.text()}: {report.rejection(e, options.limits())}",
+    }
+  }
+
+  Console.print(report.text(file.text(), call, spans.size))
 }
 
 fn main() -> u8 {

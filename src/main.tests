@@ -19,6 +19,18 @@ test "a recording that can't be read is named, with the reason" with scenarios {
   })
 }
 
+test "a recording whose outages don't fit is rejected" with scenarios {
+  with_tool(() => {
+    write_file("gap.csv", "sent_ms,received_ms\n0,40\n100,\n400,\n601,641\n")
+    expect run_command("gap.csv -n 2") == refusal(
+      1,
+      "gap.csv: too complex: with 1 outage of over 500 ms it needs 3 phases, and --max-phases is 2",
+    )
+    expect run_command("gap.csv -n 3").stdout.contains("as 3 phases")
+    expect run_command("gap.csv -n 1 --outage-ms 501").stdout.contains("as 1 phase")
+  })
+}
+
 test "one bad recording doesn't stop the others" with scenarios {
   with_tool(() => {
     outcome = run_command("gone.csv steady.csv")
@@ -54,7 +66,15 @@ test "a mark for lost packets that wasn't declared gets a warning" with scenario
 
 test "a wrong command line is refused" with scenarios {
   with_tool(() => {
-    outcome = run_command(each("", "steady.csv --unit h", "steady.csv --sent received_ms"))
+    outcome = run_command(
+      each(
+        "",
+        "steady.csv --unit h",
+        "steady.csv -n 0",
+        "steady.csv --outage-ms -1",
+        "steady.csv --sent received_ms",
+      )
+    )
     expect outcome.exit_code == 2 and outcome.stdout == ""
   })
 }

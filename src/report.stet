@@ -1,6 +1,7 @@
 // What the user reads about each recording.
 import printf
 import ./recording { Recording }
+import ./timeline { Limits, TooComplex }
 import ./units { Thousandths, brief, seconds }
 
 fn clock_lines(call: Recording) -> List<Text> {
@@ -27,8 +28,15 @@ fn clock_lines(call: Recording) -> List<Text> {
   lines
 }
 
-pub fn text(name: Str, call: Recording) -> Text {
+pub fn text(name: Str, call: Recording, phase_count: Int) -> Text {
   packets = call.packets.size.with_noun("packet", "packets")
-  title = "{printf.replace_control_chars(name)}: {packets} in {seconds(call.duration_ms())} s"
+  phases = phase_count.with_noun("phase", "phases")
+  title = "{printf.replace_control_chars(name)}: {packets} in {seconds(call.duration_ms())} s, as {phases}"
   ([title] + clock_lines(call)).join("\n")
+}
+
+pub fn rejection(reason: TooComplex, limits: Limits) -> Text {
+  outages = reason.outage_count.with_noun("outage", "outages")
+  "too complex: with {outages} of over {limits.outage_ms} ms it needs {reason.phases_needed} phases, "
+    + "and --max-phases is {limits.max_phases}"
 }

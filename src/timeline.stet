@@ -1,0 +1,128 @@
+// Divides a recording's time into the spans that become its phases.
+import ./outages { Span, are_apart, holds_outage, is_long_outage, isolates_outages }
+import ./recording { Packet, Recording }
+
+pub type PhaseCount = Int where it >= 1
+
+pub data Limits { max_phases: PhaseCount, outage_ms: Size }
+
+pub data TooComplex { outage_count: Int, phases_needed: Int }
+
+// The spans run from 0 to the end, each starting where the last one ended, and none is empty.
+pub spec fn covers(spans: [Span], duration_ms: Int) -> Bool {
+  (if spans.size == 0 {
+    duration_ms == 0
+  } else {
+    spans[0].start_ms == 0 and spans[spans.size - 1].end_ms == duration_ms
+  })
+    and (every span in spans { 0 <= span.start_ms < span.end_ms <= duration_ms })
+    and (every at in 1..spans.size { spans[at - 1].end_ms == spans[at].start_ms })
+    and every later in 0..spans.size {
+      every earlier in 0..later { spans[earlier].end_ms <= spans[later].start_ms }
+    }
+}
+
+// All that SPEC.md asks of a recording's phases.
+pub spec fn is_allowed(spans: [Span], call: Recording, limits: Limits) -> Bool {
+  spans.size <= limits.max_phases
+    and covers(spans, call.duration_ms())
+    and isolates_outages(spans, call.packets, limits.outage_ms)
+}
+
+// The outages, and one span for each stretch of time around them.
+fn fill_gaps(found: [Span], duration_ms: Size) -> List<Span> {
+  proved require are_apart(found, duration_ms)
+  claim covers(result, duration_ms)
+  claim every outage in found { result.has(outage) }
+  claim every span in result {
+    if span.is_outage { found.has(span) }
+  }
+
+  claim every at in 1..result.size { result[at - 1].is_outage or result[at].is_outage }
+
+  var spans = List<Span>(), covered_ms = 0
+  for at, outage in found {
+    invariant covered_ms == if at == 0 { 0 } else { found[at - 1].end_ms }
+    invariant covers(spans, covered_ms)
+    invariant every done in found[..at] { spans.has(done) }
+    invariant every span in spans {
+      if span.is_outage { found.has(span) }
+    }
+
+    invariant every index in 1..spans.size { spans[index - 1].is_outage or spans[index].is_outage }
+    invariant spans.size == 0 or spans[spans.size - 1].is_outage
+
+    if covered_ms < outage.start_ms {
+      spans.push(Span { start_ms: covered_ms, end_ms: outage.start_ms, is_outage: false })
+    }
+
+    spans.push(outage)
+    covered_ms = outage.end_ms
+  }
+
+  if covered_ms < duration_ms {
+    spans.push(Span { start_ms: covered_ms, end_ms: duration_ms, is_outage: false })
+  }
+
+  spans
+}
+
+// Any division into allowed phases has a boundary wherever these spans do, so it has no fewer.
+proof fn none_has_fewer(
+  fewest: [Span],
+  other: [Span],
+  packets: [Packet],
+  threshold_ms: Int,
+  duration_ms: Int,
+  at: Int,
+) {
+  require covers(fewest, duration_ms), isolates_outages(fewest, packets, threshold_ms)
+  require covers(other, duration_ms), isolates_outages(other, packets, threshold_ms)
+  require every index in 1..fewest.size { fewest[index - 1].is_outage or fewest[index].is_outage }
+  require 0 <= at < fewest.size
+  decreases at
+  claim at < other.size and other[at].start_ms <= fewest[at].start_ms
+
+  if at > 0 {
+    none_has_fewer(fewest, other, packets, threshold_ms, duration_ms, at - 1)
+    outage = if fewest[at].is_outage { fewest[at] } else { fewest[at - 1] }
+    prove holds_outage(other, outage.start_ms, outage.end_ms)
+    prove every span in other {
+      if span.is_outage { holds_outage(fewest, span.start_ms, span.end_ms) }
+    }
+
+    prove other.has(outage)
+    prove other[at - 1].end_ms <= fewest[at].start_ms
+  }
+}
+
+pub fn divide(call: Recording, limits: Limits) -> List<Span> {
+  claim if succeeds { is_allowed(result, call, limits) }
+
+  // A recording is rejected only if there's no way at all to divide it.
+  claim if fails {
+    every other: List<Span> { not is_allowed(other, call, limits) }
+  }
+
+  found = outages.find(call, limits.outage_ms)
+  spans = fill_gaps(found, call.duration_ms())
+  prove isolates_outages(spans, call.packets, limits.outage_ms)
+  if spans.size > limits.max_phases {
+    prove every other: List<Span> { not is_allowed(other, call, limits) } by {
+      if is_allowed(other, call, limits) {
+        none_has_fewer(
+          spans,
+          other,
+          call.packets,
+          limits.outage_ms,
+          call.duration_ms(),
+          spans.size - 1,
+        )
+      }
+    }
+
+    fail TooComplex { outage_count: found.size, phases_needed: spans.size }
+  }
+
+  spans
+}
