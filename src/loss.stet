@@ -1,0 +1,83 @@
+// Tells scattered loss from bursts, by the Gilbert-Elliott model. The link is either in a burst,
+// which loses every packet, or outside one, where each packet has the same small chance of loss.
+import ./recording { Packet }
+
+// What each further setting has to save in surprise. Chance does that about once in 400 times.
+const evidence_needed = 4.0
+
+// One way to explain some packets' fates.
+pub data Tally { delivered: Size, scattered: Size = 0, bursts: Size = 0, lost_in_bursts: Size = 0 }
+
+pub fn Tally.lost(self) -> Int { @scattered + @lost_in_bursts }
+pub fn Tally.outside_bursts(self) -> Int { @delivered + @scattered }
+
+// The negative log-likelihood of so many hits, in so many tries at the likeliest rate.
+fn surprise(hits: Int, tries: Int) -> F64 {
+  if hits == 0 or hits == tries { return 0.0 }
+  rate = F64(hits) / F64(tries)
+  -F64(hits) * rate.ln() - F64(tries - hits) * (1.0 - rate).ln()
+}
+
+// How badly this explains the packets, in nats.
+pub fn Tally.cost(self) -> F64 {
+  scattered_cost = surprise(@scattered, @outside_bursts())
+  if @bursts == 0 { return scattered_cost }
+
+  // They aren't bursts unless a loss is likelier in one than outside it.
+  if F64(@bursts) / F64(@outside_bursts()) + F64(@bursts) / F64(@lost_in_bursts) >= 1.0 {
+    return F64.infinity()
+  }
+
+  burst_cost =
+    surprise(@bursts, @outside_bursts()) + surprise(@bursts, @lost_in_bursts) + evidence_needed
+  if @scattered == 0 { burst_cost } else { burst_cost + scattered_cost + evidence_needed }
+}
+
+// The lengths of the runs of lost packets.
+fn run_lengths(packets: [Packet]) -> List<Size> {
+  claim result.sum() == packets.count(packet => packet.is_lost())
+
+  var runs = List<Size>(), length = 0
+  for at, packet in packets {
+    invariant length >= 0 and runs.sum() + length == packets[..at].count(each => each.is_lost())
+
+    if packet.is_lost() {
+      length += 1
+    } else if length > 0 {
+      runs.push(length)
+      length = 0
+    }
+  }
+
+  if length > 0 { runs.push(length) }
+  runs
+}
+
+// Runs up to some length are scattered loss, and longer ones are bursts. This tries every length.
+pub fn fit(packets: [Packet]) -> Tally {
+  claim result.lost() == packets.count(packet => packet.is_lost())
+  claim result.delivered + result.lost() == packets.size
+
+  runs = run_lengths(packets).sorted()
+  lost = runs.sum()
+  delivered = packets.size - lost
+  var best = Tally { delivered, scattered: lost }, scattered = 0
+  for at, length in runs {
+    invariant best.delivered == delivered and best.lost() == lost
+
+    if at == 0 or length > runs[at - 1] {
+      tally = Tally {
+        delivered,
+        scattered,
+        bursts: runs.size - at,
+        lost_in_bursts: lost - scattered,
+      }
+
+      if tally.cost() < best.cost() { best = tally }
+    }
+
+    scattered += length
+  }
+
+  best
+}
