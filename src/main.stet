@@ -3,6 +3,7 @@ import cli
 import io
 import system
 import ./drift
+import ./profile { Profile }
 import ./recording { Recording }
 import ./records
 import ./report
@@ -71,14 +72,14 @@ fn condense(file: cli.File, options: Options) {
   rows = read_records(file, options.layout())
   drift_ppm = options.drift_ppm else drift.estimate(rows)
   call = Recording.new(rows, drift_ppm, options.base_delay_ms)
-  spans = timeline.divide(call, options.limits()) catch e {
+  fitted = Profile.new(call, options.limits()) catch e {
     fail Failure {
       exit_code: exit_too_complex,
       message: "{file.text()}: {report.rejection(e, options.limits())}",
     }
   }
 
-  Console.print(report.text(file.text(), call, spans.size))
+  Console.print(report.text(file.text(), call, fitted))
 }
 
 fn main() -> u8 {

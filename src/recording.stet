@@ -95,6 +95,17 @@ pub fn Recording.count_before(self, ms: Int) -> Size {
   @packets.partition_point(packet => packet.sent_ms < ms)
 }
 
+pub fn Recording.sent_during(self, start_ms: Int, end_ms: Int) -> [Packet] {
+  require start_ms <= end_ms
+  claim result == @packets.filter(packet => start_ms <= packet.sent_ms < end_ms)
+  claim result.size == @count_before(end_ms) - @count_before(start_ms)
+
+  from = @count_before(start_ms)
+  to = @count_before(end_ms)
+  prove @packets == @packets[..from] + @packets[from..to] + @packets[to..]
+  @packets[from..to]
+}
+
 pub data Overtaking { sent_ms: Int, lead_us: Int }
 
 // Finds the first packet that arrived unbelievably long before one that was sent earlier. That's

@@ -1,5 +1,7 @@
 // What the user reads about each recording.
 import printf
+import unicode
+import ./profile { Phase, Profile }
 import ./recording { Recording }
 import ./timeline { Limits, TooComplex }
 import ./units { Thousandths, brief, seconds }
@@ -28,11 +30,46 @@ fn clock_lines(call: Recording) -> List<Text> {
   lines
 }
 
-pub fn text(name: Str, call: Recording, phase_count: Int) -> Text {
+fn loss_pattern(phase: Phase) -> Text {
+  bursts = phase.bursts.map(
+    each => "{each.count.with_noun("burst", "bursts")} of {F64(each.mean_packets).to_fixed(1)} packets"
+  ) else ""
+  match phase.loss_kind {
+    :clean => "none"
+    :scattered => "scattered"
+    :bursts => bursts
+    :mixed => "{bursts}, and {F64(phase.scattered_percent).to_fixed(2)}% scattered"
+    :total => "every packet"
+    :outage => "OUTAGE"
+  }
+}
+
+fn phase_table(phases: [Phase]) -> Text {
+  var rows: List<List<Text>> = [
+    ["Phase", "From s", "To s", "Packets", "Delay ms", "Jitter ms", "Loss %", "Pattern"],
+  ]
+  for at, phase in phases {
+    has_delay = phase.lost_packets < phase.packets
+    rows.push([
+      "{at + 1}",
+      seconds(phase.start_ms),
+      seconds(phase.end_ms()),
+      "{phase.packets}",
+      if has_delay { F64(phase.delay_ms).to_fixed(1) } else { "-" },
+      if has_delay { F64(phase.jitter_ms).to_fixed(1) } else { "-" },
+      F64(phase.loss_percent).to_fixed(2),
+      loss_pattern(phase),
+    ])
+  }
+
+  unicode.format_table(rows, List.filled(7, unicode.Align.right))
+}
+
+pub fn text(name: Str, call: Recording, fitted: Profile) -> Text {
   packets = call.packets.size.with_noun("packet", "packets")
-  phases = phase_count.with_noun("phase", "phases")
-  title = "{printf.replace_control_chars(name)}: {packets} in {seconds(call.duration_ms())} s, as {phases}"
-  ([title] + clock_lines(call)).join("\n")
+  phases = fitted.phases.size.with_noun("phase", "phases")
+  title = "{printf.replace_control_chars(name)}: {packets} in {seconds(fitted.duration_ms)} s, as {phases}"
+  "{title}\n{clock_lines(call).join("\n")}\n\n{phase_table(fitted.phases)}"
 }
 
 pub fn rejection(reason: TooComplex, limits: Limits) -> Text {

@@ -4,8 +4,24 @@ pub type Thousandths = Decimal(3)
 // No longer than the times in a table.
 pub type Millis = Thousandths where 0 <= it <= 9_000_000_000_000
 
-pub fn brief(number: Thousandths) -> Text { number.text().without_trailing_zeros() }
+pub type Percent = Decimal(6)
+
+pub fn percent(part: Int, whole: Int) -> Percent {
+  require 0 <= part <= whole and whole > 0
+
+  Percent.from_ratio(100 * part, whole, :half_even) else panic("it's at most 100")
+}
+
+pub fn rounded(ms: F64) -> Thousandths {
+  Thousandths.from_float(ms, :half_even)
+    else panic("it's worked out from a table's times, which are limited")
+}
+
+pub fn brief<D: Decimal>(number: D) -> Text { number.text().without_trailing_zeros() }
 pub fn seconds(ms: Int) -> Text { Thousandths.units(ms).text() }
 
-expect brief(12.500) == "12.5" and brief(100) == "100" and brief(0) == "0"
+expect brief(rounded(12.5)) == "12.5"
+  and brief(percent(3, 3)) == "100"
+  and brief(percent(0, 3)) == "0"
+
 expect seconds(61_020) == "61.020"

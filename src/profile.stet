@@ -1,0 +1,134 @@
+// The emulator's settings for each phase of a recording.
+import json { Json }
+import ./loss
+import ./outages { Span }
+import ./recording { Packet, Recording }
+import ./timeline { Limits }
+import ./units { Percent, Thousandths, percent }
+
+// :total is a phase that lost every packet, but is too short to be an outage.
+pub type LossKind = clean | scattered | bursts | mixed | total | outage
+
+// The chances are for each packet. Every packet in a burst is lost.
+pub data Bursts {
+  count: Int,
+  mean_packets: Thousandths,
+  start_percent: Percent,
+  end_percent: Percent,
+}
+
+pub data Phase {
+  start_ms: Int,
+  duration_ms: Int,
+  packets: Int,
+  lost_packets: Int,
+  delay_ms: Thousandths,   // the mean, or 0 if nothing was delivered
+  jitter_ms: Thousandths,  // the standard deviation
+  loss_kind: LossKind,
+  loss_percent: Percent,       // all loss, in bursts or not
+  scattered_percent: Percent,  // the chance of loss outside a burst
+  bursts: Bursts?,
+}
+
+pub data Profile { duration_ms: Int, drift_ppm: Thousandths, phases: List<Phase> }
+
+pub Profile is Json
+
+pub fn Phase.end_ms(self) -> Int { @start_ms + @duration_ms }
+
+fn loss_kind(tally: loss.Tally) -> LossKind {
+  if tally.lost() == 0 { return :clean }
+  if tally.delivered == 0 { return :total }
+  if tally.bursts == 0 { return :scattered }
+  if tally.scattered == 0 { :bursts } else { :mixed }
+}
+
+fn bursts_of(tally: loss.Tally) -> Bursts? {
+  if tally.bursts == 0 { return none }
+  Bursts {
+    count: tally.bursts,
+    mean_packets: Thousandths.from_ratio(tally.lost_in_bursts, tally.bursts, :half_even)
+      else panic("a count of packets is small"),
+    start_percent: percent(tally.bursts, tally.outside_bursts()),
+    end_percent: percent(tally.bursts, tally.lost_in_bursts),
+  }
+}
+
+fn delay_and_jitter(packets: [Packet]) -> (Thousandths, Thousandths) {
+  delays = packets.filter_map(packet => packet.delay_us.map(us => F64(us) / 1000.0))
+  if delays.is_empty() { return (0, 0) }
+  mean = delays.sum() / F64(delays.size)
+  variance = delays.sum(delay => (delay - mean).powi(2)) / F64(delays.size)
+  (units.rounded(mean), units.rounded(variance.sqrt()))
+}
+
+spec fn span_of(phase: Phase) -> Span {
+  Span { start_ms: phase.start_ms, end_ms: phase.end_ms(), is_outage: phase.loss_kind == :outage }
+}
+
+// The phase counts the packets that were sent during it, and no others.
+spec fn counts_its_own(phase: Phase, packets: [Packet]) -> Bool {
+  own = packets.filter(
+    packet => phase.start_ms <= packet.sent_ms < phase.start_ms + phase.duration_ms
+  )
+  phase.packets == own.size and phase.lost_packets == own.count(packet => packet.is_lost())
+}
+
+fn measure(call: Recording, span: Span) -> Phase {
+  proved require 0 <= span.start_ms < span.end_ms
+  claim result.start_ms == span.start_ms and result.duration_ms == span.end_ms - span.start_ms
+  claim (result.loss_kind == :outage) == span.is_outage
+  claim counts_its_own(result, call.packets)
+  claim result.packets == call.count_before(span.end_ms) - call.count_before(span.start_ms)
+
+  packets = call.sent_during(span.start_ms, span.end_ms)
+  tally = loss.fit(packets)
+  (delay_ms, jitter_ms) = delay_and_jitter(packets)
+  Phase {
+    start_ms: span.start_ms,
+    duration_ms: span.end_ms - span.start_ms,
+    packets: packets.size,
+    lost_packets: tally.lost(),
+    delay_ms,
+    jitter_ms,
+    loss_kind: if span.is_outage { :outage } else { loss_kind(tally) },
+    loss_percent: percent(tally.lost(), packets.size),
+    scattered_percent: percent(tally.scattered, tally.outside_bursts()),
+    bursts: bursts_of(tally),
+  }
+}
+
+pub fn Profile.new(call: Recording, limits: Limits) -> Profile {
+  claim if succeeds {
+    result.duration_ms == call.duration_ms()
+      and timeline.is_allowed(result.phases.map(phase => span_of(phase)), call, limits)
+  }
+
+  claim if fails {
+    every other: List<Span> { not timeline.is_allowed(other, call, limits) }
+  }
+
+  claim if succeeds {
+    every phase in result.phases { counts_its_own(phase, call.packets) }
+  }
+
+  // No packet is left out or counted twice.
+  claim if succeeds {
+    result.phases.sum(phase => phase.packets) == call.packets.size
+  }
+
+  spans = timeline.divide(call, limits)
+  var phases = List<Phase>()
+  for at, span in spans {
+    invariant phases.map(phase => span_of(phase)) == spans[..at]
+    invariant every phase in phases { counts_its_own(phase, call.packets) }
+    invariant phases.sum(phase => phase.packets)
+      == call.count_before(if at == 0 { 0 } else { spans[at - 1].end_ms })
+
+    phases.push(measure(call, span))
+  }
+
+  Profile { duration_ms: call.duration_ms(), drift_ppm: call.drift_ppm, phases }
+}
+
+pub fn Profile.json_text(self) -> Text { "{json.pretty(json.encode(self))}\n" }
