@@ -1,4 +1,4 @@
-// The command: it reads each recording, and reports on it.
+// The command: it reads each recording, saves its profile, and reports on it.
 import cli
 import io
 import system
@@ -12,10 +12,12 @@ import ./units
 
 const exit_too_complex: u8 = 1
 const exit_bad_input: u8 = 2
+const exit_not_saved: u8 = 3
 
 // Condenses recordings of test calls into profiles for a network emulator.
 data Options {
   recordings: Recordings,
+  out: cli.File?,  // the folder for the profiles, which is otherwise ./profiles
   max_phases: timeline.PhaseCount = 8,  // the most phases that the emulator accepts
   outage_ms: Size = 500,  // a longer outage gets a phase of its own
   sent: Text = "sent_ms",  // the column of times when packets were sent
@@ -28,6 +30,7 @@ data Options {
 
 Options is cli.Cli {
   recordings as "RECORDING"
+  out as "-o --out FOLDER"
   max_phases as "-n --max-phases N"
   outage_ms as "--outage-ms MS"
   sent as "--sent COLUMN"
@@ -68,7 +71,50 @@ fn read_records(file: cli.File, layout: records.Layout) -> List<records.Record> 
   }
 }
 
-fn condense(file: cli.File, options: Options) {
+// A file's name, without its folders or its last extension.
+fn stem(path: Str) -> Str {
+  (before, after) = path.cut_last('/')
+  name = after else before
+  (start, _) = name.cut_last('.')
+  if start.is_empty() { name } else { start }
+}
+
+// Asks the file system, since links and letter case give one file many names.
+fn find_same_file(target: Path, paths: [Path]) -> Int? {
+  for at, path in paths {
+    // A recording that can't be reached can't be overwritten either.
+    is_same = io.is_same_file(target, path) catch io.Error {
+      reason: :not_folder | :denied | :link,
+      ..,
+    } {
+      false
+    }
+
+    if is_same { return at }
+  }
+
+  none
+}
+
+// `kept` has the recordings and the profiles that were saved so far, which mustn't be overwritten.
+fn save(folder: Path, name: Str, contents: Str, edit kept: List<Path>) -> Path {
+  target: Path = "{folder}/{name}"
+  {
+    io.make_folders(folder)
+    if find_same_file(target, kept) is some(at) {
+      fail Failure { exit_code: exit_not_saved, message: "it would overwrite {kept[at].display()}" }
+    }
+
+    io.save(target, contents)
+  } catch io.Error(e) {
+    fail Failure { exit_code: exit_not_saved, message: "{e.unquoted()}" }
+  }
+
+  kept.push(target)
+  target
+}
+
+fn condense(file: cli.File, options: Options, edit kept: List<Path>) {
   rows = read_records(file, options.layout())
   drift_ppm = options.drift_ppm else drift.estimate(rows)
   call = Recording.new(rows, drift_ppm, options.base_delay_ms)
@@ -79,14 +125,19 @@ fn condense(file: cli.File, options: Options) {
     }
   }
 
-  Console.print(report.text(file.text(), call, fitted))
+  folder: Path = if options.out is some(out) { out.path() } else { "profiles" }
+  target = save(folder, "{stem(file.text())}.json", fitted.json_text(), edit kept) catch e {
+    fail Failure { ..e, message: "{file.text()}: its profile wasn't saved: {e.message}" }
+  }
+
+  Console.print(report.text(file.text(), call, fitted, target.display()))
 }
 
 fn main() -> u8 {
   options = cli.read<Options>("phasefit") catch e { return cli.report(e) }
-  var exit_code: u8 = 0
+  var exit_code: u8 = 0, kept = options.recordings.map(file => file.path())
   for file in options.recordings {
-    condense(file, options) catch failure {
+    condense(file, options, edit kept) catch failure {
       message = system.unquoted_line(failure.message)
       exit_code = max(exit_code, io.report(failure.exit_code, "phasefit: {message}"))
     }

@@ -1,5 +1,5 @@
 // These tests run the real main on a simulated machine.
-import server/scenarios { CommandResult, run_command, write_file }
+import server/scenarios { CommandResult, check_all_or_nothing, read_file, run_command, write_file }
 
 const steady_call = "sent_ms,received_ms\n0,40\n20,60\n40,80\n60,100\n"
 
@@ -9,6 +9,72 @@ fn with_tool(scene: fn()) {
 
 fn refusal(exit_code: Int, message: Str) -> CommandResult {
   CommandResult { exit_code, stderr: "phasefit: {message}\n" }
+}
+
+test "the profile is saved under the recording's name" with scenarios {
+  with_tool(() => {
+    expect run_command("steady.csv").exit_code == 0
+    expect read_file("profiles/steady.json") == """
+      \{
+        "duration_ms": 61,
+        "drift_ppm": 0.000,
+        "phases": [
+          \{
+            "start_ms": 0,
+            "duration_ms": 61,
+            "packets": 4,
+            "lost_packets": 0,
+            "delay_ms": 40.000,
+            "jitter_ms": 0.000,
+            "loss_kind": "clean",
+            "loss_percent": 0.000000,
+            "scattered_percent": 0.000000
+          }
+        ]
+      }
+
+      """
+    expect run_command("steady.csv -o lab/new").stdout.contains("Saved as lab/new/steady.json\n")
+    expect read_file("lab/new/steady.json") == read_file("profiles/steady.json")
+  })
+}
+
+expect stem("a.b/call.1.csv") == "call.1" and stem("a.b/call") == "call" and stem(".csv") == ".csv"
+
+test "a profile doesn't overwrite a recording, even one that hasn't been read yet" with scenarios {
+  with_tool(() => {
+    write_file("steady.json", steady_call)
+    outcome = run_command("steady.csv steady.json -o .")
+    expect outcome.exit_code == 3
+    expect outcome.stderr.starts_with(
+      "phasefit: steady.csv: its profile wasn't saved: it would overwrite steady.json\n"
+    )
+    expect read_file("steady.json") == steady_call
+  })
+}
+
+test "of two recordings with one name, the second doesn't overwrite the first's profile"
+    with scenarios {
+  with_tool(() => {
+    write_file("steady.txt", "sent_ms,received_ms\n0,99\n")
+    expect run_command("steady.csv steady.txt").exit_code == 3
+    expect (read_file("profiles/steady.json") else "").contains(`"packets": 4`)
+  })
+}
+
+test "a profile that can't be saved isn't reported as saved" with scenarios {
+  with_tool(() => {
+    write_file("taken", "")
+    outcome = run_command("steady.csv -o taken")
+    expect outcome.exit_code == 3 and outcome.stdout == ""
+  })
+}
+
+test "whatever fails, a profile is the old one or the new one" with scenarios {
+  with_tool(() => {
+    expect run_command("steady.csv --base-delay-ms 5").exit_code == 0
+    check_all_or_nothing("steady.csv")
+  })
 }
 
 test "a recording that can't be read is named, with the reason" with scenarios {
@@ -26,6 +92,7 @@ test "a recording whose outages don't fit is rejected" with scenarios {
       1,
       "gap.csv: too complex: with 1 outage of over 500 ms it needs 3 phases, and --max-phases is 2",
     )
+    expect read_file("profiles/gap.json") is none
     expect run_command("gap.csv -n 3").stdout.contains("as 3 phases")
     expect run_command("gap.csv -n 1 --outage-ms 501").stdout.contains("as 1 phase")
   })

@@ -65,11 +65,11 @@ fn phase_table(phases: [Phase]) -> Text {
   unicode.format_table(rows, List.filled(7, unicode.Align.right))
 }
 
-pub fn text(name: Str, call: Recording, fitted: Profile) -> Text {
+pub fn text(name: Str, call: Recording, fitted: Profile, saved_as: Str) -> Text {
   packets = call.packets.size.with_noun("packet", "packets")
   phases = fitted.phases.size.with_noun("phase", "phases")
   title = "{printf.replace_control_chars(name)}: {packets} in {seconds(fitted.duration_ms)} s, as {phases}"
-  "{title}\n{clock_lines(call).join("\n")}\n\n{phase_table(fitted.phases)}"
+  "{title}\n{clock_lines(call).join("\n")}\n\n{phase_table(fitted.phases)}\nSaved as {printf.replace_control_chars(saved_as)}\n"
 }
 
 pub fn rejection(reason: TooComplex, limits: Limits) -> Text {
