@@ -1,0 +1,73 @@
+// Running totals over a recording, which summarize any stretch of it in constant time.
+//
+// A tick is a millisecond in which packets were sent. Ticks are numbered from 0, and a phase can
+// only start at one, since the packets of one millisecond can't be told apart by time.
+import ./recording { Recording }
+
+pub data Summary {
+  packets: Size = 0,
+  lost: Size = 0,
+  loss_runs: Size = 0,
+  delay_sum: F64 = 0.0,  // in milliseconds
+  delay_squares: F64 = 0.0,
+}
+
+pub fn Summary.delivered(self) -> Int { @packets - @lost }
+pub fn Summary.loss_percent(self) -> F64 { 100.0 * F64(@lost) / F64(@packets) }
+
+// The mean and the variance need a delivered packet.
+pub fn Summary.mean_delay(self) -> F64 { @delay_sum / F64(@delivered()) }
+
+pub fn Summary.delay_variance(self) -> F64 {
+  // Rounding can take a variance of 0 just below it.
+  max(@delay_squares / F64(@delivered()) - @mean_delay() * @mean_delay(), 0.0)
+}
+
+data Tick { ms: Int, before: Summary, continues_loss_run: Bool }
+
+// The last entry is the recording's end.
+pub type Series { ticks: List<Tick> }
+
+pub fn Series.new(call: Recording) -> Series {
+  var ticks = List<Tick>(), total = Summary {}
+  for at, packet in call.packets {
+    continues_loss_run = packet.is_lost() and at > 0 and call.packets[at - 1].is_lost()
+    if at == 0 or packet.sent_ms > call.packets[at - 1].sent_ms {
+      ticks.push(Tick { ms: packet.sent_ms, before: total, continues_loss_run })
+    }
+
+    total.packets += 1
+    if packet.delay_us is some(delay_us) {
+      delay = F64(delay_us) / 1000.0
+      total.delay_sum += delay
+      total.delay_squares += delay * delay
+    } else {
+      total.lost += 1
+      if not continues_loss_run { total.loss_runs += 1 }
+    }
+  }
+
+  ticks.push(Tick { ms: call.duration_ms(), before: total, continues_loss_run: false })
+  Series { ticks }
+}
+
+pub fn Series.tick_count(self) -> Int { @ticks.size - 1 }
+pub fn Series.ms_of(self, tick: Int) -> Int { @ticks[tick].ms }
+
+// The first tick at this millisecond or after it.
+pub fn Series.tick_at(self, ms: Int) -> Int { @ticks.partition_point(tick => tick.ms < ms) }
+
+// Summarizes the ticks in `from..to`.
+pub fn Series.summary(self, from: Int, to: Int) -> Summary {
+  require from < to
+
+  start = @ticks[from]
+  end = @ticks[to]
+  Summary {
+    packets: end.before.packets - start.before.packets,
+    lost: end.before.lost - start.before.lost,
+    loss_runs: end.before.loss_runs - start.before.loss_runs + Int(start.continues_loss_run),
+    delay_sum: end.before.delay_sum - start.before.delay_sum,
+    delay_squares: end.before.delay_squares - start.before.delay_squares,
+  }
+}

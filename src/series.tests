@@ -1,0 +1,22 @@
+import ./calls { Steps, stepped }
+
+test "a summary agrees with the packets that it covers" (steps: Steps, start: u8, length: u8) {
+  call = stepped(steps)
+  series = Series.new(call)
+  from = Int(start) % series.tick_count()
+  to = from + 1 + Int(length) % (series.tick_count() - from)
+  expect series.tick_at(series.ms_of(from)) == from
+
+  summary = series.summary(from, to)
+  packets = call.packets.filter(packet => series.ms_of(from) <= packet.sent_ms < series.ms_of(to))
+  delays = packets.filter_map(packet => packet.delay_us.map(us => F64(us) / 1000.0))
+  expect summary.packets == packets.size and summary.delivered() == delays.size
+  expect summary.loss_runs
+    == packets.chunks_by(packet => packet.is_lost()).count(run => run[0].is_lost())
+  if delays.is_empty() { return }
+
+  mean = delays.sum() / F64(delays.size)
+  variance = delays.sum(delay => (delay - mean).powi(2)) / F64(delays.size)
+  expect (summary.mean_delay() - mean).abs() < 1e-6
+  expect (summary.delay_variance() - variance).abs() < 1e-6
+}
