@@ -1,0 +1,142 @@
+// Chooses where to cut a recording, so that each phase is as steady as it can be.
+//
+// A phase costs the surprise (the negative log-likelihood) of its packets under its own settings,
+// plus a fixed price, so that noise doesn't buy a phase. Dynamic programming finds the cheapest
+// cuts among some candidate ticks. In a short recording every tick is one. In a long one they start
+// as a grid, and each round adds the ticks that would best improve on the last round's answer.
+import ./loss { Tally }
+import ./series { Series, Summary }
+
+// Each cell gets a candidate inside it too, so the search is exact up to twice this many ticks.
+const grid_cells = 512
+
+// Later rounds only nudge cuts, and each one reads the whole recording.
+const max_rounds = 8
+
+// In ms². Delays that differ by under a millisecond are as good as equal.
+const variance_floor = 1.0
+
+// Delays have long tails, and neighbors share a queue, so each says less than an independent normal
+// sample would. At full weight, chance spikes would buy phases and crowd out changes in loss.
+const delay_weight = 0.25
+
+fn misfit(summary: Summary) -> F64 {
+  delivered = summary.delivered()
+  if delivered == 0 { return 0.0 }
+
+  delay_cost = F64(delivered) / 2.0 * (1.0 + summary.delay_variance() / variance_floor).ln()
+  as_scattered = Tally { delivered, scattered: summary.lost }
+  as_bursts = Tally { delivered, bursts: summary.loss_runs, lost_in_bursts: summary.lost }
+  delay_weight * delay_cost + min(as_scattered.cost(), as_bursts.cost())
+}
+
+// A longer recording has more places where noise can look like a change.
+fn phase_price(series: Series) -> F64 { 2.0 + 1.5 * F64(series.tick_count()).ln() }
+
+// The tick that best cuts `from..to` in two, if there's one inside it.
+fn best_cut(series: Series, from: Int, to: Int) -> Int? {
+  var best: Int? = none, lowest = F64.infinity()
+  for tick in from + 1..to {
+    cost = misfit(series.summary(from, tick)) + misfit(series.summary(tick, to))
+    if cost < lowest {
+      best = tick
+      lowest = cost
+    }
+  }
+
+  best
+}
+
+fn merged(first: [Int], second: [Int]) -> List<Int> {
+  var ticks = (first + second).sorted()
+  ticks.dedup()
+  ticks
+}
+
+// The best cut between each edge and the one that's `reach` edges later.
+fn best_cuts_between(series: Series, edges: [Int], reach: Int) -> List<Int> {
+  var cuts = List<Int>()
+  for at in reach..edges.size {
+    if best_cut(series, edges[at - reach], edges[at]) is some(tick) { cuts.push(tick) }
+  }
+
+  cuts
+}
+
+// The cheapest way to reach a candidate with some number of cuts, and the candidate before it.
+data Route { cost: F64, previous: Int }
+
+// The cheapest choice of up to `max_cuts` candidates. The fixed edges are candidates too, and are
+// always chosen, but they aren't counted or returned.
+fn cheapest_cuts(series: Series, fixed: [Int], candidates: [Int], max_cuts: Size) -> List<Int> {
+  claim result.size <= max_cuts
+
+  fixed_set = Set.of(fixed)
+  price = phase_price(series)
+  unreached = Route { cost: F64.infinity(), previous: 0 }
+
+  // routes[candidate][cuts]. Each list stops at its cheapest route, since one that costs more and
+  // also takes more cuts is never of use.
+  var routes: List<List<Route>> = [[Route { cost: 0.0, previous: 0 }]], last_fixed = 0
+  for end in 1..candidates.size {
+    invariant every ways in routes { ways.size <= max_cuts + 1 }
+
+    is_fixed = fixed_set.has(candidates[end])
+    var here = List<Route>()
+    for start in last_fixed..end {
+      invariant here.size <= max_cuts + 1
+
+      phase_cost = price + misfit(series.summary(candidates[start], candidates[end]))
+      for earlier_cuts, route in routes[start] {
+        invariant here.size <= max_cuts + 1
+
+        cuts = earlier_cuts + Int(not is_fixed)
+        if cuts > max_cuts { break }
+        here.grow_to(cuts + 1, unreached)
+        cost = route.cost + phase_cost
+        if cost < here[cuts].cost { here[cuts] = Route { cost, previous: start } }
+      }
+    }
+
+    if here.find_min_by(route => route.cost) is some(cheapest) { here.truncate(cheapest + 1) }
+    routes.push(here)
+    if is_fixed { last_fixed = end }
+  }
+
+  var chosen = List<Int>(), at = routes.size - 1, cuts_left: Size = routes[at].size - 1
+  while at > 0 {
+    invariant chosen.size + cuts_left <= max_cuts
+
+    previous = routes[at][cuts_left].previous
+    if not fixed_set.has(candidates[at]) {
+      chosen.push(candidates[at])
+      cuts_left -= 1
+    }
+
+    at = previous
+  }
+
+  chosen.reversed()
+}
+
+// Returns the milliseconds at which further phases should start, given those at which one has to.
+pub fn choose(series: Series, fixed_starts_ms: [Int], max_cuts: Size) -> List<Int> {
+  claim result.size <= max_cuts
+
+  if max_cuts == 0 { return [] }
+  ticks = series.tick_count()
+  fixed = merged(fixed_starts_ms.map(ms => series.tick_at(ms)), [0, ticks])
+  grid = merged(fixed, List.filled_by(grid_cells, cell => cell * ticks / grid_cells))
+  var candidates = merged(grid, best_cuts_between(series, grid, 1)), cuts = List<Int>()
+  for _ in 0..max_rounds {
+    cuts = cheapest_cuts(series, fixed, candidates, max_cuts)
+    edges = merged(fixed, cuts)
+    new_cuts = best_cuts_between(series, edges, 1)
+    moved_cuts = best_cuts_between(series, edges, 2)
+    more = merged(candidates, new_cuts + moved_cuts)
+    if more.size == candidates.size { break }
+    candidates = more
+  }
+
+  cuts.map(tick => series.ms_of(tick))
+}

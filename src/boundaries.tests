@@ -1,0 +1,115 @@
+import ./calls { Conditions, Step, recorded, stepped }
+
+fn cuts_of(
+  script: [Conditions],
+  max_cuts: Size,
+  seed: Int = 1,
+  interval_ms: Int = 20,
+) -> List<Int> {
+  choose(Series.new(recorded(script, seed, interval_ms)), [0], max_cuts)
+}
+
+fn are_near(cuts: [Int], expected: [Int], slack_ms: Int) -> Bool {
+  cuts.size == expected.size
+    and List
+      .filled_by(cuts.size, at => (cuts[at] - expected[at]).abs())
+      .all(error => error <= slack_ms)
+}
+
+test "a steady call isn't cut, however noisy it is" {
+  conditions = each(
+    Conditions { ms: 60_000 },
+    Conditions { ms: 60_000, delay_ms: 90.0, jitter_ms: 15.0 },
+    Conditions { ms: 60_000, queue_ms: 30.0, loss: 0.05 },
+    Conditions { ms: 60_000, queue_ms: 5.0, burst_start: 0.01, burst_end: 0.2 },
+  )
+
+  expect cuts_of([conditions], 7, each(0..3)) == []
+}
+
+test "with too few phases, the largest changes get them" {
+  script = [
+    Conditions { ms: 10_020, delay_ms: 40.0, jitter_ms: 1.0 },
+    Conditions { ms: 10_020, delay_ms: 50.0, jitter_ms: 1.0 },
+    Conditions { ms: 10_020, delay_ms: 200.0, jitter_ms: 1.0 },
+  ]
+
+  expect cuts_of(script, 0) == []
+  expect cuts_of(script, 1) == [20_040]
+  expect cuts_of(script, each(2, Size(1 << 56))) == [10_020, 20_040]
+}
+
+test "a change of jitter, of loss or of burstiness alone is found" {
+  (before, after, slack_ms) = each(
+    (Conditions { ms: 60_000, jitter_ms: 2.0 }, Conditions { ms: 60_000, jitter_ms: 8.0 }, 200),
+    (Conditions { ms: 60_000 }, Conditions { ms: 60_000, loss: 0.05 }, 2_000),
+    (
+      Conditions { ms: 60_000, loss: 0.1 },
+      Conditions { ms: 60_000, burst_start: 0.011, burst_end: 0.1 },
+      2_000,
+    ),
+  )
+
+  expect are_near(cuts_of([before, after], 7, each(0..3)), [60_000], slack_ms)
+}
+
+test "a long recording is cut to the millisecond, even around a spike within one cell of the grid" {
+  script = [
+    Conditions { ms: 33_333, jitter_ms: 2.0 },
+    Conditions { ms: 41, delay_ms: 300.0, jitter_ms: 2.0 },
+    Conditions { ms: 20_007, jitter_ms: 2.0 },
+    Conditions { ms: 30_000, delay_ms: 70.0, jitter_ms: 2.0 },
+  ]
+
+  expect cuts_of(script, 3, interval_ms: 1) == [33_333, 33_374, 53_381]
+}
+
+fn total_cost(series: Series, edges: [Int]) -> F64 {
+  List
+    .filled_by(
+      edges.size - 1,
+      at => phase_price(series) + misfit(series.summary(edges[at], edges[at + 1])),
+    )
+    .sum()
+}
+
+type FewSteps = List<Step> where 1 <= it.size <= 8
+type FewCuts = Int where 0 <= it <= 4
+
+test "no other choice of cuts is cheaper" (steps: FewSteps, fixed_at: u8, max_cuts: FewCuts) {
+  // Many packets in each tick make cuts worth their price.
+  series = Series.new(
+    stepped(steps.flat_map(step => [step] + List.filled(15, Step { ..step, gap_ms: 0 })))
+  )
+  ticks = series.tick_count()
+  fixed = [0, Int(fixed_at) % ticks, ticks]
+  cuts = choose(series, [0, series.ms_of(fixed[1])], max_cuts).map(ms => series.tick_at(ms))
+  cost = total_cost(series, merged(fixed, cuts))
+  for choice in 0..1 << ticks {
+    other = List.filled_by(ticks, tick => tick).filter(tick => ((choice >> tick) & 1) == 1)
+    if other.size <= max_cuts {
+      expect cost <= total_cost(series, merged(fixed, other)) + 1e-9
+    }
+  }
+}
+
+test "on a long and busy recording, the grid comes within 1% of trying every tick" {
+  series = Series.new(
+    recorded(
+      List.filled_by(30, at => Conditions {
+        ms: 300 + at * 977 % 3_000,
+        delay_ms: F64(30 + at * 53 % 90),
+        queue_ms: F64(1 + at % 7),
+        loss: 0.05 * F64(at % 3),
+      }),
+      each(0..2),
+    )
+  )
+
+  fixed = [0, series.tick_count()]
+  max_cuts = each(3, 12)
+  best =
+    cheapest_cuts(series, fixed, List.filled_by(series.tick_count() + 1, tick => tick), max_cuts)
+  found = choose(series, [0], max_cuts).map(ms => series.tick_at(ms))
+  expect total_cost(series, merged(fixed, found)) <= 1.01 * total_cost(series, merged(fixed, best))
+}
