@@ -1,4 +1,6 @@
-import ./calls { Conditions, Step, drawn, recorded, stepped }
+import ./calls { Conditions, Gap, Step, Steps, drawn, recorded, stepped }
+import ./drift { Ppm }
+import ./records { Record }
 
 fn only_phase(call: Recording) -> Phase {
   Profile.new(call, Limits { max_phases: 1, outage_ms: 60_000 }).phases[0]
@@ -49,4 +51,33 @@ test "in the long run, the settings lose as much as the recording did" {
 
 test "the JSON reads back as the same profile" (profile: Profile) {
   expect json.decode<Profile>(profile.json_text()) == profile
+}
+
+type FewPhases = Int where 1 <= it <= 12
+
+// The proofs are about calls that return, so this looks for one that panics.
+test "any call gets a profile in which each phase has packets, or is too complex" (
+  steps: Steps,
+  max_phases: FewPhases,
+  outage_ms: Gap,
+) {
+  call = stepped(steps.flat_map(step => List.filled(5, step)))
+  fitted = Profile.new(call, Limits { max_phases, outage_ms }) catch e {
+    expect e.phases_needed > max_phases
+    return
+  }
+
+  expect fitted.phases.all(phase => phase.packets > 0)
+  expect fitted.phases.all(phase => phase.loss_kind != :outage or phase.loss_percent == 100)
+}
+
+test "nor do extreme times and settings cause a panic" (
+  first: Record,
+  rest: List<Record>,
+  ppm: Ppm,
+  base: units.Millis?,
+  limits: Limits,
+) {
+  call = Recording.new((rest + [first]).sorted_by(row => row.sent_us), ppm, base)
+  _ = Profile.new(call, limits) catch _ { return }
 }

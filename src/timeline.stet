@@ -1,8 +1,10 @@
 // Divides a recording's time into the spans that become its phases.
+import ./boundaries
 import ./outages { Span, are_apart, holds_outage, is_long_outage, isolates_outages }
 import ./recording { Packet, Recording }
+import ./series { Series }
 
-pub type PhaseCount = Int where it >= 1
+pub type PhaseCount = Size where it >= 1
 
 pub data Limits { max_phases: PhaseCount, outage_ms: Size }
 
@@ -96,6 +98,31 @@ proof fn none_has_fewer(
   }
 }
 
+// Cuts the span around this millisecond in two.
+fn cut(edit spans: List<Span>, at_ms: Int) {
+  claim spans.size == old spans.size + 1
+  claim every duration_ms: Int {
+    if covers(old spans, duration_ms) { covers(spans, duration_ms) }
+  }
+
+  claim every span in old spans {
+    if span.is_outage { spans.has(span) }
+  }
+
+  claim every span in spans {
+    if span.is_outage { (old spans).has(span) }
+  }
+
+  at = spans.partition_point(span => span.end_ms <= at_ms)
+  whole = spans[at]
+  if whole.is_outage or at_ms <= whole.start_ms {
+    panic("a cut only pays inside a span that delivered packets")
+  }
+
+  spans[at].end_ms = at_ms
+  spans.insert(at + 1, Span { ..whole, start_ms: at_ms })
+}
+
 pub fn divide(call: Recording, limits: Limits) -> List<Span> {
   claim if succeeds { is_allowed(result, call, limits) }
 
@@ -105,7 +132,7 @@ pub fn divide(call: Recording, limits: Limits) -> List<Span> {
   }
 
   found = outages.find(call, limits.outage_ms)
-  spans = fill_gaps(found, call.duration_ms())
+  var spans = fill_gaps(found, call.duration_ms())
   prove isolates_outages(spans, call.packets, limits.outage_ms)
   if spans.size > limits.max_phases {
     prove every other: List<Span> { not is_allowed(other, call, limits) } by {
@@ -122,6 +149,16 @@ pub fn divide(call: Recording, limits: Limits) -> List<Span> {
     }
 
     fail TooComplex { outage_count: found.size, phases_needed: spans.size }
+  }
+
+  starts_ms = spans.map(span => span.start_ms)
+  cuts = boundaries.choose(Series.new(call), starts_ms, limits.max_phases - spans.size)
+  for at, cut_ms in cuts {
+    invariant spans.size + cuts.size - at <= limits.max_phases
+    invariant covers(spans, call.duration_ms())
+    invariant isolates_outages(spans, call.packets, limits.outage_ms)
+
+    cut(edit spans, cut_ms)
   }
 
   spans

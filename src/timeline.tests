@@ -1,7 +1,11 @@
-import ./calls { drawn }
+import ./calls { Conditions, drawn, recorded }
+
+fn divided(call: Recording, max_phases: PhaseCount, outage_ms: Size = 30) -> List<Span> {
+  divide(call, Limits { max_phases, outage_ms })
+}
 
 fn starts(picture: Str, max_phases: PhaseCount) -> List<Int> {
-  divide(drawn(picture), Limits { max_phases, outage_ms: 30 }).map(span => span.start_ms)
+  divided(drawn(picture), max_phases).map(span => span.start_ms)
 }
 
 test "each outage needs a phase, and so does each stretch around it" {
@@ -15,6 +19,19 @@ test "an outage at either end needs no phase beyond it" {
 }
 
 test "one packet makes one phase of a millisecond" {
-  expect divide(drawn(each(".", "x")), Limits { max_phases: 8, outage_ms: 30 })
-    == [Span { start_ms: 0, end_ms: 1, is_outage: false }]
+  expect divided(drawn(each(".", "x")), 8) == [Span { start_ms: 0, end_ms: 1, is_outage: false }]
+}
+
+test "the phases that outages leave over go to whichever stretch needs them most" {
+  call = recorded([
+    Conditions { ms: 5_000 },
+    Conditions { ms: 5_000, delay_ms: 45.0 },
+    Conditions { ms: 1_000, loss: 1.0 },
+    Conditions { ms: 5_000, delay_ms: 300.0 },
+    Conditions { ms: 5_000 },
+  ])
+
+  expect divided(call, 3).map(span => span.start_ms) == [0, 10_000, 11_000]
+  expect divided(call, 4).map(span => span.start_ms) == [0, 10_000, 11_000, 16_000]
+  expect divided(call, 9).map(span => span.start_ms) == [0, 5_000, 10_000, 11_000, 16_000]
 }
