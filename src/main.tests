@@ -77,6 +77,34 @@ test "whatever fails, a profile is the old one or the new one" with scenarios {
   })
 }
 
+test "the report has the phases, and where they depart" with scenarios {
+  with_tool(() => {
+    write_file(
+      "call.csv",
+      "sent_ms,received_ms\n0,40\n100,142\n200,\n600,\n900,950\n1000,\n1100,1150\n",
+    )
+    expect run_command("call.csv") == CommandResult {
+      stdout: """
+        call.csv: 7 packets in 1.101 s, as 3 phases
+        Clock drift removed: 0 ppm
+
+        Phase  From s   To s  Packets  Delay ms  Jitter ms  Loss %  Pattern
+            1   0.000  0.200        2      41.0        1.0    0.00  none
+            2   0.200  0.900        2         -          -  100.00  OUTAGE
+            3   0.900  1.101        3      50.0        0.0   33.33  scattered
+
+        Departs most in  Phase  From s   To s  Packets  Recorded  Profile
+        delay                1   0.000  0.100        1   40.0 ms  41.0 ms
+        loss                 3   0.900  1.001        2     50.0%    33.3%
+
+        Saved as profiles/call.json
+
+
+        """,
+    }
+  })
+}
+
 test "a recording that can't be read is named, with the reason" with scenarios {
   with_tool(() => {
     write_file("bad.csv", "sent_ms,received_ms\n0,soon\n")

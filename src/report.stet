@@ -1,6 +1,7 @@
 // What the user reads about each recording.
 import printf
 import unicode
+import ./departures { Departure }
 import ./profile { Phase, Profile }
 import ./recording { Recording }
 import ./timeline { Limits, TooComplex }
@@ -65,11 +66,39 @@ fn phase_table(phases: [Phase]) -> Text {
   unicode.format_table(rows, List.filled(7, unicode.Align.right))
 }
 
+fn departure_table(found: [Departure]) -> Text {
+  if found.is_empty() { return "The profile doesn't depart from the recording.\n" }
+
+  var rows: List<List<Text>> = [
+    ["Departs most in", "Phase", "From s", "To s", "Packets", "Recorded", "Profile"],
+  ]
+  for departure in found {
+    rows.push([
+      departure.measure.name,
+      "{departure.phase_index + 1}",
+      seconds(departure.start_ms),
+      seconds(departure.end_ms),
+      "{departure.packets}",
+      "{departure.recorded.to_fixed(1)}{departure.measure.unit}",
+      "{departure.in_profile.to_fixed(1)}{departure.measure.unit}",
+    ])
+  }
+
+  unicode.format_table(rows, [:left, :right, :right, :right, :right, :right, :right])
+}
+
 pub fn text(name: Str, call: Recording, fitted: Profile, saved_as: Str) -> Text {
   packets = call.packets.size.with_noun("packet", "packets")
   phases = fitted.phases.size.with_noun("phase", "phases")
-  title = "{printf.replace_control_chars(name)}: {packets} in {seconds(fitted.duration_ms)} s, as {phases}"
-  "{title}\n{clock_lines(call).join("\n")}\n\n{phase_table(fitted.phases)}\nSaved as {printf.replace_control_chars(saved_as)}\n"
+  """
+    {printf.replace_control_chars(name)}: {packets} in {seconds(fitted.duration_ms)} s, as {phases}
+    {clock_lines(call).join("\n")}
+
+    {phase_table(fitted.phases)}
+    {departure_table(departures.find(call, fitted))}
+    Saved as {printf.replace_control_chars(saved_as)}
+
+    """
 }
 
 pub fn rejection(reason: TooComplex, limits: Limits) -> Text {
