@@ -3,6 +3,7 @@ import cli
 import io
 import system
 import ./drift
+import ./netem
 import ./profile { Profile }
 import ./recording { Recording }
 import ./records
@@ -18,6 +19,7 @@ const exit_not_saved: u8 = 3
 data Options {
   recordings: Recordings,
   out: cli.File?,  // the folder for the profiles, which is otherwise ./profiles
+  format: Format = :json,  // netem is a shell script for Linux
   max_phases: timeline.PhaseCount = 8,  // the most phases that the emulator accepts
   outage_ms: Size = 500,  // a longer outage gets a phase of its own
   sent: Text = "sent_ms",  // the column of times when packets were sent
@@ -31,6 +33,7 @@ data Options {
 Options is cli.Cli {
   recordings as "RECORDING"
   out as "-o --out FOLDER"
+  format as "--format"
   max_phases as "-n --max-phases N"
   outage_ms as "--outage-ms MS"
   sent as "--sent COLUMN"
@@ -42,6 +45,18 @@ Options is cli.Cli {
 }
 
 type Recordings = List<cli.File> where it.size > 0
+
+table Format | extension: Str {
+  json       | "json"
+  netem      | "sh"
+}
+
+fn Format.contents(self, fitted: Profile) -> Text {
+  match self {
+    :json => fitted.json_text()
+    :netem => netem.script(fitted)
+  }
+}
 
 fn Options.layout(self) -> records.Layout {
   records.Layout {
@@ -126,7 +141,8 @@ fn condense(file: cli.File, options: Options, edit kept: List<Path>) {
   }
 
   folder: Path = if options.out is some(out) { out.path() } else { "profiles" }
-  target = save(folder, "{stem(file.text())}.json", fitted.json_text(), edit kept) catch e {
+  name = "{stem(file.text())}.{options.format.extension}"
+  target = save(folder, name, options.format.contents(fitted), edit kept) catch e {
     fail Failure { ..e, message: "{file.text()}: its profile wasn't saved: {e.message}" }
   }
 
