@@ -5,7 +5,7 @@
 // cuts among some candidate ticks. In a short recording every tick is one. In a long one they start
 // as a grid, and each round adds the ticks that would best improve on the last round's answer.
 import ./loss { Tally }
-import ./series { Series, Summary }
+import ./series { Series }
 
 // Each cell gets a candidate inside it too, so the search is exact up to twice this many ticks.
 const grid_cells = 512
@@ -16,28 +16,44 @@ const max_rounds = 8
 // In ms². Delays that differ by under a millisecond are as good as equal.
 const variance_floor = 1.0
 
-// Delays have long tails, and neighbors share a queue, so each says less than an independent normal
-// sample would. At full weight, chance spikes would buy phases and crowd out changes in loss.
-const delay_weight = 0.25
+// Delays have long tails, and packets that are sent close together share a queue. So the delays
+// count as far fewer independent samples than there are packets, or else every wiggle would buy a
+// phase, and crowd out the changes in loss.
+const max_samples_per_packet = 0.25
+const samples_per_second = 4.0
+const min_samples = 500.0
 
-fn misfit(summary: Summary) -> F64 {
+// What's weighed against what in one recording.
+data Costs { series: read Series, delay_weight: F64, phase_price: F64 }
+
+fn Costs.new(series: Series) -> Costs {
+  ticks = series.tick_count()
+  samples = max(samples_per_second * F64(series.ms_of(ticks)) / 1000.0, min_samples)
+  Costs {
+    series,
+    delay_weight: min(samples / F64(series.summary(0, ticks).packets), max_samples_per_packet),
+    // A longer recording has more places where noise can look like a change.
+    phase_price: 2.0 + 1.5 * F64(ticks).ln(),
+  }
+}
+
+// The cost of a phase made of the ticks in `from..to`.
+fn Costs.of_phase(self, from: Int, to: Int) -> F64 {
+  summary = @series.summary(from, to)
   delivered = summary.delivered()
-  if delivered == 0 { return 0.0 }
+  if delivered == 0 { return @phase_price }
 
   delay_cost = F64(delivered) / 2.0 * (1.0 + summary.delay_variance() / variance_floor).ln()
   as_scattered = Tally { delivered, scattered: summary.lost }
   as_bursts = Tally { delivered, bursts: summary.loss_runs, lost_in_bursts: summary.lost }
-  delay_weight * delay_cost + min(as_scattered.cost(), as_bursts.cost())
+  @phase_price + @delay_weight * delay_cost + min(as_scattered.cost(), as_bursts.cost())
 }
 
-// A longer recording has more places where noise can look like a change.
-fn phase_price(series: Series) -> F64 { 2.0 + 1.5 * F64(series.tick_count()).ln() }
-
 // The tick that best cuts `from..to` in two, if there's one inside it.
-fn best_cut(series: Series, from: Int, to: Int) -> Int? {
+fn best_cut(costs: Costs, from: Int, to: Int) -> Int? {
   var best: Int? = none, lowest = F64.infinity()
   for tick in from + 1..to {
-    cost = misfit(series.summary(from, tick)) + misfit(series.summary(tick, to))
+    cost = costs.of_phase(from, tick) + costs.of_phase(tick, to)
     if cost < lowest {
       best = tick
       lowest = cost
@@ -54,10 +70,10 @@ fn merged(first: [Int], second: [Int]) -> List<Int> {
 }
 
 // The best cut between each edge and the one that's `reach` edges later.
-fn best_cuts_between(series: Series, edges: [Int], reach: Int) -> List<Int> {
+fn best_cuts_between(costs: Costs, edges: [Int], reach: Int) -> List<Int> {
   var cuts = List<Int>()
   for at in reach..edges.size {
-    if best_cut(series, edges[at - reach], edges[at]) is some(tick) { cuts.push(tick) }
+    if best_cut(costs, edges[at - reach], edges[at]) is some(tick) { cuts.push(tick) }
   }
 
   cuts
@@ -68,11 +84,10 @@ data Route { cost: F64, previous: Int }
 
 // The cheapest choice of up to `max_cuts` candidates. The fixed edges are candidates too, and are
 // always chosen, but they aren't counted or returned.
-fn cheapest_cuts(series: Series, fixed: [Int], candidates: [Int], max_cuts: Size) -> List<Int> {
+fn cheapest_cuts(costs: Costs, fixed: [Int], candidates: [Int], max_cuts: Size) -> List<Int> {
   claim result.size <= max_cuts
 
   fixed_set = Set.of(fixed)
-  price = phase_price(series)
   unreached = Route { cost: F64.infinity(), previous: 0 }
 
   // routes[candidate][cuts]. Each list stops at its cheapest route, since one that costs more and
@@ -86,7 +101,7 @@ fn cheapest_cuts(series: Series, fixed: [Int], candidates: [Int], max_cuts: Size
     for start in last_fixed..end {
       invariant here.size <= max_cuts + 1
 
-      phase_cost = price + misfit(series.summary(candidates[start], candidates[end]))
+      phase_cost = costs.of_phase(candidates[start], candidates[end])
       for earlier_cuts, route in routes[start] {
         invariant here.size <= max_cuts + 1
 
@@ -124,15 +139,16 @@ pub fn choose(series: Series, fixed_starts_ms: [Int], max_cuts: Size) -> List<In
   claim result.size <= max_cuts
 
   if max_cuts == 0 { return [] }
+  costs = Costs.new(series)
   ticks = series.tick_count()
   fixed = merged(fixed_starts_ms.map(ms => series.tick_at(ms)), [0, ticks])
   grid = merged(fixed, List.filled_by(grid_cells, cell => cell * ticks / grid_cells))
-  var candidates = merged(grid, best_cuts_between(series, grid, 1)), cuts = List<Int>()
+  var candidates = merged(grid, best_cuts_between(costs, grid, 1)), cuts = List<Int>()
   for _ in 0..max_rounds {
-    cuts = cheapest_cuts(series, fixed, candidates, max_cuts)
+    cuts = cheapest_cuts(costs, fixed, candidates, max_cuts)
     edges = merged(fixed, cuts)
-    new_cuts = best_cuts_between(series, edges, 1)
-    moved_cuts = best_cuts_between(series, edges, 2)
+    new_cuts = best_cuts_between(costs, edges, 1)
+    moved_cuts = best_cuts_between(costs, edges, 2)
     more = merged(candidates, new_cuts + moved_cuts)
     if more.size == candidates.size { break }
     candidates = more

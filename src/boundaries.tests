@@ -1,3 +1,4 @@
+import random
 import ./calls { Conditions, Step, recorded, stepped }
 
 fn cuts_of(
@@ -53,6 +54,22 @@ test "a change of jitter, of loss or of burstiness alone is found" {
   expect are_near(cuts_of([before, after], 7, each(0..3)), [60_000], slack_ms)
 }
 
+test "a wandering delay doesn't crowd out a time of bursts" {
+  var rng = random.new(each(0..3)), wander_ms = 0.0
+  script = List.filled_by(1_200, tenth => {
+    wander_ms = 0.7 * wander_ms + 5.0 * rng.normal()
+    Conditions {
+      ms: 100,
+      delay_ms: 60.0 + wander_ms,
+      queue_ms: 3.0,
+      burst_start: if 800 <= tenth < 900 { 0.015 } else { 0.0 },
+      burst_end: 0.15,
+    }
+  })
+
+  expect are_near(cuts_of(script, 2, interval_ms: 5), [80_000, 90_000], 1_000)
+}
+
 test "a long recording is cut to the millisecond, even around a spike within one cell of the grid" {
   script = [
     Conditions { ms: 33_333, jitter_ms: 2.0 },
@@ -65,12 +82,7 @@ test "a long recording is cut to the millisecond, even around a spike within one
 }
 
 fn total_cost(series: Series, edges: [Int]) -> F64 {
-  List
-    .filled_by(
-      edges.size - 1,
-      at => phase_price(series) + misfit(series.summary(edges[at], edges[at + 1])),
-    )
-    .sum()
+  List.filled_by(edges.size - 1, at => Costs.new(series).of_phase(edges[at], edges[at + 1])).sum()
 }
 
 type FewSteps = List<Step> where 1 <= it.size <= 8
@@ -108,8 +120,12 @@ test "on a long and busy recording, the grid comes within 1% of trying every tic
 
   fixed = [0, series.tick_count()]
   max_cuts = each(3, 12)
-  best =
-    cheapest_cuts(series, fixed, List.filled_by(series.tick_count() + 1, tick => tick), max_cuts)
+  best = cheapest_cuts(
+    Costs.new(series),
+    fixed,
+    List.filled_by(series.tick_count() + 1, tick => tick),
+    max_cuts,
+  )
   found = choose(series, [0], max_cuts).map(ms => series.tick_at(ms))
   expect total_cost(series, merged(fixed, found)) <= 1.01 * total_cost(series, merged(fixed, best))
 }

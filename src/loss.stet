@@ -5,6 +5,9 @@ import ./recording { Packet }
 // What each further setting has to save in surprise. Chance does that about once in 400 times.
 const evidence_needed = 4.0
 
+// With enough packets, even the slightest clumping is beyond chance. That doesn't make it bursts.
+const min_mean_burst = 1.5
+
 // One way to explain some packets' fates.
 pub data Tally { delivered: Size, scattered: Size = 0, bursts: Size = 0, lost_in_bursts: Size = 0 }
 
@@ -22,6 +25,8 @@ fn surprise(hits: Int, tries: Int) -> F64 {
 pub fn Tally.cost(self) -> F64 {
   scattered_cost = surprise(@scattered, @outside_bursts())
   if @bursts == 0 { return scattered_cost }
+
+  if F64(@lost_in_bursts) < min_mean_burst * F64(@bursts) { return F64.infinity() }
 
   // They aren't bursts unless a loss is likelier in one than outside it.
   if F64(@bursts) / F64(@outside_bursts()) + F64(@bursts) / F64(@lost_in_bursts) >= 1.0 {

@@ -25,6 +25,15 @@ test "runs that come by chance are seldom called bursts" {
     <= 3
 }
 
+test "scattered loss that comes and goes stays scattered" {
+  call =
+    recorded([Conditions { ms: 600_000 }, Conditions { ms: 200_000, loss: 0.05 }], interval_ms: 2)
+
+  // The few runs of three may count as bursts, since the average rate wouldn't reproduce them.
+  tally = fit(call.packets)
+  expect tally.lost_in_bursts >= 3 * tally.bursts and tally.lost_in_bursts < tally.lost() / 50
+}
+
 test "bursts keep their mean length" {
   tally = fit_call(Conditions { ms: 600_000, burst_start: 0.01, burst_end: 0.25 }, each(0..5))
   expect tally.scattered == 0
