@@ -7,6 +7,8 @@
 import ./loss { Tally }
 import ./series { Series }
 
+pub type CutCount = Int where it >= 0
+
 // Each cell gets a candidate inside it too, so the search is exact up to twice this many ticks.
 const grid_cells = 512
 
@@ -84,7 +86,7 @@ data Route { cost: F64, previous: Int }
 
 // The cheapest choice of up to `max_cuts` candidates. The fixed edges are candidates too, and are
 // always chosen, but they aren't counted or returned.
-fn cheapest_cuts(costs: Costs, fixed: [Int], candidates: [Int], max_cuts: Size) -> List<Int> {
+fn cheapest_cuts(costs: Costs, fixed: [Int], candidates: [Int], max_cuts: CutCount) -> List<Int> {
   claim result.size <= max_cuts
 
   fixed_set = Set.of(fixed)
@@ -135,7 +137,7 @@ fn cheapest_cuts(costs: Costs, fixed: [Int], candidates: [Int], max_cuts: Size) 
 }
 
 // Returns the milliseconds at which further phases should start, given those at which one has to.
-pub fn choose(series: Series, fixed_starts_ms: [Int], max_cuts: Size) -> List<Int> {
+pub fn choose(series: Series, fixed_starts_ms: [Int], max_cuts: CutCount) -> List<Int> {
   claim result.size <= max_cuts
 
   if max_cuts == 0 { return [] }

@@ -3,7 +3,7 @@ import ./calls { Conditions, Step, recorded, stepped }
 
 fn cuts_of(
   script: [Conditions],
-  max_cuts: Size,
+  max_cuts: CutCount,
   seed: Int = 1,
   interval_ms: Int = 20,
 ) -> List<Int> {
@@ -37,7 +37,7 @@ test "with too few phases, the largest changes get them" {
 
   expect cuts_of(script, 0) == []
   expect cuts_of(script, 1) == [20_040]
-  expect cuts_of(script, each(2, Size(1 << 56))) == [10_020, 20_040]
+  expect cuts_of(script, each(2, Int.max_value())) == [10_020, 20_040]
 }
 
 test "a change of jitter, of loss or of burstiness alone is found" {

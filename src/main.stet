@@ -19,7 +19,7 @@ const exit_not_saved: u8 = 3
 data Options {
   recordings: Recordings,
   out: cli.File?,  // the folder for the profiles, which is otherwise ./profiles
-  format: Format = :json,  // netem is a shell script for Linux
+  format: Format = :json,  // the kind of profile
   max_phases: timeline.PhaseCount = 8,  // the most phases that the emulator accepts
   outage_ms: Size = 500,  // a longer outage gets a phase of its own
   sent: Text = "sent_ms",  // the column of times when packets were sent

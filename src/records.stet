@@ -27,6 +27,7 @@ pub data Layout {
 pub type BadTable =
   | missing_column(Text)
   | bad_time(line: Int, column: Text, cell: Text)
+  | time_too_large(line: Int, column: Text, unit: Unit)
   | no_packets
 
 BadTable is Shown {
@@ -34,14 +35,17 @@ BadTable is Shown {
     match self {
       :missing_column(name) => "there's no column named {name}"
       :bad_time(line, column, cell) => "line {line}: {column} isn't a time: '{cell}'"
+      :time_too_large(line, column, unit) =>
+        "line {line}: {column} is too large to be a time in {unit.name}"
       :no_packets => "there are no packets"
     }
   }
 }
 
-fn parse_time(cell: Str, unit: Unit) -> Micros? {
-  number = try cell.to_float()
-  Micros.of(try (number * unit.micros).round().to_int())
+fn parse_time(cell: Str, unit: Unit, line: Int, column: Str) -> Micros {
+  number = cell.to_float() else fail BadTable.bad_time(line, column, cell)
+  (number * unit.micros).round().to_int(-max_micros, max_micros)
+    else fail BadTable.time_too_large(line, column, unit)
 }
 
 fn find_column(names: [Text], wanted: Str) -> Int {
@@ -63,19 +67,14 @@ pub fn parse(text: Str, layout: Layout) -> List<Record> {
   sent_at = find_column(rows.names, layout.sent_column)
   received_at = find_column(rows.names, layout.received_column)
   while rows.next() {
-    sent = rows.row[sent_at].trim()
-    sent_us =
-      parse_time(sent, layout.unit) else fail BadTable.bad_time(rows.line, layout.sent_column, sent)
-
+    sent_us = parse_time(rows.row[sent_at].trim(), layout.unit, rows.line, layout.sent_column)
     received = rows.row[received_at].trim()
     if received.is_empty() or received == layout.lost_mark {
       records.push(Record { sent_us, received_us: none })
-      continue
+    } else {
+      received_us = parse_time(received, layout.unit, rows.line, layout.received_column)
+      records.push(Record { sent_us, received_us })
     }
-
-    received_us = parse_time(received, layout.unit)
-      else fail BadTable.bad_time(rows.line, layout.received_column, received)
-    records.push(Record { sent_us, received_us })
   }
 
   if records.is_empty() { fail BadTable.no_packets }

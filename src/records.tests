@@ -18,7 +18,7 @@ test "a time since 1970 keeps its microseconds" (unit: Unit) {
     :ns => "1799471759123457000"
   }
 
-  expect parse_time(cell, unit) == 1_799_471_759_123_457
+  expect parse_time(cell, unit, 2, "sent") == 1_799_471_759_123_457
 }
 
 test "a table may have other columns, separators and marks" {
@@ -31,9 +31,15 @@ test "a table may have other columns, separators and marks" {
 }
 
 test "a cell that isn't a time is refused, and isn't taken for a loss" {
-  cell = each("soon", "nan", "inf", "1e300", "9000000000001")
+  cell = each("soon", "nan", "inf")
   expect parse_rows("0,1\n1,{cell}\n") fails BadTable.bad_time(3, "received_ms", _)
   expect parse_rows("{cell},1\n") fails BadTable.bad_time(2, "sent_ms", _)
+}
+
+test "so is a time that's too large" {
+  cell = each("1e300", "9000000000001", "-9000000000001")
+  expect parse_rows("0,1\n1,{cell}\n") fails BadTable.time_too_large(3, "received_ms", :ms)
+  expect parse_rows("{cell},1\n") fails BadTable.time_too_large(2, "sent_ms", :ms)
 }
 
 test "an incomplete table is refused" {

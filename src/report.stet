@@ -103,6 +103,6 @@ pub fn text(name: Str, call: Recording, fitted: Profile, saved_as: Str) -> Text 
 
 pub fn rejection(reason: TooComplex, limits: Limits) -> Text {
   outages = reason.outage_count.with_noun("outage", "outages")
-  "too complex: with {outages} of over {limits.outage_ms} ms it needs {reason.phases_needed} phases, "
+  "too complex: with {outages} of over {limits.outage_ms} ms it needs {reason.phases_needed.with_commas()} phases, "
     + "and --max-phases is {limits.max_phases}"
 }

@@ -4,7 +4,7 @@ import ./outages { Span, are_apart, holds_outage, is_long_outage, isolates_outag
 import ./recording { Packet, Recording }
 import ./series { Series }
 
-pub type PhaseCount = Size where it >= 1
+pub type PhaseCount = Int where it >= 1
 
 pub data Limits { max_phases: PhaseCount, outage_ms: Size }
 
