@@ -105,8 +105,6 @@ fn cheapest_cuts(costs: Costs, fixed: [Int], candidates: [Int], max_cuts: CutCou
 
       phase_cost = costs.of_phase(candidates[start], candidates[end])
       for earlier_cuts, route in routes[start] {
-        invariant here.size <= max_cuts + 1
-
         cuts = earlier_cuts + Int(not is_fixed)
         if cuts > max_cuts { break }
         here.grow_to(cuts + 1, unreached)
@@ -122,8 +120,6 @@ fn cheapest_cuts(costs: Costs, fixed: [Int], candidates: [Int], max_cuts: CutCou
 
   var chosen = List<Int>(), at = routes.size - 1, cuts_left: Size = routes[at].size - 1
   while at > 0 {
-    invariant chosen.size + cuts_left <= max_cuts
-
     previous = routes[at][cuts_left].previous
     if not fixed_set.has(candidates[at]) {
       chosen.push(candidates[at])

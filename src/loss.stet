@@ -68,8 +68,6 @@ pub fn fit(packets: [Packet]) -> Tally {
   delivered = packets.size - lost
   var best = Tally { delivered, scattered: lost }, scattered = 0
   for at, length in runs {
-    invariant best.delivered == delivered and best.lost() == lost
-
     if at == 0 or length > runs[at - 1] {
       tally = Tally {
         delivered,

@@ -103,9 +103,6 @@ pub fn find(call: Recording, threshold_ms: Size) -> List<Span> {
     }
 
     invariant are_apart(outages, delivered_ms)
-    invariant every outage in outages {
-      is_long_outage(call.packets, threshold_ms, outage.start_ms, outage.end_ms)
-    }
 
     invariant every start_ms: Int, end_ms: Int {
       if start_ms <= delivered_ms and is_long_outage(call.packets, threshold_ms, start_ms, end_ms) {

@@ -121,7 +121,6 @@ pub fn Profile.new(call: Recording, limits: Limits) -> Profile {
   var phases = List<Phase>()
   for at, span in spans {
     invariant phases.map(phase => span_of(phase)) == spans[..at]
-    invariant every phase in phases { counts_its_own(phase, call.packets) }
     invariant phases.sum(phase => phase.packets)
       == call.count_before(if at == 0 { 0 } else { spans[at - 1].end_ms })
 

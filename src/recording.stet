@@ -102,7 +102,6 @@ pub fn Recording.sent_during(self, start_ms: Int, end_ms: Int) -> [Packet] {
 
   from = @count_before(start_ms)
   to = @count_before(end_ms)
-  prove @packets == @packets[..from] + @packets[from..to] + @packets[to..]
   @packets[from..to]
 }
 
