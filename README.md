@@ -1,3 +1,71 @@
 # phasefit
 
-Condenses recordings of test calls into profiles for a network emulator.
+Condenses the delivery records of a test call into the few steady phases that a network emulator accepts. It removes clock drift, gives each outage its own phase, fits the other boundaries to the changes in delay, jitter and loss, and shows where the profile departs most from the recording.
+
+Build it with `stet release -o out/phasefit`, and then:
+
+    $ out/phasefit examples/train.csv
+    examples/train.csv: 2,000 packets in 39.981 s, as 5 phases
+    Clock drift removed: 83.183 ppm
+
+    Phase  From s    To s  Packets  Delay ms  Jitter ms  Loss %  Pattern
+        1   0.000  10.140      507      34.0        2.0    0.00  none
+        2  10.140  18.000      393      33.9        1.8    7.38  scattered
+        3  18.000  26.000      400     130.4       20.1   12.25  6 bursts of 8.2 packets
+        4  26.000  27.500       75         -          -  100.00  OUTAGE
+        5  27.500  39.981      625      59.4        4.7    0.00  none
+
+    Departs most in  Phase  From s    To s  Packets  Recorded   Profile
+    delay                3  23.480  24.480       50  123.1 ms  130.4 ms
+    jitter               3  24.860  25.860       50   28.5 ms   20.1 ms
+    loss                 3  23.380  24.380       50     46.0%     12.3%
+
+    Saved as profiles/train.json
+
+For an emulator that takes four phases, as a script for Linux's netem:
+
+    $ out/phasefit examples/train.csv --max-phases 4 --format netem --out profiles
+
+Run that script as root, with a network device as its argument. You can name several recordings at once, and `--help` lists the options.
+
+The exit code is 1 if a recording is too complex, 2 if it can't be read or an option is wrong, and 3 if a profile can't be saved. The other recordings still get their profiles, and the highest code wins.
+
+## Recordings
+A recording is a CSV or TSV table with a row for each packet, in any order. A lost packet's received time is empty. For other column names, units or marks for loss, pass `--sent`, `--received`, `--unit` and `--lost`.
+
+    sent_ms,received_ms
+    0,32.54
+    20,
+    40,72.14
+
+Time counts from when the first packet was sent, and ends with the last one's millisecond. A packet belongs to the phase in which it was sent.
+
+An **outage** is a time in which every packet sent was lost. It lasts from the first lost packet until the next delivered one is sent. But if the silence after the last lost packet is longer than the losses lasted, the sender paused, and the outage ends with that packet's millisecond. One that's longer than `--outage-ms` (500) gets its own phase. If those outages and the stretches around them need more than `--max-phases` (8), the recording is too complex.
+
+If the two clocks weren't synchronized, pass the quickest packet's true delay as `--base-delay-ms`. If you know the drift, pass `--drift-ppm`.
+
+## Profiles
+A JSON profile has `duration_ms`, `drift_ppm` and `phases`. Each phase has:
+
+| Field | Meaning |
+|-|-|
+| `start_ms`, `duration_ms` | whole milliseconds |
+| `packets`, `lost_packets` | what the recording has in this phase |
+| `delay_ms`, `jitter_ms` | the mean and standard deviation of the delay, or 0 if nothing arrived |
+| `loss_kind` | `clean`, `scattered`, `bursts`, `mixed` (both), `outage`, or `total` (all lost, but too short for an outage) |
+| `loss_percent` | all loss, for an emulator that has only one setting |
+| `scattered_percent` | the chance of loss outside a burst |
+| `bursts` | if there are any: their `count` and `mean_packets`, and the chance at each packet that one starts (`start_percent`) or ends (`end_percent`), as in the Gilbert-Elliott model |
+
+## What's proved and what's tested
+Proved, for every profile that's worked out:
+- The phases cover the recording exactly, in whole milliseconds, with no gap or overlap, and there are never more than allowed.
+- Every packet counts toward exactly one phase, the one in which it was sent, and so does every loss. Correcting the clocks adds, drops and loses no packet.
+- Every outage longer than the threshold is exactly one phase, and no other phase is called an outage.
+- A recording is rejected as too complex only if no list of phases could keep those rules.
+
+Checked on every run: that no delay is negative, and that the search for boundaries never cuts an outage.
+
+Only tested: reading the table and the options, measuring drift, how well the boundaries fit, the delay, jitter and loss settings, telling bursts from scattered loss, the departures, writing the JSON and the script, and that no recording is overwritten. The script is tested against a stand-in for `tc`, and hasn't been run on a real device. The boundaries are the best possible, by the search's own measure, if packets were sent in at most 1,024 different milliseconds. Beyond that the search refines a grid, and may miss the very best.
+
+An hour at 1,000 packets a second takes about 3 seconds and 260 MB.
