@@ -173,3 +173,182 @@ test "a wrong command line is refused" with scenarios {
     expect outcome.exit_code == 2 and outcome.stdout == ""
   })
 }
+
+// A table for a path of 30 ms. `extra_us` gives each packet's further delay, or none if it's lost.
+fn table_of(length_ms: Int, interval_ms: Int, drift_ppm: Int, extra_us: fn(Int) -> Int?) -> Text {
+  var text = "sent_ms,received_ms\n"
+  for index in 0..length_ms / interval_ms {
+    ms = index * interval_ms
+    received = extra_us(ms).map(us => {
+      units.Thousandths.units((ms + 30) * 1000 + us + ms * drift_ppm / 1000).text()
+    })
+
+    text.add("{ms},{received else ""}\n")
+  }
+
+  text
+}
+
+// A queue that's empty at each of these seconds, and between them fills by 20 ms a second.
+fn queue_us(ms: Int, empty_at: [Int]) -> Int {
+  next = empty_at.partition_point(second => second * 1000 <= ms)
+  if 0 < next < empty_at.size { 20 * (ms - empty_at[next - 1] * 1000) } else { 0 }
+}
+
+test "a queue between two quiet minutes isn't removed as drift" with scenarios {
+  with_tool(() => {
+    text = table_of(300_000, 250, 0, ms => queue_us(ms, [60, 84, 113, 152, 183, 207, 240]))
+    write_file("nodrift.csv", text)
+    expect run_command("nodrift.csv -n 3") == CommandResult {
+      stdout: """
+        nodrift.csv: 1,200 packets in 299.751 s, as 3 phases
+        Clock drift removed: 0 ppm
+
+        Phase   From s     To s  Packets  Delay ms  Jitter ms  Loss %  Pattern
+            1    0.000   60.250      241      30.0        0.0    0.00  none
+            2   60.250  240.000      719     337.0      188.5    0.00  none
+            3  240.000  299.751      240      30.0        0.0    0.00  none
+
+        Departs most in  Phase   From s     To s  Packets  Recorded   Profile
+        delay                2  151.000  152.000        4  797.5 ms  337.0 ms
+        jitter               2  151.500  152.500        4  385.0 ms  188.5 ms
+
+        Saved as profiles/nodrift.json
+
+
+        """,
+    }
+  })
+}
+
+test "a queue between two quiet minutes doesn't hide drift" with scenarios {
+  with_tool(() => {
+    text = table_of(300_000, 250, 100, ms => queue_us(ms, [60, 84, 115, 141, 168, 210, 240]))
+    write_file("gains.csv", text)
+    expect run_command("gains.csv -n 3") == CommandResult {
+      stdout: """
+        gains.csv: 1,200 packets in 299.751 s, as 3 phases
+        Clock drift removed: 100 ppm
+
+        Phase   From s     To s  Packets  Delay ms  Jitter ms  Loss %  Pattern
+            1    0.000   60.250      241      30.0        0.0    0.00  none
+            2   60.250  240.000      719     339.4      194.2    0.00  none
+            3  240.000  299.751      240      30.0        0.0    0.00  none
+
+        Departs most in  Phase   From s     To s  Packets  Recorded   Profile
+        delay                2  209.000  210.000        4  857.5 ms  339.4 ms
+        jitter               2  209.500  210.500        4  415.0 ms  194.2 ms
+
+        Saved as profiles/gains.json
+
+
+        """,
+    }
+  })
+}
+
+test "a receiver that loses time is found in a congested call" with scenarios {
+  with_tool(() => {
+    text = table_of(200_000, 100, -50, ms => queue_us(ms, [20, 39, 57, 74, 87, 103, 119, 135, 146]))
+    write_file("loses.csv", text)
+    expect run_command("loses.csv -n 1") == CommandResult {
+      stdout: """
+        loses.csv: 2,000 packets in 199.901 s, as 1 phase
+        Clock drift removed: -50 ppm
+
+        Phase  From s     To s  Packets  Delay ms  Jitter ms  Loss %  Pattern
+            1   0.000  199.901     2000     131.0      109.0    0.00  none
+
+        Departs most in  Phase  From s    To s  Packets  Recorded   Profile
+        delay                1  38.000  39.000       10  399.0 ms  131.0 ms
+        jitter               1   0.000   1.000       10    0.0 ms  109.0 ms
+
+        Saved as profiles/loses.json
+
+
+        """,
+    }
+  })
+}
+
+test "drift is found in a congested call with an outage" with scenarios {
+  with_tool(() => {
+    text = table_of(300_000, 250, 40, ms => {
+      if 270_000 <= ms < 272_000 {
+        none
+      } else {
+        queue_us(ms, [60, 96, 122, 145, 165, 189, 207, 240])
+      }
+    })
+
+    write_file("outage.csv", text)
+    expect run_command("outage.csv -n 5") == CommandResult {
+      stdout: """
+        outage.csv: 1,200 packets in 299.751 s, as 5 phases
+        Clock drift removed: 40 ppm
+
+        Phase   From s     To s  Packets  Delay ms  Jitter ms  Loss %  Pattern
+            1    0.000   60.250      241      30.0        0.0    0.00  none
+            2   60.250  240.000      719     299.5      172.7    0.00  none
+            3  240.000  270.000      120      30.0        0.0    0.00  none
+            4  270.000  272.000        8         -          -  100.00  OUTAGE
+            5  272.000  299.751      112      30.0        0.0    0.00  none
+
+        Departs most in  Phase  From s    To s  Packets  Recorded   Profile
+        delay                2  95.000  96.000        4  737.5 ms  299.5 ms
+        jitter               2  95.500  96.500        4  355.0 ms  172.7 ms
+
+        Saved as profiles/outage.json
+
+
+        """,
+    }
+  })
+}
+
+test "a change of route is replayed, and its drift isn't" with scenarios {
+  with_tool(() => {
+    text = table_of(200_000, 200, 80, ms => if ms < 120_000 { 0 } else { 15_000 })
+    write_file("route.csv", text)
+    expect run_command("route.csv") == CommandResult {
+      stdout: """
+        route.csv: 1,000 packets in 199.801 s, as 2 phases
+        Clock drift removed: 80 ppm
+
+        Phase   From s     To s  Packets  Delay ms  Jitter ms  Loss %  Pattern
+            1    0.000  120.000      600      30.0        0.0    0.00  none
+            2  120.000  199.801      400      45.0        0.0    0.00  none
+
+        The profile doesn't depart from the recording.
+
+        Saved as profiles/route.json
+
+
+        """,
+    }
+  })
+}
+
+test "a queue that fills all call long is replayed" with scenarios {
+  with_tool(() => {
+    text = table_of(60_000, 200, 0, ms => 2 * max(ms - 1_000, 0))
+    write_file("filling.csv", text)
+    expect run_command("filling.csv -n 1") == CommandResult {
+      stdout: """
+        filling.csv: 300 packets in 59.801 s, as 1 phase
+        Clock drift removed: 0 ppm
+
+        Phase  From s    To s  Packets  Delay ms  Jitter ms  Loss %  Pattern
+            1   0.000  59.801      300      87.8       34.6    0.00  none
+
+        Departs most in  Phase  From s    To s  Packets  Recorded  Profile
+        delay                1  58.801  59.801        5  146.8 ms  87.8 ms
+        jitter               1   0.000   1.000        5    0.0 ms  34.6 ms
+
+        Saved as profiles/filling.json
+
+
+        """,
+    }
+  })
+}
