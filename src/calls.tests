@@ -3,10 +3,11 @@ import random
 import ./recording { Recording }
 import ./records { Record }
 
-// A time during which the network is steady.
+// A time during which the network behaves in one way.
 pub data Conditions {
   ms: Int,
   delay_ms: F64 = 40.0,
+  growth_ms: F64 = 0.0,    // How much the delay grows in each second, as a queue fills.
   jitter_ms: F64 = 0.0,    // The standard deviation of normal noise.
   queue_ms: F64 = 0.0,     // The mean of an exponential wait, which is added to the delay.
   loss: F64 = 0.0,         // The chance that a packet is lost by itself.
@@ -22,6 +23,7 @@ pub fn call(
 ) -> List<Record> {
   var rng = random.new(seed), rows = List<Record>(), now_ms = 0
   for conditions in script {
+    start_ms = now_ms
     end_ms = now_ms + conditions.ms
     var is_in_burst = false
     while now_ms < end_ms {
@@ -32,7 +34,8 @@ pub fn call(
       }
 
       wait_ms = -conditions.queue_ms * (1.0 - rng.float()).ln()
-      delay_ms = conditions.delay_ms + conditions.jitter_ms * rng.normal() + wait_ms
+      grown_ms = conditions.growth_ms * F64(now_ms - start_ms) / 1000.0
+      delay_ms = conditions.delay_ms + grown_ms + conditions.jitter_ms * rng.normal() + wait_ms
       arrival_us = (F64(now_ms) + delay_ms) * 1000.0 + F64(now_ms) * drift_ppm / 1000.0
       is_lost = is_in_burst or rng.chance(conditions.loss)
       received_us = arrival_us.round().to_int() else panic("a test's times are small")

@@ -1,4 +1,6 @@
+import random
 import ./calls { Conditions, call }
+import ./recording { Recording }
 
 fn error_ppm(script: [Conditions], seed: Int, drift_ppm: F64) -> F64 {
   (F64(estimate(call(script, seed, drift_ppm))) - drift_ppm).abs()
@@ -80,4 +82,120 @@ test "there's no drift where there's nothing to measure it by" {
 test "any times give a believable drift" (pattern: List<Record>) {
   rows = pattern.flat_map(row => List.filled(min_window_packets, row)).sorted_by(row => row.sent_us)
   expect -1_000 <= estimate(rows) <= 1_000
+}
+
+// How much the drift's error adds up to by the end of the call.
+fn total_error_ms(script: [Conditions], seed: Int, drift_ppm: F64) -> F64 {
+  error_ppm(script, seed, drift_ppm) * F64(script.sum(part => part.ms)) / 1e6
+}
+
+fn quiet(ms: Int) -> List<Conditions> { [Conditions { ms }] }
+
+fn with_noise(script: [Conditions], queue_ms: F64) -> List<Conditions> {
+  script.map(part => Conditions { ..part, queue_ms })
+}
+
+// A queue that grows by 10 to 30 ms a second, and empties every 6 to 14 s.
+fn congested(edit rng: random.Rng, ms: Int) -> List<Conditions> {
+  var script = List<Conditions>(), left_ms = ms
+  while left_ms > 0 {
+    part_ms = min(left_ms, 6_000 + 20 * rng.below(401))
+    script.push(Conditions { ms: part_ms, growth_ms: 10.0 + 20.0 * rng.float() })
+    left_ms -= part_ms
+  }
+
+  script
+}
+
+type QuietPart = start | middle | end | both_ends | scattered
+
+// A call that's quiet for a fifth of its length.
+fn mostly_congested(edit rng: random.Rng, ms: Int, place: QuietPart) -> List<Conditions> {
+  fifth = ms / 5
+  match place {
+    :start => quiet(fifth) + congested(edit rng, 4 * fifth)
+    :end => congested(edit rng, 4 * fifth) + quiet(fifth)
+    :middle => {
+      before = 1_000 * rng.below(4 * fifth / 1_000)
+      congested(edit rng, before) + quiet(fifth) + congested(edit rng, 4 * fifth - before)
+    }
+    :both_ends => {
+      before = 1_000 * rng.below(fifth / 1_000)
+      quiet(before) + congested(edit rng, 4 * fifth) + quiet(fifth - before)
+    }
+    :scattered => congested(edit rng, 4 * fifth).flat_map(part => quiet(part.ms / 4) + [part])
+  }
+}
+
+test "wherever a congested call's quiet fifth lies, the error adds up to at most 2 ms" {
+  set_time_limit(120s)
+  (ms, seed) = (each(120_000, 300_000, 900_000), each(0..6))
+  place = each(QuietPart.all)
+  var rng = random.stream(seed, ms + Int(place))
+  script = with_noise(mostly_congested(edit rng, ms, place), 3.0)
+  expect total_error_ms(script, seed, 200.0 * rng.float() - 100.0) <= 2.0
+}
+
+test "without noise, a congested call's drift is exact" {
+  set_time_limit(120s)
+  (ms, seed) = (each(120_000, 300_000, 900_000), each(0..4))
+  place = each(QuietPart.all)
+  var rng = random.stream(seed, ms + Int(place))
+  script = mostly_congested(edit rng, ms, place)
+  ppm = rng.below(201) - 100
+  expect estimate(call(script, seed, F64(ppm), interval_ms: each(20, 250))) == Ppm(ppm)
+}
+
+type Congestion = emptying | never_empty | standing | creeping | draining | there_and_back
+
+// The last three change the delay no faster than a clock could.
+fn congestion(edit rng: random.Rng, ms: Int, kind: Congestion) -> List<Conditions> {
+  growth_ms = 0.1 + 0.8 * rng.float()
+  peak_ms = 40.0 + growth_ms * F64(ms) / 2_000.0
+  match kind {
+    :emptying => congested(edit rng, ms)
+    :never_empty => congested(edit rng, ms).map(part => Conditions { ..part, delay_ms: 90.0 })
+    :standing => [Conditions { ms, delay_ms: peak_ms }]
+    :creeping => [Conditions { ms, growth_ms }]
+    :draining => [Conditions { ms, delay_ms: peak_ms, growth_ms: -growth_ms / 2.0 }]
+    :there_and_back => [
+      Conditions { ms: ms / 2, growth_ms },
+      Conditions { ms: ms / 2, delay_ms: peak_ms, growth_ms: -growth_ms },
+    ]
+  }
+}
+
+// How much more delay the last `ms` of a call are replayed with than the first.
+fn replayed_change_ms(rows: [Record], ms: Int) -> F64 {
+  replayed = Recording.new(rows, estimate(rows), none)
+  end_ms = replayed.duration_ms()
+  means = [0, end_ms - ms].map(from_ms => {
+    delays = replayed.sent_during(from_ms, from_ms + ms).filter_map(packet => packet.delay_us)
+    F64(delays.sum()) / F64(delays.size) / 1000.0
+  })
+
+  means[1] - means[0]
+}
+
+test "quiet stretches get the same delay, whatever congestion lies between them" {
+  set_time_limit(120s)
+  (kind, seed) = (each(Congestion.all), each(0..4))
+  var rng = random.stream(seed, Int(kind))
+  script = quiet(20_000) + congestion(edit rng, each(80_000, 260_000), kind) + quiet(20_000)
+  rows = call(with_noise(script, each(0.0, 3.0)), seed, 200.0 * rng.float() - 100.0)
+  expect replayed_change_ms(rows, 20_000).abs() <= 2.0
+}
+
+test "a change of route during congestion is replayed in full" {
+  set_time_limit(120s)
+  (change_ms, seed) = (each(-15.0, -5.0, 5.0, 15.0), each(0..4))
+  var rng = random.new(seed)
+  before = quiet(60_000) + congested(edit rng, 90_000)
+  after = (congested(edit rng, 90_000) + quiet(60_000)).map(part => Conditions {
+    ..part,
+    delay_ms: part.delay_ms + change_ms,
+  })
+
+  rows = call(with_noise(before + after, each(0.0, 3.0)), seed, each(-80.0, 0.0, 80.0))
+  expect (replayed_change_ms(rows, 60_000) - change_ms).abs() <= 2.0
 }
