@@ -1,0 +1,166 @@
+// Finds the straight lines in a series of delays, whose points are in order of time.
+
+// Costs are twice a negative log likelihood. A new stretch has to save more than noise would, and
+// a stretch is on an earlier line if fitting them as one costs less than noise might.
+const stretch_cost = 25.0
+const max_joining_cost = 18.0
+
+// A point that's in no stretch costs as much as one in a stretch with this scatter.
+const stray_scatter_us = 100_000.0
+
+const min_stretch_points = 4
+
+// Many tables round their times to milliseconds, which turns a slope into stairs, and real clocks
+// wander a little. So a whole series that's this close to a line isn't split.
+const max_straight_scatter_us = 400.0
+
+pub data Point { time_us: F64, delay_us: F64 }
+
+// One or more stretches of the series that lie on the same line.
+pub data Line {
+  indexes: List<Int>,  // of its points, in order
+  center: Point,
+  slope: F64,
+  slope_error: F64,  // the slope's standard error
+  scatter_us: F64,   // the points' standard deviation about the line
+}
+
+pub fn Line.height_of(self, point: Point) -> F64 {
+  point.delay_us - @center.delay_us - @slope * (point.time_us - @center.time_us)
+}
+
+// Whether the two slopes differ by no more than chance allows.
+pub fn Line.is_parallel_to(self, other: Line) -> Bool {
+  (@slope - other.slope).abs() <= 3.0 * @slope_error.hypot(other.slope_error)
+}
+
+// How far below this line the other's center is, beyond what chance allows.
+pub fn Line.clearance_above(self, other: Line) -> F64 {
+  tilt_us = @slope_error * (other.center.time_us - @center.time_us)
+  error_us = tilt_us.hypot(@center_error_us()).hypot(other.center_error_us())
+  0.0 - @height_of(other.center) - 3.0 * error_us
+}
+
+// Whether the series leaves this line for a stretch, and comes back to it.
+pub fn Line.is_resumed(self) -> Bool {
+  @indexes[@indexes.size - 1] - @indexes[0] >= @indexes.size + min_stretch_points
+}
+
+fn Line.center_error_us(self) -> F64 { @scatter_us / F64(@indexes.size).sqrt() }
+fn Line.cost(self) -> F64 { cost_of(@indexes.size, @scatter_us) }
+fn cost_of(count: Int, scatter_us: F64) -> F64 { 2.0 * F64(count) * scatter_us.ln() }
+
+// Sums of squares and products about the mean, which stay accurate far from zero.
+type Sums {
+  count: Int = 0,
+  mean: Point = Point { time_us: 0.0, delay_us: 0.0 },
+  time_squares: F64 = 0.0,
+  delay_squares: F64 = 0.0,
+  products: F64 = 0.0,
+}
+
+fn Sums.add(edit self, point: Point) {
+  time_us = point.time_us - @mean.time_us
+  delay_us = point.delay_us - @mean.delay_us
+  @count += 1
+  @mean.time_us += time_us / F64(@count)
+  @mean.delay_us += delay_us / F64(@count)
+
+  share = F64(@count - 1) / F64(@count)
+  @time_squares += share * time_us * time_us
+  @delay_squares += share * delay_us * delay_us
+  @products += share * time_us * delay_us
+}
+
+// Returns none if the points are too few for a line, or all have one time.
+fn Sums.scatter_us(self, rounding_us: F64) -> F64? {
+  if @count < min_stretch_points or @time_squares == 0.0 { return none }
+  variance = (@delay_squares - @products * @products / @time_squares) / F64(@count - 2)
+  max(variance, rounding_us * rounding_us).sqrt()
+}
+
+// The scatter that rounding may have caused, or hidden: about 0.3 of the table's last digit.
+fn rounding_scatter_us(points: [Point]) -> F64 {
+  for digit_us in [1_000.0, 100.0, 10.0] {
+    is_rounded = points.all(point => {
+      digits = (point.delay_us - points[0].delay_us) / digit_us
+      digits == digits.round()
+    })
+
+    if is_rounded { return 0.3 * digit_us }
+  }
+
+  0.3
+}
+
+// Fits a line by least squares.
+fn fit(points: [Point], take indexes: List<Int>, rounding_us: F64) -> Line? {
+  var sums = Sums {}
+  for at in indexes { sums.add(points[at]) }
+  scatter_us = try sums.scatter_us(rounding_us)
+
+  // Neighbors are often rounded alike, so more points don't average that error away.
+  span_us = points[indexes[indexes.size - 1]].time_us - points[indexes[0]].time_us
+  slope_error = (scatter_us / sums.time_squares.sqrt()).hypot(rounding_us / span_us)
+  slope = sums.products / sums.time_squares
+  Line { indexes, center: sums.mean, slope, slope_error, scatter_us }
+}
+
+fn indexes_between(from: Int, to: Int) -> List<Int> { List.filled_by(to - from, at => from + at) }
+
+// The cheapest way to split the points up to some end, and where its last stretch or stray starts.
+data Split { cost: F64, from: Int }
+
+fn stretches(points: [Point], rounding_us: F64) -> List<Line> {
+  var splits: List<Split> = [Split { cost: 0.0, from: 0 }]
+  for last in 0..points.size {
+    var best = Split { cost: splits[last].cost + cost_of(1, stray_scatter_us), from: last }
+    var sums = Sums {}
+    for from in reverse 0..=last {
+      sums.add(points[from])
+      scatter_us = sums.scatter_us(rounding_us) else continue
+      cost = splits[from].cost + stretch_cost + cost_of(sums.count, scatter_us)
+      if cost < best.cost { best = Split { cost, from } }
+    }
+
+    splits.push(best)
+  }
+
+  var found = List<Line>(), to = points.size
+  while to > 0 {
+    from = splits[to].from
+    if fit(points, indexes_between(from, to), rounding_us) is some(line) { found.push(line) }
+    to = from
+  }
+
+  found.reversed()
+}
+
+// Adds the stretch to the latest line that it lies on. Returns false if there's none.
+fn join(edit found: [Line], stretch: Line, points: [Point], rounding_us: F64) -> Bool {
+  for at in reverse 0..found.size {
+    var indexes = copy found[at].indexes
+    indexes.extend(stretch.indexes)
+    joined = fit(points, indexes, rounding_us) else continue
+    if joined.cost() <= found[at].cost() + stretch.cost() + max_joining_cost {
+      found[at] = joined
+      return true
+    }
+  }
+
+  false
+}
+
+// Each point is on at most one of the lines.
+pub fn find(points: [Point]) -> List<Line> {
+  rounding_us = rounding_scatter_us(points)
+  whole = fit(points, indexes_between(0, points.size), rounding_us) else return []
+  if whole.scatter_us <= max_straight_scatter_us { return [whole] }
+
+  var found = List<Line>()
+  for stretch in stretches(points, rounding_us) {
+    if not join(edit found, stretch, points, rounding_us) { found.push(stretch) }
+  }
+
+  found
+}
