@@ -1,127 +1,196 @@
 // Measures how fast the receiver's clock gains on the sender's.
 //
-// The quickest packets met no queue, so their apparent delay is the path's fixed delay plus the
-// error between the clocks, and its slope is the drift. One line fitted to all of them would
-// mistake a change of route for drift. So they're split wherever the delay steps, and the pairs
-// within each part vote on the slope.
+// A packet that met no queue shows the path's fixed delay plus the error between the clocks. So in
+// quiet stretches the quickest packets lie on a line whose slope is the drift. A queue only lifts
+// them above that line, and a change of route moves them to a parallel one. Congestion may take up
+// most of a call, so no line is chosen just because most packets are on it.
+import ./lines { Line, Point }
 import ./records { Record }
+import ./slopes { Vote }
 import ./units { Thousandths }
 
 // Microseconds gained in each second. No clock stands still, or runs twice as fast as another.
 pub type Ppm = Thousandths where -1_000_000 < it < 1_000_000
 
 // Time daemons slew a clock by up to 500 ppm, and there are two clocks. A steeper slope is a queue.
-const max_believable_slope = 0.001
+const max_believable_ppm = 1_000.0
 
-const min_window_packets = 25
-const min_windows = 4
+const min_packets = 100
+const usual_window_packets = 25
+const min_windows = 100
 const max_windows = 200
 
-// Many tables round their times to this.
-const min_tolerance_us = 1_000.0
+// On a quiet path, the quickest packets stay this close to their line.
+const quiet_scatter_us = 1_000.0
 
-data Point { time_us: F64, delay_us: F64 }
+// A queue may be empty for only a packet or two, so these touch the line less closely.
+const touch_us = 3_000.0
 
-// The slope between two points.
-data Vote { slope: F64, span_us: F64 }
+// Small changes of route can tilt the bottom line this far from the drift, over a whole call.
+const max_tilt_us = 5.0 * touch_us
 
-// Returns 0 if the recording is too short or too noisy for drift to show.
+// How many packets may be wrongly timed, so that they seem quicker than the path allows.
+const max_wild_times = 3
+
+// Returns 0 if the recording can't settle its drift.
 pub fn estimate(rows: [Record]) -> Ppm {
-  floor = quickest_packets(rows)
-  if floor.size < min_windows { return 0 }
+  packets = delivered(rows)
+  if packets.size < min_packets { return 0 }
 
-  steps = List.filled_by(floor.size - 1, at => floor[at + 1].delay_us - floor[at].delay_us)
-  usual_step = median(steps)
-  surprises = steps.map(step => (step - usual_step).abs())
-  noise_us = median(surprises)
-  tolerance_us = max(2.0 * noise_us, min_tolerance_us)
-
-  is_step = surprises.map(surprise => surprise > 2.5 * tolerance_us)
-  var slope = agreed_slope(votes_between_steps(floor, is_step), tolerance_us) else 0.0
-
-  // A queue that keeps filling and emptying slopes between its steps too, but gets nowhere. Taking
-  // that slope away would tilt the whole call, so then the pairs across the steps have to vote.
-  if spread(floor, slope) > 2.0 * spread(floor, 0.0) + tolerance_us {
-    slope = agreed_slope(votes_among(floor), tolerance_us) else 0.0
-  }
-
-  span_us = floor[floor.size - 1].time_us - floor[0].time_us
-  if slope.abs() > max_believable_slope or slope.abs() * span_us <= noise_us { return 0 }
+  slope = measure(packets) else return 0
+  if not is_believable(slope) { return 0 }
   Thousandths.from_float(slope * 1e6, :half_even) else panic("a believable slope is small")
 }
 
-// Divides the delivered packets into equal windows, and returns the quickest packet of each.
-fn quickest_packets(rows: [Record]) -> List<Point> {
-  points = rows.filter_map(row => row.received_us.map(received_us => Point {
-    time_us: F64(row.sent_us),
-    delay_us: F64(received_us - row.sent_us),
+// Counts from the first delivered packet, so that floats keep their precision whatever the epoch.
+fn delivered(rows: [Record]) -> List<Point> {
+  first = rows.first_where(row => row.received_us is not none) else return []
+  first_delay_us = (first.received_us else panic("it was delivered")) - first.sent_us
+  rows.filter_map(row => row.received_us.map(received_us => Point {
+    time_us: F64(row.sent_us - first.sent_us),
+    delay_us: F64(received_us - row.sent_us - first_delay_us),
   }))
+}
 
-  count = min(points.size / min_window_packets, max_windows)
+// Judges the slope as it would be reported, in thousandths of a ppm.
+fn is_believable(slope: F64) -> Bool { (slope * 1e9).round().abs() <= max_believable_ppm * 1e3 }
+
+fn measure(packets: [Point]) -> F64? {
+  floor = quickest_packets(packets, 0.0)
+  span_us = floor[floor.size - 1].time_us - floor[0].time_us
+  found = find_lines(floor)
+  bottom = bottom_line(floor, span_us)
+  guide = try choose_guide(found, bottom, floor.size)
+  if guide == bottom { return beyond_noise(guide, span_us) }
+
+  // Within a window, drift itself decides which packet looks quickest. So pick them again.
+  slope = pooled_slope(guide, found, bottom, quickest_packets(packets, guide.slope))
+
+  // A gentle queue that keeps filling and emptying slopes between its steps too, but gets nowhere.
+  // Taking that slope away would tilt the whole call.
+  if bottom is some(low) and is_gentle_sawtooth(found, floor.size) {
+    tilt_us = (slope - low.slope).abs() * span_us
+    if slope.abs() > 2.0 * low.slope.abs() and tilt_us > max_tilt_us {
+      return beyond_noise(low, span_us)
+    }
+  }
+
+  beyond_noise(Line { ..guide, slope }, span_us)
+}
+
+// The line's slope, if it adds up to more than the line's noise.
+fn beyond_noise(line: Line, span_us: F64) -> F64? {
+  if line.slope.abs() * span_us > line.scatter_us { line.slope } else { none }
+}
+
+// Divides the packets into equal windows, and returns the quickest of each, apart from the slope.
+fn quickest_packets(packets: [Point], slope: F64) -> List<Point> {
+  count = (packets.size / usual_window_packets).clamp(min_windows, max_windows)
   List.filled_by(count, index => {
-    window = points[index * points.size / count..(index + 1) * points.size / count]
-    window.min_by(point => point.delay_us) else panic("no window is empty")
+    window = packets[index * packets.size / count..(index + 1) * packets.size / count]
+    window.min_by(point => point.delay_us - slope * point.time_us) else panic("no window is empty")
   })
 }
 
-fn median(values: [F64]) -> F64 { values.sorted_by(value => value)[values.size / 2] }
-
-// The range of the middle half of the delays, once the slope is taken away.
-fn spread(floor: [Point], slope: F64) -> F64 {
-  delays = floor
-    .map(point => point.delay_us - slope * (point.time_us - floor[0].time_us))
-    .sorted_by(us => us)
-  delays[delays.size * 3 / 4] - delays[delays.size / 4]
+fn find_lines(floor: [Point]) -> List<Line> {
+  stretches = lines.stretches(floor)
+  if is_all_routes(stretches, floor.size) { stretches } else { lines.joined(stretches, floor) }
 }
 
-fn votes_among(points: [Point]) -> List<Vote> {
-  var votes = List<Vote>()
-  for at, later in points {
-    for earlier in points[..at] {
-      span_us = later.time_us - earlier.time_us
-      if span_us > 0.0 {
-        votes.push(Vote { slope: (later.delay_us - earlier.delay_us) / span_us, span_us })
+// Where nearly all of the call is quiet at several levels, those are routes. Two of them may lie on
+// one line by chance, and joining them would take the difference between them for drift.
+fn is_all_routes(stretches: [Line], windows: Int) -> Bool {
+  quiet = stretches.filter(is_quiet)
+  longest = quiet.find_max_by(line => line.indexes.size) else return false
+  parallel = quiet.filter(line => line.is_parallel_to(quiet[longest]))
+  parallel.size > 3 and 10 * windows_on(parallel) >= 9 * windows
+}
+
+fn windows_on(found: [Line]) -> Int { found.sum(line => line.indexes.size) }
+
+// A line under all the points but a few wild ones, which the delay comes back to in every quarter
+// of the call. That shows drift even where a queue empties only for a moment.
+fn bottom_line(floor: [Point], span_us: F64) -> Line? {
+  var points = copy floor
+  for _ in 0..=max_wild_times {
+    (earlier, later) = try slopes.lowest_chord(points)
+    slope = slopes.slope_between(earlier, later)
+    heights = slopes.heights_above(floor, earlier, slope)
+    if is_believable(slope) and is_bottom(heights) {
+      indexes = List.filled_by(floor.size, at => at).filter(at => is_touching(heights[at]))
+      return Line {
+        indexes,
+        center: earlier,
+        slope,
+        slope_error: touch_us / 2.0 / span_us,
+        scatter_us: indexes.map(at => heights[at].abs()).sorted_by(us => us)[indexes.size / 2],
       }
     }
+
+    points.retain(point => point != earlier and point != later)
   }
 
-  votes
+  none
 }
 
-// `is_step[at]` says whether the delay steps after `floor[at]`.
-fn votes_between_steps(floor: [Point], is_step: [Bool]) -> List<Vote> {
-  var votes = List<Vote>(), from = 0
-  for at in 0..floor.size {
-    if at == is_step.size or is_step[at] {
-      votes.append(votes_among(floor[from..at + 1]))
-      from = at + 1
-    }
-  }
+fn is_touching(height_us: F64) -> Bool { height_us.abs() <= touch_us }
 
-  votes
+fn is_bottom(heights: [F64]) -> Bool {
+  heights.count(us => us < -touch_us) <= max_wild_times
+    and heights.split_where(is_touching).all(absence => absence.size <= heights.size / 4)
 }
 
-// Finds the slope that the most votes fit, and returns the median of those votes. The longer a
-// vote's span, the more exact it is, and the more it weighs.
-fn agreed_slope(votes: [Vote], tolerance_us: F64) -> F64? {
-  lows = votes.map(vote => vote.lowest(tolerance_us)).sorted_by(slope => slope)
-  highs = votes.map(vote => vote.highest(tolerance_us)).sorted_by(slope => slope)
-  favorite = try lows.max_by(slope => {
-    lows.partition_point(low => low <= slope) - highs.partition_point(high => high < slope)
+fn is_quiet(line: Line) -> Bool { line.scatter_us <= quiet_scatter_us }
+
+fn is_lowest(line: Line, found: [Line]) -> Bool {
+  found.all(other => line.clearance_above(other) <= quiet_scatter_us)
+}
+
+// Whether enough of the call has this line's slope for it not to be a passing feature of a queue.
+fn is_supported(line: Line, found: [Line], windows: Int) -> Bool {
+  parallel = found.filter(other => other.is_parallel_to(line))
+  if not is_quiet(line) { return 5 * windows_on(parallel) >= 3 * windows }
+
+  if line.is_resumed() and is_lowest(line, found) { return true }
+
+  // A sixth, so that a quiet fifth is enough without the windows at its edges.
+  6 * windows_on(parallel.filter(is_quiet)) >= windows
+}
+
+// Chooses the line whose slope is taken for drift: a quiet one with nothing below it, or else the
+// most exact.
+fn choose_guide(found: [Line], bottom: Line?, windows: Int) -> Line? {
+  var candidates = found.filter(line => {
+    is_believable(line.slope) and is_supported(line, found, windows)
   })
 
-  agreeing = votes.filter(vote => {
-    vote.lowest(tolerance_us) <= favorite <= vote.highest(tolerance_us)
-  })
-
-  var weight_left = agreeing.sum(vote => vote.span_us) / 2.0
-  for vote in agreeing.sorted_by(each => each.slope) {
-    weight_left -= vote.span_us
-    if weight_left <= 0.0 { return vote.slope }
+  // A queue that fills gently makes a line too, but the delay doesn't come back to that one.
+  // Failing that sign, the gentler slope is the likelier one for a clock.
+  lowest = candidates.filter(line => is_quiet(line) and is_lowest(line, found))
+  if not lowest.is_empty() {
+    return lowest.min_by(line => (not line.is_resumed(), line.slope.abs()))
   }
 
-  panic("the favorite fits the vote that it came from")
+  if bottom is some(low) { candidates.push(low) }
+  candidates.min_by(line => line.slope_error)
 }
 
-fn Vote.lowest(self, tolerance_us: F64) -> F64 { @slope - tolerance_us / @span_us }
-fn Vote.highest(self, tolerance_us: F64) -> F64 { @slope + tolerance_us / @span_us }
+// Whether most of the call is on many separate lines, each no steeper than drift could be.
+fn is_gentle_sawtooth(found: [Line], windows: Int) -> Bool {
+  teeth = found.filter(line => is_quiet(line) and is_believable(line.slope))
+  teeth.size > 3 and 2 * windows_on(teeth) > windows
+}
+
+// Averages the slopes of the lines that are parallel to the guide, by how exact each is.
+fn pooled_slope(guide: Line, found: [Line], bottom: Line?, floor: [Point]) -> F64 {
+  var votes = found.filter(line => line.is_parallel_to(guide)).map(line => Vote {
+    slope: slopes.best_slope(line.indexes.map(at => floor[at])) else line.slope,
+    weight: line.slope_error.powi(-2),
+  })
+
+  if bottom is some(low) and low.is_parallel_to(guide) {
+    votes.push(Vote { slope: low.slope, weight: low.slope_error.powi(-2) })
+  }
+
+  votes.sum(vote => vote.slope * vote.weight) / votes.sum(vote => vote.weight)
+}

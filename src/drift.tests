@@ -80,7 +80,8 @@ test "there's no drift where there's nothing to measure it by" {
 }
 
 test "any times give a believable drift" (pattern: List<Record>) {
-  rows = pattern.flat_map(row => List.filled(min_window_packets, row)).sorted_by(row => row.sent_us)
+  rows =
+    pattern.flat_map(row => List.filled(usual_window_packets, row)).sorted_by(row => row.sent_us)
   expect -1_000 <= estimate(rows) <= 1_000
 }
 
@@ -198,4 +199,81 @@ test "a change of route during congestion is replayed in full" {
 
   rows = call(with_noise(before + after, each(0.0, 3.0)), seed, each(-80.0, 0.0, 80.0))
   expect (replayed_change_ms(rows, 60_000) - change_ms).abs() <= 2.0
+}
+
+test "a queue that's never empty for long still shows drift each time that it empties" {
+  seed = each(0..6)
+  var rng = random.new(seed)
+  expect estimate(call(congested(edit rng, 300_000), seed, 50.0)) == 50
+
+  gentle = congested(edit rng, 300_000)
+    .map(part => Conditions { ms: 2 * part.ms, growth_ms: part.growth_ms / 35.0, queue_ms: 3.0 })
+  expect total_error_ms(gentle, seed, -70.0) <= 2.0
+}
+
+test "wild times, loss and the clocks' epochs don't move a congested call's drift" {
+  var rng = random.new(each(0..3))
+  script = mostly_congested(edit rng, 300_000, each(QuietPart.all))
+  var rows = call(script.map(part => Conditions { ..part, loss: 0.1 }), drift_ppm: 50.0)
+  for at in [700, 7_500, 14_000] { rows[at].received_us = -1_000 }
+  for edit row in rows {
+    row.sent_us += 1_799_471_759_000_000
+    row.received_us = row.received_us.map(us => us + 86_400_000_000)
+  }
+
+  expect estimate(rows) == 50
+}
+
+test "where two slopes could be drift, it's the one nearer 0" {
+  filling = quiet(24_000) + [Conditions { ms: 96_000, growth_ms: 0.5 }]
+  draining = [Conditions { ms: 96_000, delay_ms: 88.0, growth_ms: -0.5 }] + quiet(24_000)
+  ppm = each(-50, 0, 50)
+  expect estimate(call(each(filling, draining), drift_ppm: F64(ppm))) == Ppm(ppm)
+}
+
+test "a call that's never quiet, and has no steady bottom, counts as having no drift" {
+  var rng = random.new(each(0..6))
+  script = congested(edit rng, 300_000)
+    .map(part => Conditions { ..part, delay_ms: 40.0 + 200.0 * rng.float() })
+  expect estimate(call(script, drift_ppm: 50.0)) == 0
+}
+
+test "drift is measured through heavy jitter" {
+  script = [Conditions { ms: 600_000, delay_ms: 100.0, jitter_ms: 10.0 }]
+  expect total_error_ms(script, each(0..5), 80.0) < 4.0
+}
+
+test "1,000 ppm is the most that's taken for drift" {
+  sign = each(-1, 1)
+  expect estimate(call(quiet(60_000), drift_ppm: F64(sign * 1_000))) == Ppm(sign * 1_000)
+  expect estimate(call(quiet(60_000), drift_ppm: F64(sign * 1_001))) == 0
+}
+
+test "a quiet fifth is enough, even if the queue never empties in the rest of the call" {
+  set_time_limit(120s)
+  seed = each(0..20)
+  var rng = random.new(seed)
+  queue = congested(edit rng, 240_000)
+    .map(part => Conditions { ..part, delay_ms: 40.0 + 40.0 * rng.float() })
+  script = with_noise(each(quiet(60_000) + queue, queue + quiet(60_000)), 3.0)
+  expect total_error_ms(script, seed, 200.0 * rng.float() - 100.0) <= 2.0
+}
+
+test "many changes of route aren't drift, though some of them line up" {
+  seed = each(0..20)
+  var rng = random.new(seed)
+  script = List.filled_by(8, step => Conditions {
+    ms: 15_000,
+    delay_ms: 40.0 + 15.0 * F64(step % 2) + 8.0 * rng.float(),
+    jitter_ms: 1.0,
+  })
+
+  expect total_error_ms(script, seed, 60.0) <= 4.0
+}
+
+test "a change of route isn't drift, even where the two cancel out" {
+  (before_ms, change_ms) = (each(15_000, 30_000, 60_000), each(-10.0, -5.0, -3.0, 3.0, 5.0, 10.0))
+  script = quiet(before_ms) + [Conditions { ms: 120_000 - before_ms, delay_ms: 40.0 + change_ms }]
+  drift_ppm = -change_ms * 1e6 / F64(120_000 - before_ms)
+  expect total_error_ms(with_noise(script, each(0.0, 3.0)), 1, drift_ppm) <= 0.5
 }

@@ -1,9 +1,12 @@
 // Finds the straight lines in a series of delays, whose points are in order of time.
 
-// Costs are twice a negative log likelihood. A new stretch has to save more than noise would, and
-// a stretch is on an earlier line if fitting them as one costs less than noise might.
+// Costs are twice a negative log likelihood. A new stretch has to save more than noise would.
 const stretch_cost = 25.0
-const max_joining_cost = 18.0
+
+// What it may cost to give two stretches one line, and one scatter. Delays have a long tail, so
+// scatter varies by chance more than a line does.
+const max_line_cost = 16.0
+const max_scatter_cost = 40.0
 
 // A point that's in no stretch costs as much as one in a stretch with this scatter.
 const stray_scatter_us = 100_000.0
@@ -47,6 +50,7 @@ pub fn Line.is_resumed(self) -> Bool {
 }
 
 fn Line.center_error_us(self) -> F64 { @scatter_us / F64(@indexes.size).sqrt() }
+fn Line.squares(self) -> F64 { @scatter_us.powi(2) * F64(@indexes.size - 2) }
 fn Line.cost(self) -> F64 { cost_of(@indexes.size, @scatter_us) }
 fn cost_of(count: Int, scatter_us: F64) -> F64 { 2.0 * F64(count) * scatter_us.ln() }
 
@@ -111,7 +115,12 @@ fn indexes_between(from: Int, to: Int) -> List<Int> { List.filled_by(to - from, 
 // The cheapest way to split the points up to some end, and where its last stretch or stray starts.
 data Split { cost: F64, from: Int }
 
-fn stretches(points: [Point], rounding_us: F64) -> List<Line> {
+// Splits the points into straight stretches, in order, and leaves out those that fit none.
+pub fn stretches(points: [Point]) -> List<Line> {
+  rounding_us = rounding_scatter_us(points)
+  whole = fit(points, indexes_between(0, points.size), rounding_us) else return []
+  if whole.scatter_us <= max_straight_scatter_us { return [whole] }
+
   var splits: List<Split> = [Split { cost: 0.0, from: 0 }]
   for last in 0..points.size {
     var best = Split { cost: splits[last].cost + cost_of(1, stray_scatter_us), from: last }
@@ -136,14 +145,21 @@ fn stretches(points: [Point], rounding_us: F64) -> List<Line> {
   found.reversed()
 }
 
+fn fit_together(first: Line, second: Line, both: Line) -> Bool {
+  count = both.indexes.size
+  shared_cost = cost_of(count, ((first.squares() + second.squares()) / F64(count - 4)).sqrt())
+  both.cost() - shared_cost <= max_line_cost
+    and shared_cost - first.cost() - second.cost() <= max_scatter_cost
+}
+
 // Adds the stretch to the latest line that it lies on. Returns false if there's none.
 fn join(edit found: [Line], stretch: Line, points: [Point], rounding_us: F64) -> Bool {
   for at in reverse 0..found.size {
     var indexes = copy found[at].indexes
     indexes.extend(stretch.indexes)
-    joined = fit(points, indexes, rounding_us) else continue
-    if joined.cost() <= found[at].cost() + stretch.cost() + max_joining_cost {
-      found[at] = joined
+    both = fit(points, indexes, rounding_us) else continue
+    if fit_together(found[at], stretch, both) {
+      found[at] = both
       return true
     }
   }
@@ -151,14 +167,11 @@ fn join(edit found: [Line], stretch: Line, points: [Point], rounding_us: F64) ->
   false
 }
 
-// Each point is on at most one of the lines.
-pub fn find(points: [Point]) -> List<Line> {
+// Joins the stretches that lie on one line.
+pub fn joined(parts: [Line], points: [Point]) -> List<Line> {
   rounding_us = rounding_scatter_us(points)
-  whole = fit(points, indexes_between(0, points.size), rounding_us) else return []
-  if whole.scatter_us <= max_straight_scatter_us { return [whole] }
-
   var found = List<Line>()
-  for stretch in stretches(points, rounding_us) {
+  for stretch in parts {
     if not join(edit found, stretch, points, rounding_us) { found.push(stretch) }
   }
 

@@ -5,6 +5,8 @@ fn series(count: Int, delay_us: fn(Int) -> Int) -> List<Point> {
   List.filled_by(count, at => Point { time_us: F64(at) * 1e6, delay_us: F64(delay_us(at)) })
 }
 
+fn find(points: [Point]) -> List<Line> { joined(stretches(points), points) }
+
 // Each line's first point, its number of points, and its slope in whole ppm.
 fn outline(points: [Point]) -> List<(Int, Int, F64)> {
   find(points).map(line => (line.indexes[0], line.indexes.size, (line.slope * 1e6).round()))
