@@ -1,27 +1,26 @@
 # Notes
 
 ## Open questions
-- **Which emulator?** SPEC.md names none. A profile is JSON, or a script for Linux's netem.
-- **What do the tables look like?** They're taken to be CSV, with one row for each packet that was sent, and an empty received time if it was lost. A packet that's listed twice counts twice.
-- **Is a stall an outage?** Here only lost packets make an outage. Packets that were held up and arrived late count as delay, and a pause in sending counts as nothing.
-- **Does a silence after lost packets belong to the outage?** Nothing was sent then, so nobody knows. It does if it's no longer than the losses before it. Otherwise one loss before a muted minute would be replayed as a minute's outage.
-- **What is the true one-way delay?** Two unsynchronized clocks can't tell. They're trusted to agree at the first packet if that gives a believable delay, and the user can give the real one.
+None.
 
 ## Rules that must always hold
 1. The phases cover my recording exactly, in whole milliseconds, with no gap and no overlap.
 2. I never get more phases than my emulator allows.
 3. Every packet counts toward exactly one phase.
 4. An outage longer than my threshold gets a phase of its own, or the recording is rejected as too complex. Nothing else gets it rejected as too complex.
-5. Clock drift isn't replayed as delay, a real change of delay isn't removed as drift, and no delay is negative.
+5. Clock drift isn't replayed as delay, a queue or a change of route isn't removed as drift, and no delay is negative.
 6. A phase loses as much as the recording did, in bursts if the recording did.
 7. A profile never overwrites a recording, or another recording's profile from the same run.
+8. Quiet stretches with the same true delay get the same delay, within 2 ms, whatever congestion lies between them.
 
 ## Other rules
+- A packet that's listed twice counts twice.
+- Only lost packets make an outage. Packets that were held up and arrived late count as delay, and a pause in sending counts as nothing.
 - Times are rounded to microseconds, and have to be within 285 years of their clock's zero.
 - A millisecond in which any packet got through is no part of an outage.
-- Drift is one rate for the whole recording. It counts as 0 with fewer than 100 delivered packets, when it's lost in the noise, or when it measures over 1,000 ppm, which is taken for a filling queue. A gentler rise that lasts most of the call can't be told from drift.
+- Drift is one rate for the whole recording. It counts as 0 with fewer than 100 delivered packets, or when it's lost in the noise. README.md gives its accuracy, and the rule for a recording that can't settle it, which is where rules 5 and 8 have their limits.
 - A clock that's set during a call shows as a change of delay. A packet that arrives over a second before an earlier one gets a warning, but the profile is still written.
-- The clocks are believed if the quickest packet took 0 to 10 s. Otherwise it's taken to need 0 ms, and the report says so.
+- The clocks are believed to agree at the first packet if the quickest packet took 0 to 10 s. Otherwise it's taken to need 0 ms, and the report says so.
 - A phase is added only for a change that's beyond noise, so a profile may have fewer than allowed. There's no shortest phase.
 - Loss counts as bursts only if its runs are beyond chance, and average at least 1.5 packets.
 - A departure is the worst second within a phase, or the worst half of a phase under 2 s. There's one each for delay, jitter and loss, unless it's at most 0.05.

@@ -6,17 +6,17 @@ Build it with `stet release -o out/phasefit`, and then:
 
     $ out/phasefit examples/train.csv
     examples/train.csv: 2,000 packets in 39.981 s, as 5 phases
-    Clock drift removed: 83.183 ppm
+    Clock drift removed: 76.23 ppm
 
     Phase  From s    To s  Packets  Delay ms  Jitter ms  Loss %  Pattern
         1   0.000  10.140      507      34.0        2.0    0.00  none
-        2  10.140  18.000      393      33.9        1.8    7.38  scattered
-        3  18.000  26.000      400     130.4       20.1   12.25  6 bursts of 8.2 packets
+        2  10.140  18.000      393      34.0        1.8    7.38  scattered
+        3  18.000  26.000      400     130.6       20.1   12.25  6 bursts of 8.2 packets
         4  26.000  27.500       75         -          -  100.00  OUTAGE
-        5  27.500  39.981      625      59.4        4.7    0.00  none
+        5  27.500  39.981      625      59.7        4.7    0.00  none
 
     Departs most in  Phase  From s    To s  Packets  Recorded   Profile
-    delay                3  23.480  24.480       50  123.1 ms  130.4 ms
+    delay                3  23.480  24.480       50  123.3 ms  130.6 ms
     jitter               3  24.860  25.860       50   28.5 ms   20.1 ms
     loss                 3  23.380  24.380       50     46.0%     12.3%
 
@@ -44,6 +44,17 @@ An **outage** is a time in which every packet sent was lost. It lasts from the f
 
 If the two clocks weren't synchronized, pass the quickest packet's true delay as `--base-delay-ms`. If you know the drift, pass `--drift-ppm`.
 
+## Clock drift
+Drift is the slope of the line that the quickest packets lie on while the call is quiet. A queue lifts them above that line and a change of route moves them to a parallel one, so neither counts as drift.
+
+Take a call of two minutes or more, with a packet every 20 ms and random waits that average 3 ms. If it keeps one route and is quiet for a fifth of its length, the drift's error adds up to at most 2 ms, wherever the quiet part lies. Without noise the drift is exact, as far as times in whole microseconds can show it.
+
+**Where a recording can't settle its drift, it gets the gentlest slope that fits, or 0 if none does.** Pass `--drift-ppm` if you know better. These are the limits:
+- A slope of over 1,000 ppm is always a queue. One under that is taken for drift if the call has no quiet part to show otherwise, or if it's opposite to the real drift and leaves a gentler slope. Evenly spaced changes of route that cancel the drift can hide it in the same way.
+- A slope fits if it's quiet for a sixth of the delivered packets, or for two separate stretches with nothing below them, or if the queue empties down to it in every quarter of the call. With jitter of more than about 2 ms, it has to hold for three fifths of the packets.
+- A quiet stretch is only seen if it has 2 to 4% of the delivered packets. Two stretches that lie on one line, within their noise, are taken to be on one route. So a change of route can pass for drift if it's under 2 ms, or if it's hidden in congestion between short or noisy quiet stretches.
+- The error is larger with fewer packets, with times in whole milliseconds, or with jitter that has no firm lower edge. With only 24 s of quiet in two minutes, it has reached 4 to 10 ms.
+
 ## Profiles
 A JSON profile has `duration_ms`, `drift_ppm` and `phases`. Each phase has:
 
@@ -66,6 +77,6 @@ Proved, for every profile that's worked out:
 
 Checked on every run: that no delay is negative, and that the search for boundaries never cuts an outage.
 
-Only tested: reading the table and the options, measuring drift, how well the boundaries fit, the delay, jitter and loss settings, telling bursts from scattered loss, the departures, writing the JSON and the script, and that no recording is overwritten. The script is tested against a stand-in for `tc`, and hasn't been run on a real device. The boundaries are the best possible, by the search's own measure, if packets were sent in at most 1,024 different milliseconds. Beyond that the search refines a grid, and may miss the very best.
+Only tested: reading the table and the options, measuring drift and its 2 ms bound (on made-up calls), how well the boundaries fit, the delay, jitter and loss settings, telling bursts from scattered loss, the departures, writing the JSON and the script, and that no recording is overwritten. The script is tested against a stand-in for `tc`, and hasn't been run on a real device. The boundaries are the best possible, by the search's own measure, if packets were sent in at most 1,024 different milliseconds. Beyond that the search refines a grid, and may miss the very best.
 
 An hour at 1,000 packets a second takes about 3 seconds and 260 MB.
