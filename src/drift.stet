@@ -63,18 +63,17 @@ fn measure(packets: [Point]) -> F64? {
   guide = try choose_guide(found, bottom, floor.size)
   if guide == bottom { return beyond_noise(guide, span_us) }
 
-  // Within a window, drift itself decides which packet looks quickest. So pick them again.
-  slope = pooled_slope(guide, found, bottom, quickest_packets(packets, guide.slope))
-
   // A gentle queue that keeps filling and emptying slopes between its steps too, but gets nowhere.
   // Taking that slope away would tilt the whole call.
   if bottom is some(low) and is_gentle_sawtooth(found, floor.size) {
-    tilt_us = (slope - low.slope).abs() * span_us
-    if slope.abs() > 2.0 * low.slope.abs() and tilt_us > max_tilt_us {
+    tilt_us = (guide.slope - low.slope).abs() * span_us
+    if guide.slope.abs() > 2.0 * low.slope.abs() and tilt_us > max_tilt_us {
       return beyond_noise(low, span_us)
     }
   }
 
+  // Within a window, drift itself decides which packet looks quickest. So pick them again.
+  slope = pooled_slope(guide, found, bottom, quickest_packets(packets, guide.slope))
   beyond_noise(Line { ..guide, slope }, span_us)
 }
 
@@ -175,10 +174,11 @@ fn choose_guide(found: [Line], bottom: Line?, windows: Int) -> Line? {
   candidates.min_by(line => line.slope_error)
 }
 
-// Whether most of the call is on many separate lines, each no steeper than drift could be.
+// Whether the call has many separate lines, each no steeper than drift could be. Jitter hides some
+// of them, so they only have to hold as much of it as would support a slope.
 fn is_gentle_sawtooth(found: [Line], windows: Int) -> Bool {
   teeth = found.filter(line => is_quiet(line) and is_believable(line.slope))
-  teeth.size > 3 and 2 * windows_on(teeth) > windows
+  teeth.size > 3 and 6 * windows_on(teeth) >= windows
 }
 
 // Averages the slopes of the lines that are parallel to the guide, by how exact each is.

@@ -277,3 +277,17 @@ test "a change of route isn't drift, even where the two cancel out" {
   drift_ppm = -change_ms * 1e6 / F64(120_000 - before_ms)
   expect total_error_ms(with_noise(script, each(0.0, 3.0)), 1, drift_ppm) <= 0.5
 }
+
+fn with_jitter(script: [Conditions], jitter_ms: F64) -> List<Conditions> {
+  script.map(part => Conditions { ..part, jitter_ms })
+}
+
+test "a gentle queue that keeps emptying isn't drift, though jitter hides most of its teeth" {
+  set_time_limit(120s)
+  seed = each(0..15)
+  var rng = random.new(seed)
+  gentle = congested(edit rng, 300_000)
+    .map(part => Conditions { ms: 2 * part.ms, growth_ms: part.growth_ms / 35.0 })
+  script = with_jitter(gentle, each(1.0, 3.0))
+  expect total_error_ms(script, seed, 200.0 * rng.float() - 100.0) <= 5.0
+}
