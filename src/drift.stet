@@ -4,6 +4,7 @@
 // quiet stretches the quickest packets lie on a line whose slope is the drift. A queue only lifts
 // them above that line, and a change of route moves them to a parallel one. Congestion may take up
 // most of a call, so no line is chosen just because most packets are on it.
+import ./floors { Floor }
 import ./lines { Line, Point }
 import ./records { Record }
 import ./slopes { Vote }
@@ -16,12 +17,6 @@ pub type Ppm = Thousandths where -1_000_000 < it < 1_000_000
 const max_believable_ppm = 1_000.0
 
 const min_packets = 100
-const usual_window_packets = 25
-const min_windows = 100
-const max_windows = 200
-
-// On a quiet path, the quickest packets stay this close to their line.
-const quiet_scatter_us = 1_000.0
 
 // A queue may be empty for only a packet or two, so these touch the line less closely.
 const touch_us = 3_000.0
@@ -56,24 +51,23 @@ fn delivered(rows: [Record]) -> List<Point> {
 fn is_believable(slope: F64) -> Bool { (slope * 1e9).round().abs() <= max_believable_ppm * 1e3 }
 
 fn measure(packets: [Point]) -> F64? {
-  floor = quickest_packets(packets, 0.0)
-  span_us = floor[floor.size - 1].time_us - floor[0].time_us
+  floor = Floor.new(packets)
+  span_us = floor.points[floor.points.size - 1].time_us - floor.points[0].time_us
   found = find_lines(floor)
-  bottom = bottom_line(floor, span_us)
-  guide = try choose_guide(found, bottom, floor.size)
+  bottom = bottom_line(floor.points, span_us)
+  guide = try choose_guide(found, bottom, floor)
   if guide == bottom { return beyond_noise(guide, span_us) }
 
   // A gentle queue that keeps filling and emptying slopes between its steps too, but gets nowhere.
   // Taking that slope away would tilt the whole call.
-  if bottom is some(low) and is_gentle_sawtooth(found, floor.size) {
+  if bottom is some(low) and is_gentle_sawtooth(found, floor) {
     tilt_us = (guide.slope - low.slope).abs() * span_us
     if guide.slope.abs() > 2.0 * low.slope.abs() and tilt_us > max_tilt_us {
       return beyond_noise(low, span_us)
     }
   }
 
-  // Within a window, drift itself decides which packet looks quickest. So pick them again.
-  slope = pooled_slope(guide, found, bottom, quickest_packets(packets, guide.slope))
+  slope = pooled_slope(guide, found, bottom, floor.points_along(packets, guide.slope))
   beyond_noise(Line { ..guide, slope }, span_us)
 }
 
@@ -82,27 +76,17 @@ fn beyond_noise(line: Line, span_us: F64) -> F64? {
   if line.slope.abs() * span_us > line.scatter_us { line.slope } else { none }
 }
 
-// Divides the packets into equal windows, and returns the quickest of each, apart from the slope.
-fn quickest_packets(packets: [Point], slope: F64) -> List<Point> {
-  count = (packets.size / usual_window_packets).clamp(min_windows, max_windows)
-  List.filled_by(count, index => {
-    window = packets[index * packets.size / count..(index + 1) * packets.size / count]
-    window.min_by(point => point.delay_us - slope * point.time_us) else panic("no window is empty")
-  })
-}
-
-fn find_lines(floor: [Point]) -> List<Line> {
-  stretches = lines.stretches(floor)
-  if is_all_routes(stretches, floor.size) { stretches } else { lines.joined(stretches, floor) }
+fn find_lines(floor: Floor) -> List<Line> {
+  if is_all_routes(floor) { floor.stretches } else { lines.joined(floor.stretches, floor.points) }
 }
 
 // Where nearly all of the call is quiet at several levels, those are routes. Two of them may lie on
 // one line by chance, and joining them would take the difference between them for drift.
-fn is_all_routes(stretches: [Line], windows: Int) -> Bool {
-  quiet = stretches.filter(is_quiet)
+fn is_all_routes(floor: Floor) -> Bool {
+  quiet = floor.stretches.filter(line => is_quiet(line, floor))
   longest = quiet.find_max_by(line => line.indexes.size) else return false
   parallel = quiet.filter(line => line.is_parallel_to(quiet[longest]))
-  parallel.size > 3 and 10 * windows_on(parallel) >= 9 * windows
+  parallel.size > 3 and 10 * windows_on(parallel) >= 9 * floor.points.size
 }
 
 fn windows_on(found: [Line]) -> Int { found.sum(line => line.indexes.size) }
@@ -139,33 +123,33 @@ fn is_bottom(heights: [F64]) -> Bool {
     and heights.split_where(is_touching).all(absence => absence.size <= heights.size / 4)
 }
 
-fn is_quiet(line: Line) -> Bool { line.scatter_us <= quiet_scatter_us }
+fn is_quiet(line: Line, floor: Floor) -> Bool { line.scatter_us <= floor.quiet_scatter_us() }
 
-fn is_lowest(line: Line, found: [Line]) -> Bool {
-  found.all(other => line.clearance_above(other) <= quiet_scatter_us)
+fn is_lowest(line: Line, found: [Line], floor: Floor) -> Bool {
+  found.all(other => line.clearance_above(other) <= floor.quiet_scatter_us())
 }
 
 // Whether enough of the call has this line's slope for it not to be a passing feature of a queue.
-fn is_supported(line: Line, found: [Line], windows: Int) -> Bool {
+fn is_supported(line: Line, found: [Line], floor: Floor) -> Bool {
   parallel = found.filter(other => other.is_parallel_to(line))
-  if not is_quiet(line) { return 5 * windows_on(parallel) >= 3 * windows }
+  if not is_quiet(line, floor) { return 5 * windows_on(parallel) >= 3 * floor.points.size }
 
-  if line.is_resumed() and is_lowest(line, found) { return true }
+  if line.is_resumed() and is_lowest(line, found, floor) { return true }
 
   // A sixth, so that a quiet fifth is enough without the windows at its edges.
-  6 * windows_on(parallel.filter(is_quiet)) >= windows
+  6 * windows_on(parallel.filter(other => is_quiet(other, floor))) >= floor.points.size
 }
 
 // Chooses the line whose slope is taken for drift: a quiet one with nothing below it, or else the
 // most exact.
-fn choose_guide(found: [Line], bottom: Line?, windows: Int) -> Line? {
+fn choose_guide(found: [Line], bottom: Line?, floor: Floor) -> Line? {
   var candidates = found.filter(line => {
-    is_believable(line.slope) and is_supported(line, found, windows)
+    is_believable(line.slope) and is_supported(line, found, floor)
   })
 
   // A queue that fills gently makes a line too, but the delay doesn't come back to that one.
   // Failing that sign, the gentler slope is the likelier one for a clock.
-  lowest = candidates.filter(line => is_quiet(line) and is_lowest(line, found))
+  lowest = candidates.filter(line => is_quiet(line, floor) and is_lowest(line, found, floor))
   if not lowest.is_empty() {
     return lowest.min_by(line => (not line.is_resumed(), line.slope.abs()))
   }
@@ -176,9 +160,9 @@ fn choose_guide(found: [Line], bottom: Line?, windows: Int) -> Line? {
 
 // Whether the call has many separate lines, each no steeper than drift could be. Jitter hides some
 // of them, so they only have to hold as much of it as would support a slope.
-fn is_gentle_sawtooth(found: [Line], windows: Int) -> Bool {
-  teeth = found.filter(line => is_quiet(line) and is_believable(line.slope))
-  teeth.size > 3 and 6 * windows_on(teeth) >= windows
+fn is_gentle_sawtooth(found: [Line], floor: Floor) -> Bool {
+  teeth = found.filter(line => is_quiet(line, floor) and is_believable(line.slope))
+  teeth.size > 3 and 6 * windows_on(teeth) >= floor.points.size
 }
 
 // Averages the slopes of the lines that are parallel to the guide, by how exact each is.

@@ -80,8 +80,7 @@ test "there's no drift where there's nothing to measure it by" {
 }
 
 test "any times give a believable drift" (pattern: List<Record>) {
-  rows =
-    pattern.flat_map(row => List.filled(usual_window_packets, row)).sorted_by(row => row.sent_us)
+  rows = pattern.flat_map(row => List.filled(25, row)).sorted_by(row => row.sent_us)
   expect -1_000 <= estimate(rows) <= 1_000
 }
 
@@ -290,4 +289,75 @@ test "a gentle queue that keeps emptying isn't drift, though jitter hides most o
     .map(part => Conditions { ms: 2 * part.ms, growth_ms: part.growth_ms / 35.0 })
   script = with_jitter(gentle, each(1.0, 3.0))
   expect total_error_ms(script, seed, 200.0 * rng.float() - 100.0) <= 5.0
+}
+
+// Five minutes, shared equally between routes with these delays.
+fn routes(delays_ms: [Int]) -> List<Conditions> {
+  delays_ms.map(delay_ms => Conditions { ms: 300_000 / delays_ms.size, delay_ms: F64(delay_ms) })
+}
+
+// The drift's errors in 40 calls, from the least to the worst.
+fn errors_ms(error_ms: fn(Int) -> F64) -> List<F64> {
+  List.filled_by(40, seed => error_ms(seed)).sorted_by(ms => ms)
+}
+
+test "three routes aren't drift, with up to 10 ms of jitter" {
+  set_time_limit(120s)
+  (jitter_ms, bound_ms) = each((2.0, 2.0), (3.0, 2.0), (5.0, 2.0), (10.0, 5.0))
+  script = with_jitter(routes([50, 60, 70]), jitter_ms)
+  expect errors_ms(seed => total_error_ms(script, seed, 0.0))[39] <= bound_ms
+}
+
+test "nor are other changes of route, up or down, with jitter and drift" {
+  set_time_limit(120s)
+  (shape, seed) = (each(0..6), each(0..3))
+  shapes: List<List<Int>> = [
+    [50, 55],
+    [70, 60, 50],
+    [50, 55, 60],
+    [50, 70, 90],
+    [50, 60, 50],
+    [50, 60, 70, 80],
+  ]
+
+  script = with_jitter(routes(shapes[shape]), each(3.0, 5.0))
+  expect total_error_ms(script, 3 * shape + seed, each(-40.0, 40.0)) <= 2.0
+}
+
+test "with 2 ms of jitter, quiet stretches still get the same delay" {
+  set_time_limit(120s)
+  (kind, seed) = (each(Congestion.all), each(0..6))
+  var rng = random.stream(seed, Int(kind))
+  script = quiet(20_000) + congestion(edit rng, each(80_000, 260_000), kind) + quiet(20_000)
+  rows = call(with_jitter(script, 2.0), seed, 200.0 * rng.float() - 100.0)
+  expect replayed_change_ms(rows, 20_000).abs() <= 2.0
+}
+
+// One quiet stretch has to give the slope by itself, so the error grows with the jitter.
+test "a congested call's quiet fifth is found through jitter" {
+  set_time_limit(120s)
+  jitter_ms = each(2.0, 3.0)
+  errors = errors_ms(seed => {
+    var rng = random.new(seed)
+    script = mostly_congested(edit rng, 300_000, QuietPart.all[seed % 5])
+    total_error_ms(with_jitter(script, jitter_ms), seed, 200.0 * rng.float() - 100.0)
+  })
+
+  expect errors[20] <= jitter_ms / 2.0 and errors[39] <= 2.0 * jitter_ms
+}
+
+// Waits that grow lift even the quickest packets of a jittery call, as drift would.
+test "little of a wait that grows through the call is taken for drift" {
+  set_time_limit(120s)
+  (jitter_ms, bound_ms) = each((0.0, 0.5), (1.0, 2.0), (3.0, 7.0))
+  script =
+    List.filled_by(300, second => Conditions { ms: 1_000, jitter_ms, queue_ms: F64(second) / 30.0 })
+
+  expect total_error_ms(script, each(0..10), 50.0) <= bound_ms
+}
+
+// Here the averages of the quickest packets happen to be steadier than the quickest themselves.
+test "congestion isn't taken for jitter" {
+  var rng = random.new(1_019)
+  expect estimate(call(mostly_congested(edit rng, 600_000, :scattered), drift_ppm: 50.0)) == 50
 }
