@@ -52,7 +52,7 @@ fn is_believable(slope: F64) -> Bool { (slope * 1e9).round().abs() <= max_believ
 
 fn measure(packets: [Point]) -> F64? {
   floor = Floor.new(packets)
-  span_us = floor.points[floor.points.size - 1].time_us - floor.points[0].time_us
+  span_us = floor.span_us()
   found = find_lines(floor)
   bottom = bottom_line(floor.points, span_us)
   guide = try choose_guide(found, bottom, floor)
@@ -61,8 +61,7 @@ fn measure(packets: [Point]) -> F64? {
   // A gentle queue that keeps filling and emptying slopes between its steps too, but gets nowhere.
   // Taking that slope away would tilt the whole call.
   if bottom is some(low) and is_gentle_sawtooth(found, floor) {
-    tilt_us = (guide.slope - low.slope).abs() * span_us
-    if guide.slope.abs() > 2.0 * low.slope.abs() and tilt_us > max_tilt_us {
+    if guide.slope.abs() > 2.0 * low.slope.abs() and is_tilted(guide, low, floor) {
       return beyond_noise(low, span_us)
     }
   }
@@ -154,8 +153,23 @@ fn choose_guide(found: [Line], bottom: Line?, floor: Floor) -> Line? {
     return lowest.min_by(line => (not line.is_resumed(), line.slope.abs()))
   }
 
-  if bottom is some(low) { candidates.push(low) }
+  if bottom is some(low) and not is_staircase(low, candidates, floor) { candidates.push(low) }
   candidates.min_by(line => line.slope_error)
+}
+
+// Whether the bottom line only touches the corners of noisy routes, whose own slope is gentler. A
+// line with more scatter than a touch runs through congestion.
+fn is_staircase(bottom: Line, supported: [Line], floor: Floor) -> Bool {
+  supported.any(line => {
+    not is_quiet(line, floor)
+      and line.scatter_us <= touch_us
+      and line.slope.abs() < bottom.slope.abs()
+      and is_tilted(line, bottom, floor)
+  })
+}
+
+fn is_tilted(line: Line, bottom: Line, floor: Floor) -> Bool {
+  (line.slope - bottom.slope).abs() * floor.span_us() > max_tilt_us
 }
 
 // Whether the call has many separate lines, each no steeper than drift could be. Jitter hides some

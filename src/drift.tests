@@ -361,3 +361,21 @@ test "congestion isn't taken for jitter" {
   var rng = random.new(1_019)
   expect estimate(call(mostly_congested(edit rng, 600_000, :scattered), drift_ppm: 50.0)) == 50
 }
+
+test "routes aren't drift even where packets are too few and too noisy for any to be quiet" {
+  script = with_noise(routes(each([50, 60, 70], [70, 60, 50])), 20.0)
+  errors = errors_ms(seed => 0.3 * F64(estimate(call(script, seed, interval_ms: 250))).abs())
+  expect errors[20] <= 2.0 and errors.count(ms => ms > 5.0) <= 8
+}
+
+// A window is then a little longer than each quiet moment, so the floor has few straight stretches.
+test "nor is the congestion of a ten-minute call taken for routes" {
+  set_time_limit(120s)
+  errors = errors_ms(seed => {
+    var rng = random.new(seed)
+    script = with_noise(mostly_congested(edit rng, 600_000, :scattered), 3.0)
+    total_error_ms(script, seed, 200.0 * rng.float() - 100.0)
+  })
+
+  expect errors[39] <= 2.0
+}

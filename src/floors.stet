@@ -60,6 +60,8 @@ fn picked(packets: [Point], pick: Pick) -> Floor {
   Floor { points, stretches: lines.stretches(points), pick }
 }
 
+pub fn Floor.span_us(self) -> F64 { @points[@points.size - 1].time_us - @points[0].time_us }
+
 // The scatter of its steadiest sixth, since the rest may be congested.
 fn Floor.noise_us(self) -> F64 {
   var windows_left = @points.size / 6
