@@ -58,15 +58,61 @@ pub spec fn is_in_order(rows: [Record]) -> Bool {
   }
 }
 
-// Returns a record for each row, in the order in which the packets were sent.
-pub fn parse(text: Str, layout: Layout) -> List<Record> {
-  claim if succeeds { result.size > 0 and is_in_order(result) }
+// The cells of each row of the text, header first, by the csv library's definition of the format.
+spec fn cells_in(text: Str) -> List<List<List<u8>>> {
+  csv.table_of(csv.without_bom(text, true), csv.guess_separator(text))
+}
 
-  if text.is_blank() { fail BadTable.no_packets }
-  var rows = csv.named_reader(text, csv.guess_separator(text)), records = List<Record>()
+// The row's cell in the first column of this name, without the spaces around it.
+spec fn cell_under(name: Str, header: [List<u8>], row: [List<u8>]) -> List<u8>? {
+  at = try header.find_where(each => each.trim() == name)
+  (try row.get(at)).trim()
+}
+
+spec fn is_time(cell: [u8], unit: Unit, time_us: Int) -> Bool {
+  cell.size <= Size.max_items()
+    and cell.to_float() is some(number)
+    and (number * unit.micros).round().to_int(-max_micros, max_micros) == time_us
+}
+
+// The record has the row's times, and is lost just if the row says so.
+spec fn is_record_of(record: Record, header: [List<u8>], row: [List<u8>], layout: Layout) -> Bool {
+  sent = cell_under(layout.sent_column, header, row) else return false
+  received = cell_under(layout.received_column, header, row) else return false
+  is_marked_lost = received == "" or received == layout.lost_mark
+  is_time(sent, layout.unit, record.sent_us)
+    and if record.received_us is some(received_us) {
+      not is_marked_lost and is_time(received, layout.unit, received_us)
+    } else {
+      is_marked_lost
+    }
+}
+
+// There's a record for each row below the header, in the table's order, and no other.
+pub spec fn are_rows_of(records: [Record], text: Str, layout: Layout) -> Bool {
+  cells = cells_in(text)
+  records.size + 1 == cells.size
+    and every at, record in records { is_record_of(record, cells[0], cells[at + 1], layout) }
+}
+
+fn read_rows(text: Str, layout: Layout) -> List<Record> {
+  claim if succeeds { are_rows_of(result, text, layout) }
+
+  separator = csv.guess_separator(text)
+  var rows = csv.named_reader(text, separator), records = List<Record>()
+  proof csv.table_splits_at_first_record(rows.names, csv.without_bom(text, true), separator)
+  spec cells = cells_in(text)
   sent_at = find_column(rows.names, layout.sent_column)
   received_at = find_column(rows.names, layout.received_column)
+  prove cells.size > 0
+  prove cells[0].find_where(each => each.trim() == layout.sent_column) == sent_at
+  prove cells[0].find_where(each => each.trim() == layout.received_column) == received_at
   while rows.next() {
+    invariant rows.separator_byte() == separator and not rows.is_exact()
+    invariant records.size < cells.size
+    invariant csv.table_of(rows.remaining(), separator) == cells[records.size + 1..]
+    invariant every at, record in records { is_record_of(record, cells[0], cells[at + 1], layout) }
+
     sent_us = parse_time(rows.row[sent_at].trim(), layout.unit, rows.line, layout.sent_column)
     received = rows.row[received_at].trim()
     if received.is_empty() or received == layout.lost_mark {
@@ -77,7 +123,25 @@ pub fn parse(text: Str, layout: Layout) -> List<Record> {
     }
   }
 
+  records
+}
+
+// Returns a record for each row, in the order in which the packets were sent.
+pub fn parse(text: Str, layout: Layout) -> List<Record> {
+  claim if succeeds { result.size > 0 and is_in_order(result) }
+
+  // Each row becomes exactly one packet.
+  claim if succeeds {
+    any listed: List<Record> {
+      are_rows_of(listed, text, layout) and is_permutation(result, listed)
+    }
+  }
+
+  if text.is_blank() { fail BadTable.no_packets }
+  var records = read_rows(text, layout)
+  spec listed = records
   if records.is_empty() { fail BadTable.no_packets }
   records.sort_by_int(record => record.sent_us)
+  prove are_rows_of(listed, text, layout) and is_permutation(records, listed)
   records
 }

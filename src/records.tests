@@ -49,3 +49,34 @@ test "an incomplete table is refused" {
   expect parse_rows("0,1\n20") fails csv.ParseError { line: 3, kind: :wrong_cell_count }
   expect parse("sent_ms,size\n0,1\n", Layout {}) fails BadTable.missing_column("received_ms")
 }
+
+// Few times, so that rows often tie or repeat.
+type FewTimes = Int where -2 <= it <= 2
+type Style = plain | quoted | padded | after_blank_line
+
+data Row { sent_ms: FewTimes, received_ms: FewTimes?, is_marked: Bool, style: Style }
+
+fn Row.line(self, separator: Str) -> Text {
+  received = @received_ms.map(ms => "{ms}") else if @is_marked { "NA" } else { "" }
+  match @style {
+    :plain => ["{@sent_ms}", "", received].join(separator)
+    :quoted => ["\"{@sent_ms}\"", "\"a\n1{separator}2\"", "\"{received}\""].join(separator)
+    :padded => [" {@sent_ms} ", "#", " {received} "].join(separator)
+    :after_blank_line => ["\n{@sent_ms}", "", received].join(separator)
+  }
+}
+
+// The proof is about tables that are accepted, so this shows that they are.
+test "every row is a packet, even one that repeats another" (first: Row, rest: List<Row>) {
+  (separator, ending) = (each(",", ";", "\t"), each("\n", "\r\n"))
+  rows = rest + [first]
+  var text = ["sent_ms", "note", "received_ms"].join(separator)
+  for row in rows { text.add("{ending}{row.line(separator)}") }
+
+  expected = rows.sorted_by(row => row.sent_ms).map(row => Record {
+    sent_us: row.sent_ms * 1000,
+    received_us: row.received_ms.map(ms => ms * 1000),
+  })
+
+  expect parse(text, Layout { lost_mark: "NA" }) == expected
+}
