@@ -5,14 +5,18 @@ import ./recording { Packet }
 // What each further setting has to save in surprise. Chance does that about once in 400 times.
 const evidence_needed = 4.0
 
-// With enough packets, even the slightest clumping is beyond chance. That doesn't make it bursts.
-const min_mean_burst = 1.5
-
 // One way to explain some packets' fates.
 pub data Tally { delivered: Size, scattered: Size = 0, bursts: Size = 0, lost_in_bursts: Size = 0 }
 
 pub fn Tally.lost(self) -> Int { @scattered + @lost_in_bursts }
 pub fn Tally.outside_bursts(self) -> Int { @delivered + @scattered }
+
+// With enough packets, even the slightest clumping is beyond chance. But runs aren't bursts unless
+// they average 1.5 packets, and a loss is likelier in one than outside it.
+pub fn Tally.has_true_bursts(self) -> Bool {
+  2 * @lost_in_bursts >= 3 * @bursts
+    and @bursts * @lost_in_bursts < (@lost_in_bursts - @bursts) * @outside_bursts()
+}
 
 // The negative log-likelihood of so many hits, in so many tries at the likeliest rate.
 fn surprise(hits: Int, tries: Int) -> F64 {
@@ -26,12 +30,7 @@ pub fn Tally.cost(self) -> F64 {
   scattered_cost = surprise(@scattered, @outside_bursts())
   if @bursts == 0 { return scattered_cost }
 
-  if F64(@lost_in_bursts) < min_mean_burst * F64(@bursts) { return F64.infinity() }
-
-  // They aren't bursts unless a loss is likelier in one than outside it.
-  if F64(@bursts) / F64(@outside_bursts()) + F64(@bursts) / F64(@lost_in_bursts) >= 1.0 {
-    return F64.infinity()
-  }
+  if not @has_true_bursts() { return F64.infinity() }
 
   burst_cost =
     surprise(@bursts, @outside_bursts()) + surprise(@bursts, @lost_in_bursts) + evidence_needed
@@ -41,10 +40,12 @@ pub fn Tally.cost(self) -> F64 {
 // The lengths of the runs of lost packets.
 fn run_lengths(packets: [Packet]) -> List<Size> {
   claim result.sum() == packets.count(packet => packet.is_lost())
+  claim result.size <= packets.size - result.sum() + 1
 
   var runs = List<Size>(), length = 0
   for at, packet in packets {
     invariant length >= 0 and runs.sum() + length == packets[..at].count(each => each.is_lost())
+    invariant runs.size + runs.sum() + length <= at
 
     if packet.is_lost() {
       length += 1
@@ -62,6 +63,8 @@ fn run_lengths(packets: [Packet]) -> List<Size> {
 pub fn fit(packets: [Packet]) -> Tally {
   claim result.lost() == packets.count(packet => packet.is_lost())
   claim result.delivered + result.lost() == packets.size
+  claim if result.bursts == 0 { result.lost_in_bursts == 0 } else { result.has_true_bursts() }
+  claim if result.delivered == 0 { result.bursts == 0 }
 
   runs = run_lengths(packets).sorted()
   lost = runs.sum()

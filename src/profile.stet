@@ -74,11 +74,24 @@ spec fn counts_its_own(phase: Phase, packets: [Packet]) -> Bool {
   phase.packets == own.size and phase.lost_packets == own.count(packet => packet.is_lost())
 }
 
+// The emulator is told to drop every packet, as the recording did.
+spec fn loses_everything(phase: Phase) -> Bool {
+  0 < phase.packets == phase.lost_packets
+    and phase.loss_percent == 100
+    and phase.scattered_percent == 100
+    and phase.bursts is none
+}
+
 fn measure(call: Recording, span: Span) -> Phase {
   proved require 0 <= span.start_ms < span.end_ms
+  proved require if span.is_outage {
+    outages.is_all_lost(call.packets, span.start_ms, span.end_ms)
+  }
+
   claim result.start_ms == span.start_ms and result.duration_ms == span.end_ms - span.start_ms
   claim (result.loss_kind == :outage) == span.is_outage
   claim counts_its_own(result, call.packets)
+  claim if span.is_outage { loses_everything(result) }
   claim result.packets == call.count_before(span.end_ms) - call.count_before(span.start_ms)
 
   packets = call.sent_during(span.start_ms, span.end_ms)
@@ -110,6 +123,12 @@ pub fn Profile.new(call: Recording, limits: Limits) -> Profile {
 
   claim if succeeds {
     every phase in result.phases { counts_its_own(phase, call.packets) }
+  }
+
+  claim if succeeds {
+    every phase in result.phases {
+      if phase.loss_kind == :outage { loses_everything(phase) }
+    }
   }
 
   // No packet is left out or counted twice.

@@ -6,8 +6,20 @@ pub type Millis = Thousandths where 0 <= it <= 9_000_000_000_000
 
 pub type Percent = Decimal(6)
 
+// 100%, in a Percent's last digit.
+pub const whole_units = 100_000_000
+
+// The setting is this share, to its last digit.
+pub spec fn is_percent(setting: Percent, part: Int, whole: Int) -> Bool {
+  0 <= part <= whole
+    and whole > 0
+    and 0 <= setting.units <= whole_units
+    and -whole <= 2 * (setting.units * whole - whole_units * part) <= whole
+}
+
 pub fn percent(part: Int, whole: Int) -> Percent {
   require 0 <= part <= whole and whole > 0
+  claim is_percent(result, part, whole)
 
   Percent.from_ratio(100 * part, whole, :half_even) else panic("it's at most 100")
 }
