@@ -4,7 +4,7 @@ import ./loss
 import ./outages { Span }
 import ./recording { Packet, Recording }
 import ./timeline { Limits }
-import ./units { Percent, Thousandths, percent }
+import ./units { Percent, Thousandths, is_percent, percent, whole_units }
 
 // :total is a phase that lost every packet, but is too short to be an outage.
 pub type LossKind = clean | scattered | bursts | mixed | total | outage
@@ -82,6 +82,57 @@ spec fn loses_everything(phase: Phase) -> Bool {
     and phase.bursts is none
 }
 
+// The chances are those of a recording that lost this many of the phase's packets in its bursts.
+spec fn has_chances_of(phase: Phase, bursts: Bursts, in_bursts: Int) -> Bool {
+  outside = phase.packets - in_bursts
+  2 * in_bursts >= 3 * bursts.count > 0
+    and is_percent(bursts.start_percent, bursts.count, outside)
+    and is_percent(bursts.end_percent, bursts.count, in_bursts)
+    and is_percent(phase.scattered_percent, phase.lost_packets - in_bursts, outside)
+}
+
+// An emulator is in a burst for start / (start + end) of the packets, and loses those, and the
+// scattered share of the rest. That comes to the recording's share, but for the rounding of the
+// chances, which moves it by at most 1.5 / (start + end), counted in their last digits.
+spec fn replays_its_loss(phase: Phase, bursts: Bursts) -> Bool {
+  (start, end) = (bursts.start_percent.units, bursts.end_percent.units)
+  replayed = phase.packets * (start * whole_units + end * phase.scattered_percent.units)
+  recorded = phase.lost_packets * whole_units * (start + end)
+  -3 * whole_units * phase.packets <= 2 * (replayed - recorded) <= 3 * whole_units * phase.packets
+}
+
+spec fn loses_as_recorded(phase: Phase) -> Bool {
+  is_percent(phase.loss_percent, phase.lost_packets, phase.packets)
+    and if phase.bursts is some(bursts) {
+      replays_its_loss(phase, bursts)
+        and any in_bursts in 0..=phase.lost_packets { has_chances_of(phase, bursts, in_bursts) }
+    } else {
+      phase.scattered_percent == phase.loss_percent
+    }
+}
+
+proof fn chances_replay_the_loss(phase: Phase, bursts: Bursts, in_bursts: Int) {
+  require has_chances_of(phase, bursts, in_bursts)
+  claim replays_its_loss(phase, bursts)
+
+  (start, end) = (bursts.start_percent.units, bursts.end_percent.units)
+  scattered = phase.scattered_percent.units
+  outside = phase.packets - in_bursts
+
+  // What rounding leaves of two differences that would otherwise be 0.
+  imbalance = start * outside - end * in_bursts
+  excess = scattered * outside - whole_units * (phase.lost_packets - in_bursts)
+  prove phase.packets * (start * whole_units + end * scattered)
+      - phase.lost_packets * whole_units * (start + end)
+    == (whole_units - scattered) * imbalance + (start + end) * excess
+  prove -phase.packets <= 2 * imbalance <= phase.packets
+  prove -phase.packets <= 2 * excess <= phase.packets
+  prove -whole_units * phase.packets
+    <= 2 * (whole_units - scattered) * imbalance
+    <= whole_units * phase.packets
+  prove -whole_units * phase.packets <= (start + end) * excess <= whole_units * phase.packets
+}
+
 fn measure(call: Recording, span: Span) -> Phase {
   proved require 0 <= span.start_ms < span.end_ms
   proved require if span.is_outage {
@@ -91,13 +142,14 @@ fn measure(call: Recording, span: Span) -> Phase {
   claim result.start_ms == span.start_ms and result.duration_ms == span.end_ms - span.start_ms
   claim (result.loss_kind == :outage) == span.is_outage
   claim counts_its_own(result, call.packets)
+  claim loses_as_recorded(result)
   claim if span.is_outage { loses_everything(result) }
   claim result.packets == call.count_before(span.end_ms) - call.count_before(span.start_ms)
 
   packets = call.sent_during(span.start_ms, span.end_ms)
   tally = loss.fit(packets)
   (delay_ms, jitter_ms) = delay_and_jitter(packets)
-  Phase {
+  phase = Phase {
     start_ms: span.start_ms,
     duration_ms: span.end_ms - span.start_ms,
     packets: packets.size,
@@ -109,6 +161,13 @@ fn measure(call: Recording, span: Span) -> Phase {
     scattered_percent: percent(tally.scattered, tally.outside_bursts()),
     bursts: bursts_of(tally),
   }
+
+  prove if phase.bursts is some(bursts) { has_chances_of(phase, bursts, tally.lost_in_bursts) }
+  proof if phase.bursts is some(bursts) {
+    chances_replay_the_loss(phase, bursts, tally.lost_in_bursts)
+  }
+
+  phase
 }
 
 pub fn Profile.new(call: Recording, limits: Limits) -> Profile {
@@ -122,7 +181,9 @@ pub fn Profile.new(call: Recording, limits: Limits) -> Profile {
   }
 
   claim if succeeds {
-    every phase in result.phases { counts_its_own(phase, call.packets) }
+    every phase in result.phases {
+      counts_its_own(phase, call.packets) and loses_as_recorded(phase)
+    }
   }
 
   claim if succeeds {

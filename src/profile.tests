@@ -81,3 +81,68 @@ test "nor do extreme times and settings cause a panic" (
   call = Recording.new((rest + [first]).sorted_by(row => row.sent_us), ppm, base)
   _ = Profile.new(call, limits) catch _ { return }
 }
+
+// A stretch of a call: some delivered packets, and then some lost ones, so many times over.
+data Pattern { delivered: Run, lost: Run, repeats: Run, delay_ms: u8 }
+type Run = Int where 1 <= it <= 12
+type Patterns = List<Pattern> where 1 <= it.size <= 8
+
+fn patterned(patterns: Patterns) -> Recording {
+  stepped(patterns.flat_map(pattern => {
+    marks = (".".repeat(4 * pattern.delivered) + "x".repeat(pattern.lost)).repeat(pattern.repeats)
+    marks.bytes.map(mark => Step { gap_ms: 1, delay_ms: pattern.delay_ms, is_lost: mark == 'x' })
+  }))
+}
+
+test "each phase has the delay of its own packets, and its bursts are their longest runs of loss" (
+  patterns: Patterns,
+  max_phases: FewPhases,
+) {
+  call = patterned(patterns)
+  for phase in Profile.new(call, Limits { max_phases, outage_ms: 60_000 }).phases {
+    own = call.packets.filter(packet => phase.start_ms <= packet.sent_ms < phase.end_ms())
+    delays = own.filter_map(packet => packet.delay_us.map(us => F64(us) / 1000.0))
+    mean = delays.sum() / F64(max(delays.size, 1))
+    variance = delays.sum(delay => delay * delay) / F64(max(delays.size, 1)) - mean * mean
+    expect (F64(phase.delay_ms) - mean).abs() < 0.001
+    expect (F64(phase.jitter_ms) - max(variance, 0.0).sqrt()).abs() < 0.001
+
+    bursts = phase.bursts else continue
+    runs = own.split_where(packet => packet.delay_us is not none).map(run => run.size).sorted()
+    mean_packets = F64(runs.last_items(bursts.count).sum()) / F64(bursts.count)
+    expect (F64(bursts.mean_packets) - mean_packets).abs() < 0.001
+    expect (100.0 / F64(bursts.end_percent) - mean_packets).abs() < 0.001
+  }
+}
+
+test "in a call of many phases, each keeps its own kind and amount of loss" {
+  parts = [
+    (Conditions { ms: 120_000 }, LossKind.clean),
+    (Conditions { ms: 120_000, delay_ms: 80.0, loss: 0.1 }, LossKind.scattered),
+    (
+      Conditions { ms: 120_000, delay_ms: 120.0, burst_start: 0.011, burst_end: 0.1 },
+      LossKind.bursts,
+    ),
+    (Conditions { ms: 3_000, loss: 1.0 }, LossKind.outage),
+    (
+      Conditions { ms: 120_000, delay_ms: 160.0, loss: 0.05, burst_start: 0.003, burst_end: 0.1 },
+      LossKind.mixed,
+    ),
+  ]
+
+  // Each part comes first in one of the calls.
+  first = each(0..5)
+  story = parts[first..] + parts[..first]
+  call = recorded(story.map(part => part.0), first)
+  phases = Profile.new(call, Limits { max_phases: 5, outage_ms: 2_500 }).phases
+  expect phases.map(phase => phase.loss_kind) == story.map(part => part.1)
+
+  var start_ms = 0
+  for at, (conditions, _) in story {
+    own = call.sent_during(start_ms, start_ms + conditions.ms)
+    runs = own.split_where(packet => packet.delay_us is not none).map(run => run.size)
+    expect (F64(phases[at].loss_percent) - 100.0 * F64(runs.sum()) / F64(own.size)).abs() < 0.1
+    if phases[at].bursts is some(bursts) { expect bursts.count >= runs.count(run => run >= 8) }
+    start_ms += conditions.ms
+  }
+}
