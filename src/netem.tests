@@ -25,3 +25,10 @@ test "jitter is a standard deviation" {
   call = recorded([Conditions { ms: 20, delay_ms: 37.5 }, Conditions { ms: 20, delay_ms: 42.5 }])
   expect lines(call).contains(" delay 40ms 2.5ms distribution normal ")
 }
+
+// The proof says which digits are left off. This reads the numbers as tc and sleep would.
+test "a number in a script reads back as itself" (time: Thousandths, chance: Percent) {
+  expect ms_word(time).strip_suffix("ms").map(word => Thousandths.read(word) == time) == true
+  expect chance_word(chance).strip_suffix("%").map(word => Percent.read(word) == chance) == true
+  expect Thousandths.read(seconds(time.units)) == time
+}

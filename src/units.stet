@@ -29,8 +29,26 @@ pub fn rounded(ms: F64) -> Thousandths {
     else panic("it's worked out from a table's times, which are limited")
 }
 
-pub fn brief<D: Decimal>(number: D) -> Text { number.text().without_trailing_zeros() }
-pub fn seconds(ms: Int) -> Text { Thousandths.units(ms).text() }
+// The text is this many units of the last decimal place. It may leave off zeros after the point.
+pub spec fn spells(text: [u8], units: Int, places: Int) -> Bool {
+  full = fixed_point_text(units, places)
+  full.starts_with(text)
+    and text.size >= full.size - places - 1
+    and (every at in text.size..full.size { full[at] is '0' | '.' })
+    and every byte in text { byte is '0'..='9' | '.' | '-' }
+}
+
+pub fn brief<D: Decimal>(number: D) -> Text {
+  claim spells(result, number.units, D.places)
+
+  number.text().without_trailing_zeros()
+}
+
+pub fn seconds(ms: Int) -> Text {
+  claim spells(result, ms, 3)
+
+  Thousandths.units(ms).text()
+}
 
 expect brief(rounded(12.5)) == "12.5"
   and brief(percent(3, 3)) == "100"
