@@ -130,6 +130,32 @@ fn save(folder: Path, name: Str, contents: Str, edit kept: List<Path>) -> Path {
 }
 
 fn condense(file: cli.File, options: Options, edit kept: List<Path>) {
+  // What's saved is the profile of this file's rows, within the limits that the user gave.
+  claim before records.parse(text, _) {
+    any io.read_text(path) returned whole { path == file.path() and text == whole }
+  }
+
+  claim before Recording.new(given, _, _) {
+    any records.parse(_, _) returned parsed { given == parsed }
+  }
+
+  claim before Profile.new(given, limits) {
+    limits.max_phases == options.max_phases
+      and limits.outage_ms == options.outage_ms
+      and any Recording.new(_, _, _) returned made { given == made }
+  }
+
+  claim before io.save(_, contents, _) {
+    any Profile.new(_, _) returned made {
+      match options.format {
+        :json => contents == made.json_text()
+        :netem => netem.plays_each_phase(contents, made.phases)
+      }
+    }
+  }
+
+  claim if succeeds { io.save returned _ }
+
   rows = read_records(file, options.layout())
   drift_ppm = options.drift_ppm else drift.estimate(rows)
   call = Recording.new(rows, drift_ppm, options.base_delay_ms)
