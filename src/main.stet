@@ -96,6 +96,12 @@ fn stem(path: Str) -> Str {
 
 // Asks the file system, since links and letter case give one file many names.
 fn find_same_file(target: Path, paths: [Path]) -> Int? {
+  claim if succeeds and result is none {
+    every path in paths {
+      io.is_same_file(target, path) returned false or io.is_same_file(target, path) failed _
+    }
+  }
+
   for at, path in paths {
     // A recording that can't be reached can't be overwritten either.
     is_same = io.is_same_file(target, path) catch io.Error {
@@ -113,6 +119,10 @@ fn find_same_file(target: Path, paths: [Path]) -> Int? {
 
 // `kept` has the recordings and the profiles that were saved so far, which mustn't be overwritten.
 fn save(folder: Path, name: Str, contents: Str, edit kept: List<Path>) -> Path {
+  claim before io.save(path, _, _) { last find_same_file(path, old kept) returned none }
+  claim every io.save(path, _, _) returned _ { kept.has(path) }
+  claim (old kept).is_prefix_of(kept)
+
   target: Path = "{folder}/{name}"
   {
     io.make_folders(folder)
@@ -176,6 +186,13 @@ fn condense(file: cli.File, options: Options, edit kept: List<Path>) {
 }
 
 fn main() -> u8 {
+  // No other code changes a file, and every recording is among those that `save` has to keep.
+  claim never uses files except [files.read, io.make_folders, io.save]
+  claim never uses io.save except [save]
+  claim before condense(_, options, kept) {
+    every file in options.recordings { kept.has(file.path()) }
+  }
+
   options = cli.read<Options>("phasefit") catch e { return cli.report(e) }
   var exit_code: u8 = 0, kept = options.recordings.map(file => file.path())
   for file in options.recordings {
