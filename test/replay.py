@@ -1,0 +1,104 @@
+#!/usr/bin/env python3
+# Plays the netem scripts of made-up calls against stand-ins for tc and sleep, and checks what those
+# were asked against each call's own table and its JSON profile.
+import json, os, random, re, statistics, subprocess
+from decimal import Decimal
+
+# The sleep takes a moment, so that a phase that doesn't wait for it shows in the log's order.
+FAKES = {
+    "tc": 'echo "tc $*" >> log',
+    "sleep": 'PATH=$REAL_PATH sleep 0.02; echo "sleep $*" >> log',
+}
+
+SETTINGS = re.compile(
+    r"tc qdisc replace dev lab0 root netem limit 1000000"
+    r" delay ([\d.]+)ms(?: ([\d.]+)ms distribution normal)?"
+    r" loss (?:random|gemodel ([\d.]+)% ([\d.]+)% 100%) ([\d.]+)%"
+)
+
+# (chance of scattered loss, chance that a burst starts)
+LOSSES = [(0, 0), (0.08, 0), (0, 0.02), (0.05, 0.005), (1, 0)]
+
+
+def draw_call(rng):
+    """Returns each packet's (sent ms, delay in ms or None)."""
+    packets, now = [], 0
+    for scattered, burst_start in rng.sample(LOSSES, len(LOSSES)):
+        delay, jitter, in_burst = rng.randrange(50, 400), rng.choice([0, 0.4, 5]), False
+        for _ in range(rng.randrange(1000, 2000)):
+            in_burst = rng.random() < (0.9 if in_burst else burst_start)
+            is_lost = in_burst or rng.random() < scattered
+            packets.append((now, None if is_lost else round(rng.gauss(delay, jitter), 3)))
+            now += rng.choice([0, 7, 20])
+    return packets
+
+
+def play(script):
+    """Returns each phase's (ms, tc command)."""
+    open("log", "w").close()
+    path = os.environ["PATH"]
+    env = {"PATH": f"{os.getcwd()}/fakes:{path}", "REAL_PATH": path}
+    subprocess.run(["sh", script, "lab0"], env=env, check=True)
+    with open("log") as log:
+        *calls, last = log.read().splitlines()
+    assert last == "tc qdisc del dev lab0 root", last
+
+    phases = []
+    for at in range(0, len(calls), 2):
+        sleep, tc = sorted(calls[at : at + 2])  # They run side by side.
+        assert re.fullmatch(r"sleep \d+\.\d{3}", sleep), calls
+        phases.append((int(Decimal(sleep.split()[1]) * 1000), tc))
+    return phases
+
+
+def check_phase(tc, own, phase):
+    settings = SETTINGS.fullmatch(tc)
+    assert settings, tc
+    delay, jitter, start, end, scattered = (float(number or 0) for number in settings.groups())
+    bursts = phase.get("bursts", {"start_percent": 0, "end_percent": 0})
+    assert (delay, jitter) == (phase["delay_ms"], phase["jitter_ms"]), tc
+    assert (start, end) == (bursts["start_percent"], bursts["end_percent"]), tc
+    assert scattered == phase["scattered_percent"], tc
+
+    delays = [delay for _, delay in own if delay is not None]
+    in_burst = start / (start + end) if start else 0
+    replayed_percent = 100 * in_burst + (1 - in_burst) * scattered
+    assert abs(replayed_percent - 100 * (1 - len(delays) / len(own))) < 0.0001, tc
+    assert abs(delay - statistics.fmean(delays or [0])) < 0.001, tc
+    assert abs(jitter - statistics.pstdev(delays or [0])) < 0.001, tc
+    assert phase["loss_kind"] != "outage" or tc.endswith(" loss random 100%"), tc
+
+
+os.mkdir("fakes")
+for name, body in FAKES.items():
+    with open(f"fakes/{name}", "w") as fake:
+        fake.write(f"#!/bin/sh\n{body}\n")
+    os.chmod(f"fakes/{name}", 0o755)
+
+kinds = set()
+for seed in range(12):
+    rng = random.Random(seed)
+    packets = draw_call(rng)
+    with open("call.csv", "w") as table:
+        table.write("sent_ms,received_ms\n")
+        for sent, delay in rng.sample(packets, len(packets)):
+            table.write(f"{sent},\n" if delay is None else f"{sent},{sent + delay:.3f}\n")
+
+    max_phases = 3 + seed % 6
+    for kind in ["json", "netem"]:
+        options = f"call.csv --format {kind} -n {max_phases} --outage-ms 3000 --drift-ppm 0"
+        subprocess.run([os.environ["PROGRAM"], *options.split()], check=True, capture_output=True)
+    with open("profiles/call.json") as file:
+        phases = json.load(file)["phases"]
+
+    played = play("profiles/call.sh")
+    assert len(played) == len(phases) <= max_phases
+    now = 0
+    for (ms, tc), phase in zip(played, phases):
+        assert (now, ms) == (phase["start_ms"], phase["duration_ms"]), phase
+        check_phase(tc, [packet for packet in packets if now <= packet[0] < now + ms], phase)
+        kinds.add(phase["loss_kind"])
+        now += ms
+    assert now == packets[-1][0] + 1
+
+assert kinds >= {"clean", "scattered", "bursts", "mixed", "outage"}, kinds
