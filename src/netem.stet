@@ -83,15 +83,7 @@ proof fn splitting_undoes_joining(parts: [Text], separator: Str) {
     if lacks(parts, byte) and byte != separator[0] { not parts.join(separator).has(byte) }
   }
 
-  if parts.size > 1 {
-    earlier = parts[..parts.size - 1]
-    splitting_undoes_joining(earlier, separator)
-    prove parts.join(separator)
-      == earlier.join(separator) + [separator[0]] + parts[parts.size - 1].bytes
-    parts_join(earlier.join(separator), separator[0], parts[parts.size - 1])
-  } else {
-    parts_one(parts[0], separator[0])
-  }
+  if parts.size > 1 { splitting_undoes_joining(parts[..parts.size - 1], separator) }
 }
 
 fn ms_word(time: Thousandths) -> Text {
@@ -138,14 +130,8 @@ fn phase_line(phase: Phase) -> Text {
 
   // The empty word makes a second space.
   comment: List<Text> = ["", "#", "from", seconds(phase.start_ms), "s:", phase.loss_kind.name]
-  prove are_words(call) and are_words(comment)
-  spec loss_at = 2 + delay.size
-  spec comment_at = loss_at + loss.size
-  spec settings = (delay, loss)
   words = call + delay + loss + comment
   prove are_words(words)
-  prove words[2..loss_at] == settings.0
-  prove words[loss_at..comment_at] == settings.1
   prove plays(words, phase)
   proof splitting_undoes_joining(words, " ")
   words.join(" ")

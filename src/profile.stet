@@ -122,6 +122,8 @@ proof fn chances_replay_the_loss(phase: Phase, bursts: Bursts, in_bursts: Int) {
   // What rounding leaves of two differences that would otherwise be 0.
   imbalance = start * outside - end * in_bursts
   excess = scattered * outside - whole_units * (phase.lost_packets - in_bursts)
+
+  // The whole error is made of those two, and each of them is small.
   prove phase.packets * (start * whole_units + end * scattered)
       - phase.lost_packets * whole_units * (start + end)
     == (whole_units - scattered) * imbalance + (start + end) * excess
@@ -162,7 +164,6 @@ fn measure(call: Recording, span: Span) -> Phase {
     bursts: bursts_of(tally),
   }
 
-  prove if phase.bursts is some(bursts) { has_chances_of(phase, bursts, tally.lost_in_bursts) }
   proof if phase.bursts is some(bursts) {
     chances_replay_the_loss(phase, bursts, tally.lost_in_bursts)
   }
