@@ -186,11 +186,19 @@ fn condense(file: cli.File, options: Options, edit kept: List<Path>) {
 }
 
 fn main() -> u8 {
-  // No other code changes a file, and every recording is among those that `save` has to keep.
+  // No other code changes a file.
   claim never uses files except [files.read, io.make_folders, io.save]
   claim never uses io.save except [save]
-  claim before condense(_, options, kept) {
-    every file in options.recordings { kept.has(file.path()) }
+
+  // `save` is told to keep every recording, and every profile that this run has saved.
+  claim before save(_, _, _, kept) {
+    any cli.read<Options>(_, _, _, _, _) returned given {
+      every file in given.recordings { kept.has(file.path()) }
+    }
+  }
+
+  claim before save(_, _, _, kept) {
+    every io.save(path, _, _) returned _ { kept.has(path) }
   }
 
   options = cli.read<Options>("phasefit") catch e { return cli.report(e) }
