@@ -1,7 +1,7 @@
 # Notes
 
 ## Open questions
-None.
+- Rules 5 and 8 still fail on some jittery calls, at the rates that README.md gives under "Clock drift". Should the report warn when a recording can't settle its drift? Today it doesn't.
 
 ## Rules that must always hold
 1. The phases cover my recording exactly, in whole milliseconds, with no gap and no overlap.
