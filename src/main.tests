@@ -352,3 +352,19 @@ test "a queue that fills all call long is replayed" with scenarios {
     }
   })
 }
+
+test "a burst before a pause in sending isn't replayed for the whole pause" with scenarios {
+  with_tool(() => {
+    var text = "sent_ms,received_ms\n"
+    for ms in 0..9_600 by 20 { text.add("{ms},{ms + 40}\n") }
+    for ms in 9_600..10_000 by 20 { text.add("{ms},\n") }
+    for ms in 70_000..80_000 by 20 { text.add("{ms},{ms + 60}\n") }
+    write_file("held.csv", text)
+    expect run_command("held.csv").stdout.contains("""
+      Phase  From s    To s  Packets  Delay ms  Jitter ms  Loss %  Pattern
+          1   0.000   9.600      480      40.0        0.0    0.00  none
+          2   9.600   9.981       20         -          -  100.00  every packet
+          3   9.981  79.981      500      60.0        0.0    0.00  none
+      """)
+  })
+}
