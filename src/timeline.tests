@@ -1,4 +1,5 @@
 import ./calls { Conditions, drawn, recorded }
+import ./records { Record }
 
 fn divided(call: Recording, max_phases: PhaseCount, outage_ms: Size = 30) -> List<Span> {
   divide(call, Limits { max_phases, outage_ms })
@@ -34,4 +35,32 @@ test "the phases that outages leave over go to whichever stretch needs them most
   expect divided(call, 3).map(span => span.start_ms) == [0, 10_000, 11_000]
   expect divided(call, 4).map(span => span.start_ms) == [0, 10_000, 11_000, 16_000]
   expect divided(call, 9).map(span => span.start_ms) == [0, 5_000, 10_000, 11_000, 16_000]
+}
+
+// Some packets in a row, a millisecond apart, and then a time in which none is sent.
+data Spurt { packets: SpurtSize, delay_ms: u8?, pause_ms: u8 }
+type SpurtSize = Int where 1 <= it <= 60
+type Spurts = List<Spurt> where 1 <= it.size <= 8
+
+fn in_spurts(spurts: Spurts) -> Recording {
+  var rows = List<Record>(), sent_us = 0
+  for spurt in spurts {
+    for _ in 0..spurt.packets {
+      rows.push(Record { sent_us, received_us: spurt.delay_ms.map(ms => sent_us + Int(ms) * 1000) })
+      sent_us += 1000
+    }
+
+    sent_us += Int(spurt.pause_ms) * 1000
+  }
+
+  Recording.new(rows, 0, none)
+}
+
+test "only an outage drops everything for longer than the threshold" (spurts: Spurts) {
+  (call, outage_ms) = (in_spurts(spurts), each(0, 20, 100))
+  for span in divided(call, each(9, 20), outage_ms) {
+    own = call.sent_during(span.start_ms, span.end_ms)
+    is_blackout = own.all(packet => packet.is_lost()) and span.end_ms - span.start_ms > outage_ms
+    expect not own.is_empty() and is_blackout == span.is_outage
+  }
 }
