@@ -15,7 +15,8 @@
 
 ## Other rules
 - A packet that's listed twice counts twice.
-- Only lost packets make an outage. Packets that were held up and arrived late count as delay, and a pause in sending counts as nothing.
+- Only lost packets make an outage. Packets that were held up and arrived late count as delay.
+- A pause in sending belongs to the phase before it, unless that phase lost everything and would then be longer than the threshold. But a pause between two lost packets is part of an outage.
 - Times are rounded to microseconds, and have to be within 285 years of their clock's zero.
 - A millisecond in which any packet got through is no part of an outage.
 - Drift is one rate for the whole recording. It counts as 0 with fewer than 100 delivered packets, or when it's lost in the noise. README.md gives its accuracy, and the rule for a recording that can't settle it, which is where rules 5 and 8 have their limits.

@@ -132,7 +132,8 @@ fn cheapest_cuts(costs: Costs, fixed: [Int], candidates: [Int], max_cuts: CutCou
   chosen.reversed()
 }
 
-// Returns the milliseconds at which further phases should start, given those at which one has to.
+// Returns the milliseconds at which further phases should start, in order, given those at which one
+// has to.
 pub fn choose(series: Series, fixed_starts_ms: [Int], max_cuts: CutCount) -> List<Int> {
   claim result.size <= max_cuts
 

@@ -91,8 +91,22 @@ proof fn none_has_fewer(
   }
 }
 
-// Cuts the span around this millisecond in two.
-fn cut(edit spans: List<Span>, at_ms: Int) {
+// Where a phase ends, given the next packet that isn't its own. If it lost everything, it can only
+// be longer than the threshold because the sender paused, and the pause mustn't become a blackout.
+fn end_of_phase(call: Recording, threshold_ms: Size, start_ms: Int, next_ms: Int) -> Int {
+  require start_ms < next_ms
+  claim start_ms < result <= next_ms
+
+  packets = call.sent_during(start_ms, next_ms)
+  if next_ms - start_ms > threshold_ms and packets.all(packet => packet.is_lost()) {
+    packets[packets.size - 1].sent_ms + 1
+  } else {
+    next_ms
+  }
+}
+
+// Cuts a span in two, so that the second part's packets start at this millisecond.
+fn cut(edit spans: List<Span>, call: Recording, threshold_ms: Size, at_ms: Int) {
   claim spans.size == old spans.size + 1
   claim every duration_ms: Int {
     if covers(old spans, duration_ms) { covers(spans, duration_ms) }
@@ -112,8 +126,9 @@ fn cut(edit spans: List<Span>, at_ms: Int) {
     panic("a cut only pays inside a span that delivered packets")
   }
 
-  spans[at].end_ms = at_ms
-  spans.insert(at + 1, Span { ..whole, start_ms: at_ms })
+  end_ms = end_of_phase(call, threshold_ms, whole.start_ms, at_ms)
+  spans[at].end_ms = end_ms
+  spans.insert(at + 1, Span { ..whole, start_ms: end_ms })
 }
 
 pub fn divide(call: Recording, limits: Limits) -> List<Span> {
@@ -151,7 +166,7 @@ pub fn divide(call: Recording, limits: Limits) -> List<Span> {
     invariant covers(spans, call.duration_ms())
     invariant isolates_outages(spans, call.packets, limits.outage_ms)
 
-    cut(edit spans, cut_ms)
+    cut(edit spans, call, limits.outage_ms, cut_ms)
   }
 
   spans
