@@ -15,6 +15,20 @@ test "a profile that has a phase for everything doesn't depart" {
   expect departures_of(script, 3) == []
 }
 
+test "nor does it if the receiver's clock is set forward, even by decades" {
+  delay_ms = each(3_600_000.123, 1_799_471_759_000.125)
+  call = recorded([
+    Conditions { ms: 60_000 },
+    Conditions { ms: 140_000, delay_ms },
+    Conditions { ms: 100_000, delay_ms: delay_ms + 30.0 },
+  ])
+
+  fitted = Profile.new(call, Limits { max_phases: 8, outage_ms: 500 })
+  expect fitted.phases.map(phase => phase.start_ms) == [0, 60_000, 200_000]
+  expect fitted.phases.all(phase => phase.jitter_ms == 0)
+  expect find(call, fitted) == []
+}
+
 test "a spike that got no phase is pointed out" {
   script = [
     Conditions { ms: 4_300 },
