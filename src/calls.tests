@@ -73,7 +73,9 @@ pub type Gap = Int where 0 <= it <= 4
 pub data Step { gap_ms: Gap, delay_ms: u8, is_lost: Bool }
 pub type Steps = List<Step> where it.size > 0
 
-pub fn stepped(steps: Steps) -> Recording {
+pub fn stepped(steps: Steps) -> Recording { Recording.new(rows_of(steps), 0, none) }
+
+pub fn rows_of(steps: Steps) -> List<Record> {
   var rows = List<Record>(), sent_us = 0
   for step in steps {
     sent_us += step.gap_ms * 1000
@@ -81,5 +83,5 @@ pub fn stepped(steps: Steps) -> Recording {
     rows.push(Record { sent_us, received_us: if step.is_lost { none } else { received_us } })
   }
 
-  Recording.new(rows, 0, none)
+  rows
 }

@@ -1,4 +1,4 @@
-import ./calls { Conditions, Gap, Step, Steps, drawn, recorded, stepped }
+import ./calls { Conditions, Gap, Step, Steps, drawn, recorded, rows_of, stepped }
 import ./drift { Ppm }
 import ./records { Record }
 
@@ -15,6 +15,19 @@ test "delay and jitter are the mean and standard deviation of the delivered pack
 
   phase = only_phase(stepped(steps))
   expect phase.delay_ms == 40 and phase.jitter_ms == 10 and phase.loss_percent == 33.333333
+}
+
+test "a higher base delay adds to a phase's delay, and leaves its jitter alone" (
+  steps: Steps,
+  base_ms: units.Millis,
+) {
+  rows = rows_of(steps.flat_map(step => List.filled(100, step)))
+  low = only_phase(Recording.new(rows, 0, 0))
+  high = only_phase(Recording.new(rows, 0, base_ms))
+  if low.lost_packets == low.packets { return }
+
+  expect (high.delay_ms - base_ms - low.delay_ms).abs() <= 0.003
+  expect high.jitter_ms == low.jitter_ms
 }
 
 test "each kind of loss is named" {

@@ -1,4 +1,6 @@
-import ./calls { Steps, stepped }
+import ./calls { Steps, rows_of, stepped }
+import ./records { Micros, Record }
+import ./units { Millis }
 
 test "a summary agrees with the packets that it covers" (steps: Steps, start: u8, length: u8) {
   call = stepped(steps)
@@ -19,4 +21,22 @@ test "a summary agrees with the packets that it covers" (steps: Steps, start: u8
   variance = delays.sum(delay => (delay - mean).powi(2)) / F64(delays.size)
   expect (summary.mean_delay() - mean).abs() < 1e-6
   expect (summary.delay_variance() - variance).abs() < 1e-6
+}
+
+test "a summary doesn't depend on the delays before it, nor its jitter on the delays' level" (
+  steps: Steps,
+  wild_us: Micros,
+  level_ms: Millis,
+) {
+  rows = rows_of(steps)
+  plain = Series.new(Recording.new(rows, 0, 0))
+  expected = plain.summary(0, plain.tick_count())
+  if expected.delivered() == 0 { return }
+
+  // It's slower than any of the others, whose quickest gets the level.
+  wild = Record { sent_us: -1_000, received_us: max(wild_us.abs(), 256_000) }
+  series = Series.new(Recording.new([wild] + rows, 0, level_ms))
+  summary = series.summary(1, series.tick_count())
+  expect (summary.mean_delay() - F64(level_ms) - expected.mean_delay()).abs() < 0.01
+  expect (summary.delay_variance().sqrt() - expected.delay_variance().sqrt()).abs() < 0.01
 }
