@@ -97,4 +97,4 @@ Checked on every run: that no delay is negative, and that the search for boundar
 
 Only tested: that a valid table is accepted, reading the options, measuring and removing drift (on made-up calls), how well the boundaries fit, working out the delay and jitter, telling bursts from scattered loss, the departures, the report, and writing the JSON. The boundaries are the best possible, by the search's own measure, if packets were sent in at most 1,024 different milliseconds. Beyond that the search refines a grid, and may miss the very best.
 
-An hour at 1,000 packets a second takes about 3 seconds and 260 MB.
+An hour at 1,000 packets a second takes about 4 seconds and 290 MB.

@@ -55,11 +55,14 @@ fn bursts_of(tally: loss.Tally) -> Bursts? {
 }
 
 fn delay_and_jitter(packets: [Packet]) -> (Thousandths, Thousandths) {
-  delays = packets.filter_map(packet => packet.delay_us.map(us => F64(us) / 1000.0))
-  if delays.is_empty() { return (0, 0) }
-  mean = delays.sum() / F64(delays.size)
-  variance = delays.sum(delay => (delay - mean).powi(2)) / F64(delays.size)
-  (units.rounded(mean), units.rounded(variance.sqrt()))
+  delays_us = packets.filter_map(packet => packet.delay_us)
+  first_us = delays_us.first() else return (0, 0)
+
+  // These count from the first delay, so that floats keep their precision however long it is.
+  count = F64(delays_us.size)
+  mean_us = delays_us.sum(us => F64(us - first_us)) / count
+  variance = delays_us.sum(us => (F64(us - first_us) - mean_us).powi(2)) / count
+  (units.rounded((F64(first_us) + mean_us) / 1000.0), units.rounded(variance.sqrt() / 1000.0))
 }
 
 spec fn span_of(phase: Phase) -> Span {

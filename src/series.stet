@@ -4,32 +4,51 @@
 // only start at one, since the packets of one millisecond can't be told apart by time.
 import ./recording { Recording }
 
-pub data Summary {
+// The delays are added up in whole steps. In floats, one huge delay would swamp all that follow.
+data Totals {
   packets: Size = 0,
   lost: Size = 0,
   loss_runs: Size = 0,
-  delay_sum: F64 = 0.0,  // in milliseconds
-  delay_squares: F64 = 0.0,
+  delay_sum: Int = 0,
+  delay_squares: i128 = 0,
+}
+
+pub type Summary {
+  pub readonly packets: Size,
+  pub readonly lost: Size,
+  pub readonly loss_runs: Size,
+  delay_sum: Int,
+  delay_squares: i128,
+  step_ms: F64,
 }
 
 pub fn Summary.delivered(self) -> Int { @packets - @lost }
 pub fn Summary.loss_percent(self) -> F64 { 100.0 * F64(@lost) / F64(@packets) }
 
-// The mean and the variance need a delivered packet.
-pub fn Summary.mean_delay(self) -> F64 { @delay_sum / F64(@delivered()) }
+// The mean and the variance are in milliseconds, and need a delivered packet.
+pub fn Summary.mean_delay(self) -> F64 { F64(@delay_sum) * @step_ms / F64(@delivered()) }
 
 pub fn Summary.delay_variance(self) -> F64 {
-  // Rounding can take a variance of 0 just below it.
-  max(@delay_squares / F64(@delivered()) - @mean_delay() * @mean_delay(), 0.0)
+  spread = @delay_squares * @delivered() - i128(@delay_sum) * @delay_sum
+  F64(spread) * (@step_ms / F64(@delivered())).powi(2)
 }
 
-data Tick { ms: Int, before: Summary, continues_loss_run: Bool }
+data Tick { ms: Int, before: Totals, continues_loss_run: Bool }
 
 // The last entry is the recording's end.
-pub type Series { ticks: List<Tick> }
+pub type Series { ticks: List<Tick>, step_ms: F64 }
+
+// The finest step in which the sum of the delays is sure to fit an Int. In an hour of video, it's 1
+// unless some packet seems to take weeks.
+fn finest_step_us(call: Recording) -> Int {
+  var slowest_us = 0
+  for packet in call.packets { slowest_us = max(slowest_us, packet.delay_us else 0) }
+  1 + Int(i128(slowest_us) * call.packets.size / Int.max_value())
+}
 
 pub fn Series.new(call: Recording) -> Series {
-  var ticks = List<Tick>(), total = Summary {}
+  step_us = finest_step_us(call)
+  var ticks = List<Tick>(), total = Totals {}
   for at, packet in call.packets {
     continues_loss_run = packet.is_lost() and at > 0 and call.packets[at - 1].is_lost()
     if at == 0 or packet.sent_ms > call.packets[at - 1].sent_ms {
@@ -38,9 +57,9 @@ pub fn Series.new(call: Recording) -> Series {
 
     total.packets += 1
     if packet.delay_us is some(delay_us) {
-      delay = F64(delay_us) / 1000.0
-      total.delay_sum += delay
-      total.delay_squares += delay * delay
+      steps = delay_us / step_us
+      total.delay_sum += steps
+      total.delay_squares += i128(steps) * steps
     } else {
       total.lost += 1
       if not continues_loss_run { total.loss_runs += 1 }
@@ -48,7 +67,7 @@ pub fn Series.new(call: Recording) -> Series {
   }
 
   ticks.push(Tick { ms: call.duration_ms(), before: total, continues_loss_run: false })
-  Series { ticks }
+  Series { ticks, step_ms: F64(step_us) / 1000.0 }
 }
 
 pub fn Series.tick_count(self) -> Int { @ticks.size - 1 }
@@ -69,5 +88,6 @@ pub fn Series.summary(self, from: Int, to: Int) -> Summary {
     loss_runs: end.before.loss_runs - start.before.loss_runs + Int(start.continues_loss_run),
     delay_sum: end.before.delay_sum - start.before.delay_sum,
     delay_squares: end.before.delay_squares - start.before.delay_squares,
+    step_ms: @step_ms,
   }
 }
