@@ -23,3 +23,9 @@ diff expected calls
 rm calls
 if sh profiles/call.sh missing0; then exit 1; fi
 [ "$(wc -l < calls)" -eq 1 ]
+
+# If it's stopped while tc sets up the first phase, it still removes what tc has added.
+printf '#!/bin/sh\necho "$*" >> calls\n[ "$2" = del ] || kill -TERM $PPID\n' > fakes/tc
+rm calls
+if sh profiles/call.sh lab0; then exit 1; fi
+[ "$(tail -n 1 calls)" = "qdisc del dev lab0 root" ]
