@@ -26,4 +26,4 @@
 - Loss counts as bursts only if its runs are beyond chance, and average at least 1.5 packets.
 - A departure is the worst second within a phase, or the worst half of a phase under 2 s. There's one each for delay, jitter and loss, unless it's at most 0.05.
 - A profile is named after its recording, without the folder or the extension, and replaces one from an earlier run. A recording that's rejected leaves any earlier profile as it was.
-- The netem script plays the call once, and then removes its queueing discipline. netem draws each packet's delay separately, so jitter can reorder packets that the recording didn't.
+- The netem script plays the call once, and then removes its queueing discipline. It does that too if it gets HUP, INT, QUIT, PIPE or TERM, or if `tc` or `sleep` fails, and then it exits with an error. netem draws each packet's delay separately, so jitter can reorder packets that the recording didn't.

@@ -6,8 +6,8 @@ import itertools, os, resource, shutil, signal, subprocess
 PHASES = 3
 SIGNALS = ["HUP", "INT", "QUIT", "PIPE", "TERM"]
 
-# The file `device` stands for netem. Each phase adds a line to `played`. In the phase numbered
-# $PHASE, the step named $STEP runs $MISHAP.
+# The file `device` stands for netem. Each phase adds a line to `timed`, and then to `played`. In
+# the phase numbered $PHASE, the step named $STEP runs $MISHAP.
 FAKES = {
     "tc": """
         if [ "$2" = del ]; then
@@ -16,6 +16,7 @@ FAKES = {
         fi
         is_due() { [ "$STEP $PHASE" = "$1 $2" ]; }
         phase=$(($(wc -l < played) + 1))
+        until [ "$(wc -l < timed)" -ge $phase ]; do PATH=$REAL_PATH sleep 0.01; done
         ! is_due before_change $phase || eval "$MISHAP"
         touch device
         echo >> played
@@ -24,6 +25,7 @@ FAKES = {
     # The phases last 1, 2 and 3 seconds, so the argument is the phase's number.
     "sleep": """
         PATH=$REAL_PATH
+        echo >> timed
         [ "${1%.000}" = "$PHASE" ] || exit 0
         if [ "$STEP" = sleeping ]; then
           until [ "$(wc -l < played)" -ge "$PHASE" ]; do sleep 0.01; done
@@ -44,7 +46,8 @@ def as_from_a_terminal():
 def play(shell, step, phase, mishap):
     """Returns the script's exit code, and how many phases it started."""
     case = f"{shell}: `{mishap}` at {step} in phase {phase}"
-    open("played", "w").close()
+    for name in ["timed", "played"]:
+        open(name, "w").close()
     path = os.environ["PATH"]
     env = {"PATH": f"{os.getcwd()}/fakes:{path}", "REAL_PATH": path}
     env |= {"STEP": step, "PHASE": str(phase), "MISHAP": mishap}
