@@ -15,3 +15,12 @@ code=0
 "$PROGRAM" lab/original.csv -o lab 2> error || code=$?
 [ "$code" = 3 ]
 cmp call.csv lab/original.csv
+
+# A link that leads only to itself doesn't cost another recording its profile.
+ln -s loop.csv loop.csv
+mkdir looped
+echo earlier > looped/call.json
+code=0
+"$PROGRAM" call.csv loop.csv -o looped > report 2> error || code=$?
+[ "$code" = 2 ]
+cmp profiles/call.json looped/call.json
