@@ -16,11 +16,25 @@ code=0
 [ "$code" = 3 ]
 cmp call.csv lab/original.csv
 
-# A link that leads only to itself doesn't cost another recording its profile.
+# No kind of bad recording costs another its profile, whichever is named first, and whether or not
+# an earlier run left one.
 ln -s loop.csv loop.csv
-mkdir looped
-echo earlier > looped/call.json
-code=0
-"$PROGRAM" call.csv loop.csv -o looped > report 2> error || code=$?
-[ "$code" = 2 ]
-cmp profiles/call.json looped/call.json
+ln -s nowhere.csv dangling.csv
+: > empty.csv
+printf '\377' > binary.csv
+long_name=$(printf '%0300d' 0)
+long_path=$(printf '%02100d' 0 | sed 's|0|a/|g')call.csv
+for bad in gone.csv lab call.csv/inner.csv dangling.csv empty.csv binary.csv "$long_name" \
+  "$long_path" loop.csv loop.csv/inner.csv; do
+  for recordings in "call.csv $bad" "$bad call.csv"; do
+    for earlier in other.json call.json; do
+      rm -rf beside
+      mkdir beside
+      echo earlier > "beside/$earlier"
+      code=0
+      "$PROGRAM" $recordings -o beside > report 2> error || code=$?
+      [ "$code" = 2 ] || { echo "exit $code for $recordings"; exit 1; }
+      cmp profiles/call.json beside/call.json
+    done
+  done
+done
