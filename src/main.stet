@@ -105,7 +105,7 @@ fn find_same_file(target: Path, paths: [Path]) -> Int? {
   for at, path in paths {
     // A recording that can't be reached can't be overwritten either.
     is_same = io.is_same_file(target, path) catch io.Error {
-      reason: :not_folder | :denied | :link,
+      reason: :not_folder | :denied | :link | :invalid,
       ..,
     } {
       false
