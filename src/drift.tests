@@ -379,3 +379,16 @@ test "nor is the congestion of a ten-minute call taken for routes" {
 
   expect errors[39] <= 2.0
 }
+
+// With these seeds, noise keeps the two quiet stretches from quite lying on one line.
+test "a queue that slowly fills and drains between quiet stretches isn't removed as drift" {
+  script = quiet(20_000)
+    + [
+      Conditions { ms: 130_000, growth_ms: 0.6 },
+      Conditions { ms: 130_000, delay_ms: 118.0, growth_ms: -0.6 },
+    ]
+    + quiet(20_000)
+
+  rows = call(with_jitter(script, 1.0), each(256, 426))
+  expect replayed_change_ms(rows, 20_000).abs() <= 2.0
+}
