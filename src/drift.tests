@@ -392,3 +392,27 @@ test "a queue that slowly fills and drains between quiet stretches isn't removed
   rows = call(with_jitter(script, 1.0), each(256, 426))
   expect replayed_change_ms(rows, 20_000).abs() <= 2.0
 }
+
+// The queue's slope would add up to 100 ms or more. A change of route under it can't be told from
+// drift, so that much may be lost.
+test "between two quiet stretches, a gentle queue's slope is never taken for drift" {
+  set_time_limit(120s)
+  (shape, seed) = (each(0..3), each(0..12))
+  var rng = random.stream(seed, shape)
+  growth_ms = 0.5 + 0.4 * rng.float()
+  change_ms = each(0.0, 40.0 * rng.float() - 20.0)
+  filling_ms = 130_000 * shape
+  queue = [
+    Conditions { ms: filling_ms, delay_ms: 60.0, growth_ms },
+    Conditions {
+      ms: 260_000 - filling_ms,
+      delay_ms: 60.0 + growth_ms * F64(260_000 - filling_ms) / 1000.0,
+      growth_ms: -growth_ms,
+    },
+  ]
+
+  script = quiet(20_000) + queue + [Conditions { ms: 20_000, delay_ms: 40.0 + change_ms }]
+  noisy = each(with_noise(script, 3.0), with_jitter(script, 1.0))
+  rows = call(noisy, seed, 200.0 * rng.float() - 100.0)
+  expect (replayed_change_ms(rows, 20_000) - change_ms).abs() <= change_ms.abs() + 2.0
+}
