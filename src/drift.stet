@@ -66,6 +66,13 @@ fn measure(packets: [Point]) -> F64? {
     }
   }
 
+  // A queue that fills or drains gently can hold most of a call, with quiet stretches below it.
+  if quiet_line_below(guide, found, floor) is some(low) {
+    if guide.slope.abs() > low.slope.abs() and is_tilted(guide, low, floor) {
+      return beyond_noise(low, span_us)
+    }
+  }
+
   slope = pooled_slope(guide, found, bottom, floor.points_along(packets, guide.slope))
   beyond_noise(Line { ..guide, slope }, span_us)
 }
@@ -166,6 +173,17 @@ fn is_staircase(bottom: Line, supported: [Line], floor: Floor) -> Bool {
       and line.slope.abs() < bottom.slope.abs()
       and is_tilted(line, bottom, floor)
   })
+}
+
+// A quiet line through two separate stretches that slope otherwise than the guide, with nothing
+// below them. Noise or a small change of route may have kept them from being joined.
+fn quiet_line_below(guide: Line, found: [Line], floor: Floor) -> Line? {
+  if is_lowest(guide, found, floor) { return none }
+
+  others = floor.stretches.filter(line => not line.is_parallel_to(guide))
+  lines.through_pairs(others, floor.points)
+    .filter(line => line.is_resumed() and is_quiet(line, floor) and is_lowest(line, found, floor))
+    .min_by(line => line.slope_error)
 }
 
 fn is_tilted(line: Line, bottom: Line, floor: Floor) -> Bool {

@@ -177,3 +177,18 @@ pub fn joined(parts: [Line], points: [Point]) -> List<Line> {
 
   found
 }
+
+// A line through each two of the stretches, however badly it fits them.
+pub fn through_pairs(parts: [Line], points: [Point]) -> List<Line> {
+  rounding_us = rounding_scatter_us(points)
+  var found = List<Line>()
+  for at, later in parts {
+    for earlier in parts[..at] {
+      var indexes = copy earlier.indexes
+      indexes.extend(later.indexes)
+      if fit(points, indexes, rounding_us) is some(line) { found.push(line) }
+    }
+  }
+
+  found
+}
