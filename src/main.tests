@@ -105,6 +105,36 @@ test "the report has the phases, and where they depart" with scenarios {
   })
 }
 
+const train_call: Str = embed "../examples/train.csv"
+
+test "README.md's example gives the report that it shows" with scenarios {
+  with_tool(() => {
+    write_file("train.csv", train_call)
+    expect run_command("train.csv") == CommandResult {
+      stdout: """
+        train.csv: 2,000 packets in 39.981 s, as 5 phases
+        Clock drift removed: 76.23 ppm
+
+        Phase  From s    To s  Packets  Delay ms  Jitter ms  Loss %  Pattern
+            1   0.000  10.140      507      34.0        2.0    0.00  none
+            2  10.140  18.000      393      34.0        1.8    7.38  scattered
+            3  18.000  26.000      400     130.6       20.1   12.25  6 bursts of 8.2 packets
+            4  26.000  27.500       75         -          -  100.00  OUTAGE
+            5  27.500  39.981      625      59.7        4.7    0.00  none
+
+        Departs most in  Phase  From s    To s  Packets  Recorded   Profile
+        delay                3  23.480  24.480       50  123.3 ms  130.6 ms
+        jitter               3  24.860  25.860       50   28.5 ms   20.1 ms
+        loss                 3  23.380  24.380       50     46.0%     12.3%
+
+        Saved as profiles/train.json
+
+
+        """,
+    }
+  })
+}
+
 test "a recording that can't be read is named, with the reason" with scenarios {
   with_tool(() => {
     write_file("bad.csv", "sent_ms,received_ms\n0,soon\n")
