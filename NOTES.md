@@ -2,6 +2,9 @@
 
 ## Open questions
 - Rules 5 and 8 still fail on some jittery calls, at the rates that README.md gives under "Clock drift". Should the report warn when a recording can't settle its drift? Today it doesn't.
+- Is a pause in sending part of an outage? Today it is if the packets on both sides of it were lost, so two chance losses around a minute on hold make a minute's outage, and can get the recording rejected. It isn't if only those before it were, so a sender that gives up 400 ms into a real outage shows none. The table can't tell these apart. The alternative is an option that says how long a silence is a pause.
+- Should a phase's jitter be capped in the netem script? Today it's the standard deviation, so a spiky phase may get 135 ms with a jitter of 361. netem sends a packet whose draw is negative at once, which by calculation makes that phase's mean about 220 ms. A cap would keep the mean, and understate the spikes.
+- Should a rare burst get a phase of its own, while there are phases to spare? Today one burst of 400 ms in a steady hour becomes a chance at each packet, so a replay has it at another time, or not at all.
 
 ## Rules that must always hold
 1. The phases cover my recording exactly, in whole milliseconds, with no gap and no overlap.
@@ -24,6 +27,6 @@
 - The clocks are believed to agree at the first packet if the quickest packet took 0 to 10 s. Otherwise it's taken to need 0 ms, and the report says so.
 - A phase is added only for a change that's beyond noise, so a profile may have fewer than allowed. There's no shortest phase.
 - Loss counts as bursts only if its runs are beyond chance, and average at least 1.5 packets.
-- A departure is the worst second within a phase, or the worst half of a phase under 2 s. There's one each for delay, jitter and loss, unless it's at most 0.05.
-- A profile is named after its recording, without the folder or the extension, and replaces one from an earlier run. A recording that's rejected leaves any earlier profile as it was.
+- A departure is the worst second within a phase, or the worst half of a phase under 2 s, of those that start at a packet or end with the phase. There's one each for delay, jitter and loss, unless it's at most 0.05.
+- A profile is named after its recording, without the folder or the extension, and replaces any file of that name that isn't one of this run's recordings or profiles. A recording that's rejected leaves any earlier profile as it was.
 - The netem script plays the call once, and then removes its queueing discipline. It does that too if it gets HUP, INT, QUIT, PIPE or TERM, or if `tc` or `sleep` fails, and then it exits with an error. netem draws each packet's delay separately, so jitter can reorder packets that the recording didn't.

@@ -26,9 +26,9 @@ For an emulator that takes four phases, as a script for Linux's netem:
 
     $ out/phasefit examples/train.csv --max-phases 4 --format netem --out profiles
 
-Run that script as root, with a network device as its argument. You can name several recordings at once, and `--help` lists the options.
+Run that script as root, with a network device as its argument, as in `sh profiles/train.sh eth0`. You can name several recordings at once, and `--help` lists the options.
 
-The exit code is 1 if a recording is too complex, 2 if it can't be read or an option is wrong, and 3 if a profile can't be saved. The other recordings still get their profiles, and the highest code wins.
+The exit code is 1 if a recording is too complex, 2 if it can't be read or an option is wrong, and 3 if a profile can't be saved. The other recordings still get their profiles, and the highest code wins. But if the report can't be written, as after `| head`, the run stops there, with 141 or 101.
 
 ## Recordings
 A recording is a CSV or TSV table with a row for each packet, in any order. A lost packet's received time is empty. For other column names, units or marks for loss, pass `--sent`, `--received`, `--unit` and `--lost`.
@@ -47,24 +47,24 @@ If the two clocks weren't synchronized, pass the quickest packet's true delay as
 ## Clock drift
 Drift is the slope of the line that the quickest packets lie on while the call is quiet. A queue lifts them above that line and a change of route moves them to a parallel one, so neither counts as drift. Where jitter makes packets early as well as late, the line goes through averages of the quickest quarter.
 
-Take a call of two minutes or more, with a packet every 20 ms and random waits that average 3 ms. If it keeps one route and is quiet for a fifth of its length, the drift's error adds up to at most 2 ms, wherever the quiet part lies. Without noise the drift is exact, as far as times in whole microseconds can show it.
+Take a call of two minutes or more, with a packet every 20 ms and random waits that average 3 ms. If it keeps one route and is quiet for a fifth of its length, the drift's error adds up to at most 2 ms, wherever the quiet part lies, unless its queue changes as slowly as a clock could. Without noise the drift is exact, as far as times in whole microseconds can show it.
 
 Normal jitter makes the error larger. This is what it added up to in made-up calls, with a packet every 20 ms and up to 100 ppm of drift. Each cell is from at least 600 calls, and gives how many were over 2 ms out, and the worst.
 
 | Jitter | Routes of 50, 60 and 70 ms, for 100 s each | 2 or 5 minutes, quiet for a fifth | 2 or 5 minutes, quiet for 20 s at each end |
 |-|-|-|-|
-| 1 ms | none, 1.4 ms | 11%, 5 ms | 2%, 109 ms |
-| 2 ms | none, 1.0 ms | 17%, 8 ms | under 1%, 47 ms |
-| 3 ms | none, 1.1 ms | 25%, 9 ms | 2%, 85 ms |
-| 5 ms | none, 1.8 ms | 39%, 29 ms | 10%, 197 ms |
-| 10 ms | 11%, 3.8 ms | 63%, 42 ms | 27%, 232 ms |
+| 1 ms | none, 1.4 ms | 10%, 7 ms | under 1%, 51 ms |
+| 2 ms | none, 1.0 ms | 17%, 22 ms | under 1%, 53 ms |
+| 3 ms | none, 1.1 ms | 25%, 28 ms | 2%, 64 ms |
+| 5 ms | none, 1.8 ms | 38%, 30 ms | 9%, 236 ms |
+| 10 ms | 11%, 3.8 ms | 62%, 42 ms | 26%, 266 ms |
 
-The worst in the last column had a queue that changed as slowly as a clock could.
+The worst in the last column had a queue that changed as slowly as a clock could. Calls with several such queues do worse: with 1 to 3 ms of jitter, about 5% were over 2 ms out, and the worst by 260 ms.
 
 **Where a recording can't settle its drift, it gets the gentlest slope that fits, or 0 if none does.** Pass `--drift-ppm` if you know better. These are the limits:
-- A slope of over 1,000 ppm is always a queue. One under that is taken for drift if the call has no quiet part to show otherwise, or if it's opposite to the real drift and leaves a gentler slope. Evenly spaced changes of route that cancel the drift can hide it in the same way.
+- A slope of over 1,000 ppm is always a queue. One under that is taken for drift if the call has no quiet part to show otherwise, or if it's opposite to the real drift and leaves a gentler slope. A quiet part counts by its packets and not its seconds, so a long one with few packets may be overlooked. Evenly spaced changes of route that cancel the drift can hide it in the same way.
 - A slope fits if it's quiet for a sixth of the delivered packets, or for two separate stretches with nothing below them, or if the queue empties down to it in every quarter of the call. If the quickest packets stray from it by over 1 ms, and by more than jitter explains, it has to hold for three fifths of the packets.
-- A quiet stretch is only seen if it has 2 to 4% of the delivered packets. Two stretches that lie on one line, within their noise, are taken to be on one route. So a change of route can pass for drift if it's under 2 ms, or if it's hidden in congestion between short or noisy quiet stretches. Six routes of 50 s each that go up and down left errors of up to 14 ms, with 1 to 10 ms of jitter.
+- A quiet stretch is only seen if it has 2 to 4% of the delivered packets. Two stretches that lie on one line, within their noise, are taken to be on one route. So a change of route can pass for drift if it's under 2 ms, or if it lies between short or noisy quiet stretches. Calls whose first and last 5 s were on other routes than the rest were often out by the difference between those two, and calls with several routes and several gentle queues were up to 320 ms out, even without noise. Six routes of 50 s each that go up and down left errors of up to 14 ms, with 1 to 10 ms of jitter.
 - Waits or jitter that grow slowly through a jittery call move even its quickest packets, and that passes for drift. With 3 ms of jitter, waits that grew from 0 to 10 ms added 4 ms, and at worst 7.
 - The error is larger with fewer packets, or with times in whole milliseconds. With only 24 s of quiet in two minutes, it has reached 6 to 10 ms. With a packet every 250 ms, 2 ms of jitter has left errors of 30 ms, and with 10 ms of jitter, routes that are 10 ms apart usually pass for drift.
 
@@ -81,6 +81,8 @@ A JSON profile has `duration_ms`, `drift_ppm` and `phases`. Each phase has:
 | `scattered_percent` | the chance of loss outside a burst |
 | `bursts` | if there are any: their `count` and `mean_packets`, and the chance at each packet that one starts (`start_percent`) or ends (`end_percent`), as in the Gilbert-Elliott model |
 
+An emulator draws each packet's fate at random, so one replay can differ from its profile's averages. A phase with a single burst has about a one in three chance of replaying none. And netem can't delay a packet by less than 0, so a phase whose jitter is near its delay, or above it, replays with a longer mean delay than it lists.
+
 ## What's proved and what's tested
 Proved, from the text of the table to the text of the netem script, for every profile that's saved:
 - Each row below the header becomes exactly one packet, with that row's times, and it's lost just if the row says so. The proof takes the guess of the separator as it comes.
@@ -88,13 +90,13 @@ Proved, from the text of the table to the text of the netem script, for every pr
 - Every packet counts toward exactly one phase, the one in which it was sent, and so does every loss. Correcting the clocks adds, drops and loses no packet.
 - Every outage longer than `--outage-ms` is exactly one phase, whose loss is 100%, and no other phase is called an outage.
 - Each phase's settings lose the same share of packets as its recording, in the long run and apart from rounding. That's within 0.002 of a percentage point if its bursts average at most 1,000 packets. Which runs of loss count as bursts is only tested.
-- After its fixed start, the netem script has one line for each phase, in order, with that phase's duration, delay, jitter and loss, and nothing else. A delay of 0 gets no jitter. The fixed start, which hands those lines to `sleep` and `tc`, is only tested, against stand-ins for both. It hasn't been run on a real device.
+- After its fixed start, the netem script has one line for each phase, in order, with that phase's duration, delay, jitter and loss, and nothing else. A delay of 0 gets no jitter. The fixed start, which hands those lines to `sleep` and `tc` and cleans up after them, is only tested, against stand-ins for both. It hasn't been run on a real device.
 - Before a profile is saved, the file system is asked whether its path is one of the recordings, or a profile that this run has saved, and it isn't saved if so. A path that can't be looked up counts as another file. Nothing else changes a file, except to make the folder for the profiles.
 
 It's also proved that a recording is rejected as too complex only if no list of phases could keep the rules about coverage, number and outages.
 
 Checked on every run: that no delay is negative, and that the search for boundaries never cuts an outage.
 
-Only tested: that a valid table is accepted, reading the options, measuring and removing drift (on made-up calls), how well the boundaries fit, working out the delay and jitter, telling bursts from scattered loss, the departures, the report, and writing the JSON. The boundaries are the best possible, by the search's own measure, if packets were sent in at most 1,024 different milliseconds. Beyond that the search refines a grid, and may miss the very best.
+Only tested: that a valid table is accepted, reading the options, measuring and removing drift (on made-up calls), how well the boundaries fit, that no phase but an outage loses everything for longer than `--outage-ms`, working out the delay and jitter, telling bursts from scattered loss, the departures, the report, and writing the JSON. The boundaries are the best possible, by the search's own measure, if packets were sent in at most 1,024 different milliseconds. Beyond that the search refines a grid, and may miss the very best.
 
 An hour at 1,000 packets a second takes about 4 seconds and 290 MB.
