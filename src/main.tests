@@ -398,3 +398,27 @@ test "a burst before a pause in sending isn't replayed for the whole pause" with
       """)
   })
 }
+
+const held_call = "sent_ms,received_ms\n0,30\n20,\n60020,\n60040,60070\n"
+
+test "two losses around a minute on hold aren't an outage" with scenarios {
+  with_tool(() => {
+    write_file("hold.csv", held_call)
+    expect run_command("hold.csv -n 1") == CommandResult {
+      stdout: """
+        hold.csv: 4 packets in 60.041 s, as 1 phase
+        Clock drift removed: 0 ppm
+
+        Phase  From s    To s  Packets  Delay ms  Jitter ms  Loss %  Pattern
+            1   0.000  60.041        4      30.0        0.0   50.00  scattered
+
+        Departs most in  Phase  From s   To s  Packets  Recorded  Profile
+        loss                 1   0.020  1.020        1    100.0%    50.0%
+
+        Saved as profiles/hold.json
+
+
+        """,
+    }
+  })
+}
