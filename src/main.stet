@@ -4,6 +4,7 @@ import io
 import system
 import ./drift
 import ./netem
+import ./outages
 import ./profile { Profile }
 import ./recording { Recording }
 import ./records
@@ -22,12 +23,14 @@ data Options {
   format: Format = :json,  // the kind of profile
   max_phases: timeline.PhaseCount = 8,  // the most phases that the emulator accepts
   outage_ms: Size = 500,  // a longer outage gets a phase of its own
-  sent: Text = "sent_ms",  // the column of times when packets were sent
+  // a longer silence between losses is a pause
+  pause_ms: outages.Pause = timeline.default_pause_ms,
+  sent: Text = "sent_ms",          // the column of times when packets were sent
   received: Text = "received_ms",  // the column of times when they were received
-  unit: records.Unit = :ms,  // the unit of those times
-  lost: Text?,  // what marks a lost packet, besides an empty cell
-  drift_ppm: drift.Ppm?,  // how fast the receiver's clock gains, in place of measuring it
-  base_delay_ms: units.Millis?,  // the true delay of the quickest packet
+  unit: records.Unit = :ms,        // the unit of those times
+  lost: Text?,                     // what marks a lost packet, besides an empty cell
+  drift_ppm: drift.Ppm?,           // how fast the receiver's clock gains, in place of measuring it
+  base_delay_ms: units.Millis?,    // the true delay of the quickest packet
 } where sent != received, "--sent and --received name the same column"
 
 Options is cli.Cli {
@@ -36,6 +39,7 @@ Options is cli.Cli {
   format as "--format"
   max_phases as "-n --max-phases N"
   outage_ms as "--outage-ms MS"
+  pause_ms as "--pause-ms MS"
   sent as "--sent COLUMN"
   received as "--received COLUMN"
   unit as "--unit"
@@ -68,7 +72,7 @@ fn Options.layout(self) -> records.Layout {
 }
 
 fn Options.limits(self) -> timeline.Limits {
-  timeline.Limits { max_phases: @max_phases, outage_ms: @outage_ms }
+  timeline.Limits { max_phases: @max_phases, outage_ms: @outage_ms, pause_ms: @pause_ms }
 }
 
 // Why one recording got no profile.
@@ -152,6 +156,7 @@ fn condense(file: cli.File, options: Options, edit kept: List<Path>) {
   claim before Profile.new(given, limits) {
     limits.max_phases == options.max_phases
       and limits.outage_ms == options.outage_ms
+      and limits.pause_ms == options.pause_ms
       and any Recording.new(_, _, _) returned made { given == made }
   }
 

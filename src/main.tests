@@ -197,6 +197,7 @@ test "a wrong command line is refused" with scenarios {
         "steady.csv --unit h",
         "steady.csv -n 0",
         "steady.csv --outage-ms -1",
+        "steady.csv --pause-ms 1.5",
         "steady.csv --sent received_ms",
       )
     )

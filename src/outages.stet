@@ -4,6 +4,12 @@ import ./recording { Packet, Recording }
 // The milliseconds from `start_ms` up to, but not including, `end_ms`.
 pub data Span { start_ms: Int, end_ms: Int, is_outage: Bool }
 
+pub type Pause = Int where it >= 0
+
+// Losses have to last longer than `outage_ms` to be an outage. Two lost packets in a row that are
+// more than `pause_ms` apart have a pause between them, which doesn't count toward that.
+pub data Rule { outage_ms: Size, pause_ms: Pause }
+
 pub spec fn is_all_lost(packets: [Packet], start_ms: Int, end_ms: Int) -> Bool {
   every packet in packets {
     if start_ms <= packet.sent_ms < end_ms { packet.delay_us is none }
@@ -14,22 +20,45 @@ pub spec fn has_packet_at(packets: [Packet], ms: Int) -> Bool {
   any packet in packets { packet.sent_ms == ms }
 }
 
-// Whether this time is an outage, or a part of one, that's longer than the threshold. It starts
-// with a lost packet. It ends just after one, or with a silence up to the next packet, if that
-// silence is no longer than the losses before it. A longer one is a pause in sending.
-pub spec fn is_long_outage(
-  packets: [Packet],
-  threshold_ms: Int,
-  start_ms: Int,
-  end_ms: Int,
-) -> Bool {
-  end_ms - start_ms > threshold_ms
-    and is_all_lost(packets, start_ms, end_ms)
+pub spec fn has_delivery(packets: [Packet], start_ms: Int, end_ms: Int) -> Bool {
+  any packet in packets {
+    start_ms <= packet.sent_ms < end_ms and packet.delay_us is not none
+  }
+}
+
+// Whether this time is a run of losses, or a piece of one. It starts with a lost packet. It ends
+// just after one, or with a silence up to the next delivered packet, if that silence is no longer
+// than the losses before it.
+spec fn is_run(packets: [Packet], start_ms: Int, end_ms: Int) -> Bool {
+  is_all_lost(packets, start_ms, end_ms)
     and has_packet_at(packets, start_ms)
     and any last in packets {
       end_ms == last.sent_ms + 1
-        or (has_packet_at(packets, end_ms) and 0 < end_ms - last.sent_ms <= last.sent_ms - start_ms)
+        or (has_delivery(packets, end_ms, end_ms + 1)
+          and 0 < end_ms - last.sent_ms <= last.sent_ms - start_ms)
     }
+}
+
+spec fn has_no_pause(packets: [Packet], pause_ms: Int, start_ms: Int, end_ms: Int) -> Bool {
+  every at in 1..packets.size {
+    if start_ms <= packets[at - 1].sent_ms and packets[at].sent_ms < end_ms {
+      packets[at].sent_ms - packets[at - 1].sent_ms <= pause_ms
+    }
+  }
+}
+
+spec fn is_long_part(packets: [Packet], rule: Rule, start_ms: Int, end_ms: Int) -> Bool {
+  end_ms - start_ms > rule.outage_ms
+    and is_run(packets, start_ms, end_ms)
+    and has_no_pause(packets, rule.pause_ms, start_ms, end_ms)
+}
+
+// Whether this time is an outage, or a piece of one: a run of losses with a part that has no pause,
+// and is longer than the threshold.
+pub spec fn is_long_outage(packets: [Packet], rule: Rule, start_ms: Int, end_ms: Int) -> Bool {
+  is_run(packets, start_ms, end_ms) and any from_ms: Int, to_ms: Int {
+    start_ms <= from_ms and to_ms <= end_ms and is_long_part(packets, rule, from_ms, to_ms)
+  }
 }
 
 pub spec fn holds_outage(spans: [Span], start_ms: Int, end_ms: Int) -> Bool {
@@ -39,38 +68,35 @@ pub spec fn holds_outage(spans: [Span], start_ms: Int, end_ms: Int) -> Bool {
 }
 
 // Every long outage lies within one outage span, and every outage span is a long outage.
-pub spec fn isolates_outages(spans: [Span], packets: [Packet], threshold_ms: Int) -> Bool {
+pub spec fn isolates_outages(spans: [Span], packets: [Packet], rule: Rule) -> Bool {
   (every start_ms: Int, end_ms: Int {
-    if is_long_outage(packets, threshold_ms, start_ms, end_ms) {
-      holds_outage(spans, start_ms, end_ms)
-    }
+    if is_long_outage(packets, rule, start_ms, end_ms) { holds_outage(spans, start_ms, end_ms) }
   })
     and every span in spans {
-      if span.is_outage {
-        is_long_outage(packets, threshold_ms, span.start_ms, span.end_ms)
-      }
+      if span.is_outage { is_long_outage(packets, rule, span.start_ms, span.end_ms) }
     }
 }
 
 // The long outage, if any, that starts after one millisecond and is over by another.
-fn outage_between(call: Recording, threshold_ms: Size, after_ms: Int, before_ms: Int) -> Span? {
+fn outage_between(call: Recording, rule: Rule, after_ms: Int, before_ms: Int) -> Span? {
   proved require is_all_lost(call.packets, after_ms + 1, before_ms)
-  proved require has_packet_at(call.packets, before_ms) or before_ms == call.duration_ms()
+  proved require has_delivery(call.packets, before_ms, before_ms + 1)
+    or before_ms == call.duration_ms()
   claim if result is some(outage) {
     outage.is_outage
       and after_ms < outage.start_ms < outage.end_ms <= before_ms
-      and is_long_outage(call.packets, threshold_ms, outage.start_ms, outage.end_ms)
+      and is_long_outage(call.packets, rule, outage.start_ms, outage.end_ms)
   }
 
   claim every start_ms: Int, end_ms: Int {
     if after_ms < start_ms
         and end_ms <= before_ms
-        and is_long_outage(call.packets, threshold_ms, start_ms, end_ms) {
+        and is_long_outage(call.packets, rule, start_ms, end_ms) {
       result is some(outage) and outage.start_ms <= start_ms and end_ms <= outage.end_ms
     }
   }
 
-  if before_ms - after_ms <= threshold_ms { return none }
+  if before_ms - after_ms <= rule.outage_ms { return none }
   from = call.count_before(after_ms + 1)
   to = call.count_before(before_ms)
   if from >= to { return none }
@@ -78,7 +104,7 @@ fn outage_between(call: Recording, threshold_ms: Size, after_ms: Int, before_ms:
   start_ms = call.packets[from].sent_ms
   last_ms = call.packets[to - 1].sent_ms
   end_ms = if before_ms - last_ms <= last_ms - start_ms { before_ms } else { last_ms + 1 }
-  if end_ms - start_ms > threshold_ms { Span { start_ms, end_ms, is_outage: true } } else { none }
+  if end_ms - start_ms > rule.outage_ms { Span { start_ms, end_ms, is_outage: true } } else { none }
 }
 
 // The outages are in order, within the recording, and never touch.
@@ -88,9 +114,9 @@ pub spec fn are_apart(outages: [Span], duration_ms: Int) -> Bool {
   }) and every at in 1..outages.size { outages[at - 1].end_ms < outages[at].start_ms }
 }
 
-pub fn find(call: Recording, threshold_ms: Size) -> List<Span> {
+pub fn find(call: Recording, rule: Rule) -> List<Span> {
   claim are_apart(result, call.duration_ms())
-  claim isolates_outages(result, call.packets, threshold_ms)
+  claim isolates_outages(result, call.packets, rule)
 
   var outages = List<Span>(), delivered_ms = -1
   for at, packet in call.packets {
@@ -105,20 +131,20 @@ pub fn find(call: Recording, threshold_ms: Size) -> List<Span> {
     invariant are_apart(outages, delivered_ms)
 
     invariant every start_ms: Int, end_ms: Int {
-      if start_ms <= delivered_ms and is_long_outage(call.packets, threshold_ms, start_ms, end_ms) {
+      if start_ms <= delivered_ms and is_long_outage(call.packets, rule, start_ms, end_ms) {
         holds_outage(outages, start_ms, end_ms)
       }
     }
 
     if packet.is_lost() { continue }
-    if outage_between(call, threshold_ms, delivered_ms, packet.sent_ms) is some(outage) {
+    if outage_between(call, rule, delivered_ms, packet.sent_ms) is some(outage) {
       outages.push(outage)
     }
 
     delivered_ms = packet.sent_ms
   }
 
-  if outage_between(call, threshold_ms, delivered_ms, call.duration_ms()) is some(outage) {
+  if outage_between(call, rule, delivered_ms, call.duration_ms()) is some(outage) {
     outages.push(outage)
   }
 

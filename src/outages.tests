@@ -1,7 +1,7 @@
 import ./calls { Step, Steps, drawn, stepped }
 
-fn times(call: Recording, threshold_ms: Size) -> List<(Int, Int)> {
-  find(call, threshold_ms).map(outage => (outage.start_ms, outage.end_ms))
+fn times(call: Recording, outage_ms: Size, pause_ms: Pause = 2_000) -> List<(Int, Int)> {
+  find(call, Rule { outage_ms, pause_ms }).map(outage => (outage.start_ms, outage.end_ms))
 }
 
 test "an outage lasts until a packet gets through, and has to be longer than the threshold" {
@@ -14,11 +14,27 @@ test "an outage may start or end a recording, or be all of it" {
   expect times(drawn("xxx"), 30) == [(0, 41)]
 }
 
-test "a pause in sending isn't an outage, unless packets are lost on both sides of it" {
+test "a silence isn't an outage, unless packets are lost on both sides of it" {
   expect times(drawn("..          .."), 50) == []
   expect times(drawn("..x         .."), 50) == []
   expect times(drawn(".xxxx       .."), 50) == [(20, 81)]
   expect times(drawn("..x        x.."), 50) == [(40, 240)]
+}
+
+test "a pause between two lost packets doesn't count toward an outage" {
+  expect times(drawn("..x        x.."), 50, pause_ms: 180) == [(40, 240)]
+  expect times(drawn("..x        x.."), 50, pause_ms: 179) == []
+
+  // This pause is shorter than the losses before it, and still isn't added to them.
+  expect times(drawn(".xxxxx x."), 81, pause_ms: 20) == []
+  expect times(drawn(".xxxxx x."), 80, pause_ms: 20) == [(20, 160)]
+}
+
+test "one long part makes its whole run an outage, which ends by the whole run's length" {
+  expect times(drawn(".xxxx    x    x."), 50, pause_ms: 20) == [(20, 300)]
+  expect times(drawn(".x    xxxx    x  ."), 50, pause_ms: 20) == [(20, 340)]
+  expect times(drawn(".x    x    xxx."), 59, pause_ms: 20) == [(20, 280)]
+  expect times(drawn(".x    x    xxx  ."), 59, pause_ms: 20) == []
 }
 
 test "a millisecond in which a packet got through is no part of an outage" {
@@ -30,9 +46,26 @@ test "a millisecond in which a packet got through is no part of an outage" {
 
 type Threshold = Int where 0 <= it <= 8
 
+fn plain_end(losses: [Int], next_ms: Int) -> Int {
+  (first, last) = (losses[0], losses[losses.size - 1])
+  if next_ms - last > last - first { last + 1 } else { next_ms }
+}
+
+// The lengths of a run's parts. Only the last can end with a silence, since the others end at a
+// pause.
+fn part_lengths(losses: [Int], next_ms: Int, pause_ms: Int) -> List<Int> {
+  for at in 1..losses.size {
+    if losses[at] - losses[at - 1] > pause_ms {
+      return part_lengths(losses[at..], next_ms, pause_ms) + [losses[at - 1] + 1 - losses[0]]
+    }
+  }
+
+  [plain_end(losses, next_ms) - losses[0]]
+}
+
 // Works a millisecond at a time, from the README's words.
 test "matches a plain model" (steps: Steps, threshold_ms: Threshold) {
-  call = stepped(steps)
+  (call, pause_ms) = (stepped(steps), each(0..=4))
   var expected = List<(Int, Int)>(), losses = List<Int>()
   for ms in 0..=call.duration_ms() {
     sent = call.packets.filter(packet => packet.sent_ms == ms)
@@ -42,11 +75,12 @@ test "matches a plain model" (steps: Steps, threshold_ms: Threshold) {
     }
 
     first = losses.first() else continue
-    last = losses[losses.size - 1]
-    end = if ms - last > last - first { last + 1 } else { ms }
-    if end - first > threshold_ms { expected.push((first, end)) }
+    if part_lengths(losses, ms, pause_ms).any(length => length > threshold_ms) {
+      expected.push((first, plain_end(losses, ms)))
+    }
+
     losses.clear()
   }
 
-  expect times(call, threshold_ms) == expected
+  expect times(call, threshold_ms, pause_ms) == expected
 }

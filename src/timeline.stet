@@ -6,7 +6,17 @@ import ./series { Series }
 
 pub type PhaseCount = Int where it >= 1
 
-pub data Limits { max_phases: PhaseCount, outage_ms: Size }
+pub const default_pause_ms = 2_000
+
+pub data Limits {
+  max_phases: PhaseCount,
+  outage_ms: Size,
+  pause_ms: outages.Pause = default_pause_ms,
+}
+
+pub fn Limits.rule(self) -> outages.Rule {
+  outages.Rule { outage_ms: @outage_ms, pause_ms: @pause_ms }
+}
 
 pub data TooComplex { outage_count: Int, phases_needed: Int }
 
@@ -28,7 +38,7 @@ pub spec fn covers(spans: [Span], duration_ms: Int) -> Bool {
 pub spec fn is_allowed(spans: [Span], call: Recording, limits: Limits) -> Bool {
   spans.size <= limits.max_phases
     and covers(spans, call.duration_ms())
-    and isolates_outages(spans, call.packets, limits.outage_ms)
+    and isolates_outages(spans, call.packets, limits.rule())
 }
 
 // The outages, and one span for each stretch of time around them.
@@ -67,19 +77,19 @@ proof fn none_has_fewer(
   fewest: [Span],
   other: [Span],
   packets: [Packet],
-  threshold_ms: Int,
+  rule: outages.Rule,
   duration_ms: Int,
   at: Int,
 ) {
-  require covers(fewest, duration_ms), isolates_outages(fewest, packets, threshold_ms)
-  require covers(other, duration_ms), isolates_outages(other, packets, threshold_ms)
+  require covers(fewest, duration_ms), isolates_outages(fewest, packets, rule)
+  require covers(other, duration_ms), isolates_outages(other, packets, rule)
   require every index in 1..fewest.size { fewest[index - 1].is_outage or fewest[index].is_outage }
   require 0 <= at < fewest.size
   decreases at
   claim at < other.size and other[at].start_ms <= fewest[at].start_ms
 
   if at > 0 {
-    none_has_fewer(fewest, other, packets, threshold_ms, duration_ms, at - 1)
+    none_has_fewer(fewest, other, packets, rule, duration_ms, at - 1)
     outage = if fewest[at].is_outage { fewest[at] } else { fewest[at - 1] }
     prove holds_outage(other, outage.start_ms, outage.end_ms)
     prove every span in other {
@@ -139,9 +149,9 @@ pub fn divide(call: Recording, limits: Limits) -> List<Span> {
     every other: List<Span> { not is_allowed(other, call, limits) }
   }
 
-  found = outages.find(call, limits.outage_ms)
+  found = outages.find(call, limits.rule())
   var spans = fill_gaps(found, call.duration_ms())
-  prove isolates_outages(spans, call.packets, limits.outage_ms)
+  prove isolates_outages(spans, call.packets, limits.rule())
   if spans.size > limits.max_phases {
     prove every other: List<Span> { not is_allowed(other, call, limits) } by {
       if is_allowed(other, call, limits) {
@@ -149,7 +159,7 @@ pub fn divide(call: Recording, limits: Limits) -> List<Span> {
           spans,
           other,
           call.packets,
-          limits.outage_ms,
+          limits.rule(),
           call.duration_ms(),
           spans.size - 1,
         )
@@ -164,7 +174,7 @@ pub fn divide(call: Recording, limits: Limits) -> List<Span> {
   for at, cut_ms in cuts {
     invariant spans.size + cuts.size - at <= limits.max_phases
     invariant covers(spans, call.duration_ms())
-    invariant isolates_outages(spans, call.packets, limits.outage_ms)
+    invariant isolates_outages(spans, call.packets, limits.rule())
 
     cut(edit spans, call, limits.outage_ms, cut_ms)
   }

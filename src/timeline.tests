@@ -57,10 +57,32 @@ fn in_spurts(spurts: Spurts) -> Recording {
 }
 
 test "only an outage drops everything for longer than the threshold" (spurts: Spurts) {
-  (call, outage_ms) = (in_spurts(spurts), each(0, 20, 100))
-  for span in divided(call, each(9, 20), outage_ms) {
-    own = call.sent_during(span.start_ms, span.end_ms)
-    is_blackout = own.all(packet => packet.is_lost()) and span.end_ms - span.start_ms > outage_ms
-    expect not own.is_empty() and is_blackout == span.is_outage
+  call = in_spurts(spurts)
+  limits = Limits {
+    max_phases: each(9, 20),
+    outage_ms: each(0, 20, 100),
+    pause_ms: each(10, 2_000),
   }
+
+  spans = divide(call, limits)
+
+  // If the whole recording was lost, a pause has no other phase to go in.
+  has_pause = spurts[..spurts.size - 1].any(spurt => Int(spurt.pause_ms) + 1 > limits.pause_ms)
+  if has_pause and call.packets.all(packet => packet.is_lost()) {
+    expect spans.size == 1
+    return
+  }
+
+  for span in spans {
+    own = call.sent_during(span.start_ms, span.end_ms)
+    is_long = span.end_ms - span.start_ms > limits.outage_ms
+    expect not own.is_empty()
+    expect (is_long and own.all(packet => packet.is_lost())) == span.is_outage
+  }
+}
+
+test "a few losses are never an outage, however long the pauses between them" (spurts: Spurts) {
+  call = in_spurts(spurts.map(spurt => Spurt { ..spurt, pause_ms: max(spurt.pause_ms, 10) }))
+  spans = divide(call, Limits { max_phases: each(1, 8), outage_ms: 120, pause_ms: 10 })
+  expect not spans.any(span => span.is_outage)
 }
