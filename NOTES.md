@@ -2,7 +2,6 @@
 
 ## Open questions
 - Rules 5 and 8 still fail on some jittery calls, at the rates that README.md gives under "Clock drift". Should the report warn when a recording can't settle its drift? Today it doesn't.
-- Is a pause in sending part of an outage? Today it is if the packets on both sides of it were lost, so two chance losses around a minute on hold make a minute's outage, and can get the recording rejected. It isn't if only those before it were, so a sender that gives up 400 ms into a real outage shows none. The table can't tell these apart. The alternative is an option that says how long a silence is a pause.
 - Should a phase's jitter be capped in the netem script? Today it's the standard deviation, so a spiky phase may get 135 ms with a jitter of 361. netem sends a packet whose draw is negative at once, which by calculation makes that phase's mean about 220 ms. A cap would keep the mean, and understate the spikes.
 - Should a rare burst get a phase of its own, while there are phases to spare? Today one burst of 400 ms in a steady hour becomes a chance at each packet, so a replay has it at another time, or not at all.
 
@@ -15,11 +14,14 @@
 6. A phase loses as much as the recording did, in bursts if the recording did.
 7. A profile never overwrites a recording, or another recording's profile from the same run.
 8. Quiet stretches with the same true delay get the same delay, within 2 ms, whatever congestion lies between them.
+9. No phase but an outage loses everything for longer than my threshold, unless the whole recording was lost.
 
 ## Other rules
 - A packet that's listed twice counts twice.
 - Only lost packets make an outage. Packets that were held up and arrived late count as delay.
-- A pause in sending belongs to the phase before it, unless that phase lost everything and would then be longer than the threshold. But a pause between two lost packets is part of an outage.
+- A silence belongs to the phase before it, unless that phase lost everything and would then be longer than the threshold.
+- Of a run's parts, only the last can count the silence after it toward its length, as an outage does.
+- Losses with pauses that aren't an outage, and last longer than the threshold, get no phase of their own. They share the next one, or the one before if they end the recording. A recording that has nothing else is one `total` phase.
 - Times are rounded to microseconds, and have to be within 285 years of their clock's zero.
 - A millisecond in which any packet got through is no part of an outage.
 - Drift is one rate for the whole recording. It counts as 0 with fewer than 100 delivered packets, or when it's lost in the noise. README.md gives its accuracy, and the rule for a recording that can't settle it, which is where rules 5 and 8 have their limits.

@@ -40,7 +40,9 @@ A recording is a CSV or TSV table with a row for each packet, in any order. A lo
 
 Time counts from when the first packet was sent, and ends with the last one's millisecond. A packet belongs to the phase in which it was sent.
 
-An **outage** is a time in which every packet sent was lost. It lasts from the first lost packet until the next delivered one is sent. But if the silence after the last lost packet is longer than the losses lasted, the sender paused, and the outage ends with that packet's millisecond. One that's longer than `--outage-ms` (500) gets its own phase. If those outages and the stretches around them need more than `--max-phases` (8), the recording is too complex.
+An **outage** is a time in which every packet sent was lost. It lasts from the first lost packet until the next delivered one is sent. But if the silence after the last lost packet is longer than the losses lasted, the outage ends with that packet's millisecond. One that's longer than `--outage-ms` (500) gets its own phase. If those outages and the stretches around them need more than `--max-phases` (8), the recording is too complex.
+
+Two lost packets in a row whose milliseconds are more than `--pause-ms` (2000) apart have a **pause** between them, as when a call is on hold. A run of losses with pauses is an outage only if one of its parts would be by itself, counting no pause toward that part's length. Then the whole run is one outage, pauses included. The table can't tell a hold from a dead link, so this rule has limits: a sender that's always slower than `--pause-ms` needs a larger value, and one that gives up early in a real outage shows none.
 
 If the two clocks weren't synchronized, pass the quickest packet's true delay as `--base-delay-ms`. If you know the drift, pass `--drift-ppm`.
 
@@ -76,7 +78,7 @@ A JSON profile has `duration_ms`, `drift_ppm` and `phases`. Each phase has:
 | `start_ms`, `duration_ms` | whole milliseconds |
 | `packets`, `lost_packets` | what the recording has in this phase |
 | `delay_ms`, `jitter_ms` | the mean and standard deviation of the delay, or 0 if nothing arrived |
-| `loss_kind` | `clean`, `scattered`, `bursts`, `mixed` (both), `outage`, or `total` (all lost, but too short for an outage) |
+| `loss_kind` | `clean`, `scattered`, `bursts`, `mixed` (both), `outage`, or `total` (all lost, but not an outage) |
 | `loss_percent` | all loss, for an emulator that has only one setting |
 | `scattered_percent` | the chance of loss outside a burst |
 | `bursts` | if there are any: their `count` and `mean_packets`, and the chance at each packet that one starts (`start_percent`) or ends (`end_percent`), as in the Gilbert-Elliott model |
@@ -97,6 +99,6 @@ It's also proved that a recording is rejected as too complex only if no list of 
 
 Checked on every run: that no delay is negative, and that the search for boundaries never cuts an outage.
 
-Only tested: that a valid table is accepted, reading the options, measuring and removing drift (on made-up calls), how well the boundaries fit, that no phase but an outage loses everything for longer than `--outage-ms`, working out the delay and jitter, telling bursts from scattered loss, the departures, the report, and writing the JSON. The boundaries are the best possible, by the search's own measure, if packets were sent in at most 1,024 different milliseconds. Beyond that the search refines a grid, and may miss the very best.
+Only tested: that a valid table is accepted, reading the options, measuring and removing drift (on made-up calls), how well the boundaries fit, that no phase but an outage loses everything for longer than `--outage-ms`, working out the delay and jitter, telling bursts from scattered loss, the departures, the report, and writing the JSON. The boundaries are the best possible, by the search's own measure, if packets were sent in at most 1,024 different milliseconds. Beyond that the search refines a grid, and may miss the very best. And a boundary is left out if it would make a long blackout of losses with a pause between them, without another being sought in its place.
 
 An hour at 1,000 packets a second takes about 4 seconds and 290 MB.

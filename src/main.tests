@@ -423,3 +423,62 @@ test "two losses around a minute on hold aren't an outage" with scenarios {
     }
   })
 }
+
+test "with a longer --pause-ms, they are" with scenarios {
+  with_tool(() => {
+    write_file("hold.csv", held_call)
+    expect run_command("hold.csv --pause-ms 60000 --drift-ppm 0") == CommandResult {
+      stdout: """
+        hold.csv: 4 packets in 60.041 s, as 3 phases
+        Clock drift removed: 0 ppm
+
+        Phase  From s    To s  Packets  Delay ms  Jitter ms  Loss %  Pattern
+            1   0.000   0.020        1      30.0        0.0    0.00  none
+            2   0.020  60.040        2         -          -  100.00  OUTAGE
+            3  60.040  60.041        1      30.0        0.0    0.00  none
+
+        The profile doesn't depart from the recording.
+
+        Saved as profiles/hold.json
+
+
+        """,
+    }
+
+    refused = run_command("hold.csv --pause-ms=-1")
+    expect refused.exit_code == 2 and refused.stdout == "" and refused.stderr.contains("--pause-ms")
+  })
+}
+
+test "a pause is over 2 s by default" with scenarios {
+  with_tool(() => {
+    (gap_ms, exit_code) = each((2_000, 1), (2_001, 0))
+    write_file("gap.csv", "sent_ms,received_ms\n0,30\n20,\n{20 + gap_ms},\n9000,9030\n")
+    expect run_command("gap.csv -n 1").exit_code == exit_code
+  })
+}
+
+test "an outage goes on while its sender only retries now and then" with scenarios {
+  with_tool(() => {
+    var text = table_of(2_600, 20, 0, ms => if ms < 2_000 { 0 } else { none }) + "7000,\n14980,\n"
+    for ms in 15_000..17_000 by 20 { text.add("{ms},{ms + 30}\n") }
+    write_file("retry.csv", text)
+    expect run_command("retry.csv") == CommandResult {
+      stdout: """
+        retry.csv: 232 packets in 16.981 s, as 3 phases
+        Clock drift removed: 0 ppm
+
+        Phase  From s    To s  Packets  Delay ms  Jitter ms  Loss %  Pattern
+            1   0.000   2.000      100      30.0        0.0    0.00  none
+            2   2.000  15.000       32         -          -  100.00  OUTAGE
+            3  15.000  16.981      100      30.0        0.0    0.00  none
+
+        The profile doesn't depart from the recording.
+
+        Saved as profiles/retry.json
+
+
+        """,
+    }
+  })
+}

@@ -77,6 +77,25 @@ pub spec fn isolates_outages(spans: [Span], packets: [Packet], rule: Rule) -> Bo
     }
 }
 
+// Where some losses end, given when the next delivered packet was sent.
+fn end_of_run(first_ms: Int, last_ms: Int, next_ms: Int) -> Int {
+  if next_ms - last_ms <= last_ms - first_ms { next_ms } else { last_ms + 1 }
+}
+
+// Whether the lost packets in `from..to` have a part, between pauses, that's an outage by itself.
+fn has_long_part(packets: [Packet], rule: Rule, from: Int, to: Int, next_ms: Int) -> Bool {
+  var first_ms = packets[from].sent_ms
+  for at in from + 1..to {
+    last_ms = packets[at - 1].sent_ms
+    if packets[at].sent_ms - last_ms > rule.pause_ms {
+      if last_ms + 1 - first_ms > rule.outage_ms { return true }
+      first_ms = packets[at].sent_ms
+    }
+  }
+
+  end_of_run(first_ms, packets[to - 1].sent_ms, next_ms) - first_ms > rule.outage_ms
+}
+
 // The long outage, if any, that starts after one millisecond and is over by another.
 fn outage_between(call: Recording, rule: Rule, after_ms: Int, before_ms: Int) -> Span? {
   proved require is_all_lost(call.packets, after_ms + 1, before_ms)
@@ -99,12 +118,11 @@ fn outage_between(call: Recording, rule: Rule, after_ms: Int, before_ms: Int) ->
   if before_ms - after_ms <= rule.outage_ms { return none }
   from = call.count_before(after_ms + 1)
   to = call.count_before(before_ms)
-  if from >= to { return none }
+  if from >= to or not has_long_part(call.packets, rule, from, to, before_ms) { return none }
 
   start_ms = call.packets[from].sent_ms
-  last_ms = call.packets[to - 1].sent_ms
-  end_ms = if before_ms - last_ms <= last_ms - start_ms { before_ms } else { last_ms + 1 }
-  if end_ms - start_ms > rule.outage_ms { Span { start_ms, end_ms, is_outage: true } } else { none }
+  end_ms = end_of_run(start_ms, call.packets[to - 1].sent_ms, before_ms)
+  Span { start_ms, end_ms, is_outage: true }
 }
 
 // The outages are in order, within the recording, and never touch.

@@ -101,23 +101,27 @@ proof fn none_has_fewer(
   }
 }
 
-// Where a phase ends, given the next packet that isn't its own. If it lost everything, it can only
-// be longer than the threshold because the sender paused, and the pause mustn't become a blackout.
+// Whether a phase would drop every packet for longer than the threshold, as only an outage may.
+fn is_blackout(call: Recording, threshold_ms: Size, start_ms: Int, end_ms: Int) -> Bool {
+  end_ms - start_ms > threshold_ms
+    and call.sent_during(start_ms, end_ms).all(packet => packet.is_lost())
+}
+
+// Where a phase ends, given the next packet that isn't its own. A silence after its last packet
+// mustn't make it a blackout.
 fn end_of_phase(call: Recording, threshold_ms: Size, start_ms: Int, next_ms: Int) -> Int {
   require start_ms < next_ms
   claim start_ms < result <= next_ms
 
+  if not is_blackout(call, threshold_ms, start_ms, next_ms) { return next_ms }
   packets = call.sent_during(start_ms, next_ms)
-  if next_ms - start_ms > threshold_ms and packets.all(packet => packet.is_lost()) {
-    packets[packets.size - 1].sent_ms + 1
-  } else {
-    next_ms
-  }
+  packets[packets.size - 1].sent_ms + 1
 }
 
-// Cuts a span in two, so that the second part's packets start at this millisecond.
+// Cuts a span in two, so that the second part's packets start at this millisecond. It stays whole
+// if either part would be a blackout, as losses with a pause between them can be.
 fn cut(edit spans: List<Span>, call: Recording, threshold_ms: Size, at_ms: Int) {
-  claim spans.size == old spans.size + 1
+  claim spans.size <= old spans.size + 1
   claim every duration_ms: Int {
     if covers(old spans, duration_ms) { covers(spans, duration_ms) }
   }
@@ -137,6 +141,9 @@ fn cut(edit spans: List<Span>, call: Recording, threshold_ms: Size, at_ms: Int) 
   }
 
   end_ms = end_of_phase(call, threshold_ms, whole.start_ms, at_ms)
+  if is_blackout(call, threshold_ms, whole.start_ms, end_ms) { return }
+  if is_blackout(call, threshold_ms, end_ms, whole.end_ms) { return }
+
   spans[at].end_ms = end_ms
   spans.insert(at + 1, Span { ..whole, start_ms: end_ms })
 }

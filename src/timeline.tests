@@ -86,3 +86,12 @@ test "a few losses are never an outage, however long the pauses between them" (s
   spans = divide(call, Limits { max_phases: each(1, 8), outage_ms: 120, pause_ms: 10 })
   expect not spans.any(span => span.is_outage)
 }
+
+test "losses around a hold share a phase with delivered packets, wherever they lie" {
+  held = "x".repeat(20) + " ".repeat(3_000) + "x".repeat(20)
+  (clean, lossy) = (".".repeat(500), "....x".repeat(100))
+  call = drawn(each(held + clean, clean + held, lossy + held + clean, lossy + held + lossy))
+  for span in divided(call, 8, 500) {
+    expect call.sent_during(span.start_ms, span.end_ms).any(packet => not packet.is_lost())
+  }
+}
