@@ -1,4 +1,5 @@
 // These tests run the real main on a simulated machine.
+import json
 import server/scenarios { CommandResult, check_all_or_nothing, read_file, run_command, write_file }
 
 const steady_call = "sent_ms,received_ms\n0,40\n20,60\n40,80\n60,100\n"
@@ -476,6 +477,65 @@ test "an outage goes on while its sender only retries now and then" with scenari
         The profile doesn't depart from the recording.
 
         Saved as profiles/retry.json
+
+
+        """,
+    }
+  })
+}
+
+test "a lone burst is replayed when it happened" with scenarios {
+  with_tool(() => {
+    write_file("lone.csv", table_of(20_000, 20, 0, ms => if 8_000 <= ms < 8_400 {
+      none
+    } else {
+      0
+    }))
+
+    expect run_command("lone.csv") == CommandResult {
+      stdout: """
+        lone.csv: 1,000 packets in 19.981 s, as 3 phases
+        Clock drift removed: 0 ppm
+
+        Phase  From s    To s  Packets  Delay ms  Jitter ms  Loss %  Pattern
+            1   0.000   8.000      400      30.0        0.0    0.00  none
+            2   8.000   8.400       20         -          -  100.00  every packet
+            3   8.400  19.981      580      30.0        0.0    0.00  none
+
+        The profile doesn't depart from the recording.
+
+        Saved as profiles/lone.json
+
+
+        """,
+    }
+
+    saved = json.decode<Profile>(read_file("profiles/lone.json") else "")
+    expect saved.phases[1].loss_kind == :total
+  })
+}
+
+test "of two bursts, the longer gets the phases that are left" with scenarios {
+  with_tool(() => {
+    text = table_of(20_000, 20, 0, ms => {
+      if 4_000 <= ms < 4_200 or 12_000 <= ms < 12_300 { none } else { 0 }
+    })
+
+    write_file("two.csv", text)
+    expect run_command("two.csv -n 4") == CommandResult {
+      stdout: """
+        two.csv: 1,000 packets in 19.981 s, as 3 phases
+        Clock drift removed: 0 ppm
+
+        Phase  From s    To s  Packets  Delay ms  Jitter ms  Loss %  Pattern
+            1   0.000  12.000      600      30.0        0.0    1.67  1 burst of 10.0 packets
+            2  12.000  12.300       15         -          -  100.00  every packet
+            3  12.300  19.981      385      30.0        0.0    0.00  none
+
+        Departs most in  Phase  From s   To s  Packets  Recorded  Profile
+        loss                 1   3.200  4.200       50     20.0%     1.7%
+
+        Saved as profiles/two.json
 
 
         """,
