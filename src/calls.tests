@@ -7,12 +7,13 @@ import ./records { Record }
 pub data Conditions {
   ms: Int,
   delay_ms: F64 = 40.0,
-  growth_ms: F64 = 0.0,    // How much the delay grows in each second, as a queue fills.
-  jitter_ms: F64 = 0.0,    // The standard deviation of normal noise.
-  queue_ms: F64 = 0.0,     // The mean of an exponential wait, which is added to the delay.
-  loss: F64 = 0.0,         // The chance that a packet is lost by itself.
-  burst_start: F64 = 0.0,  // The chance, at each packet, that a burst of loss starts
-  burst_end: F64 = 1.0,    // and that one ends.
+  growth_ms: F64 = 0.0,     // How much the delay grows in each second, as a queue fills.
+  jitter_ms: F64 = 0.0,     // The standard deviation of normal noise.
+  queue_ms: F64 = 0.0,      // The mean of an exponential wait, which is added to the delay.
+  loss: F64 = 0.0,          // The chance that a packet is lost by itself.
+  burst_start: F64 = 0.0,   // The chance, at each packet, that a burst of loss starts
+  burst_end: F64 = 1.0,     // and that one ends.
+  is_silent: Bool = false,  // Whether nothing is sent at all.
 }
 
 pub fn call(
@@ -25,6 +26,7 @@ pub fn call(
   for conditions in script {
     start_ms = now_ms
     end_ms = now_ms + conditions.ms
+    if conditions.is_silent { now_ms = end_ms }
     var is_in_burst = false
     while now_ms < end_ms {
       is_in_burst = if is_in_burst {

@@ -95,3 +95,29 @@ test "losses around a hold share a phase with delivered packets, wherever they l
     expect call.sent_during(span.start_ms, span.end_ms).any(packet => not packet.is_lost())
   }
 }
+
+// A burst of 140 to 500 ms, and what follows it: perhaps a long silence, and then delivered
+// packets.
+data Blip { lost: BlipSize, is_silent_after: Bool, delivered: Stretch, delay_ms: u8 }
+type BlipSize = Int where 7 <= it <= 25
+type Stretch = Int where 200 <= it <= 400
+type Blips = List<Blip> where 1 <= it.size <= 2
+
+test "with phases to spare, a call's only bursts are replayed when they happened" (
+  lead: u8,
+  blips: Blips,
+) {
+  var script: List<Conditions> = [Conditions { ms: 20 * Int(lead) }]
+  var expected = List<Span>()
+  for blip in blips {
+    start_ms = script.sum(part => part.ms)
+    length_ms = if blip.is_silent_after { 20 * blip.lost - 19 } else { 20 * blip.lost }
+    expected.push(Span { start_ms, end_ms: start_ms + length_ms, is_outage: false })
+    script.push(Conditions { ms: 20 * blip.lost, loss: 1.0 })
+    if blip.is_silent_after { script.push(Conditions { ms: 60_000, is_silent: true }) }
+    script.push(Conditions { ms: 20 * blip.delivered, delay_ms: F64(blip.delay_ms) })
+  }
+
+  spans = divided(recorded(script), 8, 500)
+  for burst in expected { expect spans.has(burst) }
+}
