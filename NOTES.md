@@ -3,7 +3,6 @@
 ## Open questions
 - Rules 5 and 8 still fail on some jittery calls, at the rates that README.md gives under "Clock drift". Should the report warn when a recording can't settle its drift? Today it doesn't.
 - Should a phase's jitter be capped in the netem script? Today it's the standard deviation, so a spiky phase may get 135 ms with a jitter of 361. netem sends a packet whose draw is negative at once, which by calculation makes that phase's mean about 220 ms. A cap would keep the mean, and understate the spikes.
-- Should a rare burst get a phase of its own, while there are phases to spare? Today one burst of 400 ms in a steady hour becomes a chance at each packet, so a replay has it at another time, or not at all.
 
 ## Rules that must always hold
 1. The phases cover my recording exactly, in whole milliseconds, with no gap and no overlap.
@@ -15,6 +14,7 @@
 7. A profile never overwrites a recording, or another recording's profile from the same run.
 8. Quiet stretches with the same true delay get the same delay, within 2 ms, whatever congestion lies between them.
 9. No phase but an outage loses everything for longer than my threshold, unless the whole recording was lost.
+10. A burst never takes a phase that an outage needs, or takes me over my allowed number.
 
 ## Other rules
 - A packet that's listed twice counts twice.
@@ -27,8 +27,9 @@
 - Drift is one rate for the whole recording. It counts as 0 with fewer than 100 delivered packets, or when it's lost in the noise. README.md gives its accuracy, and the rule for a recording that can't settle it, which is where rules 5 and 8 have their limits.
 - A clock that's set during a call shows as a change of delay. A packet that arrives over a second before an earlier one gets a warning, but the profile is still written.
 - The clocks are believed to agree at the first packet if the quickest packet took 0 to 10 s. Otherwise it's taken to need 0 ms, and the report says so.
-- A phase is added only for a change that's beyond noise, so a profile may have fewer than allowed. There's no shortest phase.
+- A phase is added only for an outage, a rare burst or a change that's beyond noise, so a profile may have fewer than allowed. There's no shortest phase.
 - Loss counts as bursts only if its runs are beyond chance, and average at least 1.5 packets.
+- Rare bursts are looked for once, so one that only stands out in what's left of a phase gets none. Brief bursts and those with pauses count toward a phase's one or two. A burst that crosses a boundary is taken whole, and a long silence after one goes to the next phase.
 - A departure is the worst second within a phase, or the worst half of a phase under 2 s, of those that start at a packet or end with the phase. There's one each for delay, jitter and loss, unless it's at most 0.05.
 - A profile is named after its recording, without the folder or the extension, and replaces any file of that name that isn't one of this run's recordings or profiles. A recording that's rejected leaves any earlier profile as it was.
 - The netem script plays the call once, and then removes its queueing discipline. It does that too if it gets HUP, INT, QUIT, PIPE or TERM, or if `tc` or `sleep` fails, and then it exits with an error. netem draws each packet's delay separately, so jitter can reorder packets that the recording didn't.

@@ -44,6 +44,8 @@ An **outage** is a time in which every packet sent was lost. It lasts from the f
 
 Two lost packets in a row whose milliseconds are more than `--pause-ms` (2000) apart have a **pause** between them, as when a call is on hold. A run of losses with pauses is an outage only if one of its parts would be by itself, counting no pause toward that part's length. Then the whole run is one outage, pauses included. The table can't tell a hold from a dead link, so this rule has limits: a sender that's always slower than `--pause-ms` needs a larger value, and one that gives up early in a real outage shows none.
 
+Once the phases are chosen, any that are left over go to **rare bursts**: those that last over 100 ms, in a phase with only one or two bursts. Each gets its own phase, longest first and the earlier on a tie, which starts and ends as an outage would, and has the pattern "every packet". A burst is skipped if it has a pause in it, or needs more phases than are left.
+
 If the two clocks weren't synchronized, pass the quickest packet's true delay as `--base-delay-ms`. If you know the drift, pass `--drift-ppm`.
 
 ## Clock drift
@@ -83,7 +85,7 @@ A JSON profile has `duration_ms`, `drift_ppm` and `phases`. Each phase has:
 | `scattered_percent` | the chance of loss outside a burst |
 | `bursts` | if there are any: their `count` and `mean_packets`, and the chance at each packet that one starts (`start_percent`) or ends (`end_percent`), as in the Gilbert-Elliott model |
 
-An emulator draws each packet's fate at random, so one replay can differ from its profile's averages. A phase with a single burst has about a one in three chance of replaying none. And netem can't delay a packet by less than 0, so a phase whose jitter is near its delay, or above it, replays with a longer mean delay than it lists.
+An emulator draws each packet's fate at random, so one replay can differ from its profile's averages. A phase that still has a single burst has about a one in three chance of replaying none. And netem can't delay a packet by less than 0, so a phase whose jitter is near its delay, or above it, replays with a longer mean delay than it lists.
 
 ## What's proved and what's tested
 Proved, from the text of the table to the text of the netem script, for every profile that's saved:
@@ -99,6 +101,6 @@ It's also proved that a recording is rejected as too complex only if no list of 
 
 Checked on every run: that no delay is negative, and that the search for boundaries never cuts an outage.
 
-Only tested: that a valid table is accepted, reading the options, measuring and removing drift (on made-up calls), how well the boundaries fit, that no phase but an outage loses everything for longer than `--outage-ms`, working out the delay and jitter, telling bursts from scattered loss, the departures, the report, and writing the JSON. The boundaries are the best possible, by the search's own measure, if packets were sent in at most 1,024 different milliseconds. Beyond that the search refines a grid, and may miss the very best. And a boundary is left out if it would make a long blackout of losses with a pause between them, without another being sought in its place.
+Only tested: that a valid table is accepted, reading the options, measuring and removing drift (on made-up calls), how well the boundaries fit, that no phase but an outage loses everything for longer than `--outage-ms`, working out the delay and jitter, telling bursts from scattered loss, which bursts get their own phases, the departures, the report, and writing the JSON. The boundaries are the best possible, by the search's own measure, if packets were sent in at most 1,024 different milliseconds. Beyond that the search refines a grid, and may miss the very best. And a boundary is left out if it would make a long blackout of losses with a pause between them, without another being sought in its place.
 
 An hour at 1,000 packets a second takes about 4 seconds and 290 MB.

@@ -87,3 +87,15 @@ pub fn fit(packets: [Packet]) -> Tally {
 
   best
 }
+
+// The index of each burst's first packet. The bursts are the longest runs, as many as `fit` counts.
+pub fn burst_starts(packets: [Packet]) -> List<Int> {
+  shortest = run_lengths(packets).sorted().last_items(fit(packets).bursts).min() else return []
+  var starts = List<Int>(), length = 0
+  for at, packet in packets {
+    length = if packet.is_lost() { length + 1 } else { 0 }
+    if length == shortest { starts.push(at + 1 - length) }
+  }
+
+  starts
+}

@@ -53,3 +53,9 @@ test "a burst's chances of starting and ending are below 1" (steps: Steps) {
   tally = fit(stepped(steps).packets)
   expect tally.bursts == 0 or tally.bursts < min(tally.outside_bursts(), tally.lost_in_bursts)
 }
+
+test "each burst is found, and no scattered loss with it" {
+  picture = "..x..".repeat(20) + "x".repeat(30) + "..x..".repeat(20) + "x".repeat(25)
+  expect burst_starts(drawn(picture).packets) == [100, 230]
+  expect burst_starts(drawn("..x..".repeat(20)).packets) == []
+}

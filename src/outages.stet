@@ -4,6 +4,8 @@ import ./recording { Packet, Recording }
 // The milliseconds from `start_ms` up to, but not including, `end_ms`.
 pub data Span { start_ms: Int, end_ms: Int, is_outage: Bool }
 
+pub fn Span.length_ms(self) -> Int { @end_ms - @start_ms }
+
 pub type Pause = Int where it >= 0
 
 // Losses have to last longer than `outage_ms` to be an outage. Two lost packets in a row that are
@@ -82,18 +84,41 @@ fn end_of_run(first_ms: Int, last_ms: Int, next_ms: Int) -> Int {
   if next_ms - last_ms <= last_ms - first_ms { next_ms } else { last_ms + 1 }
 }
 
-// Whether the lost packets in `from..to` have a part, between pauses, that's an outage by itself.
-fn has_long_part(packets: [Packet], rule: Rule, from: Int, to: Int, next_ms: Int) -> Bool {
-  var first_ms = packets[from].sent_ms
-  for at in from + 1..to {
-    last_ms = packets[at - 1].sent_ms
-    if packets[at].sent_ms - last_ms > rule.pause_ms {
-      if last_ms + 1 - first_ms > rule.outage_ms { return true }
-      first_ms = packets[at].sent_ms
-    }
+// The run of losses, if any, between the milliseconds of two delivered packets.
+pub fn run_between(call: Recording, after_ms: Int, before_ms: Int) -> Span? {
+  from = call.count_before(after_ms + 1)
+  to = call.count_before(before_ms)
+  if from >= to { return none }
+
+  start_ms = call.packets[from].sent_ms
+  end_ms = end_of_run(start_ms, call.packets[to - 1].sent_ms, before_ms)
+  Span { start_ms, end_ms, is_outage: false }
+}
+
+// Whether the sender paused between this lost packet and the lost one before it.
+fn follows_pause(call: Recording, rule: Rule, at: Int) -> Bool {
+  call.packets[at].sent_ms - call.packets[at - 1].sent_ms > rule.pause_ms
+}
+
+pub fn has_pause(call: Recording, rule: Rule, run: Span) -> Bool {
+  for at in call.count_before(run.start_ms) + 1..call.count_before(run.end_ms) {
+    if follows_pause(call, rule, at) { return true }
   }
 
-  end_of_run(first_ms, packets[to - 1].sent_ms, next_ms) - first_ms > rule.outage_ms
+  false
+}
+
+// Whether the run has a part, between its pauses, that would be an outage by itself.
+fn has_long_part(call: Recording, rule: Rule, run: Span, next_ms: Int) -> Bool {
+  to = call.count_before(run.end_ms)
+  var first_ms = run.start_ms
+  for at in call.count_before(run.start_ms) + 1..to {
+    if not follows_pause(call, rule, at) { continue }
+    if call.packets[at - 1].sent_ms + 1 - first_ms > rule.outage_ms { return true }
+    first_ms = call.packets[at].sent_ms
+  }
+
+  end_of_run(first_ms, call.packets[to - 1].sent_ms, next_ms) - first_ms > rule.outage_ms
 }
 
 // The long outage, if any, that starts after one millisecond and is over by another.
@@ -116,13 +141,8 @@ fn outage_between(call: Recording, rule: Rule, after_ms: Int, before_ms: Int) ->
   }
 
   if before_ms - after_ms <= rule.outage_ms { return none }
-  from = call.count_before(after_ms + 1)
-  to = call.count_before(before_ms)
-  if from >= to or not has_long_part(call.packets, rule, from, to, before_ms) { return none }
-
-  start_ms = call.packets[from].sent_ms
-  end_ms = end_of_run(start_ms, call.packets[to - 1].sent_ms, before_ms)
-  Span { start_ms, end_ms, is_outage: true }
+  run = try run_between(call, after_ms, before_ms)
+  if has_long_part(call, rule, run, before_ms) { Span { ..run, is_outage: true } } else { none }
 }
 
 // The outages are in order, within the recording, and never touch.

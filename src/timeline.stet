@@ -1,5 +1,6 @@
 // Divides a recording's time into the spans that become its phases.
 import ./boundaries
+import ./bursts { Burst }
 import ./outages { Span, are_apart, holds_outage, is_long_outage, isolates_outages }
 import ./recording { Packet, Recording }
 import ./series { Series }
@@ -148,7 +149,20 @@ fn cut(edit spans: List<Span>, call: Recording, threshold_ms: Size, at_ms: Int) 
   spans.insert(at + 1, Span { ..whole, start_ms: end_ms })
 }
 
-pub fn divide(call: Recording, limits: Limits) -> List<Span> {
+// Gives the burst a span of its own, if there are enough left. The spans of the delivered packets
+// on each side, which may be the same one, then reach up to it.
+fn isolate(edit spans: List<Span>, max_phases: PhaseCount, burst: Burst) {
+  from = spans.partition_point(span => span.start_ms <= burst.after_ms)
+  to = spans.partition_point(span => span.end_ms <= burst.before_ms)
+  if from + 1 + spans.size - to > max_phases { return }
+
+  spans = spans[..from] + [burst.span] + spans[to..]
+  if from > 0 { spans[from - 1].end_ms = burst.span.start_ms }
+  if from + 1 < spans.size { spans[from + 1].start_ms = burst.span.end_ms }
+}
+
+// Gives each outage a span, and cuts the rest where the network changes most.
+fn divide_by_changes(call: Recording, limits: Limits) -> List<Span> {
   claim if succeeds { is_allowed(result, call, limits) }
 
   // A recording is rejected only if there's no way at all to divide it.
@@ -186,5 +200,17 @@ pub fn divide(call: Recording, limits: Limits) -> List<Span> {
     cut(edit spans, call, limits.outage_ms, cut_ms)
   }
 
+  spans
+}
+
+pub fn divide(call: Recording, limits: Limits) -> List<Span> {
+  claim if succeeds { is_allowed(result, call, limits) }
+  claim if fails {
+    every other: List<Span> { not is_allowed(other, call, limits) }
+  }
+
+  var spans = divide_by_changes(call, limits)
+  rare = bursts.find_rare(call, limits.rule(), spans)
+  for burst in rare { isolate(edit spans, limits.max_phases, burst) }
   spans
 }

@@ -1,4 +1,5 @@
-import ./calls { Conditions, drawn, recorded }
+import ./calls { Conditions, Step, drawn, recorded, stepped }
+import ./loss
 import ./records { Record }
 
 fn divided(call: Recording, max_phases: PhaseCount, outage_ms: Size = 30) -> List<Span> {
@@ -37,17 +38,17 @@ test "the phases that outages leave over go to whichever stretch needs them most
   expect divided(call, 9).map(span => span.start_ms) == [0, 5_000, 10_000, 11_000, 16_000]
 }
 
-// Some packets in a row, a millisecond apart, and then a time in which none is sent.
+// Some packets in a row, evenly spaced, and then a time in which none is sent.
 data Spurt { packets: SpurtSize, delay_ms: u8?, pause_ms: u8 }
 type SpurtSize = Int where 1 <= it <= 60
 type Spurts = List<Spurt> where 1 <= it.size <= 8
 
-fn in_spurts(spurts: Spurts) -> Recording {
+fn in_spurts(spurts: Spurts, interval_ms: Int = 1) -> Recording {
   var rows = List<Record>(), sent_us = 0
   for spurt in spurts {
     for _ in 0..spurt.packets {
       rows.push(Record { sent_us, received_us: spurt.delay_ms.map(ms => sent_us + Int(ms) * 1000) })
-      sent_us += 1000
+      sent_us += interval_ms * 1000
     }
 
     sent_us += Int(spurt.pause_ms) * 1000
@@ -120,4 +121,85 @@ test "with phases to spare, a call's only bursts are replayed when they happened
 
   spans = divided(recorded(script), 8, 500)
   for burst in expected { expect spans.has(burst) }
+}
+
+// Where the phases start in a clean call with these bursts, which come every 4 s.
+fn starts_around(losses: [Int], max_phases: PhaseCount) -> List<Int> {
+  picture = losses.map(lost => "x".repeat(lost).pad_end(200, '.')).join("")
+  divided(drawn(".".repeat(200) + picture), max_phases, 500).map(span => span.start_ms)
+}
+
+test "only a phase's one or two bursts get their own, and only if they last over 100 ms" {
+  expect starts_around([5], 8) == [0]
+  expect starts_around([6], 8) == [0, 4_000, 4_120]
+  expect starts_around([5, 6], 8) == [0, 8_000, 8_120]
+  expect starts_around([6, 6], 8) == [0, 4_000, 4_120, 8_000, 8_120]
+  expect starts_around([5, 6, 5], 8) == [0]
+}
+
+test "on a tie the earlier burst comes first, and none takes a phase from an outage" {
+  expect starts_around([6, 6], 4) == [0, 4_000, 4_120]
+  expect starts_around([6], 2) == [0]
+  expect starts_around([6, 30], 4) == [0, 8_000, 8_600]
+  expect starts_around([6, 30, 7], 6) == [0, 8_000, 8_600, 12_000, 12_140]
+}
+
+test "a burst that needs one phase gets it, though a longer one was skipped" {
+  picture = "x".repeat(6) + ".".repeat(200) + "x".repeat(10) + ".".repeat(200)
+  expect divided(drawn(picture), 2, 500).map(span => span.start_ms) == [0, 120]
+}
+
+test "a burst with a pause in it is skipped" {
+  call = drawn(".".repeat(200) + "xxxx    xxxx" + ".".repeat(200))
+  expect divide(call, Limits { max_phases: 8, outage_ms: 500, pause_ms: 99 }).size == 1
+  expect divide(call, Limits { max_phases: 8, outage_ms: 500, pause_ms: 100 }).size == 3
+}
+
+test "losses in the millisecond before an outage don't make it a burst" {
+  delivered = List.filled(200, Step { gap_ms: 1, delay_ms: 9, is_lost: false })
+  lost = Step { gap_ms: 1, delay_ms: 9, is_lost: true }
+  edge = List.filled(8, Step { ..lost, gap_ms: 0 })
+  call = stepped(delivered + edge + List.filled(300, lost) + delivered)
+  expect divided(call, 8, 200).map(span => span.is_outage) == [false, true, false]
+}
+
+// The bursts in a phase that should get their own, from the README's words.
+fn plain_bursts(call: Recording, phase: Span, pause_ms: Int) -> List<Span> {
+  own = call.sent_during(phase.start_ms, phase.end_ms)
+  count = loss.fit(own).bursts
+  if count > 2 { return [] }
+
+  runs = own.split_where(packet => not packet.is_lost()).sorted_by(run => run.size)
+  delivered_ms = call.packets.filter(packet => not packet.is_lost()).map(packet => packet.sent_ms)
+  runs.last_items(count).filter_map(run => {
+    after_ms = delivered_ms.last_where(ms => ms < run[0].sent_ms) else -1
+    next_ms = delivered_ms.first_where(ms => ms > run[0].sent_ms) else call.duration_ms()
+    lost_ms = call.packets.map(packet => packet.sent_ms).filter(ms => after_ms < ms < next_ms)
+    for at in 1..lost_ms.size {
+      if lost_ms[at] - lost_ms[at - 1] > pause_ms { return none }
+    }
+
+    (start_ms, last_ms) = (lost_ms[0], lost_ms[lost_ms.size - 1])
+    end_ms = if next_ms - last_ms > last_ms - start_ms { last_ms + 1 } else { next_ms }
+    if end_ms - start_ms > 100 { Span { start_ms, end_ms, is_outage: false } } else { none }
+  })
+}
+
+test "bursts get the phases that a plain model gives them" (spurts: Spurts) {
+  call = in_spurts(spurts, interval_ms: 5)
+  limits = Limits { max_phases: each(2, 3, 4, 6, 9), outage_ms: 500, pause_ms: each(50, 2_000) }
+  phases = divide_by_changes(call, limits) catch _ { return }
+  rare = phases.flat_map(phase => plain_bursts(call, phase, limits.pause_ms))
+  var edges = phases.map(phase => phase.start_ms) + [call.duration_ms()]
+  for burst in rare.sorted_by(span => (span.start_ms - span.end_ms, span.start_ms)) {
+    // No phase is left with only the silence after the burst.
+    others = edges.filter(ms => {
+      ms < burst.start_ms or call.count_before(ms) > call.count_before(burst.end_ms)
+    })
+
+    wanted = Set.of(others + [burst.start_ms, burst.end_ms]).keys().sorted()
+    if wanted.size - 1 <= limits.max_phases { edges = wanted }
+  }
+
+  expect divide(call, limits).map(span => span.start_ms) + [call.duration_ms()] == edges
 }

@@ -1,0 +1,41 @@
+// Finds the bursts that are too rare to be left to chance. An emulator would replay them at any
+// time, or not at all.
+import ./loss
+import ./outages { Rule, Span }
+import ./recording { Recording }
+
+// A phase with more bursts than this replays them well enough at random.
+const max_rare_bursts = 2
+
+const max_brief_ms = 100
+
+// It lies between the delivered packets at `after_ms` and `before_ms`, or the recording's ends.
+pub data Burst { span: Span, after_ms: Int, before_ms: Int }
+
+// The whole run that this lost packet is in, if it deserves a phase.
+fn burst_around(call: Recording, rule: Rule, at: Int) -> Burst? {
+  after_ms = call.packets[..at].last_where(packet => not packet.is_lost())?.sent_ms else -1
+  before_ms =
+    call.packets[at..].first_where(packet => not packet.is_lost())?.sent_ms else call.duration_ms()
+  span = try outages.run_between(call, after_ms, before_ms)
+
+  // A phase's burst can be an outage's edge, in a millisecond that also delivered a packet.
+  if span.length_ms() > rule.outage_ms { return none }
+  if span.length_ms() <= max_brief_ms or outages.has_pause(call, rule, span) { return none }
+  Burst { span, after_ms, before_ms }
+}
+
+// The bursts that should get phases of their own, longest first, and the earlier on a tie.
+pub fn find_rare(call: Recording, rule: Rule, phases: [Span]) -> List<Burst> {
+  var found = List<Burst>()
+  for phase in phases {
+    first = call.count_before(phase.start_ms)
+    starts = loss.burst_starts(call.sent_during(phase.start_ms, phase.end_ms))
+    if starts.size > max_rare_bursts { continue }
+    for start in starts {
+      if burst_around(call, rule, first + start) is some(burst) { found.push(burst) }
+    }
+  }
+
+  found.sorted_by(burst => (-burst.span.length_ms(), burst.span.start_ms))
+}
