@@ -542,3 +542,38 @@ test "of two bursts, the longer gets the phases that are left" with scenarios {
     }
   })
 }
+
+test "the script's jitter is at most its delay, and the report says where it was cut"
+    with scenarios {
+  with_tool(() => {
+    write_file("spiky.csv", table_of(20_000, 100, 0, ms => if ms % 1_000 == 900 {
+      1_000_000
+    } else {
+      0
+    }))
+
+    outcome = run_command("spiky.csv -n 1 --format netem --drift-ppm 0")
+    expect (read_file("profiles/spiky.sh") else "").contains(
+      " delay 130ms 130ms distribution normal "
+    )
+    expect outcome == CommandResult {
+      stdout: """
+        spiky.csv: 200 packets in 19.901 s, as 1 phase
+        Clock drift removed: 0 ppm
+        Warning: the script cuts phase 1's jitter to 130.0 ms, to keep its mean delay.
+
+        Phase  From s    To s  Packets  Delay ms  Jitter ms  Loss %  Pattern
+            1   0.000  19.901      200     130.0      300.0    0.00  none
+
+        The profile doesn't depart from the recording.
+
+        Saved as profiles/spiky.sh
+
+
+        """,
+    }
+
+    expect not run_command("spiky.csv -n 1 --drift-ppm 0").stdout.contains("Warning")
+    expect json.decode<Profile>(read_file("profiles/spiky.json") else "").phases[0].jitter_ms == 300
+  })
+}
