@@ -15,12 +15,16 @@ spec fn is_chance(word: [u8], chance: Percent) -> Bool {
   word.ends_with("%") and spells(word[..word.size - 1], chance.units, 6)
 }
 
+// The jitter is the phase's own, but never more than its delay.
 spec fn sets_delay(words: [Text], phase: Phase) -> Bool {
   match words {
     ["delay", delay] =>
       is_ms(delay, phase.delay_ms) and (phase.delay_ms == 0 or phase.jitter_ms == 0)
-    ["delay", delay, jitter, "distribution", "normal"] =>
-      is_ms(delay, phase.delay_ms) and is_ms(jitter, phase.jitter_ms)
+    ["delay", delay, jitter, "distribution", "normal"] => is_ms(delay, phase.delay_ms)
+      and is_ms(
+        jitter,
+        if phase.jitter_ms <= phase.delay_ms { phase.jitter_ms } else { phase.delay_ms },
+      )
     else => false
   }
 }

@@ -25,10 +25,12 @@ def draw_call(rng):
     packets, now = [], 0
     for scattered, burst_start in rng.sample(LOSSES, len(LOSSES)):
         delay, jitter, in_burst = rng.randrange(50, 400), rng.choice([0, 0.4, 5]), False
+        spike = rng.choice([0, 0, 3000])
         for _ in range(rng.randrange(1000, 2000)):
             in_burst = rng.random() < (0.9 if in_burst else burst_start)
             is_lost = in_burst or rng.random() < scattered
-            packets.append((now, None if is_lost else round(rng.gauss(delay, jitter), 3)))
+            took = rng.gauss(delay, jitter) + (spike if rng.random() < 0.1 else 0)
+            packets.append((now, None if is_lost else round(took, 3)))
             now += rng.choice([0, 7, 20])
     return packets
 
@@ -56,7 +58,8 @@ def check_phase(tc, own, phase):
     assert settings, tc
     delay, jitter, start, end, scattered = (float(number or 0) for number in settings.groups())
     bursts = phase.get("bursts", {"start_percent": 0, "end_percent": 0})
-    assert (delay, jitter) == (phase["delay_ms"], phase["jitter_ms"]), tc
+    assert jitter <= delay == phase["delay_ms"], tc
+    assert jitter == min(phase["jitter_ms"], delay), tc
     assert (start, end) == (bursts["start_percent"], bursts["end_percent"]), tc
     assert scattered == phase["scattered_percent"], tc
 
@@ -65,7 +68,7 @@ def check_phase(tc, own, phase):
     replayed_percent = 100 * in_burst + (1 - in_burst) * scattered
     assert abs(replayed_percent - 100 * (1 - len(delays) / len(own))) < 0.0001, tc
     assert abs(delay - statistics.fmean(delays or [0])) < 0.001, tc
-    assert abs(jitter - statistics.pstdev(delays or [0])) < 0.001, tc
+    assert abs(phase["jitter_ms"] - statistics.pstdev(delays or [0])) < 0.001, tc
     assert phase["loss_kind"] != "outage" or tc.endswith(" loss random 100%"), tc
 
 
@@ -75,7 +78,7 @@ for name, body in FAKES.items():
         fake.write(f"#!/bin/sh\n{body}\n")
     os.chmod(f"fakes/{name}", 0o755)
 
-kinds = set()
+kinds, cut_counts = set(), set()
 for seed in range(12):
     rng = random.Random(seed)
     packets = draw_call(rng)
@@ -84,10 +87,11 @@ for seed in range(12):
         for sent, delay in rng.sample(packets, len(packets)):
             table.write(f"{sent},\n" if delay is None else f"{sent},{sent + delay:.3f}\n")
 
-    max_phases = 3 + seed % 6
+    max_phases, reports = 3 + seed % 6, {}
     for kind in ["json", "netem"]:
         options = f"call.csv --format {kind} -n {max_phases} --outage-ms 3000 --drift-ppm 0"
-        subprocess.run([os.environ["PROGRAM"], *options.split()], check=True, capture_output=True)
+        command = [os.environ["PROGRAM"], *options.split()]
+        reports[kind] = subprocess.run(command, check=True, capture_output=True, text=True).stdout
     with open("profiles/call.json") as file:
         phases = json.load(file)["phases"]
 
@@ -101,4 +105,16 @@ for seed in range(12):
         now += ms
     assert now == packets[-1][0] + 1
 
+    # The two reports differ only by a warning for each phase that was cut, after any others.
+    cuts = "".join(
+        f"Warning: the script cuts phase {at + 1}'s jitter to {phase['delay_ms']:.1f} ms,"
+        " to keep its mean delay.\n"
+        for at, phase in enumerate(phases)
+        if phase["jitter_ms"] > phase["delay_ms"]
+    )
+    expected = reports["json"].replace("\nPhase ", cuts + "\nPhase ").replace("call.json", "call.sh")
+    assert reports["netem"] == expected, reports
+    cut_counts.add(cuts.count("\n"))
+
 assert kinds >= {"clean", "scattered", "bursts", "mixed", "outage"}, kinds
+assert cut_counts >= {0, 1, 2}, cut_counts
