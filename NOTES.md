@@ -2,7 +2,6 @@
 
 ## Open questions
 - Rules 5 and 8 still fail on some jittery calls, at the rates that README.md gives under "Clock drift". Should the report warn when a recording can't settle its drift? Today it doesn't.
-- Should a phase's jitter be capped in the netem script? Today it's the standard deviation, so a spiky phase may get 135 ms with a jitter of 361. netem sends a packet whose draw is negative at once, which by calculation makes that phase's mean about 220 ms. A cap would keep the mean, and understate the spikes.
 
 ## Rules that must always hold
 1. The phases cover my recording exactly, in whole milliseconds, with no gap and no overlap.
@@ -15,6 +14,7 @@
 8. Quiet stretches with the same true delay get the same delay, within 2 ms, whatever congestion lies between them.
 9. No phase but an outage loses everything for longer than my threshold, unless the whole recording was lost.
 10. A burst never takes a phase that an outage needs, or takes me over my allowed number.
+11. No line of my netem script has more jitter than delay.
 
 ## Other rules
 - A packet that's listed twice counts twice.

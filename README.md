@@ -85,7 +85,9 @@ A JSON profile has `duration_ms`, `drift_ppm` and `phases`. Each phase has:
 | `scattered_percent` | the chance of loss outside a burst |
 | `bursts` | if there are any: their `count` and `mean_packets`, and the chance at each packet that one starts (`start_percent`) or ends (`end_percent`), as in the Gilbert-Elliott model |
 
-An emulator draws each packet's fate at random, so one replay can differ from its profile's averages. A phase that still has a single burst has about a one in three chance of replaying none. And netem can't delay a packet by less than 0, so a phase whose jitter is near its delay, or above it, replays with a longer mean delay than it lists.
+An emulator draws each packet's fate at random, so one replay can differ from its profile's averages. A phase that still has a single burst has about a one in three chance of replaying none.
+
+netem can't delay a packet by less than 0, so in the script a phase's jitter is at most its delay, and the report warns of each phase that was cut. The JSON and the report's tables keep the recorded jitter. A cut phase understates its spikes. And by calculation, one whose jitter equals its delay still replays with a mean that's about 8% too long.
 
 ## What's proved and what's tested
 Proved, from the text of the table to the text of the netem script, for every profile that's saved:
@@ -94,7 +96,7 @@ Proved, from the text of the table to the text of the netem script, for every pr
 - Every packet counts toward exactly one phase, the one in which it was sent, and so does every loss. Correcting the clocks adds, drops and loses no packet.
 - Every outage longer than `--outage-ms` is exactly one phase, whose loss is 100%, and no other phase is called an outage.
 - Each phase's settings lose the same share of packets as its recording, in the long run and apart from rounding. That's within 0.002 of a percentage point if its bursts average at most 1,000 packets. Which runs of loss count as bursts is only tested.
-- After its fixed start, the netem script has one line for each phase, in order, with that phase's duration, delay, jitter and loss, and nothing else. A delay of 0 gets no jitter. The fixed start, which hands those lines to `sleep` and `tc` and cleans up after them, is only tested, against stand-ins for both. It hasn't been run on a real device.
+- After its fixed start, the netem script has one line for each phase, in order, with that phase's duration, delay, jitter and loss, and nothing else. Its jitter is cut to its delay if it's more, so no line has more jitter than delay. The fixed start, which hands those lines to `sleep` and `tc` and cleans up after them, is only tested, against stand-ins for both. It hasn't been run on a real device.
 - Before a profile is saved, the file system is asked whether its path is one of the recordings, or a profile that this run has saved, and it isn't saved if so. A path that can't be looked up counts as another file. Nothing else changes a file, except to make the folder for the profiles.
 
 It's also proved that a recording is rejected as too complex only if no list of phases could keep the rules about coverage, number and outages.

@@ -62,6 +62,13 @@ fn Format.contents(self, fitted: Profile) -> Text {
   }
 }
 
+fn Format.warnings(self, fitted: Profile) -> List<Text> {
+  match self {
+    :json => []
+    :netem => report.script_warnings(fitted)
+  }
+}
+
 fn Options.layout(self) -> records.Layout {
   records.Layout {
     sent_column: @sent,
@@ -187,7 +194,8 @@ fn condense(file: cli.File, options: Options, edit kept: List<Path>) {
     fail Failure { ..e, message: "{file.text()}: its profile wasn't saved: {e.message}" }
   }
 
-  Console.print(report.text(file.text(), call, fitted, target.display()))
+  warnings = options.format.warnings(fitted)
+  Console.print(report.text(file.text(), call, fitted, warnings, target.display()))
 }
 
 fn main() -> u8 {

@@ -102,12 +102,16 @@ fn chance_word(chance: Percent) -> Text {
   "{brief(chance)}%"
 }
 
+// netem can't delay a packet by less than 0, so any more jitter would inflate the mean delay.
+pub fn script_jitter_ms(phase: Phase) -> Thousandths { min(phase.jitter_ms, phase.delay_ms) }
+
 fn delay_words(phase: Phase) -> List<Text> {
   claim sets_delay(result, phase) and are_words(result)
 
   // tc refuses a distribution without both. It needs one, or it takes the jitter as a range.
-  if phase.delay_ms == 0 or phase.jitter_ms == 0 { return ["delay", ms_word(phase.delay_ms)] }
-  ["delay", ms_word(phase.delay_ms), ms_word(phase.jitter_ms), "distribution", "normal"]
+  jitter_ms = script_jitter_ms(phase)
+  if jitter_ms == 0 { return ["delay", ms_word(phase.delay_ms)] }
+  ["delay", ms_word(phase.delay_ms), ms_word(jitter_ms), "distribution", "normal"]
 }
 
 fn loss_words(phase: Phase) -> List<Text> {

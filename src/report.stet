@@ -2,6 +2,7 @@
 import printf
 import unicode
 import ./departures { Departure }
+import ./netem
 import ./profile { Phase, Profile }
 import ./recording { Recording }
 import ./timeline { Limits, TooComplex }
@@ -25,6 +26,20 @@ fn clock_lines(call: Recording) -> List<Text> {
     lines.push("Warning: the packet sent at {sent} s arrived {lead} s before an earlier one.")
     lines.push(
       "If its time is a mark for loss, pass --lost. If a clock was set back, split the recording."
+    )
+  }
+
+  lines
+}
+
+pub fn script_warnings(fitted: Profile) -> List<Text> {
+  var lines = List<Text>()
+  for at, phase in fitted.phases {
+    jitter_ms = netem.script_jitter_ms(phase)
+    if jitter_ms == phase.jitter_ms { continue }
+    figure = F64(jitter_ms).to_fixed(1)
+    lines.push(
+      "Warning: the script cuts phase {at + 1}'s jitter to {figure} ms, to keep its mean delay."
     )
   }
 
@@ -87,12 +102,18 @@ fn departure_table(found: [Departure]) -> Text {
   unicode.format_table(rows, [:left, :right, :right, :right, :right, :right, :right])
 }
 
-pub fn text(name: Str, call: Recording, fitted: Profile, saved_as: Str) -> Text {
+pub fn text(
+  name: Str,
+  call: Recording,
+  fitted: Profile,
+  format_warnings: [Text],
+  saved_as: Str,
+) -> Text {
   packets = call.packets.size.with_noun("packet", "packets")
   phases = fitted.phases.size.with_noun("phase", "phases")
   """
     {printf.replace_control_chars(name)}: {packets} in {seconds(fitted.duration_ms)} s, as {phases}
-    {clock_lines(call).join("\n")}
+    {(clock_lines(call) + format_warnings).join("\n")}
 
     {phase_table(fitted.phases)}
     {departure_table(departures.find(call, fitted))}
