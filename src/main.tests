@@ -88,6 +88,7 @@ test "the report has the phases, and where they depart" with scenarios {
       stdout: """
         call.csv: 7 packets in 1.101 s, as 3 phases
         Clock drift removed: 0 ppm
+        Warning: the drift is uncertain. If you know it, pass --drift-ppm.
 
         Phase  From s   To s  Packets  Delay ms  Jitter ms  Loss %  Pattern
             1   0.000  0.200        2      41.0        1.0    0.00  none
@@ -369,6 +370,7 @@ test "a queue that fills all call long is replayed" with scenarios {
       stdout: """
         filling.csv: 300 packets in 59.801 s, as 1 phase
         Clock drift removed: 0 ppm
+        Warning: the drift is uncertain. If you know it, pass --drift-ppm.
 
         Phase  From s    To s  Packets  Delay ms  Jitter ms  Loss %  Pattern
             1   0.000  59.801      300      87.8       34.6    0.00  none
@@ -410,6 +412,7 @@ test "two losses around a minute on hold aren't an outage" with scenarios {
       stdout: """
         hold.csv: 4 packets in 60.041 s, as 1 phase
         Clock drift removed: 0 ppm
+        Warning: the drift is uncertain. If you know it, pass --drift-ppm.
 
         Phase  From s    To s  Packets  Delay ms  Jitter ms  Loss %  Pattern
             1   0.000  60.041        4      30.0        0.0   50.00  scattered
@@ -575,5 +578,38 @@ test "the script's jitter is at most its delay, and the report says where it was
 
     expect not run_command("spiky.csv -n 1 --drift-ppm 0").stdout.contains("Warning")
     expect json.decode<Profile>(read_file("profiles/spiky.json") else "").phases[0].jitter_ms == 300
+  })
+}
+
+test "a drift of over 200 ppm is uncertain" with scenarios {
+  with_tool(() => {
+    write_file("usual.csv", table_of(120_000, 500, 200, _ => 0))
+    write_file("odd.csv", table_of(120_000, 500, -250, _ => 0))
+    expect run_command("usual.csv odd.csv") == CommandResult {
+      stdout: """
+        usual.csv: 240 packets in 119.501 s, as 1 phase
+        Clock drift removed: 200 ppm
+
+        Phase  From s     To s  Packets  Delay ms  Jitter ms  Loss %  Pattern
+            1   0.000  119.501      240      30.0        0.0    0.00  none
+
+        The profile doesn't depart from the recording.
+
+        Saved as profiles/usual.json
+
+        odd.csv: 240 packets in 119.501 s, as 1 phase
+        Clock drift removed: -250 ppm
+        Warning: the drift is uncertain. If you know it, pass --drift-ppm.
+
+        Phase  From s     To s  Packets  Delay ms  Jitter ms  Loss %  Pattern
+            1   0.000  119.501      240      30.0        0.0    0.00  none
+
+        The profile doesn't depart from the recording.
+
+        Saved as profiles/odd.json
+
+
+        """,
+    }
   })
 }
