@@ -613,3 +613,33 @@ test "a drift of over 200 ppm is uncertain" with scenarios {
     }
   })
 }
+
+const drift_warning = "Warning: the drift is uncertain. If you know it, pass --drift-ppm.\n"
+
+type PacketCount = Int where 0 <= it <= 300
+type SlopePpm = Int where -3_000 <= it <= 3_000
+
+// The slope may be a clock's or a queue's. The call ends with some lost packets, which don't count.
+test "a drift without a warning is the true one, from enough packets, and usual for a clock" (
+  delivered: PacketCount,
+  ppm: SlopePpm,
+) with scenarios {
+  with_tool(() => {
+    lost_from_ms = 1_000 * delivered
+    text = table_of(lost_from_ms + 5_000, 1_000, ppm, ms => if ms < lost_from_ms {
+      1_000_000
+    } else {
+      none
+    })
+
+    write_file("call.csv", text)
+    report = run_command("call.csv --base-delay-ms 5").stdout
+    if delivered >= 100 and ppm.abs() <= 200 {
+      expect report.contains("Clock drift removed: {ppm} ppm\nThe quickest packet")
+    } else {
+      expect report.contains(" ppm\n{drift_warning}The quickest packet")
+    }
+
+    expect run_command("call.csv --drift-ppm {ppm}").stdout.contains(": {ppm} ppm\n\n")
+  })
+}
