@@ -1,7 +1,7 @@
 # Notes
 
 ## Open questions
-- Rules 5 and 8 still fail on some jittery calls, at the rates that README.md gives under "Clock drift". Should the report warn when a recording can't settle its drift? Today it doesn't.
+None.
 
 ## Rules that must always hold
 1. The phases cover my recording exactly, in whole milliseconds, with no gap and no overlap.
@@ -25,6 +25,7 @@
 - Times are rounded to microseconds, and have to be within 285 years of their clock's zero.
 - A millisecond in which any packet got through is no part of an outage.
 - Drift is one rate for the whole recording. It counts as 0 with fewer than 100 delivered packets, or when it's lost in the noise. README.md gives its accuracy, and the rule for a recording that can't settle it, which is where rules 5 and 8 have their limits.
+- A slope of over 1,000 ppm counts as none that fits, so it gets the warning that the drift is uncertain.
 - A clock that's set during a call shows as a change of delay. A packet that arrives over a second before an earlier one gets a warning, but the profile is still written.
 - The clocks are believed to agree at the first packet if the quickest packet took 0 to 10 s. Otherwise it's taken to need 0 ms, and the report says so.
 - A phase is added only for an outage, a rare burst or a change that's beyond noise, so a profile may have fewer than allowed. There's no shortest phase.

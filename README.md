@@ -28,7 +28,7 @@ For an emulator that takes four phases, as a script for Linux's netem:
 
 Run that script as root, with a network device as its argument, as in `sh profiles/train.sh eth0`. You can name several recordings at once, and `--help` lists the options.
 
-The exit code is 1 if a recording is too complex, 2 if it can't be read or an option is wrong, and 3 if a profile can't be saved. The other recordings still get their profiles, and the highest code wins. But if the report can't be written, as after `| head`, the run stops there, with 141 or 101.
+The exit code is 1 if a recording is too complex, 2 if it can't be read or an option is wrong, and 3 if a profile can't be saved. The other recordings still get their profiles, and the highest code wins. A warning doesn't change it. But if the report can't be written, as after `| head`, the run stops there, with 141 or 101.
 
 ## Recordings
 A recording is a CSV or TSV table with a row for each packet, in any order. A lost packet's received time is empty. For other column names, units or marks for loss, pass `--sent`, `--received`, `--unit` and `--lost`.
@@ -65,7 +65,7 @@ Normal jitter makes the error larger. This is what it added up to in made-up cal
 
 The worst in the last column had a queue that changed as slowly as a clock could. Calls with several such queues do worse: with 1 to 3 ms of jitter, about 5% were over 2 ms out, and the worst by 260 ms.
 
-**Where a recording can't settle its drift, it gets the gentlest slope that fits, or 0 if none does.** Pass `--drift-ppm` if you know better. These are the limits:
+**Where a recording can't settle its drift, it gets the gentlest slope that fits, or 0 if none does.** The report warns that the drift is uncertain if fewer than 100 packets were delivered, if no slope fits, or if it's over 200 ppm either way. A slope that fits, and is 0 or lost in the noise, gets no warning, and nor does a run with `--drift-ppm`. **A wrong drift can still pass unflagged,** so pass `--drift-ppm` if you know it. These are the limits:
 - A slope of over 1,000 ppm is always a queue. One under that is taken for drift if the call has no quiet part to show otherwise, or if it's opposite to the real drift and leaves a gentler slope. A quiet part counts by its packets and not its seconds, so a long one with few packets may be overlooked. Evenly spaced changes of route that cancel the drift can hide it in the same way.
 - A slope fits if it's quiet for a sixth of the delivered packets, or for two separate stretches with nothing below them, or if the queue empties down to it in every quarter of the call. If the quickest packets stray from it by over 1 ms, and by more than jitter explains, it has to hold for three fifths of the packets.
 - A quiet stretch is only seen if it has 2 to 4% of the delivered packets. Two stretches that lie on one line, within their noise, are taken to be on one route. So a change of route can pass for drift if it's under 2 ms, or if it lies between short or noisy quiet stretches. Calls whose first and last 5 s were on other routes than the rest were often out by the difference between those two, and calls with several routes and several gentle queues were up to 320 ms out, even without noise. Six routes of 50 s each that go up and down left errors of up to 14 ms, with 1 to 10 ms of jitter.
@@ -103,6 +103,6 @@ It's also proved that a recording is rejected as too complex only if no list of 
 
 Checked on every run: that no delay is negative, and that the search for boundaries never cuts an outage.
 
-Only tested: that a valid table is accepted, reading the options, measuring and removing drift (on made-up calls), how well the boundaries fit, that no phase but an outage loses everything for longer than `--outage-ms`, working out the delay and jitter, telling bursts from scattered loss, which bursts get their own phases, the departures, the report, and writing the JSON. The boundaries are the best possible, by the search's own measure, if packets were sent in at most 1,024 different milliseconds. Beyond that the search refines a grid, and may miss the very best. And a boundary is left out if it would make a long blackout of losses with a pause between them, without another being sought in its place.
+Only tested: that a valid table is accepted, reading the options, measuring and removing drift (on made-up calls), how well the boundaries fit, that no phase but an outage loses everything for longer than `--outage-ms`, working out the delay and jitter, telling bursts from scattered loss, which bursts get their own phases, the departures, the report and its warnings, and writing the JSON. The boundaries are the best possible, by the search's own measure, if packets were sent in at most 1,024 different milliseconds. Beyond that the search refines a grid, and may miss the very best. And a boundary is left out if it would make a long blackout of losses with a pause between them, without another being sought in its place.
 
 An hour at 1,000 packets a second takes about 4 seconds and 290 MB.

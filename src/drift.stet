@@ -16,6 +16,9 @@ pub type Ppm = Thousandths where -1_000_000 < it < 1_000_000
 // Time daemons slew a clock by up to 500 ppm, and there are two clocks. A steeper slope is a queue.
 const max_believable_ppm = 1_000.0
 
+// Few clocks drift by more than this, so a steeper slope may well be a queue.
+const max_usual_ppm = 200
+
 const min_packets = 100
 
 // A queue may be empty for only a packet or two, so these touch the line less closely.
@@ -27,14 +30,18 @@ const max_tilt_us = 5.0 * touch_us
 // How many packets may be wrongly timed, so that they seem quicker than the path allows.
 const max_wild_times = 3
 
-// Returns 0 if the recording can't settle its drift.
-pub fn estimate(rows: [Record]) -> Ppm {
-  packets = delivered(rows)
-  if packets.size < min_packets { return 0 }
+pub data Drift { ppm: Ppm, is_uncertain: Bool }
 
-  slope = measure(packets) else return 0
-  if not is_believable(slope) { return 0 }
-  Thousandths.from_float(slope * 1e6, :half_even) else panic("a believable slope is small")
+const unsettled = Drift { ppm: 0, is_uncertain: true }
+
+pub fn estimate(rows: [Record]) -> Drift {
+  packets = delivered(rows)
+  if packets.size < min_packets { return unsettled }
+
+  slope = measure(packets) else return unsettled
+  if not is_believable(slope) { return unsettled }
+  ppm = Thousandths.from_float(slope * 1e6, :half_even) else panic("a believable slope is small")
+  Drift { ppm, is_uncertain: ppm.abs() > max_usual_ppm }
 }
 
 // Counts from the first delivered packet, so that floats keep their precision whatever the epoch.
@@ -50,6 +57,7 @@ fn delivered(rows: [Record]) -> List<Point> {
 // Judges the slope as it would be reported, in thousandths of a ppm.
 fn is_believable(slope: F64) -> Bool { (slope * 1e9).round().abs() <= max_believable_ppm * 1e3 }
 
+// Returns none if no slope fits.
 fn measure(packets: [Point]) -> F64? {
   floor = Floor.new(packets)
   span_us = floor.span_us()
@@ -77,9 +85,9 @@ fn measure(packets: [Point]) -> F64? {
   beyond_noise(Line { ..guide, slope }, span_us)
 }
 
-// The line's slope, if it adds up to more than the line's noise.
-fn beyond_noise(line: Line, span_us: F64) -> F64? {
-  if line.slope.abs() * span_us > line.scatter_us { line.slope } else { none }
+// The line's slope, if it adds up to more than the line's noise, and otherwise 0.
+fn beyond_noise(line: Line, span_us: F64) -> F64 {
+  if line.slope.abs() * span_us > line.scatter_us { line.slope } else { 0.0 }
 }
 
 fn find_lines(floor: Floor) -> List<Line> {

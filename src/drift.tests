@@ -3,12 +3,12 @@ import ./calls { Conditions, call }
 import ./recording { Recording }
 
 fn error_ppm(script: [Conditions], seed: Int, drift_ppm: F64) -> F64 {
-  (F64(estimate(call(script, seed, drift_ppm))) - drift_ppm).abs()
+  (F64(estimate(call(script, seed, drift_ppm)).ppm) - drift_ppm).abs()
 }
 
 test "drift on a quiet path is measured exactly" {
   ppm = each(-900, -50, 0, 50, 900)
-  expect estimate(call([Conditions { ms: 20_000 }], drift_ppm: F64(ppm))) == Ppm(ppm)
+  expect estimate(call([Conditions { ms: 20_000 }], drift_ppm: F64(ppm))).ppm == Ppm(ppm)
 }
 
 test "drift is measured through queues and loss" {
@@ -55,7 +55,7 @@ test "nor is a queue that keeps filling and emptying" {
 test "a queue that fills for the whole call isn't taken for drift" {
   rows =
     call([Conditions { ms: 30_000, queue_ms: 2.0 }], each(0..5), drift_ppm: each(1_500.0, 5_000.0))
-  expect estimate(rows) == 0
+  expect estimate(rows) == Drift { ppm: 0, is_uncertain: true }
 }
 
 test "drift is measured when times are rounded to milliseconds" {
@@ -64,24 +64,27 @@ test "drift is measured when times are rounded to milliseconds" {
     row.received_us = row.received_us.map(us => us / 1000 * 1000)
   }
 
-  expect 39 < estimate(rows) < 41
+  expect 39 < estimate(rows).ppm < 41
 }
 
 test "a few wild times don't move the estimate" {
   var rows = call([Conditions { ms: 60_000 }], drift_ppm: 100.0)
   for at in [700, 1_500, 2_999] { rows[at].received_us = -1_000 }
-  expect estimate(rows) == 100
+  expect estimate(rows).ppm == 100
 }
 
 test "there's no drift where there's nothing to measure it by" {
-  expect estimate(call([Conditions { ms: 1_000 }], drift_ppm: 500.0)) == 0
-  expect estimate(call([Conditions { ms: 60_000, loss: 1.0 }])) == 0
-  expect estimate(List.filled_by(500, at => Record { sent_us: 7, received_us: at })) == 0
+  expect estimate(call([Conditions { ms: 1_000 }], drift_ppm: 500.0))
+    == Drift { ppm: 0, is_uncertain: true }
+  expect estimate(call([Conditions { ms: 60_000, loss: 1.0 }]))
+    == Drift { ppm: 0, is_uncertain: true }
+  expect estimate(List.filled_by(500, at => Record { sent_us: 7, received_us: at }))
+    == Drift { ppm: 0, is_uncertain: true }
 }
 
 test "any times give a believable drift" (pattern: List<Record>) {
   rows = pattern.flat_map(row => List.filled(25, row)).sorted_by(row => row.sent_us)
-  expect -1_000 <= estimate(rows) <= 1_000
+  expect -1_000 <= estimate(rows).ppm <= 1_000
 }
 
 // How much the drift's error adds up to by the end of the call.
@@ -143,7 +146,7 @@ test "without noise, a congested call's drift is exact" {
   var rng = random.stream(seed, ms + Int(place))
   script = mostly_congested(edit rng, ms, place)
   ppm = rng.below(201) - 100
-  expect estimate(call(script, seed, F64(ppm), interval_ms: each(20, 250))) == Ppm(ppm)
+  expect estimate(call(script, seed, F64(ppm), interval_ms: each(20, 250))).ppm == Ppm(ppm)
 }
 
 type Congestion = emptying | never_empty | standing | creeping | draining | there_and_back
@@ -167,7 +170,7 @@ fn congestion(edit rng: random.Rng, ms: Int, kind: Congestion) -> List<Condition
 
 // How much more delay the last `ms` of a call are replayed with than the first.
 fn replayed_change_ms(rows: [Record], ms: Int) -> F64 {
-  replayed = Recording.new(rows, estimate(rows), none)
+  replayed = Recording.new(rows, estimate(rows).ppm, none)
   end_ms = replayed.duration_ms()
   means = [0, end_ms - ms].map(from_ms => {
     delays = replayed.sent_during(from_ms, from_ms + ms).filter_map(packet => packet.delay_us)
@@ -203,7 +206,7 @@ test "a change of route during congestion is replayed in full" {
 test "a queue that's never empty for long still shows drift each time that it empties" {
   seed = each(0..6)
   var rng = random.new(seed)
-  expect estimate(call(congested(edit rng, 300_000), seed, 50.0)) == 50
+  expect estimate(call(congested(edit rng, 300_000), seed, 50.0)).ppm == 50
 
   gentle = congested(edit rng, 300_000)
     .map(part => Conditions { ms: 2 * part.ms, growth_ms: part.growth_ms / 35.0, queue_ms: 3.0 })
@@ -220,21 +223,21 @@ test "wild times, loss and the clocks' epochs don't move a congested call's drif
     row.received_us = row.received_us.map(us => us + 86_400_000_000)
   }
 
-  expect estimate(rows) == 50
+  expect estimate(rows).ppm == 50
 }
 
 test "where two slopes could be drift, it's the one nearer 0" {
   filling = quiet(24_000) + [Conditions { ms: 96_000, growth_ms: 0.5 }]
   draining = [Conditions { ms: 96_000, delay_ms: 88.0, growth_ms: -0.5 }] + quiet(24_000)
   ppm = each(-50, 0, 50)
-  expect estimate(call(each(filling, draining), drift_ppm: F64(ppm))) == Ppm(ppm)
+  expect estimate(call(each(filling, draining), drift_ppm: F64(ppm))).ppm == Ppm(ppm)
 }
 
 test "a call that's never quiet, and has no steady bottom, counts as having no drift" {
   var rng = random.new(each(0..6))
   script = congested(edit rng, 300_000)
     .map(part => Conditions { ..part, delay_ms: 40.0 + 200.0 * rng.float() })
-  expect estimate(call(script, drift_ppm: 50.0)) == 0
+  expect estimate(call(script, drift_ppm: 50.0)) == Drift { ppm: 0, is_uncertain: true }
 }
 
 test "drift is measured through heavy jitter" {
@@ -244,8 +247,9 @@ test "drift is measured through heavy jitter" {
 
 test "1,000 ppm is the most that's taken for drift" {
   sign = each(-1, 1)
-  expect estimate(call(quiet(60_000), drift_ppm: F64(sign * 1_000))) == Ppm(sign * 1_000)
-  expect estimate(call(quiet(60_000), drift_ppm: F64(sign * 1_001))) == 0
+  expect estimate(call(quiet(60_000), drift_ppm: F64(sign * 1_000))).ppm == Ppm(sign * 1_000)
+  expect estimate(call(quiet(60_000), drift_ppm: F64(sign * 1_001)))
+    == Drift { ppm: 0, is_uncertain: true }
 }
 
 test "a quiet fifth is enough, even if the queue never empties in the rest of the call" {
@@ -359,12 +363,12 @@ test "little of a wait that grows through the call is taken for drift" {
 // Here the averages of the quickest packets happen to be steadier than the quickest themselves.
 test "congestion isn't taken for jitter" {
   var rng = random.new(1_019)
-  expect estimate(call(mostly_congested(edit rng, 600_000, :scattered), drift_ppm: 50.0)) == 50
+  expect estimate(call(mostly_congested(edit rng, 600_000, :scattered), drift_ppm: 50.0)).ppm == 50
 }
 
 test "routes aren't drift even where packets are too few and too noisy for any to be quiet" {
   script = with_noise(routes(each([50, 60, 70], [70, 60, 50])), 20.0)
-  errors = errors_ms(seed => 0.3 * F64(estimate(call(script, seed, interval_ms: 250))).abs())
+  errors = errors_ms(seed => 0.3 * F64(estimate(call(script, seed, interval_ms: 250)).ppm).abs())
   expect errors[20] <= 2.0 and errors.count(ms => ms > 5.0) <= 8
 }
 
@@ -415,4 +419,17 @@ test "between two quiet stretches, a gentle queue's slope is never taken for dri
   noisy = each(with_noise(script, 3.0), with_jitter(script, 1.0))
   rows = call(noisy, seed, 200.0 * rng.float() - 100.0)
   expect (replayed_change_ms(rows, 20_000) - change_ms).abs() <= change_ms.abs() + 2.0
+}
+
+test "a drift is uncertain below 100 delivered packets, and over 200 ppm either way" {
+  expect estimate(call(quiet(1_980))).is_uncertain and not estimate(call(quiet(2_000))).is_uncertain
+
+  sign = each(-1.0, 1.0)
+  expect not estimate(call(quiet(60_000), drift_ppm: sign * 200.0)).is_uncertain
+  expect estimate(call(quiet(60_000), drift_ppm: sign * 200.1)).is_uncertain
+}
+
+test "a slope that's lost in the noise is 0, and isn't uncertain" {
+  rows = call(with_noise(quiet(20_000), 3.0), each(0..5), drift_ppm: 0.1)
+  expect estimate(rows) == Drift { ppm: 0, is_uncertain: false }
 }

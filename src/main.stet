@@ -179,8 +179,9 @@ fn condense(file: cli.File, options: Options, edit kept: List<Path>) {
   claim if succeeds { io.save returned _ }
 
   rows = read_records(file, options.layout())
-  drift_ppm = options.drift_ppm else drift.estimate(rows)
-  call = Recording.new(rows, drift_ppm, options.base_delay_ms)
+  clocks =
+    options.drift_ppm.map(ppm => drift.Drift { ppm, is_uncertain: false }) else drift.estimate(rows)
+  call = Recording.new(rows, clocks.ppm, options.base_delay_ms)
   fitted = Profile.new(call, options.limits()) catch e {
     fail Failure {
       exit_code: exit_too_complex,
@@ -195,7 +196,7 @@ fn condense(file: cli.File, options: Options, edit kept: List<Path>) {
   }
 
   warnings = options.format.warnings(fitted)
-  Console.print(report.text(file.text(), call, fitted, warnings, target.display()))
+  Console.print(report.text(file.text(), call, clocks, fitted, warnings, target.display()))
 }
 
 fn main() -> u8 {

@@ -187,7 +187,9 @@ test "a mark for lost packets that wasn't declared gets a warning" with scenario
     write_file("marked.csv", "sent_ms,received_ms\n5000,5040\n5020,-1\n5040,5080\n")
     expect run_command("marked.csv").stdout
       .contains("Warning: the packet sent at 0.020 s arrived 5.041 s before")
-    expect not run_command("marked.csv --lost -1").stdout.contains("Warning")
+    expect not run_command("marked.csv --lost -1").stdout
+      .replace(drift_warning, "")
+      .contains("Warning")
   })
 }
 

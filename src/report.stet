@@ -2,14 +2,19 @@
 import printf
 import unicode
 import ./departures { Departure }
+import ./drift { Drift }
 import ./netem
 import ./profile { Phase, Profile }
 import ./recording { Recording }
 import ./timeline { Limits, TooComplex }
 import ./units { Thousandths, brief, seconds }
 
-fn clock_lines(call: Recording) -> List<Text> {
+fn clock_lines(call: Recording, clocks: Drift) -> List<Text> {
   var lines: List<Text> = ["Clock drift removed: {brief(call.drift_ppm)} ppm"]
+  if clocks.is_uncertain {
+    lines.push("Warning: the drift is uncertain. If you know it, pass --drift-ppm.")
+  }
+
   match call.baseline {
     :clocks => {}
     :given(delay) => lines.push("The quickest packet is taken to need {brief(delay)} ms.")
@@ -105,6 +110,7 @@ fn departure_table(found: [Departure]) -> Text {
 pub fn text(
   name: Str,
   call: Recording,
+  clocks: Drift,
   fitted: Profile,
   format_warnings: [Text],
   saved_as: Str,
@@ -113,7 +119,7 @@ pub fn text(
   phases = fitted.phases.size.with_noun("phase", "phases")
   """
     {printf.replace_control_chars(name)}: {packets} in {seconds(fitted.duration_ms)} s, as {phases}
-    {(clock_lines(call) + format_warnings).join("\n")}
+    {(clock_lines(call, clocks) + format_warnings).join("\n")}
 
     {phase_table(fitted.phases)}
     {departure_table(departures.find(call, fitted))}
