@@ -1,7 +1,7 @@
 // Finds the bursts that are too rare to be left to chance. An emulator would replay them at any
 // time, or not at all.
 import ./loss
-import ./outages { Rule, Span }
+import ./outages { Rule, Span, has_delivery, is_long_outage }
 import ./recording { Recording }
 
 // A phase with more bursts than this replays them well enough at random.
@@ -12,8 +12,33 @@ const max_brief_ms = 100
 // It lies between the delivered packets at `after_ms` and `before_ms`, or the recording's ends.
 pub data Burst { span: Span, after_ms: Int, before_ms: Int }
 
+// The burst is all that was sent between those two packets, and it isn't an outage.
+pub spec fn is_whole(burst: Burst, call: Recording, rule: Rule) -> Bool {
+  (after_ms, span, before_ms) = (burst.after_ms, burst.span, burst.before_ms)
+  -1 <= after_ms < span.start_ms < span.end_ms <= before_ms <= call.duration_ms()
+    and not span.is_outage
+    and span.end_ms - span.start_ms <= rule.outage_ms
+    and (if after_ms == -1 {
+      span.start_ms == 0
+    } else {
+      has_delivery(call.packets, after_ms, after_ms + 1)
+    })
+    and (if before_ms == call.duration_ms() {
+      span.end_ms == before_ms
+    } else {
+      has_delivery(call.packets, before_ms, before_ms + 1)
+    })
+    and every start_ms: Int, end_ms: Int {
+      if after_ms < start_ms and end_ms <= before_ms {
+        not is_long_outage(call.packets, rule, start_ms, end_ms)
+      }
+    }
+}
+
 // The whole run that this lost packet is in, if it deserves a phase.
 fn burst_around(call: Recording, rule: Rule, at: Int) -> Burst? {
+  claim if result is some(burst) { is_whole(burst, call, rule) }
+
   after_ms = call.packets[..at].last_where(packet => not packet.is_lost())?.sent_ms else -1
   before_ms =
     call.packets[at..].first_where(packet => not packet.is_lost())?.sent_ms else call.duration_ms()
@@ -27,6 +52,8 @@ fn burst_around(call: Recording, rule: Rule, at: Int) -> Burst? {
 
 // The bursts that should get phases of their own, longest first, and the earlier on a tie.
 pub fn find_rare(call: Recording, rule: Rule, phases: [Span]) -> List<Burst> {
+  claim every burst in result { is_whole(burst, call, rule) }
+
   var found = List<Burst>()
   for phase in phases {
     first = call.count_before(phase.start_ms)

@@ -55,12 +55,16 @@ spec fn is_long_part(packets: [Packet], rule: Rule, start_ms: Int, end_ms: Int) 
     and has_no_pause(packets, rule.pause_ms, start_ms, end_ms)
 }
 
+spec fn holds_long_part(packets: [Packet], rule: Rule, start_ms: Int, end_ms: Int) -> Bool {
+  any from_ms: Int, to_ms: Int {
+    start_ms <= from_ms and to_ms <= end_ms and is_long_part(packets, rule, from_ms, to_ms)
+  }
+}
+
 // Whether this time is an outage, or a piece of one: a run of losses with a part that has no pause,
 // and is longer than the threshold.
 pub spec fn is_long_outage(packets: [Packet], rule: Rule, start_ms: Int, end_ms: Int) -> Bool {
-  is_run(packets, start_ms, end_ms) and any from_ms: Int, to_ms: Int {
-    start_ms <= from_ms and to_ms <= end_ms and is_long_part(packets, rule, from_ms, to_ms)
-  }
+  is_run(packets, start_ms, end_ms) and holds_long_part(packets, rule, start_ms, end_ms)
 }
 
 pub spec fn holds_outage(spans: [Span], start_ms: Int, end_ms: Int) -> Bool {
@@ -110,15 +114,34 @@ pub fn has_pause(call: Recording, rule: Rule, run: Span) -> Bool {
 
 // Whether the run has a part, between its pauses, that would be an outage by itself.
 fn has_long_part(call: Recording, rule: Rule, run: Span, next_ms: Int) -> Bool {
+  proved require 0 <= run.start_ms and run_between(call, run.start_ms - 1, next_ms) == run
+  proved require is_all_lost(call.packets, run.start_ms, next_ms)
+  proved require has_delivery(call.packets, next_ms, next_ms + 1) or next_ms == call.duration_ms()
+  claim result == holds_long_part(call.packets, rule, run.start_ms, run.end_ms)
+
   to = call.count_before(run.end_ms)
   var first_ms = run.start_ms
   for at in call.count_before(run.start_ms) + 1..to {
+    invariant run.start_ms <= first_ms <= call.packets[at - 1].sent_ms
+    invariant has_packet_at(call.packets, first_ms)
+    invariant has_no_pause(call.packets, rule.pause_ms, first_ms, call.packets[at - 1].sent_ms + 1)
+    invariant every from_ms: Int, to_ms: Int {
+      if run.start_ms <= from_ms < first_ms { not is_long_part(call.packets, rule, from_ms, to_ms) }
+    }
+
     if not follows_pause(call, rule, at) { continue }
-    if call.packets[at - 1].sent_ms + 1 - first_ms > rule.outage_ms { return true }
+    end_ms = call.packets[at - 1].sent_ms + 1
+    if end_ms - first_ms > rule.outage_ms {
+      prove is_long_part(call.packets, rule, first_ms, end_ms)
+      return true
+    }
+
     first_ms = call.packets[at].sent_ms
   }
 
-  end_of_run(first_ms, call.packets[to - 1].sent_ms, next_ms) - first_ms > rule.outage_ms
+  end_ms = end_of_run(first_ms, call.packets[to - 1].sent_ms, next_ms)
+  prove if end_ms - first_ms > rule.outage_ms { is_long_part(call.packets, rule, first_ms, end_ms) }
+  end_ms - first_ms > rule.outage_ms
 }
 
 // The long outage, if any, that starts after one millisecond and is over by another.

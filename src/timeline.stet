@@ -151,10 +151,13 @@ fn cut(edit spans: List<Span>, call: Recording, threshold_ms: Size, at_ms: Int) 
 
 // Gives the burst a span of its own, if there are enough left. The spans of the delivered packets
 // on each side, which may be the same one, then reach up to it.
-fn isolate(edit spans: List<Span>, max_phases: PhaseCount, burst: Burst) {
+fn isolate(edit spans: List<Span>, call: Recording, limits: Limits, burst: Burst) {
+  proved require is_allowed(spans, call, limits) and bursts.is_whole(burst, call, limits.rule())
+  claim is_allowed(spans, call, limits)
+
   from = spans.partition_point(span => span.start_ms <= burst.after_ms)
   to = spans.partition_point(span => span.end_ms <= burst.before_ms)
-  if from + 1 + spans.size - to > max_phases { return }
+  if from + 1 + spans.size - to > limits.max_phases { return }
 
   spans = spans[..from] + [burst.span] + spans[to..]
   if from > 0 { spans[from - 1].end_ms = burst.span.start_ms }
@@ -211,6 +214,11 @@ pub fn divide(call: Recording, limits: Limits) -> List<Span> {
 
   var spans = divide_by_changes(call, limits)
   rare = bursts.find_rare(call, limits.rule(), spans)
-  for burst in rare { isolate(edit spans, limits.max_phases, burst) }
+  for burst in rare {
+    invariant is_allowed(spans, call, limits)
+
+    isolate(edit spans, call, limits, burst)
+  }
+
   spans
 }
