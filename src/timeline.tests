@@ -119,8 +119,27 @@ test "with phases to spare, a call's only bursts are replayed when they happened
     script.push(Conditions { ms: 20 * blip.delivered, delay_ms: F64(blip.delay_ms) })
   }
 
-  spans = divided(recorded(script), 8, 500)
-  for burst in expected { expect spans.has(burst) }
+  call = recorded(script)
+  spans = divided(call, 8, 500)
+  for burst in expected {
+    expect spans.has(burst) or fills_first_phase(burst, spans[0], call)
+  }
+}
+
+// The burst is so much of the call's first phase that its loss counts as scattered.
+fn fills_first_phase(burst: Span, phase: Span, call: Recording) -> Bool {
+  tally = loss.fit(call.sent_during(phase.start_ms, phase.end_ms))
+  phase.end_ms >= burst.end_ms and tally.bursts == 0 and tally.scattered >= tally.delivered
+}
+
+test "a phase that's mostly one run of losses has no burst, and stays whole" {
+  call = recorded([
+    Conditions { ms: 20 },
+    Conditions { ms: 140, loss: 1.0 },
+    Conditions { ms: 4_000, delay_ms: 0.0 },
+  ])
+
+  expect divided(call, 8, 500).map(span => span.start_ms) == [0, 160]
 }
 
 // Where the phases start in a clean call with these bursts, which come every 4 s.
