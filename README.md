@@ -94,15 +94,16 @@ Proved, from the text of the table to the text of the netem script, for every pr
 - Each row below the header becomes exactly one packet, with that row's times, and it's lost just if the row says so. The proof takes the guess of the separator as it comes.
 - The phases cover the recording exactly, in whole milliseconds, with no gap or overlap, and there are never more than `--max-phases`.
 - Every packet counts toward exactly one phase, the one in which it was sent, and so does every loss. Correcting the clocks adds, drops and loses no packet.
-- Every outage longer than `--outage-ms` is exactly one phase, whose loss is 100%, and no other phase is called an outage.
+- Every outage longer than `--outage-ms`, by the rule about pauses, is exactly one phase, whose loss is 100%, and no other phase is called an outage.
+- No other phase that lost all of its packets is longer than `--outage-ms`, unless the whole recording was lost.
 - Each phase's settings lose the same share of packets as its recording, in the long run and apart from rounding. That's within 0.002 of a percentage point if its bursts average at most 1,000 packets. Which runs of loss count as bursts is only tested.
 - After its fixed start, the netem script has one line for each phase, in order, with that phase's duration, delay, jitter and loss, and nothing else. Its jitter is cut to its delay if it's more, so no line has more jitter than delay. The fixed start, which hands those lines to `sleep` and `tc` and cleans up after them, is only tested, against stand-ins for both. It hasn't been run on a real device.
 - Before a profile is saved, the file system is asked whether its path is one of the recordings, or a profile that this run has saved, and it isn't saved if so. A path that can't be looked up counts as another file. Nothing else changes a file, except to make the folder for the profiles.
 
-It's also proved that a recording is rejected as too complex only if no list of phases could keep the rules about coverage, number and outages.
+It's also proved that a recording is rejected as too complex only if no list of phases could keep the rules about coverage, number and outages. So a burst never takes a phase that an outage needs.
 
 Checked on every run: that no delay is negative, and that the search for boundaries never cuts an outage.
 
-Only tested: that a valid table is accepted, reading the options, measuring and removing drift (on made-up calls), how well the boundaries fit, that no phase but an outage loses everything for longer than `--outage-ms`, working out the delay and jitter, telling bursts from scattered loss, which bursts get their own phases, the departures, the report and its warnings, and writing the JSON. The boundaries are the best possible, by the search's own measure, if packets were sent in at most 1,024 different milliseconds. Beyond that the search refines a grid, and may miss the very best. And a boundary is left out if it would make a long blackout of losses with a pause between them, without another being sought in its place.
+Only tested: that a valid table is accepted, reading the options, measuring and removing drift (on made-up calls), how well the boundaries fit, working out the delay and jitter, telling bursts from scattered loss, which bursts get their own phases, the departures, the report and its warnings, and writing the JSON. The boundaries are the best possible, by the search's own measure, if packets were sent in at most 1,024 different milliseconds. Beyond that the search refines a grid, and may miss the very best. And a boundary is left out if it would make a long blackout of losses with a pause between them, without another being sought in its place.
 
 An hour at 1,000 packets a second takes about 4 seconds and 290 MB.

@@ -153,6 +153,8 @@ fn outage_between(call: Recording, rule: Rule, after_ms: Int, before_ms: Int) ->
     outage.is_outage
       and after_ms < outage.start_ms < outage.end_ms <= before_ms
       and is_long_outage(call.packets, rule, outage.start_ms, outage.end_ms)
+      and (after_ms != -1 or outage.start_ms == 0)
+      and (before_ms != call.duration_ms() or outage.end_ms == before_ms)
   }
 
   claim every start_ms: Int, end_ms: Int {
@@ -175,8 +177,30 @@ pub spec fn are_apart(outages: [Span], duration_ms: Int) -> Bool {
   }) and every at in 1..outages.size { outages[at - 1].end_ms < outages[at].start_ms }
 }
 
+// Where the stretch before this outage starts, or the last stretch if there's no such outage.
+pub spec fn gap_start(outages: [Span], at: Int) -> Int {
+  if 0 < at <= outages.size { outages[at - 1].end_ms } else { 0 }
+}
+
+// Each stretch of time before an outage delivered a packet.
+pub spec fn follow_deliveries(outages: [Span], packets: [Packet]) -> Bool {
+  every at, outage in outages {
+    outage.start_ms == 0 or has_delivery(packets, gap_start(outages, at), outage.start_ms)
+  }
+}
+
+// So did the stretch after the last one, unless the whole recording was lost.
+pub spec fn ends_with_delivery(outages: [Span], packets: [Packet], duration_ms: Int) -> Bool {
+  start_ms = gap_start(outages, outages.size)
+  start_ms == duration_ms
+    or has_delivery(packets, start_ms, duration_ms)
+    or is_all_lost(packets, 0, duration_ms)
+}
+
 pub fn find(call: Recording, rule: Rule) -> List<Span> {
   claim are_apart(result, call.duration_ms())
+  claim follow_deliveries(result, call.packets)
+  claim ends_with_delivery(result, call.packets, call.duration_ms())
   claim isolates_outages(result, call.packets, rule)
 
   var outages = List<Span>(), delivered_ms = -1
@@ -190,6 +214,7 @@ pub fn find(call: Recording, rule: Rule) -> List<Span> {
     }
 
     invariant are_apart(outages, delivered_ms)
+    invariant follow_deliveries(outages, call.packets)
 
     invariant every start_ms: Int, end_ms: Int {
       if start_ms <= delivered_ms and is_long_outage(call.packets, rule, start_ms, end_ms) {

@@ -196,6 +196,15 @@ pub fn Profile.new(call: Recording, limits: Limits) -> Profile {
     }
   }
 
+  // Only an outage loses everything for long, unless the whole recording was lost.
+  claim if succeeds and call.packets.any(packet => packet.delay_us is not none) {
+    every phase in result.phases {
+      if phase.lost_packets == phase.packets and phase.duration_ms > limits.outage_ms {
+        phase.loss_kind == :outage
+      }
+    }
+  }
+
   // No packet is left out or counted twice.
   claim if succeeds {
     result.phases.sum(phase => phase.packets) == call.packets.size

@@ -42,6 +42,22 @@ pub spec fn is_allowed(spans: [Span], call: Recording, limits: Limits) -> Bool {
     and isolates_outages(spans, call.packets, limits.rule())
 }
 
+// No span but an outage loses everything for longer than the threshold, unless all was lost.
+pub spec fn has_no_blackout(spans: [Span], call: Recording, threshold_ms: Int) -> Bool {
+  outages.is_all_lost(call.packets, 0, call.duration_ms()) or every span in spans {
+    span.is_outage
+      or span.end_ms - span.start_ms <= threshold_ms
+      or outages.has_delivery(call.packets, span.start_ms, span.end_ms)
+  }
+}
+
+spec fn is_gap(span: Span, found: [Span], duration_ms: Int) -> Bool {
+  any at in 0..=found.size {
+    span.start_ms == outages.gap_start(found, at)
+      and span.end_ms == if at < found.size { found[at].start_ms } else { duration_ms }
+  }
+}
+
 // The outages, and one span for each stretch of time around them.
 fn fill_gaps(found: [Span], duration_ms: Size) -> List<Span> {
   proved require are_apart(found, duration_ms)
@@ -52,6 +68,7 @@ fn fill_gaps(found: [Span], duration_ms: Size) -> List<Span> {
   }
 
   claim every at in 1..result.size { result[at - 1].is_outage or result[at].is_outage }
+  claim every span in result { span.is_outage or is_gap(span, found, duration_ms) }
 
   var spans = List<Span>(), covered_ms = 0
   for at, outage in found {
@@ -123,6 +140,10 @@ fn end_of_phase(call: Recording, threshold_ms: Size, start_ms: Int, next_ms: Int
 // if either part would be a blackout, as losses with a pause between them can be.
 fn cut(edit spans: List<Span>, call: Recording, threshold_ms: Size, at_ms: Int) {
   claim spans.size <= old spans.size + 1
+  claim if has_no_blackout(old spans, call, threshold_ms) {
+    has_no_blackout(spans, call, threshold_ms)
+  }
+
   claim every duration_ms: Int {
     if covers(old spans, duration_ms) { covers(spans, duration_ms) }
   }
@@ -154,6 +175,9 @@ fn cut(edit spans: List<Span>, call: Recording, threshold_ms: Size, at_ms: Int) 
 fn isolate(edit spans: List<Span>, call: Recording, limits: Limits, burst: Burst) {
   proved require is_allowed(spans, call, limits) and bursts.is_whole(burst, call, limits.rule())
   claim is_allowed(spans, call, limits)
+  claim if has_no_blackout(old spans, call, limits.outage_ms) {
+    has_no_blackout(spans, call, limits.outage_ms)
+  }
 
   from = spans.partition_point(span => span.start_ms <= burst.after_ms)
   to = spans.partition_point(span => span.end_ms <= burst.before_ms)
@@ -167,6 +191,7 @@ fn isolate(edit spans: List<Span>, call: Recording, limits: Limits, burst: Burst
 // Gives each outage a span, and cuts the rest where the network changes most.
 fn divide_by_changes(call: Recording, limits: Limits) -> List<Span> {
   claim if succeeds { is_allowed(result, call, limits) }
+  claim if succeeds { has_no_blackout(result, call, limits.outage_ms) }
 
   // A recording is rejected only if there's no way at all to divide it.
   claim if fails {
@@ -198,6 +223,7 @@ fn divide_by_changes(call: Recording, limits: Limits) -> List<Span> {
   for at, cut_ms in cuts {
     invariant spans.size + cuts.size - at <= limits.max_phases
     invariant covers(spans, call.duration_ms())
+    invariant has_no_blackout(spans, call, limits.outage_ms)
     invariant isolates_outages(spans, call.packets, limits.rule())
 
     cut(edit spans, call, limits.outage_ms, cut_ms)
@@ -208,6 +234,7 @@ fn divide_by_changes(call: Recording, limits: Limits) -> List<Span> {
 
 pub fn divide(call: Recording, limits: Limits) -> List<Span> {
   claim if succeeds { is_allowed(result, call, limits) }
+  claim if succeeds { has_no_blackout(result, call, limits.outage_ms) }
   claim if fails {
     every other: List<Span> { not is_allowed(other, call, limits) }
   }
@@ -216,6 +243,7 @@ pub fn divide(call: Recording, limits: Limits) -> List<Span> {
   rare = bursts.find_rare(call, limits.rule(), spans)
   for burst in rare {
     invariant is_allowed(spans, call, limits)
+    invariant has_no_blackout(spans, call, limits.outage_ms)
 
     isolate(edit spans, call, limits, burst)
   }
