@@ -12,8 +12,8 @@ const max_brief_ms = 100
 // It lies between the delivered packets at `after_ms` and `before_ms`, or the recording's ends.
 pub data Burst { span: Span, after_ms: Int, before_ms: Int }
 
-// The burst is all that was sent between those two packets, and it isn't an outage.
-pub spec fn is_whole(burst: Burst, call: Recording, rule: Rule) -> Bool {
+// The burst is within the threshold, and there's no outage between the packets on each side of it.
+pub spec fn is_short_run(burst: Burst, call: Recording, rule: Rule) -> Bool {
   (after_ms, span, before_ms) = (burst.after_ms, burst.span, burst.before_ms)
   -1 <= after_ms < span.start_ms < span.end_ms <= before_ms <= call.duration_ms()
     and not span.is_outage
@@ -37,7 +37,7 @@ pub spec fn is_whole(burst: Burst, call: Recording, rule: Rule) -> Bool {
 
 // The whole run that this lost packet is in, if it deserves a phase.
 fn burst_around(call: Recording, rule: Rule, at: Int) -> Burst? {
-  claim if result is some(burst) { is_whole(burst, call, rule) }
+  claim if result is some(burst) { is_short_run(burst, call, rule) }
 
   after_ms = call.packets[..at].last_where(packet => not packet.is_lost())?.sent_ms else -1
   before_ms =
@@ -52,7 +52,7 @@ fn burst_around(call: Recording, rule: Rule, at: Int) -> Burst? {
 
 // The bursts that should get phases of their own, longest first, and the earlier on a tie.
 pub fn find_rare(call: Recording, rule: Rule, phases: [Span]) -> List<Burst> {
-  claim every burst in result { is_whole(burst, call, rule) }
+  claim every burst in result { is_short_run(burst, call, rule) }
 
   var found = List<Burst>()
   for phase in phases {

@@ -141,6 +141,8 @@ fn phase_line(phase: Phase) -> Text {
   words = call + delay + loss + comment
   prove are_words(words)
   prove plays(words, phase)
+
+  // So a shell reads the same words back.
   proof splitting_undoes_joining(words, " ")
   words.join(" ")
 }

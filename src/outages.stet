@@ -130,12 +130,7 @@ fn has_long_part(call: Recording, rule: Rule, run: Span, next_ms: Int) -> Bool {
     }
 
     if not follows_pause(call, rule, at) { continue }
-    end_ms = call.packets[at - 1].sent_ms + 1
-    if end_ms - first_ms > rule.outage_ms {
-      prove is_long_part(call.packets, rule, first_ms, end_ms)
-      return true
-    }
-
+    if call.packets[at - 1].sent_ms + 1 - first_ms > rule.outage_ms { return true }
     first_ms = call.packets[at].sent_ms
   }
 
@@ -214,7 +209,6 @@ pub fn find(call: Recording, rule: Rule) -> List<Span> {
     }
 
     invariant are_apart(outages, delivered_ms)
-    invariant follow_deliveries(outages, call.packets)
 
     invariant every start_ms: Int, end_ms: Int {
       if start_ms <= delivered_ms and is_long_outage(call.packets, rule, start_ms, end_ms) {

@@ -173,7 +173,7 @@ fn cut(edit spans: List<Span>, call: Recording, threshold_ms: Size, at_ms: Int) 
 // Gives the burst a span of its own, if there are enough left. The spans of the delivered packets
 // on each side, which may be the same one, then reach up to it.
 fn isolate(edit spans: List<Span>, call: Recording, limits: Limits, burst: Burst) {
-  proved require is_allowed(spans, call, limits) and bursts.is_whole(burst, call, limits.rule())
+  proved require is_allowed(spans, call, limits) and bursts.is_short_run(burst, call, limits.rule())
   claim is_allowed(spans, call, limits)
   claim if has_no_blackout(old spans, call, limits.outage_ms) {
     has_no_blackout(spans, call, limits.outage_ms)
@@ -223,7 +223,6 @@ fn divide_by_changes(call: Recording, limits: Limits) -> List<Span> {
   for at, cut_ms in cuts {
     invariant spans.size + cuts.size - at <= limits.max_phases
     invariant covers(spans, call.duration_ms())
-    invariant has_no_blackout(spans, call, limits.outage_ms)
     invariant isolates_outages(spans, call.packets, limits.rule())
 
     cut(edit spans, call, limits.outage_ms, cut_ms)
@@ -241,12 +240,6 @@ pub fn divide(call: Recording, limits: Limits) -> List<Span> {
 
   var spans = divide_by_changes(call, limits)
   rare = bursts.find_rare(call, limits.rule(), spans)
-  for burst in rare {
-    invariant is_allowed(spans, call, limits)
-    invariant has_no_blackout(spans, call, limits.outage_ms)
-
-    isolate(edit spans, call, limits, burst)
-  }
-
+  for burst in rare { isolate(edit spans, call, limits, burst) }
   spans
 }
