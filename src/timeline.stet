@@ -37,9 +37,11 @@ pub spec fn covers(spans: [Span], duration_ms: Int) -> Bool {
 
 // All that SPEC.md asks of a recording's phases.
 pub spec fn is_allowed(spans: [Span], call: Recording, limits: Limits) -> Bool {
+  // This doesn't call Limits.rule, so that a slip there can't change the claims too.
+  rule = outages.Rule { outage_ms: limits.outage_ms, pause_ms: limits.pause_ms }
   spans.size <= limits.max_phases
     and covers(spans, call.duration_ms())
-    and isolates_outages(spans, call.packets, limits.rule())
+    and isolates_outages(spans, call.packets, rule)
 }
 
 // No span but an outage loses everything for longer than the threshold, unless all was lost.
