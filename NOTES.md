@@ -19,9 +19,9 @@ None.
 ## Other rules
 - A packet that's listed twice counts twice.
 - Only lost packets make an outage. Packets that were held up and arrived late count as delay.
-- A silence belongs to the phase before it, unless that phase lost everything and would then be longer than the threshold.
+- A silence belongs to the phase before it, unless that phase lost everything and would then be longer than the threshold, or is a rare burst that's shorter than the silence.
 - Of a run's parts, only the last can count the silence after it toward its length, as an outage does.
-- Losses with pauses that aren't an outage, and last longer than the threshold, get no phase of their own. They share the next one, or the one before if they end the recording. A recording that has nothing else is one `total` phase.
+- Losses with pauses that aren't an outage, and last longer than the threshold, get no phase of their own. They share one with delivered packets, and the pauses are replayed with that phase's loss. A recording that has nothing else is one `total` phase.
 - Times are rounded to microseconds, and have to be within 285 years of their clock's zero.
 - A millisecond in which any packet got through is no part of an outage.
 - Drift is one rate for the whole recording. It counts as 0 with fewer than 100 delivered packets, or when it's lost in the noise. README.md gives its accuracy, and the rule for a recording that can't settle it, which is where rules 5 and 8 have their limits.
@@ -30,7 +30,7 @@ None.
 - The clocks are believed to agree at the first packet if the quickest packet took 0 to 10 s. Otherwise it's taken to need 0 ms, and the report says so.
 - A phase is added only for an outage, a rare burst or a change that's beyond noise, so a profile may have fewer than allowed. There's no shortest phase.
 - Loss counts as bursts only if its runs are beyond chance, and average at least 1.5 packets.
-- Rare bursts are looked for once, so one that only stands out in what's left of a phase gets none. Nor does a run that's so much of its phase that the loss counts as scattered. Brief bursts and those with pauses count toward a phase's one or two. A burst that crosses a boundary is taken whole, and a long silence after one goes to the next phase.
+- Rare bursts are looked for once, so one that only stands out in what's left of a phase gets none. Nor does a run that's so much of its phase that the loss counts as scattered. Brief bursts and those with pauses count toward a phase's one or two. A burst that crosses a boundary is taken whole.
 - A departure is the worst second within a phase, or the worst half of a phase under 2 s, of those that start at a packet or end with the phase. There's one each for delay, jitter and loss, unless it's at most 0.05.
 - A profile is named after its recording, without the folder or the extension, and replaces any file of that name that isn't one of this run's recordings or profiles. A recording that's rejected leaves any earlier profile as it was.
 - The netem script plays the call once, and then removes its queueing discipline. It does that too if it gets HUP, INT, QUIT, PIPE or TERM, or if `tc` or `sleep` fails, and then it exits with an error. netem draws each packet's delay separately, so jitter can reorder packets that the recording didn't.
