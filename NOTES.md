@@ -15,11 +15,18 @@ None.
 9. No phase but an outage loses everything for longer than my threshold, unless the whole recording was lost.
 10. A burst never takes a phase that an outage needs, or takes me over my allowed number.
 11. No line of my netem script has more jitter than delay.
+12. Every stall gets exactly one phase of its own, or is counted in the warning.
+13. A stall never takes a phase that an outage needs, takes me over my allowed number, or gets a recording rejected.
+14. A skipped stall adds no delay or jitter to a phase that delivered other packets.
 
 ## Other rules
 - A packet that's listed twice counts twice.
-- Only lost packets make an outage. Packets that were held up and arrived late count as delay.
-- A silence belongs to the phase before it, unless that phase lost everything and would then be longer than the threshold, or is a rare burst that's shorter than the silence.
+- Only lost packets make an outage. Packets that were held up and arrived late are a stall, or else count as delay.
+- A rise has to end within three holds to be a stall, even if an outage starts sooner. So packets that are held just before a longer outage count as delay. Once an outage has ended a stall, the next rise can start another.
+- A stall includes all the packets of its first millisecond, and none of the one in which it ends. A rise in that one can start another.
+- A change or a rare burst may divide a skipped stall. A phase that delivered only such a stall's packets has their mean and standard deviation.
+- Drift is measured before stalls are found, from all the delivered packets.
+- A silence belongs to the phase before it, unless that phase lost everything and would then be longer than the threshold, or is a rare burst that's shorter than the silence. Then it belongs to the next phase, even if that's a stall's.
 - Of a run's parts, only the last can count the silence after it toward its length, as an outage does.
 - Losses with pauses that aren't an outage, and last longer than the threshold, get no phase of their own. They share one with delivered packets, and the pauses are replayed with that phase's loss. A recording that has nothing else is one `total` phase.
 - Times are rounded to microseconds, and have to be within 285 years of their clock's zero.
@@ -28,7 +35,7 @@ None.
 - A slope of over 1,000 ppm counts as none that fits, so it gets the warning that the drift is uncertain.
 - A clock that's set during a call shows as a change of delay. A packet that arrives over a second before an earlier one gets a warning, but the profile is still written.
 - The clocks are believed to agree at the first packet if the quickest packet took 0 to 10 s. Otherwise it's taken to need 0 ms, and the report says so.
-- A phase is added only for an outage, a rare burst or a change that's beyond noise, so a profile may have fewer than allowed. There's no shortest phase.
+- A phase is added only for an outage, a stall, a rare burst or a change that's beyond noise, so a profile may have fewer than allowed. There's no shortest phase.
 - Loss counts as bursts only if its runs are beyond chance, and average at least 1.5 packets.
 - Rare bursts are looked for once, so one that only stands out in what's left of a phase gets none. Nor does a run that's so much of its phase that the loss counts as scattered. Brief bursts and those with pauses count toward a phase's one or two. A burst that crosses a boundary is taken whole.
 - A departure is the worst second within a phase, or the worst half of a phase under 2 s, of those that start at a packet or end with the phase. There's one each for delay, jitter and loss, unless it's at most 0.05.
