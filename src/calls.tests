@@ -87,3 +87,42 @@ pub fn rows_of(steps: Steps) -> List<Record> {
 
   rows
 }
+
+// A call from each packet's millisecond and delay, which is none if it's lost.
+pub fn timed(packets: [(Int, Int?)]) -> Recording {
+  rows = packets.map(((sent_ms, delay_ms)) => Record {
+    sent_us: sent_ms * 1000,
+    received_us: delay_ms.map(ms => (sent_ms + ms) * 1000),
+  })
+
+  Recording.new(rows, 0, none)
+}
+
+// A link with a delay of 40 ms that holds its packets for this long, and releases them at once.
+pub fn freeze(ms: Int) -> Conditions {
+  Conditions { ms, delay_ms: 40.0 + F64(ms), growth_ms: -1_000.0 }
+}
+
+// A long call that's full of small stalls, outages, bursts, pauses and changes of route, which
+// often touch. Packets often share a millisecond, and some overtake others.
+pub fn stalling(seed: Int) -> Recording {
+  var rng = random.new(seed), rows = List<Record>(), now_us = 0, release_us = 0
+  for _ in 0..1 + rng.below(14) {
+    (route_us, loss) = (20_000 * rng.below(2), [0.0, 0.0, 0.2, 1.0][rng.below(4)])
+    if rng.chance(0.6) { release_us = now_us + rng.below(150_000) }
+    for _ in 0..1 + rng.below(40) {
+      arrival_us = max(now_us, release_us) + route_us + rng.below(3_000)
+      received_us = if rng.chance(0.03) { now_us + rng.below(200_000) } else { arrival_us }
+      rows.push(Record {
+        sent_us: now_us,
+        received_us: if rng.chance(loss) { none } else { received_us },
+      })
+
+      now_us += [0, 400, 10_000, 15_000][rng.below(4)]
+    }
+
+    if rng.chance(0.2) { now_us += rng.below(400_000) }
+  }
+
+  Recording.new(rows, 0, none)
+}

@@ -1,0 +1,80 @@
+// Finds the times when the link held its packets, and then released them in a rush.
+import ./outages { Rule, Span }
+import ./recording { Recording }
+
+pub type Threshold = Int where it >= 0
+
+// A wait that stays up for longer is a queue or a change of route.
+const max_holds = 3
+
+// A stall is over once the wait is within a hold, divided by this, of where it was.
+const recovery_divisor = 10
+
+// The milliseconds from `start_ms` up to, but not including, `end_ms`. The hold is how far the wait
+// rose at the start.
+pub data Stall { start_ms: Int, end_ms: Int, hold_ms: Int, longest_wait_ms: Int }
+
+// A delivered packet, and the time until it or any later one arrives.
+data Wait { sent_ms: Int, ms: Int }
+
+// In the order of their milliseconds, and quickest first within one.
+fn waits_of(call: Recording) -> List<Wait> {
+  var waits = call.packets.filter_map(packet => packet.delay_us.map(us => Wait {
+    sent_ms: packet.sent_ms,
+    ms: us / 1000,
+  }))
+
+  waits.sort_by(wait => (wait.sent_ms, wait.ms))
+  for at in reverse 1..waits.size {
+    next = waits[at]
+    edit wait = waits[at - 1]
+    wait.ms = min(wait.ms, next.sent_ms + next.ms - wait.sent_ms)
+  }
+
+  waits
+}
+
+// When the first packet in this range was sent whose wait is within the limit.
+fn first_recovery(waits: [Wait], from_ms: Int, last_ms: Int, limit_ms: Int) -> Int? {
+  var earliest_ms = from_ms
+  while earliest_ms <= last_ms {
+    wait = try waits.get(waits.partition_point(each => each.sent_ms < earliest_ms))
+    if wait.sent_ms > last_ms { break }
+    if wait.ms <= limit_ms { return wait.sent_ms }
+
+    // A wait falls no faster than time passes. Skipping ahead keeps a long climb quick to search.
+    earliest_ms = wait.sent_ms + wait.ms - limit_ms
+  }
+
+  none
+}
+
+// The stall, if it is one, that starts with the rise at this packet.
+fn stall_from(waits: [Wait], at: Int, hold_ms: Int, found_outages: [Span]) -> Stall? {
+  start_ms = waits[at].sent_ms
+  limit_ms = waits[at - 1].ms + hold_ms / recovery_divisor
+  var end_ms =
+    try first_recovery(waits, start_ms + hold_ms, start_ms + max_holds * hold_ms, limit_ms)
+  next = found_outages.partition_point(outage => outage.start_ms <= start_ms)
+  if found_outages.get(next) is some(outage) { end_ms = min(end_ms, outage.start_ms) }
+
+  held = waits[at..waits.partition_point(wait => wait.sent_ms < end_ms)]
+  longest = held.max_by(wait => wait.ms) else panic("the packet that rose is in its stall")
+  Stall { start_ms, end_ms, hold_ms, longest_wait_ms: longest.ms }
+}
+
+// The stalls whose holds are over the threshold, in order.
+pub fn find(call: Recording, rule: Rule, threshold_ms: Threshold) -> List<Stall> {
+  waits = waits_of(call)
+  found_outages = outages.find(call, rule)
+  var found = List<Stall>(), over_ms = 0
+  for at in 1..waits.size {
+    hold_ms = waits[at].ms - waits[at - 1].ms
+    if hold_ms <= threshold_ms or waits[at].sent_ms < over_ms { continue }
+    stall = stall_from(waits, at, hold_ms, found_outages) else continue
+    found.push(stall)
+    over_ms = stall.end_ms
+  }
+
+  found
+}
