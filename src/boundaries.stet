@@ -132,19 +132,32 @@ fn cheapest_cuts(costs: Costs, fixed: [Int], candidates: [Int], max_cuts: CutCou
   chosen.reversed()
 }
 
+// Whether the tick lies between two fixed edges, of which the first starts a whole phase.
+fn divides_whole(fixed: [Int], whole: Set<Int>, tick: Int) -> Bool {
+  edge = fixed[fixed.partition_point(each => each <= tick) - 1]
+  edge < tick and whole.has(edge)
+}
+
 // Returns the milliseconds at which further phases should start, in order, given those at which one
-// has to.
-pub fn choose(series: Series, fixed_starts_ms: [Int], max_cuts: CutCount) -> List<Int> {
+// has to. Some of those may start a phase that has to stay whole.
+pub fn choose(
+  series: Series,
+  fixed_starts_ms: [Int],
+  max_cuts: CutCount,
+  whole_starts_ms: [Int] = [],
+) -> List<Int> {
   claim result.size <= max_cuts
 
   if max_cuts == 0 { return [] }
   costs = Costs.new(series)
   ticks = series.tick_count()
   fixed = merged(fixed_starts_ms.map(ms => series.tick_at(ms)), [0, ticks])
+  whole = Set.of(whole_starts_ms.map(ms => series.tick_at(ms)))
   grid = merged(fixed, List.filled_by(grid_cells, cell => cell * ticks / grid_cells))
   var candidates = merged(grid, best_cuts_between(costs, grid, 1)), cuts = List<Int>()
   for _ in 0..max_rounds {
-    cuts = cheapest_cuts(costs, fixed, candidates, max_cuts)
+    allowed = candidates.filter(tick => not divides_whole(fixed, whole, tick))
+    cuts = cheapest_cuts(costs, fixed, allowed, max_cuts)
     edges = merged(fixed, cuts)
     new_cuts = best_cuts_between(costs, edges, 1)
     moved_cuts = best_cuts_between(costs, edges, 2)

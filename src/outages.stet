@@ -2,7 +2,7 @@
 import ./recording { Packet, Recording }
 
 // The milliseconds from `start_ms` up to, but not including, `end_ms`.
-pub data Span { start_ms: Int, end_ms: Int, is_outage: Bool }
+pub data Span { start_ms: Int, end_ms: Int, is_outage: Bool, is_stall: Bool = false }
 
 pub fn Span.length_ms(self) -> Int { @end_ms - @start_ms }
 

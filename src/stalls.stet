@@ -78,3 +78,9 @@ pub fn find(call: Recording, rule: Rule, threshold_ms: Threshold) -> List<Stall>
 
   found
 }
+
+// The stall, if any, that this millisecond is in.
+pub fn during(found: [Stall], ms: Int) -> Stall? {
+  stall = try found.get(found.partition_point(each => each.end_ms <= ms))
+  if stall.start_ms <= ms { stall } else { none }
+}

@@ -4,6 +4,7 @@ import ./bursts { Burst }
 import ./outages { Span, are_apart, holds_outage, is_long_outage, isolates_outages }
 import ./recording { Packet, Recording }
 import ./series { Series }
+import ./stalls { Stall }
 
 pub type PhaseCount = Int where it >= 1
 
@@ -121,6 +122,24 @@ proof fn none_has_fewer(
   }
 }
 
+// Gives the stall a span of its own, if there are enough left. That takes in any time before it
+// that would be left without a delivered packet.
+fn set_apart(edit spans: List<Span>, call: Recording, max_phases: Int, stall: Stall) {
+  at = spans.partition_point(span => span.end_ms <= stall.start_ms)
+  whole = spans[at]
+  has_before = call.sent_during(whole.start_ms, stall.start_ms).any(packet => not packet.is_lost())
+  has_after = stall.end_ms < whole.end_ms
+  if spans.size + Int(has_before) + Int(has_after) > max_phases { return }
+
+  start_ms = if has_before { stall.start_ms } else { whole.start_ms }
+  spans[at] = Span { start_ms, end_ms: stall.end_ms, is_outage: false, is_stall: true }
+  if has_after {
+    spans.insert(at + 1, Span { ..whole, start_ms: stall.end_ms })
+  }
+
+  if has_before { spans.insert(at, Span { ..whole, end_ms: start_ms }) }
+}
+
 // Whether a phase would drop every packet for longer than the threshold, as only an outage may.
 fn is_blackout(call: Recording, threshold_ms: Size, start_ms: Int, end_ms: Int) -> Bool {
   end_ms - start_ms > threshold_ms
@@ -160,8 +179,8 @@ fn cut(edit spans: List<Span>, call: Recording, threshold_ms: Size, at_ms: Int) 
 
   at = spans.partition_point(span => span.end_ms <= at_ms)
   whole = spans[at]
-  if whole.is_outage or at_ms <= whole.start_ms {
-    panic("a cut only pays inside a span that delivered packets")
+  if whole.is_outage or whole.is_stall or at_ms <= whole.start_ms {
+    panic("a cut only pays inside a span that delivered packets, and none is sought in a stall's")
   }
 
   end_ms = end_of_phase(call, threshold_ms, whole.start_ms, at_ms)
@@ -185,13 +204,16 @@ fn isolate(edit spans: List<Span>, call: Recording, limits: Limits, burst: Burst
   to = spans.partition_point(span => span.end_ms <= burst.before_ms)
   if from + 1 + spans.size - to > limits.max_phases { return }
 
+  // A stall's span keeps the losses that follow its packets, and any that it took in at the start.
+  if spans[max(from - 1, 0)].is_stall { return }
+
   spans = spans[..from] + [burst.span] + spans[to..]
   if from > 0 { spans[from - 1].end_ms = burst.span.start_ms }
   if from + 1 < spans.size { spans[from + 1].start_ms = burst.span.end_ms }
 }
 
-// Gives each outage a span, and cuts the rest where the network changes most.
-fn divide_by_changes(call: Recording, limits: Limits) -> List<Span> {
+// Gives each outage a span, then the stalls, and cuts the rest where the network changes most.
+fn divide_by_changes(call: Recording, limits: Limits, found_stalls: [Stall] = []) -> List<Span> {
   claim if succeeds { is_allowed(result, call, limits) }
   claim if succeeds { has_no_blackout(result, call, limits.outage_ms) }
 
@@ -220,8 +242,13 @@ fn divide_by_changes(call: Recording, limits: Limits) -> List<Span> {
     fail TooComplex { outage_count: found.size, phases_needed: spans.size }
   }
 
+  for stall in found_stalls.sorted_by(each => (-each.hold_ms, each.start_ms)) {
+    set_apart(edit spans, call, limits.max_phases, stall)
+  }
+
   starts_ms = spans.map(span => span.start_ms)
-  cuts = boundaries.choose(Series.new(call), starts_ms, limits.max_phases - spans.size)
+  whole_ms = spans.filter(span => span.is_stall).map(span => span.start_ms)
+  cuts = boundaries.choose(Series.new(call), starts_ms, limits.max_phases - spans.size, whole_ms)
   for at, cut_ms in cuts {
     invariant spans.size + cuts.size - at <= limits.max_phases
     invariant covers(spans, call.duration_ms())
@@ -233,14 +260,14 @@ fn divide_by_changes(call: Recording, limits: Limits) -> List<Span> {
   spans
 }
 
-pub fn divide(call: Recording, limits: Limits) -> List<Span> {
+pub fn divide(call: Recording, limits: Limits, found_stalls: [Stall] = []) -> List<Span> {
   claim if succeeds { is_allowed(result, call, limits) }
   claim if succeeds { has_no_blackout(result, call, limits.outage_ms) }
   claim if fails {
     every other: List<Span> { not is_allowed(other, call, limits) }
   }
 
-  var spans = divide_by_changes(call, limits)
+  var spans = divide_by_changes(call, limits, found_stalls)
   rare = bursts.find_rare(call, limits.rule(), spans)
   for burst in rare { isolate(edit spans, call, limits, burst) }
   spans

@@ -1,4 +1,4 @@
-import ./calls { Conditions, Step, drawn, recorded, stepped }
+import ./calls { Conditions, Step, drawn, recorded, stepped, freeze, stalling, timed }
 import ./loss
 import ./records { Record }
 
@@ -221,4 +221,82 @@ test "bursts get the phases that a plain model gives them" (spurts: Spurts) {
   }
 
   expect divide(call, limits).map(span => span.start_ms) + [call.duration_ms()] == edges
+}
+
+// Where each phase starts, and whether it's a stall's.
+fn stall_starts(call: Recording, max_phases: PhaseCount) -> List<(Int, Bool)> {
+  limits = Limits { max_phases, outage_ms: 500 }
+  spans = divide(call, limits, stalls.find(call, limits.rule(), 500))
+  spans.map(span => (span.start_ms, span.is_stall))
+}
+
+const quiet = Conditions { ms: 4_000 }
+
+test "a stall that needs one phase gets it, though a longer one was skipped" {
+  call =
+    recorded([quiet, freeze(2_000), quiet, freeze(600), Conditions { ms: 600, loss: 1.0 }, quiet])
+  expect stall_starts(call, 4) == [(0, false), (10_000, true), (10_600, false), (11_200, false)]
+}
+
+test "a stall's phase takes in the time since the start or an outage, if that delivered nothing" {
+  stall: List<(Int, Int?)> = [(5_000, 40), (5_000, 1_040), (6_000, 40)]
+  expect stall_starts(timed([(0, none), (20, none)] + stall), 2) == [(0, true), (6_000, false)]
+  expect stall_starts(timed([(0, none), (600, none)] + stall), 3)
+    == [(0, false), (601, true), (6_000, false)]
+}
+
+test "a burst that a stall's phase took in stays there" {
+  lost: List<(Int, Int?)> = List.filled_by(10, at => (20 * at, none))
+  held = List.filled_by(100, at => (200 + 20 * at, some(2_040 - 20 * at)))
+  call = timed(lost + [(200, 40)] + held + [(2_200, 40)])
+  expect stall_starts(call, 8) == [(0, true), (2_200, false)]
+}
+
+test "the silence between a rare burst and a stall goes to the stall's phase" {
+  burst = Conditions { ms: 200, loss: 1.0 }
+  call = recorded([quiet, burst, Conditions { ms: 9_000, is_silent: true }, freeze(1_000), quiet])
+  expect stall_starts(call, 8) == [(0, false), (4_000, false), (4_181, true), (14_200, false)]
+}
+
+// The stalls that get phases, in order, and the edges that they and the outages need. It's from the
+// ticket's words.
+fn plain_sharing(call: Recording, limits: Limits, found: [Stall]) -> (List<Stall>, Set<Int>) {
+  gaps = outages.find(call, limits.rule())
+  var edges = Set.of([0, call.duration_ms()] + gaps.flat_map(gap => [gap.start_ms, gap.end_ms]))
+  var chosen = List<Stall>()
+  for stall in found.sorted_by(each => -each.hold_ms) {
+    since_ms = gaps.last_where(gap => gap.end_ms <= stall.start_ms)?.end_ms else 0
+    is_first = not call.packets.any(
+      packet => since_ms <= packet.sent_ms < stall.start_ms and not packet.is_lost()
+    )
+    wanted = edges.union(Set.of([if is_first { since_ms } else { stall.start_ms }, stall.end_ms]))
+    if wanted.size - 1 > limits.max_phases { continue }
+    edges = wanted
+    chosen.push(stall)
+  }
+
+  (chosen.sorted_by(stall => stall.start_ms), edges)
+}
+
+test "stalls get the phases that a plain model gives them, and nothing divides those" {
+  call = stalling(each(0..60))
+  limits = Limits { max_phases: each(2, 5, 8, 30), outage_ms: each(20, 500), pause_ms: 300 }
+  found = stalls.find(call, limits.rule(), each(0, 30))
+  without = divide(call, limits) catch _ {
+    expect divide(call, limits, found) fails TooComplex { .. }
+    return
+  }
+
+  (chosen, edges) = plain_sharing(call, limits, found)
+  before_bursts = divide_by_changes(call, limits, found).map(span => span.start_ms)
+  expect Set.of(before_bursts + [call.duration_ms()]).has_all(edges)
+
+  spans = divide(call, limits, found)
+  expect spans.filter(span => span.is_outage) == without.filter(span => span.is_outage)
+  own = spans.filter(span => span.is_stall)
+  expect own.map(span => span.end_ms) == chosen.map(stall => stall.end_ms)
+  for at, span in own {
+    expect span.start_ms <= chosen[at].start_ms
+    expect call.sent_during(span.start_ms, chosen[at].start_ms).all(packet => packet.is_lost())
+  }
 }
