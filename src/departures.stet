@@ -45,6 +45,7 @@ fn Measure.setting(self, phase: Phase) -> F64 {
 fn worst_window(series: Series, phases: [Phase], measure: Measure) -> Departure? {
   var worst: Departure? = none, largest = min_difference
   for phase_index, phase in phases {
+    if phase.stall_ms is not none and measure != :loss { continue }
     length_ms = min(window_ms, phase.duration_ms.ceil_div(2))
     in_profile = measure.setting(phase)
     for tick in series.tick_at(phase.start_ms)..series.tick_at(phase.end_ms()) {

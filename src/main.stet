@@ -9,6 +9,7 @@ import ./profile { Profile }
 import ./recording { Recording }
 import ./records
 import ./report
+import ./stalls
 import ./timeline
 import ./units
 
@@ -25,12 +26,13 @@ data Options {
   outage_ms: Size = 500,  // a longer outage gets a phase of its own
   // a longer silence between losses is a pause
   pause_ms: outages.Pause = timeline.default_pause_ms,
-  sent: Text = "sent_ms",          // the column of times when packets were sent
+  stall_ms: stalls.Threshold = 500,  // a longer hold is a stall
+  sent: Text = "sent_ms",  // the column of times when packets were sent
   received: Text = "received_ms",  // the column of times when they were received
-  unit: records.Unit = :ms,        // the unit of those times
-  lost: Text?,                     // what marks a lost packet, besides an empty cell
-  drift_ppm: drift.Ppm?,           // how fast the receiver's clock gains, in place of measuring it
-  base_delay_ms: units.Millis?,    // the true delay of the quickest packet
+  unit: records.Unit = :ms,  // the unit of those times
+  lost: Text?,  // what marks a lost packet, besides an empty cell
+  drift_ppm: drift.Ppm?,  // how fast the receiver's clock gains, in place of measuring it
+  base_delay_ms: units.Millis?,  // the true delay of the quickest packet
 } where sent != received, "--sent and --received name the same column"
 
 Options is cli.Cli {
@@ -40,6 +42,7 @@ Options is cli.Cli {
   max_phases as "-n --max-phases N"
   outage_ms as "--outage-ms MS"
   pause_ms as "--pause-ms MS"
+  stall_ms as "--stall-ms MS"
   sent as "--sent COLUMN"
   received as "--received COLUMN"
   unit as "--unit"
@@ -160,7 +163,7 @@ fn condense(file: cli.File, options: Options, edit kept: List<Path>) {
     any records.parse(_, _) returned parsed { given == parsed }
   }
 
-  claim before Profile.new(given, limits) {
+  claim before Profile.new(given, limits, _) {
     limits.max_phases == options.max_phases
       and limits.outage_ms == options.outage_ms
       and limits.pause_ms == options.pause_ms
@@ -168,7 +171,7 @@ fn condense(file: cli.File, options: Options, edit kept: List<Path>) {
   }
 
   claim before io.save(_, contents, _) {
-    any Profile.new(_, _) returned made {
+    any Profile.new(_, _, _) returned made {
       match options.format {
         :json => contents == made.json_text()
         :netem => netem.plays_each_phase(contents, made.phases)
@@ -182,7 +185,8 @@ fn condense(file: cli.File, options: Options, edit kept: List<Path>) {
   clocks =
     options.drift_ppm.map(ppm => drift.Drift { ppm, is_uncertain: false }) else drift.estimate(rows)
   call = Recording.new(rows, clocks.ppm, options.base_delay_ms)
-  fitted = Profile.new(call, options.limits()) catch e {
+  found_stalls = stalls.find(call, options.limits().rule(), options.stall_ms)
+  fitted = Profile.new(call, options.limits(), found_stalls) catch e {
     fail Failure {
       exit_code: exit_too_complex,
       message: "{file.text()}: {report.rejection(e, options.limits())}",

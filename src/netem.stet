@@ -136,8 +136,10 @@ fn phase_line(phase: Phase) -> Text {
   delay = delay_words(phase)
   loss = loss_words(phase)
 
+  kind = if phase.stall_ms is none { phase.loss_kind.name } else { "stall" }
+
   // The empty word makes a second space.
-  comment: List<Text> = ["", "#", "from", seconds(phase.start_ms), "s:", phase.loss_kind.name]
+  comment: List<Text> = ["", "#", "from", seconds(phase.start_ms), "s:", kind]
   words = call + delay + loss + comment
   prove are_words(words)
   prove plays(words, phase)

@@ -3,6 +3,7 @@ import json { Json }
 import ./loss
 import ./outages { Span }
 import ./recording { Packet, Recording }
+import ./stalls { Stall }
 import ./timeline { Limits }
 import ./units { Percent, Thousandths, is_percent, percent, whole_units }
 
@@ -22,8 +23,9 @@ pub data Phase {
   duration_ms: Int,
   packets: Int,
   lost_packets: Int,
-  delay_ms: Thousandths,   // the mean, or 0 if nothing was delivered
-  jitter_ms: Thousandths,  // the standard deviation
+  delay_ms: Thousandths,   // the mean, a stall's longest wait, or 0 if nothing was delivered
+  jitter_ms: Thousandths,  // the standard deviation, or 0 in a stall
+  stall_ms: Int?,          // the hold, if this is a stall's phase
   loss_kind: LossKind,
   loss_percent: Percent,       // all loss, in bursts or not
   scattered_percent: Percent,  // the chance of loss outside a burst
@@ -66,7 +68,12 @@ fn delay_and_jitter(packets: [Packet]) -> (Thousandths, Thousandths) {
 }
 
 spec fn span_of(phase: Phase) -> Span {
-  Span { start_ms: phase.start_ms, end_ms: phase.end_ms(), is_outage: phase.loss_kind == :outage }
+  Span {
+    start_ms: phase.start_ms,
+    end_ms: phase.end_ms(),
+    is_outage: phase.loss_kind == :outage,
+    is_stall: phase.stall_ms is not none,
+  }
 }
 
 // The phase counts the packets that were sent during it, and no others.
@@ -138,7 +145,7 @@ proof fn chances_replay_the_loss(phase: Phase, bursts: Bursts, in_bursts: Int) {
   prove -whole_units * phase.packets <= (start + end) * excess <= whole_units * phase.packets
 }
 
-fn measure(call: Recording, span: Span) -> Phase {
+fn measure(call: Recording, span: Span, found_stalls: [Stall]) -> Phase {
   proved require 0 <= span.start_ms < span.end_ms
   proved require if span.is_outage {
     outages.is_all_lost(call.packets, span.start_ms, span.end_ms)
@@ -153,7 +160,13 @@ fn measure(call: Recording, span: Span) -> Phase {
 
   packets = call.sent_during(span.start_ms, span.end_ms)
   tally = loss.fit(packets)
-  (delay_ms, jitter_ms) = delay_and_jitter(packets)
+  stall = if span.is_stall { stalls.during(found_stalls, span.end_ms - 1) } else { none }
+  (delay_ms, jitter_ms) = if stall is some(own) {
+    (Thousandths.units(1000 * own.longest_wait_ms), Thousandths.units(0))
+  } else {
+    delay_and_jitter(packets)
+  }
+
   phase = Phase {
     start_ms: span.start_ms,
     duration_ms: span.end_ms - span.start_ms,
@@ -161,6 +174,7 @@ fn measure(call: Recording, span: Span) -> Phase {
     lost_packets: tally.lost(),
     delay_ms,
     jitter_ms,
+    stall_ms: stall?.hold_ms,
     loss_kind: if span.is_outage { :outage } else { loss_kind(tally) },
     loss_percent: percent(tally.lost(), packets.size),
     scattered_percent: percent(tally.scattered, tally.outside_bursts()),
@@ -174,7 +188,7 @@ fn measure(call: Recording, span: Span) -> Phase {
   phase
 }
 
-pub fn Profile.new(call: Recording, limits: Limits) -> Profile {
+pub fn Profile.new(call: Recording, limits: Limits, found_stalls: [Stall] = []) -> Profile {
   claim if succeeds {
     result.duration_ms == call.duration_ms()
       and timeline.is_allowed(result.phases.map(phase => span_of(phase)), call, limits)
@@ -210,14 +224,14 @@ pub fn Profile.new(call: Recording, limits: Limits) -> Profile {
     result.phases.sum(phase => phase.packets) == call.packets.size
   }
 
-  spans = timeline.divide(call, limits)
+  spans = timeline.divide(call, limits, found_stalls)
   var phases = List<Phase>()
   for at, span in spans {
     invariant phases.map(phase => span_of(phase)) == spans[..at]
     invariant phases.sum(phase => phase.packets)
       == call.count_before(if at == 0 { 0 } else { spans[at - 1].end_ms })
 
-    phases.push(measure(call, span))
+    phases.push(measure(call, span, found_stalls))
   }
 
   Profile { duration_ms: call.duration_ms(), drift_ppm: call.drift_ppm, phases }

@@ -65,6 +65,12 @@ fn loss_pattern(phase: Phase) -> Text {
   }
 }
 
+fn pattern(phase: Phase) -> Text {
+  hold_ms = phase.stall_ms else return loss_pattern(phase)
+  stall = "STALL of {hold_ms} ms"
+  if phase.lost_packets == 0 { stall } else { "{stall}, {loss_pattern(phase)}" }
+}
+
 fn phase_table(phases: [Phase]) -> Text {
   var rows: List<List<Text>> = [
     ["Phase", "From s", "To s", "Packets", "Delay ms", "Jitter ms", "Loss %", "Pattern"],
@@ -79,7 +85,7 @@ fn phase_table(phases: [Phase]) -> Text {
       if has_delay { F64(phase.delay_ms).to_fixed(1) } else { "-" },
       if has_delay { F64(phase.jitter_ms).to_fixed(1) } else { "-" },
       F64(phase.loss_percent).to_fixed(2),
-      loss_pattern(phase),
+      pattern(phase),
     ])
   }
 
