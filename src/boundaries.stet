@@ -45,7 +45,8 @@ fn Costs.of_phase(self, from: Int, to: Int) -> F64 {
   delivered = summary.delivered()
   if delivered == 0 { return @phase_price }
 
-  delay_cost = F64(delivered) / 2.0 * (1.0 + summary.delay_variance() / variance_floor).ln()
+  variance = if summary.delays == 0 { 0.0 } else { summary.delay_variance() }
+  delay_cost = F64(summary.delays) / 2.0 * (1.0 + variance / variance_floor).ln()
   as_scattered = Tally { delivered, scattered: summary.lost }
   as_bursts = Tally { delivered, bursts: summary.loss_runs, lost_in_bursts: summary.lost }
   @phase_price + @delay_weight * delay_cost + min(as_scattered.cost(), as_bursts.cost())

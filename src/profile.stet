@@ -2,7 +2,7 @@
 import json { Json }
 import ./loss
 import ./outages { Span }
-import ./recording { Packet, Recording }
+import ./recording { Delay, Packet, Recording }
 import ./stalls { Stall }
 import ./timeline { Limits }
 import ./units { Percent, Thousandths, is_percent, percent, whole_units }
@@ -56,8 +56,13 @@ fn bursts_of(tally: loss.Tally) -> Bursts? {
   }
 }
 
-fn delay_and_jitter(packets: [Packet]) -> (Thousandths, Thousandths) {
-  delays_us = packets.filter_map(packet => packet.delay_us)
+// A skipped stall's delays only count in a phase that has no others.
+fn counted_delays_us(packets: [Packet], found_stalls: [Stall]) -> List<Delay> {
+  usual = packets.filter_map(packet => stalls.usual_delay_us(found_stalls, packet))
+  if usual.is_empty() { packets.filter_map(packet => packet.delay_us) } else { usual }
+}
+
+fn delay_and_jitter(delays_us: [Delay]) -> (Thousandths, Thousandths) {
   first_us = delays_us.first() else return (0, 0)
 
   // These count from the first delay, so that floats keep their precision however long it is.
@@ -164,7 +169,7 @@ fn measure(call: Recording, span: Span, found_stalls: [Stall]) -> Phase {
   (delay_ms, jitter_ms) = if stall is some(own) {
     (Thousandths.units(1000 * own.longest_wait_ms), Thousandths.units(0))
   } else {
-    delay_and_jitter(packets)
+    delay_and_jitter(counted_delays_us(packets, found_stalls))
   }
 
   phase = Phase {

@@ -1,4 +1,4 @@
-import ./calls { Conditions, Gap, Step, Steps, drawn, recorded, rows_of, stepped }
+import ./calls { Conditions, Gap, Step, Steps, drawn, freeze, recorded, rows_of, stalling, stepped }
 import ./drift { Ppm }
 import ./records { Record }
 
@@ -90,9 +90,11 @@ test "nor do extreme times and settings cause a panic" (
   ppm: Ppm,
   base: units.Millis?,
   limits: Limits,
+  stall_ms: stalls.Threshold?,
 ) {
   call = Recording.new((rest + [first]).sorted_by(row => row.sent_us), ppm, base)
-  _ = Profile.new(call, limits) catch _ { return }
+  found = stall_ms.map(ms => stalls.find(call, limits.rule(), ms)) else []
+  _ = Profile.new(call, limits, found) catch _ { return }
 }
 
 // A stretch of a call: some delivered packets, and then some lost ones, so many times over.
@@ -157,5 +159,62 @@ test "in a call of many phases, each keeps its own kind and amount of loss" {
     expect (F64(phases[at].loss_percent) - 100.0 * F64(runs.sum()) / F64(own.size)).abs() < 0.1
     if phases[at].bursts is some(bursts) { expect bursts.count >= runs.count(run => run >= 8) }
     start_ms += conditions.ms
+  }
+}
+
+fn phases_with_stalls(call: Recording, max_phases: timeline.PhaseCount) -> List<Phase> {
+  limits = Limits { max_phases, outage_ms: 500 }
+  Profile.new(call, limits, stalls.find(call, limits.rule(), 500)).phases
+}
+
+test "freezes that get no phase neither spoil the others nor draw a boundary" {
+  path = Conditions { ms: 30_000, delay_ms: 47.0, jitter_ms: 5.0 }
+  slower = Conditions { ..path, delay_ms: 70.0 }
+  call = recorded([path, freeze(3_000), path, freeze(2_000), path, slower], each(0..3))
+  [first, second] = phases_with_stalls(call, 2) else panic("there are two routes")
+  expect (second.start_ms - 95_000).abs() <= 40 and first.packets == second.start_ms / 20
+  expect (first.delay_ms - 47).abs() < 0.3 and (first.jitter_ms - 5).abs() < 0.3
+}
+
+test "a skipped stall's losses can draw a boundary, and its delays count if there are no others" {
+  quiet = Conditions { ms: 4_000 }
+  lossy = Conditions { ..freeze(4_000), ms: 2_000, loss: 0.5, delay_ms: 2_040.0 }
+  start = Conditions { ..freeze(4_000), ms: 2_000 }
+  call = recorded([quiet, start, lossy, Conditions { ms: 20 }])
+  [first, second] = phases_with_stalls(call, 2) else panic("the loss changes")
+  expect first.delay_ms == 40 and first.lost_packets == 0 and second.start_ms >= 6_000
+  expect second.delay_ms == 40 and second.jitter_ms == 0
+
+  held = call.sent_during(4_000, 4_040)
+  expect counted_delays_us(
+    held,
+    stalls.find(call, Limits { max_phases: 2, outage_ms: 500 }.rule(), 500),
+  ) == [4_040_000, 4_020_000]
+}
+
+test "each phase has its stall's longest wait, or else the delay of its packets outside stalls" {
+  call = stalling(each(0..60))
+  limits = Limits { max_phases: each(2, 6, 30), outage_ms: each(20, 500), pause_ms: 300 }
+  found = stalls.find(call, limits.rule(), each(0, 30))
+  fitted = Profile.new(call, limits, found) catch _ { return }
+  for phase in fitted.phases {
+    if found.first_where(
+      stall => phase.start_ms <= stall.start_ms and phase.end_ms() == stall.end_ms
+    ) is some(stall) and phase.stall_ms is some(hold_ms) {
+      expect hold_ms == stall.hold_ms and phase.delay_ms.units == 1000 * stall.longest_wait_ms
+      expect phase.jitter_ms == 0
+      continue
+    }
+
+    expect phase.stall_ms is none
+    own = call.sent_during(phase.start_ms, phase.end_ms()).filter(packet => not packet.is_lost())
+    others =
+      own.filter(packet => not found.any(stall => stall.start_ms <= packet.sent_ms < stall.end_ms))
+    counted = if others.is_empty() { own } else { others }
+    delays = counted.filter_map(packet => packet.delay_us.map(us => F64(us) / 1000.0))
+    mean = delays.sum() / F64(max(delays.size, 1))
+    variance = delays.sum(delay => (delay - mean).powi(2)) / F64(max(delays.size, 1))
+    expect (F64(phase.delay_ms) - mean).abs() < 0.001
+    expect (F64(phase.jitter_ms) - variance.sqrt()).abs() < 0.001
   }
 }

@@ -3,12 +3,14 @@
 // A tick is a millisecond in which packets were sent. Ticks are numbered from 0, and a phase can
 // only start at one, since the packets of one millisecond can't be told apart by time.
 import ./recording { Recording }
+import ./stalls { Stall }
 
 // The delays are added up in whole steps. In floats, one huge delay would swamp all that follow.
 data Totals {
   packets: Size = 0,
   lost: Size = 0,
   loss_runs: Size = 0,
+  delays: Size = 0,
   delay_sum: Int = 0,
   delay_squares: i128 = 0,
 }
@@ -17,6 +19,7 @@ pub type Summary {
   pub readonly packets: Size,
   pub readonly lost: Size,
   pub readonly loss_runs: Size,
+  pub readonly delays: Size,  // how many of the delivered packets' delays count
   delay_sum: Int,
   delay_squares: i128,
   step_ms: F64,
@@ -25,12 +28,12 @@ pub type Summary {
 pub fn Summary.delivered(self) -> Int { @packets - @lost }
 pub fn Summary.loss_percent(self) -> F64 { 100.0 * F64(@lost) / F64(@packets) }
 
-// The mean and the variance are in milliseconds, and need a delivered packet.
-pub fn Summary.mean_delay(self) -> F64 { F64(@delay_sum) * @step_ms / F64(@delivered()) }
+// The mean and the variance are in milliseconds, and need a delay that counts.
+pub fn Summary.mean_delay(self) -> F64 { F64(@delay_sum) * @step_ms / F64(@delays) }
 
 pub fn Summary.delay_variance(self) -> F64 {
-  spread = @delay_squares * @delivered() - i128(@delay_sum) * @delay_sum
-  F64(spread) * (@step_ms / F64(@delivered())).powi(2)
+  spread = @delay_squares * @delays - i128(@delay_sum) * @delay_sum
+  F64(spread) * (@step_ms / F64(@delays)).powi(2)
 }
 
 data Tick { ms: Int, before: Totals, continues_loss_run: Bool }
@@ -40,14 +43,18 @@ pub type Series { ticks: List<Tick>, step_ms: F64 }
 
 // The finest step in which the sum of the delays is sure to fit an Int. In an hour of video, it's 1
 // unless some packet seems to take weeks.
-fn finest_step_us(call: Recording) -> Int {
+fn finest_step_us(call: Recording, left_out: [Stall]) -> Int {
   var slowest_us = 0
-  for packet in call.packets { slowest_us = max(slowest_us, packet.delay_us else 0) }
+  for packet in call.packets {
+    slowest_us = max(slowest_us, stalls.usual_delay_us(left_out, packet) else 0)
+  }
+
   1 + Int(i128(slowest_us) * call.packets.size / Int.max_value())
 }
 
-pub fn Series.new(call: Recording) -> Series {
-  step_us = finest_step_us(call)
+// The packets that were sent during these stalls count, but their delays don't.
+pub fn Series.new(call: Recording, left_out: [Stall] = []) -> Series {
+  step_us = finest_step_us(call, left_out)
   var ticks = List<Tick>(), total = Totals {}
   for at, packet in call.packets {
     continues_loss_run = packet.is_lost() and at > 0 and call.packets[at - 1].is_lost()
@@ -56,11 +63,12 @@ pub fn Series.new(call: Recording) -> Series {
     }
 
     total.packets += 1
-    if packet.delay_us is some(delay_us) {
+    if stalls.usual_delay_us(left_out, packet) is some(delay_us) {
       steps = delay_us / step_us
+      total.delays += 1
       total.delay_sum += steps
       total.delay_squares += i128(steps) * steps
-    } else {
+    } else if packet.is_lost() {
       total.lost += 1
       if not continues_loss_run { total.loss_runs += 1 }
     }
@@ -86,6 +94,7 @@ pub fn Series.summary(self, from: Int, to: Int) -> Summary {
     packets: end.before.packets - start.before.packets,
     lost: end.before.lost - start.before.lost,
     loss_runs: end.before.loss_runs - start.before.loss_runs + Int(start.continues_loss_run),
+    delays: end.before.delays - start.before.delays,
     delay_sum: end.before.delay_sum - start.before.delay_sum,
     delay_squares: end.before.delay_squares - start.before.delay_squares,
     step_ms: @step_ms,

@@ -1,6 +1,6 @@
 // Finds the times when the link held its packets, and then released them in a rush.
 import ./outages { Rule, Span }
-import ./recording { Recording }
+import ./recording { Delay, Packet, Recording }
 
 pub type Threshold = Int where it >= 0
 
@@ -83,4 +83,10 @@ pub fn find(call: Recording, rule: Rule, threshold_ms: Threshold) -> List<Stall>
 pub fn during(found: [Stall], ms: Int) -> Stall? {
   stall = try found.get(found.partition_point(each => each.end_ms <= ms))
   if stall.start_ms <= ms { stall } else { none }
+}
+
+// The packet's delay, if it says something about the path: it was delivered, and not during a
+// stall.
+pub fn usual_delay_us(found: [Stall], packet: Packet) -> Delay? {
+  if during(found, packet.sent_ms) is none { packet.delay_us } else { none }
 }

@@ -248,7 +248,8 @@ fn divide_by_changes(call: Recording, limits: Limits, found_stalls: [Stall] = []
 
   starts_ms = spans.map(span => span.start_ms)
   whole_ms = spans.filter(span => span.is_stall).map(span => span.start_ms)
-  cuts = boundaries.choose(Series.new(call), starts_ms, limits.max_phases - spans.size, whole_ms)
+  series = Series.new(call, found_stalls)
+  cuts = boundaries.choose(series, starts_ms, limits.max_phases - spans.size, whole_ms)
   for at, cut_ms in cuts {
     invariant spans.size + cuts.size - at <= limits.max_phases
     invariant covers(spans, call.duration_ms())

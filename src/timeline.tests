@@ -300,3 +300,18 @@ test "stalls get the phases that a plain model gives them, and nothing divides t
     expect call.sent_during(span.start_ms, chosen[at].start_ms).all(packet => packet.is_lost())
   }
 }
+
+test "the delays in a stall don't move any boundary" {
+  call = stalling(each(0..60))
+  limits = Limits { max_phases: each(2, 4, 8), outage_ms: 500 }
+  found = stalls.find(call, limits.rule(), 30)
+  rows = call.packets.map(packet => {
+    is_held = found.any(stall => stall.start_ms <= packet.sent_ms < stall.end_ms)
+    extra_us = if is_held { 1_000 * (packet.sent_ms % 977) } else { 0 }
+    sent_us = 1_000 * packet.sent_ms
+    Record { sent_us, received_us: packet.delay_us.map(us => sent_us + us + extra_us) }
+  })
+
+  spans = divide(call, limits, found) catch _ { return }
+  expect divide(Recording.new(rows, 0, none), limits, found) == spans
+}
