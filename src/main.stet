@@ -199,7 +199,8 @@ fn condense(file: cli.File, options: Options, edit kept: List<Path>) {
     fail Failure { ..e, message: "{file.text()}: its profile wasn't saved: {e.message}" }
   }
 
-  warnings = options.format.warnings(fitted)
+  warnings = report.stall_warnings(call, options.limits(), found_stalls, fitted)
+    + options.format.warnings(fitted)
   Console.print(report.text(file.text(), call, clocks, fitted, warnings, target.display()))
 }
 

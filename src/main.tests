@@ -838,3 +838,79 @@ test "a straggler and a change of route are replayed as delay" with scenarios {
     }
   })
 }
+
+test "the longest stalls get the phases, and the report counts the rest" with scenarios {
+  with_tool(() => {
+    freezes = [(2_000, 2_800), (6_000, 6_800), (11_000, 12_500)]
+    write_file("three.csv", table_with(16_000, ms => held_ms(ms, freezes)))
+    expect run_command("three.csv -n 6 --drift-ppm 0") == CommandResult {
+      stdout: """
+        three.csv: 800 packets in 15.981 s, as 5 phases
+        Clock drift removed: 0 ppm
+        Warning: stalls left out: 1 of 3. To replay them all, pass --max-phases 7.
+
+        Phase  From s    To s  Packets  Delay ms  Jitter ms  Loss %  Pattern
+            1   0.000   2.000      100      40.0        0.0    0.00  none
+            2   2.000   2.800       40     840.0        0.0    0.00  STALL of 800 ms
+            3   2.800  11.000      410      40.0        0.0    0.00  none
+            4  11.000  12.500       75    1540.0        0.0    0.00  STALL of 1500 ms
+            5  12.500  15.981      175      40.0        0.0    0.00  none
+
+        Departs most in  Phase  From s   To s  Packets  Recorded  Profile
+        delay                3   5.800  6.800       50  368.0 ms  40.0 ms
+        jitter               3   5.360  6.360       50  308.7 ms   0.0 ms
+
+        Saved as profiles/three.json
+
+
+        """,
+    }
+
+    all = run_command("three.csv -n 7 --drift-ppm 0").stdout
+    expect all.count("STALL") == 3 and not all.contains("Warning")
+  })
+}
+
+test "a stall doesn't take a phase that an outage needs" with scenarios {
+  with_tool(() => {
+    write_file("handover.csv", handover_call())
+    expect run_command("handover.csv -n 3 --drift-ppm 0") == CommandResult {
+      stdout: """
+        handover.csv: 600 packets in 11.981 s, as 3 phases
+        Clock drift removed: 0 ppm
+        Warning: stalls left out: 1 of 1. To replay them all, pass --max-phases 4.
+
+        Phase  From s    To s  Packets  Delay ms  Jitter ms  Loss %  Pattern
+            1   0.000   5.400      270      40.0        0.0    0.00  none
+            2   5.400   8.000      130         -          -  100.00  OUTAGE
+            3   8.000  11.981      200      40.0        0.0    0.00  none
+
+        Departs most in  Phase  From s   To s  Packets   Recorded  Profile
+        delay                1   4.400  5.400       50  1164.0 ms  40.0 ms
+        jitter               1   4.400  5.400       50  1378.5 ms   0.0 ms
+
+        Saved as profiles/handover.json
+
+
+        """,
+    }
+
+    expect run_command("handover.csv -n 2").stderr.contains("it needs 3 phases")
+  })
+}
+
+test "the warning about stalls comes after those about the clocks, and before the script's"
+    with scenarios {
+  with_tool(() => {
+    text = table_with(
+      12_000,
+      ms => held_ms(ms, [(5_000, 8_000)]) + if ms % 200 == 100 { 1_500 } else { 0 },
+    )
+    write_file("call.csv", text)
+    expect run_command("call.csv -n 1 --format netem").stdout.contains("""
+      split the recording.
+      Warning: stalls left out: 1 of 1. To replay them all, pass --max-phases 3.
+      Warning: the script cuts
+      """)
+  })
+}

@@ -242,4 +242,10 @@ pub fn Profile.new(call: Recording, limits: Limits, found_stalls: [Stall] = []) 
   Profile { duration_ms: call.duration_ms(), drift_ppm: call.drift_ppm, phases }
 }
 
+// Whether this stall, which is one that the profile was made with, got its phase.
+pub fn Profile.replays(self, stall: Stall) -> Bool {
+  at = @phases.partition_point(phase => phase.end_ms() <= stall.start_ms)
+  @phases[at].stall_ms is not none
+}
+
 pub fn Profile.json_text(self) -> Text { "{json.pretty(json.encode(self))}\n" }

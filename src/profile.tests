@@ -218,3 +218,22 @@ test "each phase has its stall's longest wait, or else the delay of its packets 
     expect (F64(phase.jitter_ms) - variance.sqrt()).abs() < 0.001
   }
 }
+
+test "the phases that the warning asks for fit every stall, and one fewer doesn't" {
+  call = stalling(each(0..100))
+  limits = Limits { max_phases: 1, outage_ms: each(20, 500), pause_ms: 300 }
+  found = stalls.find(call, limits.rule(), each(0, 30))
+  needed = timeline.phases_for_all(call, limits, found)
+  enough = Profile.new(call, Limits { ..limits, max_phases: needed }, found)
+  expect enough.phases.count(phase => phase.stall_ms is not none) == found.size
+  expect found.all(stall => enough.replays(stall))
+  if needed == 1 { return }
+
+  short = Profile.new(call, Limits { ..limits, max_phases: needed - 1 }, found) catch e {
+    expect e.phases_needed == needed
+    return
+  }
+
+  replayed = short.phases.count(phase => phase.stall_ms is not none)
+  expect replayed < found.size and found.count(stall => short.replays(stall)) == replayed
+}

@@ -6,6 +6,7 @@ import ./drift { Drift }
 import ./netem
 import ./profile { Phase, Profile }
 import ./recording { Recording }
+import ./stalls { Stall }
 import ./timeline { Limits, TooComplex }
 import ./units { Thousandths, brief, seconds }
 
@@ -35,6 +36,20 @@ fn clock_lines(call: Recording, clocks: Drift) -> List<Text> {
   }
 
   lines
+}
+
+pub fn stall_warnings(
+  call: Recording,
+  limits: Limits,
+  found: [Stall],
+  fitted: Profile,
+) -> List<Text> {
+  skipped = found.count(stall => not fitted.replays(stall))
+  if skipped == 0 { return [] }
+  needed = timeline.phases_for_all(call, limits, found)
+  [
+    "Warning: stalls left out: {skipped} of {found.size}. To replay them all, pass --max-phases {needed}.",
+  ]
 }
 
 pub fn script_warnings(fitted: Profile) -> List<Text> {
@@ -118,14 +133,14 @@ pub fn text(
   call: Recording,
   clocks: Drift,
   fitted: Profile,
-  format_warnings: [Text],
+  warnings: [Text],
   saved_as: Str,
 ) -> Text {
   packets = call.packets.size.with_noun("packet", "packets")
   phases = fitted.phases.size.with_noun("phase", "phases")
   """
     {printf.replace_control_chars(name)}: {packets} in {seconds(fitted.duration_ms)} s, as {phases}
-    {(clock_lines(call, clocks) + format_warnings).join("\n")}
+    {(clock_lines(call, clocks) + warnings).join("\n")}
 
     {phase_table(fitted.phases)}
     {departure_table(departures.find(call, fitted))}

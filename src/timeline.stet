@@ -140,6 +140,13 @@ fn set_apart(edit spans: List<Span>, call: Recording, max_phases: Int, stall: St
   if has_before { spans.insert(at, Span { ..whole, end_ms: start_ms }) }
 }
 
+// The least number of phases that fits every outage and every stall.
+pub fn phases_for_all(call: Recording, limits: Limits, found_stalls: [Stall]) -> Int {
+  var spans = fill_gaps(outages.find(call, limits.rule()), call.duration_ms())
+  for stall in found_stalls { set_apart(edit spans, call, Int.max_value(), stall) }
+  spans.size
+}
+
 // Whether a phase would drop every packet for longer than the threshold, as only an outage may.
 fn is_blackout(call: Recording, threshold_ms: Size, start_ms: Int, end_ms: Int) -> Bool {
   end_ms - start_ms > threshold_ms
