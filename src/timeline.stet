@@ -140,11 +140,29 @@ fn set_apart(edit spans: List<Span>, call: Recording, max_phases: Int, stall: St
   if has_before { spans.insert(at, Span { ..whole, end_ms: start_ms }) }
 }
 
+fn with_every_stall(take spans: List<Span>, call: Recording, found_stalls: [Stall]) -> List<Span> {
+  for stall in found_stalls { set_apart(edit spans, call, Int.max_value(), stall) }
+  spans
+}
+
+// Gives the stalls what spans are left, longest hold first, and the earlier on a tie.
+fn add_stalls(edit spans: List<Span>, call: Recording, max_phases: Int, found_stalls: [Stall]) {
+  // If they all fit, any order will do, and the order of time has far fewer spans to move.
+  all = with_every_stall(spans, call, found_stalls)
+  if all.size <= max_phases {
+    spans = all
+    return
+  }
+
+  for stall in found_stalls.sorted_by(each => (-each.hold_ms, each.start_ms)) {
+    set_apart(edit spans, call, max_phases, stall)
+  }
+}
+
 // The least number of phases that fits every outage and every stall.
 pub fn phases_for_all(call: Recording, limits: Limits, found_stalls: [Stall]) -> Int {
-  var spans = fill_gaps(outages.find(call, limits.rule()), call.duration_ms())
-  for stall in found_stalls { set_apart(edit spans, call, Int.max_value(), stall) }
-  spans.size
+  spans = fill_gaps(outages.find(call, limits.rule()), call.duration_ms())
+  with_every_stall(spans, call, found_stalls).size
 }
 
 // Whether a phase would drop every packet for longer than the threshold, as only an outage may.
@@ -249,10 +267,7 @@ fn divide_by_changes(call: Recording, limits: Limits, found_stalls: [Stall] = []
     fail TooComplex { outage_count: found.size, phases_needed: spans.size }
   }
 
-  for stall in found_stalls.sorted_by(each => (-each.hold_ms, each.start_ms)) {
-    set_apart(edit spans, call, limits.max_phases, stall)
-  }
-
+  add_stalls(edit spans, call, limits.max_phases, found_stalls)
   starts_ms = spans.map(span => span.start_ms)
   whole_ms = spans.filter(span => span.is_stall).map(span => span.start_ms)
   series = Series.new(call, found_stalls)
