@@ -17,7 +17,9 @@ pub spec fn is_short_run(burst: Burst, call: Recording, rule: Rule) -> Bool {
   (after_ms, span, before_ms) = (burst.after_ms, burst.span, burst.before_ms)
   -1 <= after_ms < span.start_ms < span.end_ms <= before_ms <= call.duration_ms()
     and not span.is_outage
+    and not span.is_stall
     and span.end_ms - span.start_ms <= rule.outage_ms
+    and outages.is_all_lost(call.packets, after_ms + 1, before_ms)
     and (if after_ms == -1 {
       span.start_ms == 0
     } else {

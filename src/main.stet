@@ -170,6 +170,15 @@ fn condense(file: cli.File, options: Options, edit kept: List<Path>) {
       and any Recording.new(_, _, _) returned made { given == made }
   }
 
+  claim before Profile.new(given, limits, found) {
+    any stalls.find(searched, rule, threshold_ms) returned made {
+      found == made
+        and searched == given
+        and rule == limits.rule()
+        and threshold_ms == options.stall_ms
+    }
+  }
+
   claim before io.save(_, contents, _) {
     any Profile.new(_, _, _) returned made {
       match options.format {

@@ -146,6 +146,7 @@ fn outage_between(call: Recording, rule: Rule, after_ms: Int, before_ms: Int) ->
     or before_ms == call.duration_ms()
   claim if result is some(outage) {
     outage.is_outage
+      and not outage.is_stall
       and after_ms < outage.start_ms < outage.end_ms <= before_ms
       and is_long_outage(call.packets, rule, outage.start_ms, outage.end_ms)
       and (after_ms != -1 or outage.start_ms == 0)
@@ -168,7 +169,7 @@ fn outage_between(call: Recording, rule: Rule, after_ms: Int, before_ms: Int) ->
 // The outages are in order, within the recording, and never touch.
 pub spec fn are_apart(outages: [Span], duration_ms: Int) -> Bool {
   (every outage in outages {
-    outage.is_outage and 0 <= outage.start_ms < outage.end_ms <= duration_ms
+    outage.is_outage and not outage.is_stall and 0 <= outage.start_ms < outage.end_ms <= duration_ms
   }) and every at in 1..outages.size { outages[at - 1].end_ms < outages[at].start_ms }
 }
 

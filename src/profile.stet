@@ -58,6 +58,10 @@ fn bursts_of(tally: loss.Tally) -> Bursts? {
 
 // A skipped stall's delays only count in a phase that has no others.
 fn counted_delays_us(packets: [Packet], found_stalls: [Stall]) -> List<Delay> {
+  claim if stalls.are_in_order(found_stalls) and delays_outside(packets, found_stalls).size > 0 {
+    result == delays_outside(packets, found_stalls)
+  }
+
   usual = packets.filter_map(packet => stalls.usual_delay_us(found_stalls, packet))
   if usual.is_empty() { packets.filter_map(packet => packet.delay_us) } else { usual }
 }
@@ -87,6 +91,25 @@ spec fn counts_its_own(phase: Phase, packets: [Packet]) -> Bool {
     packet => phase.start_ms <= packet.sent_ms < phase.start_ms + phase.duration_ms
   )
   phase.packets == own.size and phase.lost_packets == own.count(packet => packet.is_lost())
+}
+
+// The phase replays this stall, whole, and delivered no other packets.
+spec fn is_phase_of(phase: Phase, stall: Stall, call: Recording) -> Bool {
+  timeline.is_span_of(span_of(phase), stall, call)
+    and phase.stall_ms == stall.hold_ms
+    and phase.delay_ms.units == 1000 * stall.longest_wait_ms
+    and phase.jitter_ms == 0
+}
+
+// The delays of the packets that were delivered, and weren't sent during a stall.
+spec fn delays_outside(packets: [Packet], found_stalls: [Stall]) -> [Delay] {
+  packets.filter_map(
+    packet => if any stall in found_stalls { stall.start_ms <= packet.sent_ms < stall.end_ms } {
+      none
+    } else {
+      packet.delay_us
+    }
+  )
 }
 
 // The emulator is told to drop every packet, as the recording did.
@@ -156,6 +179,19 @@ fn measure(call: Recording, span: Span, found_stalls: [Stall]) -> Phase {
     outages.is_all_lost(call.packets, span.start_ms, span.end_ms)
   }
 
+  proved require stalls.are_in_order(found_stalls)
+  proved require timeline.keeps_stalls_whole([span], call, found_stalls)
+
+  claim (result.stall_ms is not none) == span.is_stall
+  claim if span.is_stall {
+    any stall in found_stalls { is_phase_of(result, stall, call) }
+  }
+
+  claim if not span.is_stall {
+    others = delays_outside(call.sent_during(span.start_ms, span.end_ms), found_stalls)
+    others.size == 0 or (result.delay_ms, result.jitter_ms) == delay_and_jitter(others)
+  }
+
   claim result.start_ms == span.start_ms and result.duration_ms == span.end_ms - span.start_ms
   claim (result.loss_kind == :outage) == span.is_outage
   claim counts_its_own(result, call.packets)
@@ -194,6 +230,7 @@ fn measure(call: Recording, span: Span, found_stalls: [Stall]) -> Phase {
 }
 
 pub fn Profile.new(call: Recording, limits: Limits, found_stalls: [Stall] = []) -> Profile {
+  proved require stalls.are_placed(found_stalls, call, limits.rule())
   claim if succeeds {
     result.duration_ms == call.duration_ms()
       and timeline.is_allowed(result.phases.map(phase => span_of(phase)), call, limits)
@@ -224,6 +261,34 @@ pub fn Profile.new(call: Recording, limits: Limits, found_stalls: [Stall] = []) 
     }
   }
 
+  // Only a stall's own phase is called a stall.
+  claim if succeeds {
+    every phase in result.phases {
+      if phase.stall_ms is not none {
+        any stall in found_stalls { is_phase_of(phase, stall, call) }
+      }
+    }
+  }
+
+  // The warning counts just the stalls that have none. Phases don't overlap, so none has two.
+  claim if succeeds {
+    every stall in found_stalls {
+      if result.replays(stall) returns is_replayed {
+        is_replayed == any phase in result.phases { is_phase_of(phase, stall, call) }
+      }
+    }
+  }
+
+  // A skipped stall adds no delay or jitter to a phase that delivered other packets.
+  claim if succeeds {
+    every phase in result.phases {
+      others = delays_outside(call.sent_during(phase.start_ms, phase.end_ms()), found_stalls)
+      phase.stall_ms is not none
+        or others.size == 0
+        or (phase.delay_ms, phase.jitter_ms) == delay_and_jitter(others)
+    }
+  }
+
   // No packet is left out or counted twice.
   claim if succeeds {
     result.phases.sum(phase => phase.packets) == call.packets.size
@@ -239,11 +304,30 @@ pub fn Profile.new(call: Recording, limits: Limits, found_stalls: [Stall] = []) 
     phases.push(measure(call, span, found_stalls))
   }
 
+  // A stall starts with a delivered packet, so no other stall's phase can have taken that in.
+  prove every stall in found_stalls {
+    every phase in phases {
+      if phase.stall_ms is not none
+          and phase.start_ms <= stall.start_ms < phase.start_ms + phase.duration_ms {
+        is_phase_of(phase, stall, call)
+      }
+    }
+  }
+
   Profile { duration_ms: call.duration_ms(), drift_ppm: call.drift_ppm, phases }
 }
 
 // Whether this stall, which is one that the profile was made with, got its phase.
 pub fn Profile.replays(self, stall: Stall) -> Bool {
+  claim every duration_ms: Int {
+    if timeline.covers(@phases.map(phase => span_of(phase)), duration_ms) and stall.start_ms >= 0 {
+      result == any phase in @phases {
+        phase.stall_ms is not none
+          and phase.start_ms <= stall.start_ms < phase.start_ms + phase.duration_ms
+      }
+    }
+  }
+
   at = @phases.partition_point(phase => phase.end_ms() <= stall.start_ms)
   @phases[at].stall_ms is not none
 }

@@ -44,6 +44,9 @@ pub fn stall_warnings(
   found: [Stall],
   fitted: Profile,
 ) -> List<Text> {
+  proved require stalls.are_placed(found, call, limits.rule())
+  claim result.is_empty() == every stall in found { fitted.replays(stall) }
+
   skipped = found.count(stall => not fitted.replays(stall))
   if skipped == 0 { return [] }
   needed = timeline.phases_for_all(call, limits, found)

@@ -54,6 +54,41 @@ pub spec fn has_no_blackout(spans: [Span], call: Recording, threshold_ms: Int) -
   }
 }
 
+// The span holds the whole stall, ends with it, and delivered nothing before it.
+pub spec fn is_span_of(span: Span, stall: Stall, call: Recording) -> Bool {
+  span.start_ms <= stall.start_ms
+    and span.end_ms == stall.end_ms
+    and outages.is_all_lost(call.packets, span.start_ms, stall.start_ms)
+}
+
+// Each span that's marked as a stall's is the span of one of these.
+pub spec fn keeps_stalls_whole(spans: [Span], call: Recording, found_stalls: [Stall]) -> Bool {
+  every span in spans {
+    if span.is_stall {
+      any stall in found_stalls { is_span_of(span, stall, call) }
+    }
+  }
+}
+
+spec fn is_undivided(stall: Stall, spans: [Span]) -> Bool {
+  every span in spans { span.end_ms <= stall.start_ms or stall.end_ms <= span.end_ms }
+}
+
+// What holds while the stalls get their spans, however many that makes.
+spec fn has_room_for(
+  spans: [Span],
+  call: Recording,
+  limits: Limits,
+  found_stalls: [Stall],
+) -> Bool {
+  covers(spans, call.duration_ms())
+    and isolates_outages(spans, call.packets, limits.rule())
+    and has_no_blackout(spans, call, limits.outage_ms)
+    and keeps_stalls_whole(spans, call, found_stalls)
+    and stalls.are_placed(found_stalls, call, limits.rule())
+    and every stall in found_stalls { is_undivided(stall, spans) }
+}
+
 spec fn is_gap(span: Span, found: [Span], duration_ms: Int) -> Bool {
   any at in 0..=found.size {
     span.start_ms == outages.gap_start(found, at)
@@ -72,6 +107,9 @@ fn fill_gaps(found: [Span], duration_ms: Size) -> List<Span> {
 
   claim every at in 1..result.size { result[at - 1].is_outage or result[at].is_outage }
   claim every span in result { span.is_outage or is_gap(span, found, duration_ms) }
+  claim every span in result {
+    if span.is_stall { found.has(span) }
+  }
 
   var spans = List<Span>(), covered_ms = 0
   for at, outage in found {
@@ -118,51 +156,104 @@ proof fn none_has_fewer(
     }
 
     // Each division's outages lie within the other's, so they're the same.
-    prove other.has(outage)
+    prove any span in other {
+      span.is_outage and span.start_ms == outage.start_ms and span.end_ms == outage.end_ms
+    }
   }
 }
 
 // Gives the stall a span of its own, if there are enough left. That takes in any time before it
 // that would be left without a delivered packet.
-fn set_apart(edit spans: List<Span>, call: Recording, max_phases: Int, stall: Stall) {
+fn set_apart(edit spans: List<Span>, call: Recording, limits: Limits, stall: Stall) {
+  proved require covers(spans, call.duration_ms())
+    and isolates_outages(spans, call.packets, limits.rule())
+  proved require stalls.is_placed(stall, call, limits.rule()) and is_undivided(stall, spans)
+  claim spans.size <= max(old spans.size, limits.max_phases)
+  claim covers(spans, call.duration_ms())
+  claim isolates_outages(spans, call.packets, limits.rule())
+  claim if has_no_blackout(old spans, call, limits.outage_ms) {
+    has_no_blackout(spans, call, limits.outage_ms)
+  }
+
+  claim every span in spans {
+    if span.is_stall { (old spans).has(span) or is_span_of(span, stall, call) }
+  }
+
+  claim every span in spans {
+    span.end_ms == stall.start_ms
+      or span.end_ms == stall.end_ms
+      or any was in old spans { was.end_ms == span.end_ms }
+  }
+
   at = spans.partition_point(span => span.end_ms <= stall.start_ms)
   whole = spans[at]
+  prove whole.start_ms <= stall.start_ms and stall.end_ms <= whole.end_ms
+  prove not whole.is_outage
   has_before = call.sent_during(whole.start_ms, stall.start_ms).any(packet => not packet.is_lost())
   has_after = stall.end_ms < whole.end_ms
-  if spans.size + Int(has_before) + Int(has_after) > max_phases { return }
+  prove has_before == outages.has_delivery(call.packets, whole.start_ms, stall.start_ms)
+  prove if has_after {
+    outages.has_delivery(call.packets, stall.end_ms, whole.end_ms)
+  }
+
+  if spans.size + Int(has_before) + Int(has_after) > limits.max_phases { return }
 
   start_ms = if has_before { stall.start_ms } else { whole.start_ms }
   spans[at] = Span { start_ms, end_ms: stall.end_ms, is_outage: false, is_stall: true }
   if has_after {
-    spans.insert(at + 1, Span { ..whole, start_ms: stall.end_ms })
+    spans.insert(at + 1, Span { start_ms: stall.end_ms, end_ms: whole.end_ms, is_outage: false })
   }
 
-  if has_before { spans.insert(at, Span { ..whole, end_ms: start_ms }) }
+  if has_before {
+    spans.insert(at, Span { start_ms: whole.start_ms, end_ms: start_ms, is_outage: false })
+  }
 }
 
-fn with_every_stall(take spans: List<Span>, call: Recording, found_stalls: [Stall]) -> List<Span> {
-  for stall in found_stalls { set_apart(edit spans, call, Int.max_value(), stall) }
+fn with_every_stall(
+  take spans: List<Span>,
+  call: Recording,
+  limits: Limits,
+  found_stalls: [Stall],
+) -> List<Span> {
+  proved require has_room_for(spans, call, limits, found_stalls)
+  claim has_room_for(result, call, limits, found_stalls)
+
+  unlimited = Limits { ..limits, max_phases: Int.max_value() }
+  for stall in found_stalls {
+    invariant has_room_for(spans, call, limits, found_stalls)
+
+    set_apart(edit spans, call, unlimited, stall)
+  }
+
   spans
 }
 
 // Gives the stalls what spans are left, longest hold first, and the earlier on a tie.
-fn add_stalls(edit spans: List<Span>, call: Recording, max_phases: Int, found_stalls: [Stall]) {
+fn add_stalls(edit spans: List<Span>, call: Recording, limits: Limits, found_stalls: [Stall]) {
+  proved require spans.size <= limits.max_phases and has_room_for(spans, call, limits, found_stalls)
+  claim spans.size <= limits.max_phases and has_room_for(spans, call, limits, found_stalls)
+
   // If they all fit, any order will do, and the order of time has far fewer spans to move.
-  all = with_every_stall(spans, call, found_stalls)
-  if all.size <= max_phases {
+  all = with_every_stall(spans, call, limits, found_stalls)
+  if all.size <= limits.max_phases {
     spans = all
     return
   }
 
   for stall in found_stalls.sorted_by(each => (-each.hold_ms, each.start_ms)) {
-    set_apart(edit spans, call, max_phases, stall)
+    invariant spans.size <= limits.max_phases and has_room_for(spans, call, limits, found_stalls)
+
+    prove found_stalls.has(stall)
+    set_apart(edit spans, call, limits, stall)
   }
 }
 
 // The least number of phases that fits every outage and every stall.
 pub fn phases_for_all(call: Recording, limits: Limits, found_stalls: [Stall]) -> Int {
+  proved require stalls.are_placed(found_stalls, call, limits.rule())
+
   spans = fill_gaps(outages.find(call, limits.rule()), call.duration_ms())
-  with_every_stall(spans, call, found_stalls).size
+  with_every_stall(spans, call, limits, found_stalls).size
 }
 
 // Whether a phase would drop every packet for longer than the threshold, as only an outage may.
@@ -195,11 +286,11 @@ fn cut(edit spans: List<Span>, call: Recording, threshold_ms: Size, at_ms: Int) 
   }
 
   claim every span in old spans {
-    if span.is_outage { spans.has(span) }
+    if span.is_outage or span.is_stall { spans.has(span) }
   }
 
   claim every span in spans {
-    if span.is_outage { (old spans).has(span) }
+    if span.is_outage or span.is_stall { (old spans).has(span) }
   }
 
   at = spans.partition_point(span => span.end_ms <= at_ms)
@@ -225,6 +316,13 @@ fn isolate(edit spans: List<Span>, call: Recording, limits: Limits, burst: Burst
     has_no_blackout(spans, call, limits.outage_ms)
   }
 
+  claim every found: List<Stall> {
+    if stalls.are_placed(found, call, limits.rule())
+        and keeps_stalls_whole(old spans, call, found) {
+      keeps_stalls_whole(spans, call, found)
+    }
+  }
+
   from = spans.partition_point(span => span.start_ms <= burst.after_ms)
   to = spans.partition_point(span => span.end_ms <= burst.before_ms)
   if from + 1 + spans.size - to > limits.max_phases { return }
@@ -239,8 +337,10 @@ fn isolate(edit spans: List<Span>, call: Recording, limits: Limits, burst: Burst
 
 // Gives each outage a span, then the stalls, and cuts the rest where the network changes most.
 fn divide_by_changes(call: Recording, limits: Limits, found_stalls: [Stall] = []) -> List<Span> {
+  proved require stalls.are_placed(found_stalls, call, limits.rule())
   claim if succeeds { is_allowed(result, call, limits) }
   claim if succeeds { has_no_blackout(result, call, limits.outage_ms) }
+  claim if succeeds { keeps_stalls_whole(result, call, found_stalls) }
 
   // A recording is rejected only if there's no way at all to divide it.
   claim if fails {
@@ -267,7 +367,7 @@ fn divide_by_changes(call: Recording, limits: Limits, found_stalls: [Stall] = []
     fail TooComplex { outage_count: found.size, phases_needed: spans.size }
   }
 
-  add_stalls(edit spans, call, limits.max_phases, found_stalls)
+  add_stalls(edit spans, call, limits, found_stalls)
   starts_ms = spans.map(span => span.start_ms)
   whole_ms = spans.filter(span => span.is_stall).map(span => span.start_ms)
   series = Series.new(call, found_stalls)
@@ -276,6 +376,7 @@ fn divide_by_changes(call: Recording, limits: Limits, found_stalls: [Stall] = []
     invariant spans.size + cuts.size - at <= limits.max_phases
     invariant covers(spans, call.duration_ms())
     invariant isolates_outages(spans, call.packets, limits.rule())
+    invariant keeps_stalls_whole(spans, call, found_stalls)
 
     cut(edit spans, call, limits.outage_ms, cut_ms)
   }
@@ -284,14 +385,21 @@ fn divide_by_changes(call: Recording, limits: Limits, found_stalls: [Stall] = []
 }
 
 pub fn divide(call: Recording, limits: Limits, found_stalls: [Stall] = []) -> List<Span> {
+  proved require stalls.are_placed(found_stalls, call, limits.rule())
   claim if succeeds { is_allowed(result, call, limits) }
   claim if succeeds { has_no_blackout(result, call, limits.outage_ms) }
+  claim if succeeds { keeps_stalls_whole(result, call, found_stalls) }
   claim if fails {
     every other: List<Span> { not is_allowed(other, call, limits) }
   }
 
   var spans = divide_by_changes(call, limits, found_stalls)
   rare = bursts.find_rare(call, limits.rule(), spans)
-  for burst in rare { isolate(edit spans, call, limits, burst) }
+  for burst in rare {
+    invariant keeps_stalls_whole(spans, call, found_stalls)
+
+    isolate(edit spans, call, limits, burst)
+  }
+
   spans
 }
