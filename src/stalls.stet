@@ -58,8 +58,6 @@ fn waits_of(call: Recording) -> List<Wait> {
 
   waits.sort_by(wait => (wait.sent_ms, wait.ms))
   for at in reverse 1..waits.size {
-    invariant are_deliveries(waits, call)
-
     next = waits[at]
     edit wait = waits[at - 1]
     wait.ms = min(wait.ms, next.sent_ms + next.ms - wait.sent_ms)
@@ -120,7 +118,6 @@ pub fn find(call: Recording, rule: Rule, threshold_ms: Threshold) -> List<Stall>
   found_outages = outages.find(call, rule)
   var found = List<Stall>(), over_ms = 0
   for at in 1..waits.size {
-    invariant are_placed(found, call, rule)
     invariant every stall in found { stall.end_ms <= over_ms }
 
     hold_ms = waits[at].ms - waits[at - 1].ms

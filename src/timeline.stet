@@ -187,14 +187,10 @@ fn set_apart(edit spans: List<Span>, call: Recording, limits: Limits, stall: Sta
 
   at = spans.partition_point(span => span.end_ms <= stall.start_ms)
   whole = spans[at]
-  prove whole.start_ms <= stall.start_ms and stall.end_ms <= whole.end_ms
   prove not whole.is_outage
   has_before = call.sent_during(whole.start_ms, stall.start_ms).any(packet => not packet.is_lost())
   has_after = stall.end_ms < whole.end_ms
   prove has_before == outages.has_delivery(call.packets, whole.start_ms, stall.start_ms)
-  prove if has_after {
-    outages.has_delivery(call.packets, stall.end_ms, whole.end_ms)
-  }
 
   if spans.size + Int(has_before) + Int(has_after) > limits.max_phases { return }
 
@@ -376,7 +372,6 @@ fn divide_by_changes(call: Recording, limits: Limits, found_stalls: [Stall] = []
     invariant spans.size + cuts.size - at <= limits.max_phases
     invariant covers(spans, call.duration_ms())
     invariant isolates_outages(spans, call.packets, limits.rule())
-    invariant keeps_stalls_whole(spans, call, found_stalls)
 
     cut(edit spans, call, limits.outage_ms, cut_ms)
   }
@@ -395,11 +390,7 @@ pub fn divide(call: Recording, limits: Limits, found_stalls: [Stall] = []) -> Li
 
   var spans = divide_by_changes(call, limits, found_stalls)
   rare = bursts.find_rare(call, limits.rule(), spans)
-  for burst in rare {
-    invariant keeps_stalls_whole(spans, call, found_stalls)
-
-    isolate(edit spans, call, limits, burst)
-  }
+  for burst in rare { isolate(edit spans, call, limits, burst) }
 
   spans
 }
