@@ -1,6 +1,6 @@
 # phasefit
 
-Condenses the delivery records of a test call into the few steady phases that a network emulator accepts. It removes clock drift, gives each outage its own phase, fits the other boundaries to the changes in delay, jitter and loss, and shows where the profile departs most from the recording.
+Condenses the delivery records of a test call into the few steady phases that a network emulator accepts. It removes clock drift, gives each outage its own phase, replays stalls as freezes, fits the other boundaries to the changes in delay, jitter and loss, and shows where the profile departs most from the recording.
 
 Build it with `stet release -o out/phasefit`, and then:
 
@@ -44,9 +44,28 @@ An **outage** is a time in which every packet sent was lost. It lasts from the f
 
 Two lost packets in a row whose milliseconds are more than `--pause-ms` (2000) apart have a **pause** between them, as when a call is on hold. A run of losses with pauses is an outage only if one of its parts would be by itself, counting no pause toward that part's length. Then the whole run is one outage, pauses included. The table can't tell a hold from a dead link, so this rule has limits: a sender that's always slower than `--pause-ms` needs a larger value, and one that gives up early in a real outage shows none.
 
-Once the phases are chosen, any that are left over go to **rare bursts**: those that last over 100 ms, in a phase with only one or two bursts. Each gets its own phase, longest first and the earlier on a tie, which starts and ends as an outage would, and has the pattern "every packet". A burst is skipped if it has a pause in it, or needs more phases than are left.
+A **stall** is a time in which the link holds packets, and then releases them in a rush. See [Stalls](#stalls).
+
+Once the phases are chosen, any that are left over go to **rare bursts**: those that last over 100 ms, in a phase with only one or two bursts. Each gets its own phase, longest first and the earlier on a tie, which starts and ends as an outage would, and has the pattern "every packet". A burst is skipped if it has a pause in it, lies in a stall's phase, or needs more phases than are left.
 
 If the two clocks weren't synchronized, pass the quickest packet's true delay as `--base-delay-ms`. If you know the drift, pass `--drift-ppm`.
+
+## Stalls
+Take the delivered packets by their milliseconds, quickest first within one, with their corrected delays rounded down to whole milliseconds. A packet's **wait** is the time from its millisecond until it or any later packet arrives, so a lone straggler is no stall.
+
+A stall starts at the millisecond of a packet whose wait exceeds the previous packet's by more than `--stall-ms` (500). That rise is its **hold**. It ends when the first delivered packet is sent that's at least one hold after the start, and whose wait is at most a tenth of the hold above that previous packet's. If no such packet is sent within three holds of the start, it's a queue or a change of route, and no stall. If an outage starts inside a stall, the stall ends there. A rise inside a stall starts no other.
+
+Outages get their phases first. Then each stall gets one, longest hold first and the earlier on a tie, unless it needs more than are left. Changes and rare bursts get the rest, and never divide a stall's phase. If nothing was delivered between a stall and the outage before it, or the recording's start, its phase takes in that time too.
+
+A stall's phase has the stall's longest wait as its delay, no jitter, and its loss as usual. It has no departures in delay or jitter. Its pattern is `STALL of 3000 ms`, and then the usual one if it lost any packets. In the script, its comment ends with `stall`.
+
+The packets of a **skipped stall** count toward their phase's packets, loss and departures. Their delays don't affect the boundaries, nor the phase's delay and jitter, unless it delivered no others. The report gives the least number of phases that would fit every stall:
+
+    Warning: stalls left out: 4 of 7. To replay them all, pass --max-phases 15.
+
+These are the limits:
+- A stall at either end of a recording isn't seen, since it needs a packet before it and one after it. Nor is one that runs into an outage which lasts until more than three holds after the stall's start. Such packets count as ordinary delay.
+- In a replay, later packets overtake the held ones. Every packet of a stall's phase gets the same delay, so they don't arrive in a rush, but among the next phase's.
 
 ## Clock drift
 Drift is the slope of the line that the quickest packets lie on while the call is quiet. A queue lifts them above that line and a change of route moves them to a parallel one, so neither counts as drift. Where jitter makes packets early as well as late, the line goes through averages of the quickest quarter.
@@ -79,7 +98,8 @@ A JSON profile has `duration_ms`, `drift_ppm` and `phases`. Each phase has:
 |-|-|
 | `start_ms`, `duration_ms` | whole milliseconds |
 | `packets`, `lost_packets` | what the recording has in this phase |
-| `delay_ms`, `jitter_ms` | the mean and standard deviation of the delay, or 0 if nothing arrived |
+| `delay_ms`, `jitter_ms` | the mean and standard deviation of the delay, or 0 if nothing arrived. See [Stalls](#stalls) for a phase that has one |
+| `stall_ms` | only in a stall's phase: the hold |
 | `loss_kind` | `clean`, `scattered`, `bursts`, `mixed` (both), `outage`, or `total` (all lost, but not an outage) |
 | `loss_percent` | all loss, for an emulator that has only one setting |
 | `scattered_percent` | the chance of loss outside a burst |
@@ -96,14 +116,16 @@ Proved, from the text of the table to the text of the netem script, for every pr
 - Every packet counts toward exactly one phase, the one in which it was sent, and so does every loss. Correcting the clocks adds, drops and loses no packet.
 - Every outage longer than `--outage-ms`, by the rule about pauses, is exactly one phase, whose loss is 100%, and no other phase is called an outage.
 - No other phase that lost all of its packets is longer than `--outage-ms`, unless the whole recording was lost.
+- Each stall that was found either has exactly one phase of its own, or counts as left out. Its phase has the whole stall and no other delivered packet, with the stall's hold, its longest wait as the delay, and no jitter. No other phase is called a stall. Finding the stalls with their holds and waits, choosing which get phases, and printing the warning with its numbers are only tested.
+- If any other phase delivered packets outside the stalls that were found, its delay and jitter are worked out from just those.
 - Each phase's settings lose the same share of packets as its recording, in the long run and apart from rounding. That's within 0.002 of a percentage point if its bursts average at most 1,000 packets. Which runs of loss count as bursts is only tested.
 - After its fixed start, the netem script has one line for each phase, in order, with that phase's duration, delay, jitter and loss, and nothing else. Its jitter is cut to its delay if it's more, so no line has more jitter than delay. The fixed start, which hands those lines to `sleep` and `tc` and cleans up after them, is only tested, against stand-ins for both. It hasn't been run on a real device.
 - Before a profile is saved, the file system is asked whether its path is one of the recordings, or a profile that this run has saved, and it isn't saved if so. A path that can't be looked up counts as another file. Nothing else changes a file, except to make the folder for the profiles.
 
-It's also proved that a recording is rejected as too complex only if no list of phases could keep the rules about coverage, number and outages. So a burst never takes a phase that an outage needs.
+It's also proved that a recording is rejected as too complex only if no list of phases could keep the rules about coverage, number and outages. So neither a stall nor a burst takes a phase that an outage needs, or gets a recording rejected.
 
-Checked on every run: that no delay is negative, and that the search for boundaries never cuts an outage.
+Checked on every run: that no delay is negative, and that the search for boundaries never cuts an outage or a stall's phase.
 
-Only tested: that a valid table is accepted, reading the options, measuring and removing drift (on made-up calls), how well the boundaries fit, working out the delay and jitter, telling bursts from scattered loss, which bursts get their own phases, the departures, the report and its warnings, and writing the JSON. The boundaries are the best possible, by the search's own measure, if packets were sent in at most 1,024 different milliseconds. Beyond that the search refines a grid, and may miss the very best. And a boundary is left out if it would make a long blackout of losses with a pause between them, without another being sought in its place.
+Only tested: that a valid table is accepted, reading the options, measuring and removing drift (on made-up calls), how well the boundaries fit, that a stall's delays don't move them, working out the delay and jitter, telling bursts from scattered loss, which bursts get their own phases, the departures, the report and its warnings, and writing the JSON. The boundaries are the best possible, by the search's own measure, if packets were sent in at most 1,024 different milliseconds. Beyond that the search refines a grid, and may miss the very best. And a boundary is left out if it would make a long blackout of losses with a pause between them, without another being sought in its place.
 
-An hour at 1,000 packets a second takes about 4 seconds and 290 MB.
+An hour at 1,000 packets a second takes about 5 seconds and 310 MB.
