@@ -1,12 +1,14 @@
 # Notes
 
 ## Open questions
-None.
+- Should a part that has only losses with pauses, and no outage, get a profile? It gets one `total` phase, as such a recording does, even if that's longer than the threshold and packets were delivered outside the part. So rule 9's exception is read as being about the part, since no profile of it could keep rules 1, 4, 6 and 9 otherwise.
 
 ## Rules that must always hold
+With `--from` or `--to`, the recording in rules 1, 4, 6 and 9 is the part that I chose, and outages, stalls and bursts are those found within it.
+
 1. The phases cover my recording exactly, in whole milliseconds, with no gap and no overlap.
 2. I never get more phases than my emulator allows.
-3. Every packet counts toward exactly one phase.
+3. Every packet sent in the part, which is the whole recording by default, counts toward exactly one phase, and no other packet counts toward any.
 4. An outage longer than my threshold gets a phase of its own, or the recording is rejected as too complex. Nothing else gets it rejected as too complex.
 5. Clock drift isn't replayed as delay, a queue or a change of route isn't removed as drift, and no delay is negative.
 6. A phase loses as much as the recording did, in bursts if the recording did.
@@ -18,6 +20,8 @@ None.
 12. Every stall gets exactly one phase of its own, or is counted in the warning.
 13. A stall never takes a phase that an outage needs, takes me over my allowed number, or gets a recording rejected.
 14. A skipped stall adds no delay or jitter to a phase that delivered other packets.
+15. An outage outside the part never gets a recording rejected.
+16. Without `--from` and `--to`, I get the profile of the whole recording, and a report that mentions no part.
 
 ## Other rules
 - A packet that's listed twice counts twice.
@@ -25,7 +29,8 @@ None.
 - A rise has to end within three holds to be a stall, even if an outage starts sooner. So packets that are held just before a longer outage count as delay. Once an outage has ended a stall, the next rise can start another.
 - A stall includes all the packets of its first millisecond, and none of the one in which it ends. A rise in that one can start another.
 - A change or a rare burst may divide a skipped stall. A phase that delivered only such a stall's packets has their mean and standard deviation.
-- Drift is measured before stalls are found, from all the delivered packets.
+- Drift is measured before stalls are found, from all the delivered packets, even those outside the part. The quickest packet is the whole recording's too. So a packet has the same delay in any part, and a part that's all queue keeps rules 5 and 8.
+- A part keeps the whole recording's milliseconds, even if its first packet was sent partway through one.
 - A silence belongs to the phase before it, unless that phase lost everything and would then be longer than the threshold, or is a rare burst that's shorter than the silence. Then it belongs to the next phase, even if that's a stall's.
 - Of a run's parts, only the last can count the silence after it toward its length, as an outage does.
 - Losses with pauses that aren't an outage, and last longer than the threshold, get no phase of their own. They share one with delivered packets, and the pauses are replayed with that phase's loss. A recording that has nothing else is one `total` phase.
@@ -33,7 +38,7 @@ None.
 - A millisecond in which any packet got through is no part of an outage.
 - Drift is one rate for the whole recording. It counts as 0 with fewer than 100 delivered packets, or when it's lost in the noise. README.md gives its accuracy, and the rule for a recording that can't settle it, which is where rules 5 and 8 have their limits.
 - A slope of over 1,000 ppm counts as none that fits, so it gets the warning that the drift is uncertain.
-- A clock that's set during a call shows as a change of delay. A packet that arrives over a second before an earlier one gets a warning, but the profile is still written.
+- A clock that's set during a call shows as a change of delay. A packet that arrives over a second before an earlier one gets a warning, but the profile is still written. If the part has no such pair, one elsewhere gets the warning only if delays are counted from the quickest packet, which it may have spoiled. Its time still counts from the part's start, so it can be negative.
 - The clocks are believed to agree at the first packet if the quickest packet took 0 to 10 s. Otherwise it's taken to need 0 ms, and the report says so.
 - A phase is added only for an outage, a stall, a rare burst or a change that's beyond noise, so a profile may have fewer than allowed. There's no shortest phase.
 - Loss counts as bursts only if its runs are beyond chance, and average at least 1.5 packets.
