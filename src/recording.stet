@@ -105,6 +105,22 @@ pub fn Recording.sent_during(self, start_ms: Int, end_ms: Int) -> [Packet] {
   @packets[from..to]
 }
 
+// A stretch of a recording, as a recording of its own. `start_ms` is where that lies in the whole
+// one, which lasts for `whole_ms`.
+pub data Part { call: Recording, start_ms: Int, whole_ms: Int }
+
+// The packets that were sent from `from_ms` up to, but not including, `to_ms`, if there are any.
+// They keep their delays, since a part says less about the clocks than the whole recording does.
+pub fn Recording.part(self, from_ms: Int, to_ms: Int) -> Part? {
+  require from_ms <= to_ms
+
+  own = @sent_during(from_ms, to_ms)
+  start_ms = (try own.first()).sent_ms
+  packets = own.map(packet => Packet { ..packet, sent_ms: packet.sent_ms - start_ms })
+  call = Recording { packets, drift_ppm: @drift_ppm, baseline: @baseline }
+  Part { call, start_ms, whole_ms: @duration_ms() }
+}
+
 pub data Overtaking { sent_ms: Int, lead_us: Int }
 
 // Finds the first packet that arrived unbelievably long before one that was sent earlier. That's

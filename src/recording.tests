@@ -1,4 +1,4 @@
-import ./calls { Conditions, call }
+import ./calls { Conditions, Steps, call, stepped, timed }
 
 fn row(sent_us: records.Micros, received_us: records.Micros?) -> Record {
   Record { sent_us, received_us }
@@ -47,4 +47,46 @@ test "ordinary reordering isn't suspect" {
   expect Recording.new([row(0, 1_040_000), row(20_000, 40_000)], 0, none).suspect_packet() is none
   expect Recording.new([row(0, 1_040_001), row(20_000, 40_000)], 0, none).suspect_packet()
     == Overtaking { sent_ms: 20, lead_us: 1_000_001 }
+}
+
+fn part_of(whole: Recording, from_ms: Int, to_ms: Int) -> Part {
+  whole.part(from_ms, to_ms) else panic("the test's part has packets")
+}
+
+test "a part has the packets from its start up to its end, and counts from the first of them" {
+  whole = timed([(0, 30), (20, none), (40, 50), (40, 60), (60, 70)])
+  part = part_of(whole, each(1, 20), each(41, 60))
+  expect part.call.packets.map(packet => packet.sent_ms) == [0, 20, 20]
+  expect delays(part.call) == [none, 50_000, 60_000]
+  expect part.start_ms == 20 and part.call.duration_ms() == 21 and part.whole_ms == 61
+}
+
+test "there's no part in a silence, or past the end" {
+  whole = timed([(0, 30), (20, 30)])
+  expect whole.part(1, 20) is none and whole.part(21, 100) is none
+}
+
+test "a part keeps the whole recording's milliseconds" {
+  whole = Recording.new([row(0, none), row(1_900, none), row(2_100, none)], 0, none)
+  expect part_of(whole, 1, 9).call.packets.map(packet => packet.sent_ms) == [0, 1]
+}
+
+test "the part that has every packet is the recording itself" (
+  steps: Steps,
+  ppm: Ppm,
+  base: Millis?,
+) {
+  whole = Recording.new(calls.rows_of(steps), ppm, base)
+  expect part_of(whole, 0, Int.max_value()).call == whole
+}
+
+test "two parts that meet share out the packets" (steps: Steps, edge_ms: u8) {
+  whole = stepped(steps)
+  parts = [whole.part(0, edge_ms), whole.part(edge_ms, Int.max_value())].filter_map(part => part)
+  rejoined = parts.flat_map(part => part.call.packets.map(packet => Packet {
+    ..packet,
+    sent_ms: part.start_ms + packet.sent_ms,
+  }))
+
+  expect rejoined == whole.packets
 }
