@@ -22,6 +22,8 @@ data Options {
   recordings: Recordings,
   out: cli.File?,  // the folder for the profiles, which is otherwise ./profiles
   format: Format = :json,  // the kind of profile
+  from: Seconds?,  // use the packets sent from this long after the first
+  to: Seconds?,  // use the packets sent before this long after the first
   max_phases: timeline.PhaseCount = 8,  // the most phases that the emulator accepts
   outage_ms: Size = 500,  // a longer outage gets a phase of its own
   // a longer silence between losses is a pause
@@ -33,12 +35,16 @@ data Options {
   lost: Text?,  // what marks a lost packet, besides an empty cell
   drift_ppm: drift.Ppm?,  // how fast the receiver's clock gains, in place of measuring it
   base_delay_ms: units.Millis?,  // the true delay of the quickest packet
-} where sent != received, "--sent and --received name the same column"
+}
+  where sent != received, "--sent and --received name the same column",
+    to is none or (to else 0) > (from else 0), "--to has to be above --from, which is 0 by default"
 
 Options is cli.Cli {
   recordings as "RECORDING"
   out as "-o --out FOLDER"
   format as "--format"
+  from as "--from SECONDS"
+  to as "--to SECONDS"
   max_phases as "-n --max-phases N"
   outage_ms as "--outage-ms MS"
   pause_ms as "--pause-ms MS"
@@ -52,6 +58,7 @@ Options is cli.Cli {
 }
 
 type Recordings = List<cli.File> where it.size > 0
+type Seconds = units.Thousandths where it >= 0
 
 table Format | extension: Str {
   json       | "json"
@@ -84,6 +91,8 @@ fn Options.layout(self) -> records.Layout {
 fn Options.limits(self) -> timeline.Limits {
   timeline.Limits { max_phases: @max_phases, outage_ms: @outage_ms, pause_ms: @pause_ms }
 }
+
+fn Options.names_part(self) -> Bool { @from is not none or @to is not none }
 
 // Why one recording got no profile.
 data Failure { exit_code: u8, message: Text }
@@ -193,7 +202,14 @@ fn condense(file: cli.File, options: Options, edit kept: List<Path>) {
   rows = read_records(file, options.layout())
   clocks =
     options.drift_ppm.map(ppm => drift.Drift { ppm, is_uncertain: false }) else drift.estimate(rows)
-  call = Recording.new(rows, clocks.ppm, options.base_delay_ms)
+  whole = Recording.new(rows, clocks.ppm, options.base_delay_ms)
+  part = whole.part(options.from?.units else 0, options.to?.units else Int.max_value())
+    else fail Failure {
+      exit_code: exit_bad_input,
+      message: "{file.text()}: {report.empty_part(whole)}",
+    }
+
+  call = part.call
   found_stalls = stalls.find(call, options.limits().rule(), options.stall_ms)
   fitted = Profile.new(call, options.limits(), found_stalls) catch e {
     fail Failure {
@@ -210,7 +226,9 @@ fn condense(file: cli.File, options: Options, edit kept: List<Path>) {
 
   warnings = report.stall_warnings(call, options.limits(), found_stalls, fitted)
     + options.format.warnings(fitted)
-  Console.print(report.text(file.text(), call, clocks, fitted, warnings, target.display()))
+  part_lines: List<Text> = if options.names_part() { [report.part_line(part)] } else { [] }
+  notes = part_lines + report.clock_lines(call, clocks) + warnings
+  Console.print(report.text(file.text(), call, fitted, notes, target.display()))
 }
 
 fn main() -> u8 {

@@ -205,6 +205,11 @@ test "a wrong command line is refused" with scenarios {
         "steady.csv --stall-ms=-1",
         "steady.csv --stall-ms 1.5",
         "steady.csv --sent received_ms",
+        "steady.csv --from=-0.001",
+        "steady.csv --from 0.0001",
+        "steady.csv --from soon",
+        "steady.csv --to=-1",
+        "steady.csv --to 1.0001",
       )
     )
     expect outcome.exit_code == 2 and outcome.stdout == ""
@@ -912,5 +917,210 @@ test "the warning about stalls comes after those about the clocks, and before th
       Warning: stalls left out: 1 of 1. To replay them all, pass --max-phases 3.
       Warning: the script cuts
       """)
+  })
+}
+
+fn flat_call() -> Text { table_with(8_000, _ => 30) }
+
+// It has four outages, and its clock doesn't start at 0.
+fn tunnels_call() -> Text {
+  var text = "sent_ms,received_ms\n"
+  for ms in 1_000_000..1_022_000 by 20 {
+    is_lost = [1_004, 1_009, 1_010, 1_014, 1_018].has(ms / 1_000)
+    text.add(if is_lost { "{ms},\n" } else { "{ms},{ms + 40}\n" })
+  }
+
+  text
+}
+
+test "a part's times count from its start" with scenarios {
+  with_tool(() => {
+    write_file("steps.csv", table_with(30_000, ms => 30 + ms / 10_000 * 50))
+    expect run_command("steps.csv --from 5 --to 15 --drift-ppm 0") == CommandResult {
+      stdout: """
+        steps.csv: 500 packets in 9.981 s, as 2 phases
+        Part used: 5.000 s to 14.981 s, of 29.981 s
+        Clock drift removed: 0 ppm
+
+        Phase  From s   To s  Packets  Delay ms  Jitter ms  Loss %  Pattern
+            1   0.000  5.000      250      30.0        0.0    0.00  none
+            2   5.000  9.981      250      80.0        0.0    0.00  none
+
+        The profile doesn't depart from the recording.
+
+        Saved as profiles/steps.json
+
+
+        """,
+    }
+
+    saved = json.decode<Profile>(read_file("profiles/steps.json") else "")
+    expect saved.duration_ms == 9_981 and saved.phases.map(phase => phase.start_ms) == [0, 5_000]
+  })
+}
+
+test "outages outside the part don't get a recording rejected" with scenarios {
+  with_tool(() => {
+    write_file("tunnels.csv", tunnels_call())
+    expect run_command("tunnels.csv -n 5").exit_code == 1
+    expect run_command("tunnels.csv --to 14 -n 5 --drift-ppm 0") == CommandResult {
+      stdout: """
+        tunnels.csv: 700 packets in 13.981 s, as 5 phases
+        Part used: 0.000 s to 13.981 s, of 21.981 s
+        Clock drift removed: 0 ppm
+
+        Phase  From s    To s  Packets  Delay ms  Jitter ms  Loss %  Pattern
+            1   0.000   4.000      200      40.0        0.0    0.00  none
+            2   4.000   5.000       50         -          -  100.00  OUTAGE
+            3   5.000   9.000      200      40.0        0.0    0.00  none
+            4   9.000  11.000      100         -          -  100.00  OUTAGE
+            5  11.000  13.981      150      40.0        0.0    0.00  none
+
+        The profile doesn't depart from the recording.
+
+        Saved as profiles/tunnels.json
+
+
+        """,
+    }
+
+    expect run_command("tunnels.csv --to 14 -n 4").stderr.contains("2 outages of over 500 ms")
+  })
+}
+
+test "a part starts and ends with its own packets" with scenarios {
+  with_tool(() => {
+    write_file("flat.csv", flat_call())
+    expect run_command("flat.csv --from 2.001 --to 4.001 --format netem --drift-ppm 0")
+      == CommandResult {
+        stdout: """
+          flat.csv: 100 packets in 1.981 s, as 1 phase
+          Part used: 2.020 s to 4.001 s, of 7.981 s
+          Clock drift removed: 0 ppm
+
+          Phase  From s   To s  Packets  Delay ms  Jitter ms  Loss %  Pattern
+              1   0.000  1.981      100      30.0        0.0    0.00  none
+
+          The profile doesn't depart from the recording.
+
+          Saved as profiles/flat.sh
+
+
+          """,
+      }
+
+    script = read_file("profiles/flat.sh") else ""
+    expect script.lines().filter(line => line.starts_with("phase "))
+      == ["phase 1.981 delay 30ms loss random 0%  # from 0.000 s: clean"]
+  })
+}
+
+test "an outage that an edge cuts counts only for what's inside" with scenarios {
+  with_tool(() => {
+    write_file("tunnels.csv", tunnels_call())
+    expect run_command("tunnels.csv --from 10.7 --to 13.7 -n 1 --drift-ppm 0") == CommandResult {
+      stdout: """
+        tunnels.csv: 150 packets in 2.981 s, as 1 phase
+        Part used: 10.700 s to 13.681 s, of 21.981 s
+        Clock drift removed: 0 ppm
+
+        Phase  From s   To s  Packets  Delay ms  Jitter ms  Loss %  Pattern
+            1   0.000  2.981      150      40.0        0.0   10.00  1 burst of 15.0 packets
+
+        Departs most in  Phase  From s   To s  Packets  Recorded  Profile
+        loss                 1   0.000  1.000       50     30.0%    10.0%
+
+        Saved as profiles/tunnels.json
+
+
+        """,
+    }
+  })
+}
+
+test "the warning counts just the part's stalls" with scenarios {
+  with_tool(() => {
+    freezes = [(2_000, 5_000), (8_000, 9_000), (12_000, 14_000)]
+    write_file("freezes.csv", table_with(17_000, ms => held_ms(ms, freezes)))
+    expect run_command("freezes.csv --from 6 -n 3 --drift-ppm 0") == CommandResult {
+      stdout: """
+        freezes.csv: 550 packets in 10.981 s, as 3 phases
+        Part used: 6.000 s to 16.981 s, of 16.981 s
+        Clock drift removed: 0 ppm
+        Warning: stalls left out: 1 of 2. To replay them all, pass --max-phases 5.
+
+        Phase  From s    To s  Packets  Delay ms  Jitter ms  Loss %  Pattern
+            1   0.000   6.000      300      40.0        0.0    0.00  none
+            2   6.000   8.000      100    2040.0        0.0    0.00  STALL of 2000 ms
+            3   8.000  10.981      150      40.0        0.0    0.00  none
+
+        Departs most in  Phase  From s   To s  Packets  Recorded  Profile
+        delay                1   2.000  3.000       50  550.0 ms  40.0 ms
+        jitter               1   1.380  2.380       50  403.7 ms   0.0 ms
+
+        Saved as profiles/freezes.json
+
+
+        """,
+    }
+  })
+}
+
+test "a recording whose part is empty gets no profile, and the others do" with scenarios {
+  with_tool(() => {
+    write_file("short.csv", table_with(3_000, _ => 25))
+    write_file("flat.csv", flat_call())
+    expect run_command("short.csv flat.csv --from 4 --to 100 --drift-ppm 0") == CommandResult {
+      exit_code: 2,
+      stderr: "phasefit: short.csv: there are no packets in that part of its 2.981 s\n",
+      stdout: """
+        flat.csv: 200 packets in 3.981 s, as 1 phase
+        Part used: 4.000 s to 7.981 s, of 7.981 s
+        Clock drift removed: 0 ppm
+
+        Phase  From s   To s  Packets  Delay ms  Jitter ms  Loss %  Pattern
+            1   0.000  3.981      200      30.0        0.0    0.00  none
+
+        The profile doesn't depart from the recording.
+
+        Saved as profiles/flat.json
+
+
+        """,
+    }
+
+    expect read_file("profiles/short.json") is none and read_file("profiles/flat.json") is not none
+  })
+}
+
+test "the report names a part that's the whole recording too" with scenarios {
+  with_tool(() => {
+    write_file("flat.csv", flat_call())
+    expect run_command("flat.csv --from 0") == CommandResult {
+      stdout: """
+        flat.csv: 400 packets in 7.981 s, as 1 phase
+        Part used: 0.000 s to 7.981 s, of 7.981 s
+        Clock drift removed: 0 ppm
+
+        Phase  From s   To s  Packets  Delay ms  Jitter ms  Loss %  Pattern
+            1   0.000  7.981      400      30.0        0.0    0.00  none
+
+        The profile doesn't depart from the recording.
+
+        Saved as profiles/flat.json
+
+
+        """,
+    }
+  })
+}
+
+test "--to has to be above --from" with scenarios {
+  with_tool(() => {
+    write_file("flat.csv", flat_call())
+    outcome = run_command("flat.csv {each("--from 5 --to 5", "--from 5 --to 4.999", "--to 0")}")
+    expect outcome.exit_code == 2 and outcome.stdout == ""
+    expect outcome.stderr.contains("--to has to be above --from")
+    expect read_file("profiles/flat.json") is none
   })
 }

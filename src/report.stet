@@ -5,12 +5,17 @@ import ./departures { Departure }
 import ./drift { Drift }
 import ./netem
 import ./profile { Phase, Profile }
-import ./recording { Recording }
+import ./recording { Part, Recording }
 import ./stalls { Stall }
 import ./timeline { Limits, TooComplex }
 import ./units { Thousandths, brief, seconds }
 
-fn clock_lines(call: Recording, clocks: Drift) -> List<Text> {
+pub fn part_line(part: Part) -> Text {
+  end_ms = part.start_ms + part.call.duration_ms()
+  "Part used: {seconds(part.start_ms)} s to {seconds(end_ms)} s, of {seconds(part.whole_ms)} s"
+}
+
+pub fn clock_lines(call: Recording, clocks: Drift) -> List<Text> {
   var lines: List<Text> = ["Clock drift removed: {brief(call.drift_ppm)} ppm"]
   if clocks.is_uncertain {
     lines.push("Warning: the drift is uncertain. If you know it, pass --drift-ppm.")
@@ -131,19 +136,13 @@ fn departure_table(found: [Departure]) -> Text {
   unicode.format_table(rows, [:left, :right, :right, :right, :right, :right, :right])
 }
 
-pub fn text(
-  name: Str,
-  call: Recording,
-  clocks: Drift,
-  fitted: Profile,
-  warnings: [Text],
-  saved_as: Str,
-) -> Text {
+// The notes are the lines between the first one and the tables.
+pub fn text(name: Str, call: Recording, fitted: Profile, notes: [Text], saved_as: Str) -> Text {
   packets = call.packets.size.with_noun("packet", "packets")
   phases = fitted.phases.size.with_noun("phase", "phases")
   """
     {printf.replace_control_chars(name)}: {packets} in {seconds(fitted.duration_ms)} s, as {phases}
-    {(clock_lines(call, clocks) + warnings).join("\n")}
+    {notes.join("\n")}
 
     {phase_table(fitted.phases)}
     {departure_table(departures.find(call, fitted))}
@@ -156,4 +155,8 @@ pub fn rejection(reason: TooComplex, limits: Limits) -> Text {
   outages = reason.outage_count.with_noun("outage", "outages")
   "too complex: with {outages} of over {limits.outage_ms} ms it needs {reason.phases_needed.with_commas()} phases, "
     + "and --max-phases is {limits.max_phases}"
+}
+
+pub fn empty_part(whole: Recording) -> Text {
+  "there are no packets in that part of its {seconds(whole.duration_ms())} s"
 }
