@@ -1124,3 +1124,67 @@ test "--to has to be above --from" with scenarios {
     expect read_file("profiles/flat.json") is none
   })
 }
+
+// The report's row for the only phase that these arguments give.
+fn only_row(arguments: Str) -> Text {
+  report = run_command("{arguments} -n 1").stdout
+  row = report.lines().first_where(line => line.starts_with("    1 ")) else panic("it has a phase")
+  row.words().list().join(" ")
+}
+
+test "a part's drift is the whole call's, even if it's short or all queue" with scenarios {
+  with_tool(() => {
+    // From 100 s to 160 s, a queue fills as slowly as a clock could drift.
+    text = table_of(300_000, 250, 100, ms => if 100_000 <= ms < 160_000 {
+      (ms - 100_000) / 2
+    } else {
+      0
+    })
+
+    write_file("gains.csv", text)
+    expect run_command("gains.csv --from 290").stdout
+      .contains("s\nClock drift removed: 100 ppm\n\n")
+    expect only_row("gains.csv --from 290") == "1 0.000 9.751 40 30.0 0.0 0.00 none"
+    expect only_row("gains.csv --from 100 --to 160") == "1 0.000 59.751 240 44.9 8.7 0.00 none"
+  })
+}
+
+test "a part's delays count from the whole call's quickest packet" with scenarios {
+  with_tool(() => {
+    write_file("apart.csv", table_with(4_000, ms => if ms < 2_000 { 60_000 } else { 60_200 }))
+    expect only_row("apart.csv --from 2 --drift-ppm 0") == "1 0.000 1.981 100 200.0 0.0 0.00 none"
+    expect only_row("apart.csv --from 2 --drift-ppm 0 --base-delay-ms 25")
+      == "1 0.000 1.981 100 225.0 0.0 0.00 none"
+  })
+}
+
+test "a stall that an edge cuts or touches isn't seen" with scenarios {
+  with_tool(() => {
+    write_file("freeze.csv", freeze_call())
+    edge = each("--from 5", "--from 6", "--to 7", "--to 8")
+    report = run_command("freeze.csv {edge}").stdout
+    expect report.contains("Part used") and not report.lower_ascii().contains("stall")
+    expect run_command("freeze.csv --from 4.98 --to 8.001").stdout.contains("STALL of 3000 ms\n")
+  })
+}
+
+test "packets held just before a longer outage are no stall, however much of it the part has"
+    with scenarios {
+  with_tool(() => {
+    text = table_with(14_000, ms => {
+      if 5_400 <= ms < 10_400 { none } else { held_ms(ms, [(5_000, 6_000)]) }
+    })
+
+    write_file("held.csv", text)
+    report = run_command("held.csv --from 1 --to {each(6, 8, 12)}").stdout
+    expect report.contains("OUTAGE") and not report.lower_ascii().contains("stall")
+  })
+}
+
+test "a part that lost everything is one phase" with scenarios {
+  with_tool(() => {
+    write_file("tunnels.csv", tunnels_call())
+    expect only_row("tunnels.csv --from 9 --to 11") == "1 0.000 1.981 100 - - 100.00 OUTAGE"
+    expect only_row("tunnels.csv --from 9 --to 9.4") == "1 0.000 0.381 20 - - 100.00 every packet"
+  })
+}

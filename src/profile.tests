@@ -237,3 +237,25 @@ test "the phases that the warning asks for fit every stall, and one fewer doesn'
   replayed = short.phases.count(phase => phase.stall_ms is not none)
   expect replayed < found.size and found.count(stall => short.replays(stall)) == replayed
 }
+
+test "a part is rejected only for outages that reach into it, and counts just its own packets" {
+  whole = stalling(each(0..60))
+  limits = Limits { max_phases: each(1, 3), outage_ms: 20, pause_ms: 300 }
+  (first, last) = each((0, 1), (1, 2), (2, 5), (4, 5))
+  (from_ms, to_ms) = (whole.duration_ms() * first / 5, whole.duration_ms() * last / 5)
+  own = whole.packets.filter(packet => from_ms <= packet.sent_ms < to_ms)
+  part = whole.part(from_ms, to_ms) else {
+    expect own.is_empty()
+    return
+  }
+
+  fitted = Profile.new(part.call, limits, stalls.find(part.call, limits.rule(), 30)) catch e {
+    inside = outages.find(whole, limits.rule())
+      .count(outage => outage.start_ms < to_ms and from_ms < outage.end_ms)
+    expect e.outage_count <= inside and 2 * inside + 1 > limits.max_phases
+    return
+  }
+
+  expect fitted.phases.sum(phase => phase.packets) == own.size
+  expect fitted.phases.sum(phase => phase.lost_packets) == own.count(packet => packet.is_lost())
+}
