@@ -1,10 +1,10 @@
 # Notes
 
 ## Open questions
-- Should a part that has only losses with pauses, and no outage, get a profile? It gets one `total` phase, as such a recording does, even if that's longer than the threshold and packets were delivered outside the part. So rule 9's exception is read as being about the part, since no profile of it could keep rules 1, 4, 6 and 9 otherwise.
+- What should a part get if it's longer than the threshold, and has only losses with pauses that aren't an outage? Its profile would be one long blackout, which rule 9 forbids unless the whole recording was lost. So for now it gets none, and the code is 2. If rule 9's exception should cover such a part too, it would be one `total` phase.
 
 ## Rules that must always hold
-With `--from` or `--to`, the recording in rules 1, 4, 6 and 9 is the part that I chose, and outages, stalls and bursts are those found within it.
+With `--from` or `--to`, the recording in rules 1, 4 and 6 is the part that I chose, and outages, stalls and bursts are those found within it.
 
 1. The phases cover my recording exactly, in whole milliseconds, with no gap and no overlap.
 2. I never get more phases than my emulator allows.

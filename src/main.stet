@@ -218,6 +218,11 @@ fn condense(file: cli.File, options: Options, edit kept: List<Path>) {
     }
   }
 
+  // A part may have left out all the delivered packets that its pauses could share a phase with.
+  if fitted.has_blackout(options.outage_ms) and whole.packets.any(packet => not packet.is_lost()) {
+    fail Failure { exit_code: exit_bad_input, message: "{file.text()}: {report.blackout_part}" }
+  }
+
   folder: Path = if options.out is some(out) { out.path() } else { "profiles" }
   name = "{stem(file.text())}.{options.format.extension}"
   target = save(folder, name, options.format.contents(fitted), edit kept) catch e {

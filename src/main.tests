@@ -1188,3 +1188,23 @@ test "a part that lost everything is one phase" with scenarios {
     expect only_row("tunnels.csv --from 9 --to 9.4") == "1 0.000 0.381 20 - - 100.00 every packet"
   })
 }
+
+test "a part with only two losses around a hold isn't replayed as a minute's blackout"
+    with scenarios {
+  with_tool(() => {
+    write_file("hold.csv", held_call)
+    part = "hold.csv --from 0.02 --to 60.04"
+    expect run_command(part) == refusal(
+      2,
+      "hold.csv: that part has only losses with pauses, which aren't an outage. Widen it, or raise --pause-ms",
+    )
+    expect read_file("profiles/hold.json") is none
+
+    expect only_row("hold.csv --from 0.02") == "1 0.000 60.021 3 30.0 0.0 66.67 scattered"
+    expect only_row("{part} --pause-ms 60000") == "1 0.000 60.001 2 - - 100.00 OUTAGE"
+    expect only_row("{part} --outage-ms 60001") == "1 0.000 60.001 2 - - 100.00 every packet"
+
+    write_file("dead.csv", "sent_ms,received_ms\n0,\n20,\n60020,\n")
+    expect only_row("dead.csv --from 0.02") == "1 0.000 60.001 2 - - 100.00 every packet"
+  })
+}

@@ -332,4 +332,13 @@ pub fn Profile.replays(self, stall: Stall) -> Bool {
   @phases[at].stall_ms is not none
 }
 
+// Whether a phase that isn't an outage loses everything for longer than the threshold.
+pub fn Profile.has_blackout(self, threshold_ms: Int) -> Bool {
+  @phases.any(phase => {
+    phase.lost_packets == phase.packets
+      and phase.duration_ms > threshold_ms
+      and phase.loss_kind != :outage
+  })
+}
+
 pub fn Profile.json_text(self) -> Text { "{json.pretty(json.encode(self))}\n" }

@@ -160,3 +160,6 @@ pub fn rejection(reason: TooComplex, limits: Limits) -> Text {
 pub fn empty_part(whole: Recording) -> Text {
   "there are no packets in that part of its {seconds(whole.duration_ms())} s"
 }
+
+pub const blackout_part =
+  "that part has only losses with pauses, which aren't an outage. Widen it, or raise --pause-ms"
