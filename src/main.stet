@@ -209,6 +209,11 @@ fn condense(file: cli.File, options: Options, edit kept: List<Path>) {
       message: "{file.text()}: {report.empty_part(whole)}",
     }
 
+  // These come early, so that the whole recording's memory is free for the search.
+  part_lines: List<Text> = if options.names_part() { [report.part_line(whole, part)] } else { [] }
+  notes = part_lines + report.clock_lines(whole, part, clocks)
+  has_delivery = whole.packets.any(packet => not packet.is_lost())
+
   call = part.call
   found_stalls = stalls.find(call, options.limits().rule(), options.stall_ms)
   fitted = Profile.new(call, options.limits(), found_stalls) catch e {
@@ -219,7 +224,7 @@ fn condense(file: cli.File, options: Options, edit kept: List<Path>) {
   }
 
   // A part may have left out all the delivered packets that its pauses could share a phase with.
-  if fitted.has_blackout(options.outage_ms) and whole.packets.any(packet => not packet.is_lost()) {
+  if fitted.has_blackout(options.outage_ms) and has_delivery {
     fail Failure { exit_code: exit_bad_input, message: "{file.text()}: {report.blackout_part}" }
   }
 
@@ -231,9 +236,7 @@ fn condense(file: cli.File, options: Options, edit kept: List<Path>) {
 
   warnings = report.stall_warnings(call, options.limits(), found_stalls, fitted)
     + options.format.warnings(fitted)
-  part_lines: List<Text> = if options.names_part() { [report.part_line(part)] } else { [] }
-  notes = part_lines + report.clock_lines(call, clocks) + warnings
-  Console.print(report.text(file.text(), call, fitted, notes, target.display()))
+  Console.print(report.text(file.text(), call, fitted, notes + warnings, target.display()))
 }
 
 fn main() -> u8 {

@@ -1208,3 +1208,20 @@ test "a part with only two losses around a hold isn't replayed as a minute's bla
     expect only_row("dead.csv --from 0.02") == "1 0.000 60.001 2 - - 100.00 every packet"
   })
 }
+
+test "a wrongly timed packet gets its warning wherever it affects the part" with scenarios {
+  with_tool(() => {
+    write_file("marked.csv", table_with(9_000, ms => if ms == 5_000 { -5_001 } else { 40 }))
+    (from, sent) = each(("2", "3.000"), ("5", "0.000"), ("7", "-2.000"))
+    expect run_command("marked.csv --from {from}").stdout
+      .contains("Warning: the packet sent at {sent} s arrived 5.021 s before")
+  })
+}
+
+test "a straggler only gets a warning in a part that has it" with scenarios {
+  with_tool(() => {
+    write_file("late.csv", table_with(9_000, ms => if ms == 5_000 { 2_000 } else { 40 }))
+    expect run_command("late.csv --from 2").stdout.contains("Warning: the packet sent at 3.020 s")
+    expect run_command("late.csv {each("--to 4", "--from 6")}").stdout.contains(" ppm\n\nPhase")
+  })
+}

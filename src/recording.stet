@@ -106,8 +106,8 @@ pub fn Recording.sent_during(self, start_ms: Int, end_ms: Int) -> [Packet] {
 }
 
 // A stretch of a recording, as a recording of its own. `start_ms` is where that lies in the whole
-// one, which lasts for `whole_ms`.
-pub data Part { call: Recording, start_ms: Int, whole_ms: Int }
+// one.
+pub data Part { call: Recording, start_ms: Int }
 
 // The packets that were sent from `from_ms` up to, but not including, `to_ms`, if there are any.
 // They keep their delays, since a part says less about the clocks than the whole recording does.
@@ -118,7 +118,7 @@ pub fn Recording.part(self, from_ms: Int, to_ms: Int) -> Part? {
   start_ms = (try own.first()).sent_ms
   packets = own.map(packet => Packet { ..packet, sent_ms: packet.sent_ms - start_ms })
   call = Recording { packets, drift_ppm: @drift_ppm, baseline: @baseline }
-  Part { call, start_ms, whole_ms: @duration_ms() }
+  Part { call, start_ms }
 }
 
 pub data Overtaking { sent_ms: Int, lead_us: Int }
@@ -139,4 +139,13 @@ pub fn Recording.suspect_packet(self) -> Overtaking? {
   }
 
   none
+}
+
+// The part's own suspect packet. Failing that, one elsewhere in the whole recording matters if the
+// delays are counted from the quickest packet, since that may be wrongly timed too.
+pub fn Part.suspect_packet(self, whole: Recording) -> Overtaking? {
+  if @call.suspect_packet() is some(own) { return own }
+  if whole.baseline is :clocks { return none }
+  other = try whole.suspect_packet()
+  Overtaking { ..other, sent_ms: other.sent_ms - @start_ms }
 }

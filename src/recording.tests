@@ -58,7 +58,7 @@ test "a part has the packets from its start up to its end, and counts from the f
   part = part_of(whole, each(1, 20), each(41, 60))
   expect part.call.packets.map(packet => packet.sent_ms) == [0, 20, 20]
   expect delays(part.call) == [none, 50_000, 60_000]
-  expect part.start_ms == 20 and part.call.duration_ms() == 21 and part.whole_ms == 61
+  expect part.start_ms == 20 and part.call.duration_ms() == 21
 }
 
 test "there's no part in a silence, or past the end" {

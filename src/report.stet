@@ -10,18 +10,18 @@ import ./stalls { Stall }
 import ./timeline { Limits, TooComplex }
 import ./units { Thousandths, brief, seconds }
 
-pub fn part_line(part: Part) -> Text {
+pub fn part_line(whole: Recording, part: Part) -> Text {
   end_ms = part.start_ms + part.call.duration_ms()
-  "Part used: {seconds(part.start_ms)} s to {seconds(end_ms)} s, of {seconds(part.whole_ms)} s"
+  "Part used: {seconds(part.start_ms)} s to {seconds(end_ms)} s, of {seconds(whole.duration_ms())} s"
 }
 
-pub fn clock_lines(call: Recording, clocks: Drift) -> List<Text> {
-  var lines: List<Text> = ["Clock drift removed: {brief(call.drift_ppm)} ppm"]
+pub fn clock_lines(whole: Recording, part: Part, clocks: Drift) -> List<Text> {
+  var lines: List<Text> = ["Clock drift removed: {brief(whole.drift_ppm)} ppm"]
   if clocks.is_uncertain {
     lines.push("Warning: the drift is uncertain. If you know it, pass --drift-ppm.")
   }
 
-  match call.baseline {
+  match whole.baseline {
     :clocks => {}
     :given(delay) => lines.push("The quickest packet is taken to need {brief(delay)} ms.")
     :unknown(apparent_us) => {
@@ -31,7 +31,7 @@ pub fn clock_lines(call: Recording, clocks: Drift) -> List<Text> {
     }
   }
 
-  if call.suspect_packet() is some(suspect) {
+  if part.suspect_packet(whole) is some(suspect) {
     sent = seconds(suspect.sent_ms)
     lead = seconds(suspect.lead_us / 1000)
     lines.push("Warning: the packet sent at {sent} s arrived {lead} s before an earlier one.")
