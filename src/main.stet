@@ -163,7 +163,8 @@ fn save(folder: Path, name: Str, contents: Str, edit kept: List<Path>) -> Path {
 }
 
 fn condense(file: cli.File, options: Options, edit kept: List<Path>) {
-  // What's saved is the profile of this file's rows, within the limits that the user gave.
+  // What's saved is the profile of the chosen part of this file's rows, within the limits that the
+  // user gave.
   claim before records.parse(text, _) {
     any io.read_text(path) returned whole { path == file.path() and text == whole }
   }
@@ -172,11 +173,24 @@ fn condense(file: cli.File, options: Options, edit kept: List<Path>) {
     any records.parse(_, _) returned parsed { given == parsed }
   }
 
+  claim before Recording.part(given, from_ms, to_ms) {
+    from_ms == (if options.from is some(from) { from.units } else { 0 })
+      and (if options.to is some(to) { to_ms == to.units } else { to_ms >= given.duration_ms() })
+      and any Recording.new(_, _, _) returned made { given == made }
+  }
+
   claim before Profile.new(given, limits, _) {
     limits.max_phases == options.max_phases
       and limits.outage_ms == options.outage_ms
       and limits.pause_ms == options.pause_ms
-      and any Recording.new(_, _, _) returned made { given == made }
+      and any Recording.part(_, _, _) returned made { made is some(part) and given == part.call }
+  }
+
+  // Without the options, that's the whole recording.
+  claim before Profile.new(given, _, _) {
+    options.from is not none
+      or options.to is not none
+      or any Recording.new(_, _, _) returned made { given == made }
   }
 
   claim before Profile.new(given, limits, found) {
@@ -196,6 +210,29 @@ fn condense(file: cli.File, options: Options, edit kept: List<Path>) {
       }
     }
   }
+
+  // Only an outage loses everything for long, unless the whole recording was lost.
+  claim before io.save(_, _, _) {
+    any Recording.new(_, _, _) returned whole {
+      any Profile.new(_, _, _) returned made {
+        (every packet in whole.packets { packet.delay_us is none }) or every phase in made.phases {
+          phase.lost_packets != phase.packets
+            or phase.duration_ms <= options.outage_ms
+            or phase.loss_kind == :outage
+        }
+      }
+    }
+  }
+
+  // That only costs a profile if a part was chosen, and it lost everything.
+  claim after Profile.new(given, _, _) returned _ {
+    save called
+      or ((options.from is not none or options.to is not none)
+        and every packet in given.packets { packet.delay_us is none })
+  }
+
+  // Only the part can be too complex.
+  claim if fails Failure { exit_code: 1, .. } { Profile.new failed _ }
 
   claim if succeeds { io.save returned _ }
 

@@ -109,10 +109,24 @@ pub fn Recording.sent_during(self, start_ms: Int, end_ms: Int) -> [Packet] {
 // one.
 pub data Part { call: Recording, start_ms: Int }
 
+// The part has just the packets that were sent in this time, with their delays and losses, and
+// counts from the millisecond of the first.
+pub spec fn is_part_of(part: Part, whole: Recording, from_ms: Int, to_ms: Int) -> Bool {
+  own = whole.packets.filter(packet => from_ms <= packet.sent_ms < to_ms)
+  part.call.packets.size == own.size
+    and part.call.drift_ppm == whole.drift_ppm
+    and every at, packet in part.call.packets {
+      part.start_ms + packet.sent_ms == own[at].sent_ms and packet.delay_us == own[at].delay_us
+    }
+}
+
 // The packets that were sent from `from_ms` up to, but not including, `to_ms`, if there are any.
 // They keep their delays, since a part says less about the clocks than the whole recording does.
 pub fn Recording.part(self, from_ms: Int, to_ms: Int) -> Part? {
   require from_ms <= to_ms
+  claim (result is none) == every packet in @packets { not (from_ms <= packet.sent_ms < to_ms) }
+  claim if result is some(part) { is_part_of(part, self, from_ms, to_ms) }
+  claim if from_ms == 0 and to_ms >= @duration_ms() { result is some(part) and part.call == self }
 
   own = @sent_during(from_ms, to_ms)
   start_ms = (try own.first()).sent_ms
