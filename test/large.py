@@ -51,3 +51,15 @@ for phase, (end, delay, _, _, kind) in zip(profile["phases"], STORY):
         assert abs(phase["delay_ms"] - (delay + 3)) < 0.2 and abs(phase["jitter_ms"] - 3) < 0.1, phase
     start = stop
 assert start == profile["duration_ms"] == 3_600_000
+
+# A minute of the congested stretch and its outage fit two phases, with the whole hour's drift.
+part = ["--from", "1740.003", "--to", "1800.504", "-n", "2"]
+subprocess.run([os.environ["PROGRAM"], "hour.csv", *part], check=True)
+with open("profiles/hour.json") as file:
+    minute = json.load(file)
+
+congested, outage = minute["phases"]
+assert minute["drift_ppm"] == profile["drift_ppm"] and minute["duration_ms"] == 60_501
+assert congested["packets"] == 60_000 and abs(congested["delay_ms"] - 143) < 0.2, congested
+assert congested["lost_packets"] == sum(1_740_003 <= ms < 1_800_003 for ms in lost_at)
+assert (outage["loss_kind"], outage["start_ms"], outage["packets"]) == ("outage", 60_000, 501), outage
