@@ -28,7 +28,7 @@ For an emulator that takes four phases, as a script for Linux's netem:
 
 Run that script as root, with a network device as its argument, as in `sh profiles/train.sh eth0`. You can name several recordings at once, and `--help` lists the options.
 
-The exit code is 1 if a recording is too complex, 2 if it can't be read or an option is wrong, and 3 if a profile can't be saved. The other recordings still get their profiles, and the highest code wins. A warning doesn't change it. But if the report can't be written, as after `| head`, the run stops there, with 141 or 101.
+The exit code is 1 if a recording is too complex, 2 if it can't be read, the chosen part of it can't be used or an option is wrong, and 3 if a profile can't be saved. The other recordings still get their profiles, and the highest code wins. A warning doesn't change it. But if the report can't be written, as after `| head`, the run stops there, with 141 or 101.
 
 ## Recordings
 A recording is a CSV or TSV table with a row for each packet, in any order. A lost packet's received time is empty. For other column names, units or marks for loss, pass `--sent`, `--received`, `--unit` and `--lost`.
@@ -49,6 +49,25 @@ A **stall** is a time in which the link holds packets, and then releases them in
 Once the phases are chosen, any that are left over go to **rare bursts**: those that last over 100 ms, in a phase with only one or two bursts. Each gets its own phase, longest first and the earlier on a tie, which starts and ends as an outage would, and has the pattern "every packet". A burst is skipped if it has a pause in it, lies in a stall's phase, or needs more phases than are left.
 
 If the two clocks weren't synchronized, pass the quickest packet's true delay as `--base-delay-ms`. If you know the drift, pass `--drift-ppm`.
+
+## Part of a call
+To replay only part of a call, pass `--from`, `--to` or both. They're seconds since the recording's first packet was sent, with up to three decimals, so you can copy them from the whole call's report. They apply to every recording of the run.
+
+    $ out/phasefit examples/train.csv --from 18 --to 27.5
+    examples/train.csv: 475 packets in 9.481 s, as 2 phases
+    Part used: 18.000 s to 27.481 s, of 39.981 s
+    ...
+
+The **part** is the packets sent from `--from` (0) up to, but not including, `--to`, which has to be above it and may lie past the end. The profile starts with the millisecond of the part's first packet, and ends with its last one's. Apart from the line `Part used`, the times in the report, the JSON and the script count from that start. The profile keeps its name, so use `--out` to keep several parts of one call.
+
+Outages, stalls and bursts are found within the part:
+- An outage that an edge cuts counts only for what's inside, and one outside the part never gets a recording rejected.
+- A stall that an edge cuts isn't seen, and its packets count as ordinary delay. To keep a stall, leave a delivered packet on each side of it. If it runs into an outage, that means one after the outage.
+- Packets that are held just before a longer outage are still no stall, even if the part cuts that outage short.
+
+The clocks are corrected from the whole recording, so a packet has the same delay in any part. The drift, its warning and the quickest packet, which `--base-delay-ms` describes, are all the whole call's. So if a clock was set during the call, split the file itself. A wrongly timed packet outside the part gets its warning if delays are counted from the quickest packet, with a time that's below 0 or past the part's end.
+
+A part gets no profile if it has no packets. Nor does one that's longer than `--outage-ms` and has only losses with pauses that aren't an outage, unless the whole recording was lost, since it would be replayed as one long blackout.
 
 ## Stalls
 Take the delivered packets by their milliseconds, quickest first within one, with their corrected delays rounded down to whole milliseconds. A packet's **wait** is the time from its millisecond until it or any later packet arrives, so a lone straggler is no stall.
@@ -112,17 +131,18 @@ netem can't delay a packet by less than 0, so in the script a phase's jitter is 
 ## What's proved and what's tested
 Proved, from the text of the table to the text of the netem script, for every profile that's saved:
 - Each row below the header becomes exactly one packet, with that row's times, and it's lost just if the row says so. The proof takes the guess of the separator as it comes.
-- The phases cover the recording exactly, in whole milliseconds, with no gap or overlap, and there are never more than `--max-phases`.
-- Every packet counts toward exactly one phase, the one in which it was sent, and so does every loss. Correcting the clocks adds, drops and loses no packet.
-- Every outage longer than `--outage-ms`, by the rule about pauses, is exactly one phase, whose loss is 100%, and no other phase is called an outage.
-- No other phase that lost all of its packets is longer than `--outage-ms`, unless the whole recording was lost.
+- The profile is made from just the packets that were sent in the part, with the delays and losses that they have in the whole recording, and counts from the millisecond of the first. Without `--from` and `--to`, the part is the whole recording.
+- The phases cover the part exactly, in whole milliseconds, with no gap or overlap, and there are never more than `--max-phases`.
+- Every packet of the part counts toward exactly one phase, the one in which it was sent, and so does every loss. No other packet counts toward any. Correcting the clocks adds, drops and loses no packet.
+- Every outage within the part that's longer than `--outage-ms`, by the rule about pauses, is exactly one phase, whose loss is 100%, and no other phase is called an outage.
+- No other phase that lost all of its packets is longer than `--outage-ms`, unless the whole recording was lost. For a part that lost every packet, that's checked on every run.
 - Each stall that was found either has exactly one phase of its own, or counts as left out. Its phase has the whole stall and no other delivered packet, with the stall's hold, its longest wait as the delay, and no jitter. No other phase is called a stall. Finding the stalls with their holds and waits, choosing which get phases, and printing the warning with its numbers are only tested.
 - If any other phase delivered packets outside the stalls that were found, its delay and jitter are worked out from just those.
-- Each phase's settings lose the same share of packets as its recording, in the long run and apart from rounding. That's within 0.002 of a percentage point if its bursts average at most 1,000 packets. Which runs of loss count as bursts is only tested.
+- Each phase's settings lose the same share of packets as it did in the recording, in the long run and apart from rounding. That's within 0.002 of a percentage point if its bursts average at most 1,000 packets. Which runs of loss count as bursts is only tested.
 - After its fixed start, the netem script has one line for each phase, in order, with that phase's duration, delay, jitter and loss, and nothing else. Its jitter is cut to its delay if it's more, so no line has more jitter than delay. The fixed start, which hands those lines to `sleep` and `tc` and cleans up after them, is only tested, against stand-ins for both. It hasn't been run on a real device.
 - Before a profile is saved, the file system is asked whether its path is one of the recordings, or a profile that this run has saved, and it isn't saved if so. A path that can't be looked up counts as another file. Nothing else changes a file, except to make the folder for the profiles.
 
-It's also proved that a recording is rejected as too complex only if no list of phases could keep the rules about coverage, number and outages. So neither a stall nor a burst takes a phase that an outage needs, or gets a recording rejected.
+It's also proved that a recording is rejected as too complex only if no list of phases for the part could keep the rules about coverage, number and outages. So neither a stall nor a burst takes a phase that an outage needs, and neither they nor an outage outside the part get a recording rejected.
 
 Checked on every run: that no delay is negative, and that the search for boundaries never cuts an outage or a stall's phase.
 
