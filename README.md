@@ -129,23 +129,26 @@ An emulator draws each packet's fate at random, so one replay can differ from it
 netem can't delay a packet by less than 0, so in the script a phase's jitter is at most its delay, and the report warns of each phase that was cut. The JSON and the report's tables keep the recorded jitter. A cut phase understates its spikes. And by calculation, one whose jitter equals its delay still replays with a mean that's about 8% too long.
 
 ## What's proved and what's tested
-Proved, from the text of the table to the text of the netem script, for every profile that's saved:
-- Each row below the header becomes exactly one packet, with that row's times, and it's lost just if the row says so. The proof takes the guess of the separator as it comes.
-- The profile is made from just the packets that were sent in the part, with the delays and losses that they have in the whole recording, and counts from the millisecond of the first. Without `--from` and `--to`, the part is the whole recording.
-- The phases cover the part exactly, in whole milliseconds, with no gap or overlap, and there are never more than `--max-phases`.
-- Every packet of the part counts toward exactly one phase, the one in which it was sent, and so does every loss. No other packet counts toward any. Correcting the clocks adds, drops and loses no packet.
-- Every outage within the part that's longer than `--outage-ms`, by the rule about pauses, is exactly one phase, whose loss is 100%, and no other phase is called an outage.
-- No other phase that lost all of its packets is longer than `--outage-ms`, unless the whole recording was lost. For a part that lost every packet, that's checked on every run.
-- Each stall that was found either has exactly one phase of its own, or counts as left out. Its phase has the whole stall and no other delivered packet, with the stall's hold, its longest wait as the delay, and no jitter. No other phase is called a stall. Finding the stalls with their holds and waits, choosing which get phases, and printing the warning with its numbers are only tested.
-- If any other phase delivered packets outside the stalls that were found, its delay and jitter are worked out from just those.
-- Each phase's settings lose the same share of packets as it did in the recording, in the long run and apart from rounding. That's within 0.002 of a percentage point if its bursts average at most 1,000 packets. Which runs of loss count as bursts is only tested.
-- After its fixed start, the netem script has one line for each phase, in order, with that phase's duration, delay, jitter and loss, and nothing else. Its jitter is cut to its delay if it's more, so no line has more jitter than delay. The fixed start, which hands those lines to `sleep` and `tc` and cleans up after them, is only tested, against stand-ins for both. It hasn't been run on a real device.
-- Before a profile is saved, the file system is asked whether its path is one of the recordings, or a profile that this run has saved, and it isn't saved if so. A path that can't be looked up counts as another file. Nothing else changes a file, except to make the folder for the profiles.
+These rules are proved for every profile that's saved. They don't say that its delays are right: **working out a packet's delay from its two times is only tested**, and so are the drift and `--base-delay-ms`. They hold for the netem script as it's written, but writing the JSON and the report is only tested.
 
-It's also proved that a recording is rejected as too complex only if no list of phases for the part could keep the rules about coverage, number and outages. So neither a stall nor a burst takes a phase that an outage needs, and neither they nor an outage outside the part get a recording rejected.
+- Each row below the header becomes exactly one packet, with that row's times, and it's lost just if the row says so. Guessing the separator, and the size of each `--unit`, are outside the proof.
+- The profile is made from just the packets that were sent in the part, and counts from the millisecond of the first. Choosing a part changes no packet's delay or loss. Without `--from` and `--to`, the part is the whole recording.
+- The phases cover the part exactly, in whole milliseconds, with no gap or overlap, and there are never more than `--max-phases`.
+- Every packet of the part counts toward exactly one phase, the one in which it was sent, and so does every loss. No other packet counts toward any.
+- Every outage within the part that's longer than `--outage-ms` is exactly one phase, whose loss is 100%. No other phase is called an outage. [Recordings](#recordings) says what counts as one.
+- Only an outage's phase loses all of its packets for longer than `--outage-ms`, unless the whole recording was lost. For a part that lost every packet, that's checked on every run.
+- Each stall that was found either has exactly one phase of its own, or counts as left out. Its phase has the whole stall and no other delivered packet, with the stall's hold, its longest wait as the delay, and no jitter. No other phase is called a stall. Finding and measuring the stalls, choosing which get phases, and the numbers in the warning are only tested.
+- A skipped stall adds no delay or jitter to a phase that also delivered packets outside any stall.
+- Each phase's settings lose the same share of packets as the recording did in that phase, in the long run. Rounding moves that by at most 0.002 of a percentage point, if its bursts average at most 1,000 packets. Telling bursts from scattered loss is only tested.
+- The netem script has a fixed start, and then just one line for each phase, in order, with that phase's duration, delay, jitter and loss. Jitter that's more than the delay is cut to it. The fixed start, which runs `sleep` and `tc` and cleans up, is only tested, against stand-ins for both. It hasn't been run on a real device.
+- A profile isn't saved if the file system says that its path is one of this run's recordings, or a profile that this run has saved. A path that can't be looked up counts as a different file. Nothing else changes a file, except to make the folder for the profiles.
+
+It's also proved that a recording is rejected as too complex only if the part's outages, and the stretches around them, can't fit in `--max-phases`. So a stall, a burst or an outage outside the part never makes it too complex.
 
 Checked on every run: that no delay is negative, and that the search for boundaries never cuts an outage or a stall's phase.
 
-Only tested: that a valid table is accepted, reading the options, measuring and removing drift (on made-up calls), how well the boundaries fit, that a stall's delays don't move them, working out the delay and jitter, telling bursts from scattered loss, which bursts get their own phases, the departures, the report and its warnings, and writing the JSON. The boundaries are the best possible, by the search's own measure, if packets were sent in at most 1,024 different milliseconds. Beyond that the search refines a grid, and may miss the very best. And a boundary is left out if it would make a long blackout of losses with a pause between them, without another being sought in its place.
+Also only tested: that a valid table is accepted, reading the options, each phase's mean delay and jitter, which bursts get their own phases, the departures, the warnings, how well the boundaries fit, and that a stall's delays don't move them. The drift is tested only on made-up calls.
+
+The boundaries are the best possible, by the search's own measure, if packets were sent in at most 1,024 different milliseconds. Beyond that the search refines a grid, and may miss the very best. And a boundary is left out if it would make a long blackout of losses with a pause between them, without another being sought in its place.
 
 An hour at 1,000 packets a second takes about 5 seconds and 310 MB.
