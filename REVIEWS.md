@@ -68,3 +68,66 @@ README.md or NOTES.md names each of these limits. Each was tried, and could hurt
 
 ### What's called proved
 Each sentence was read against its claims, and none was false. But "from the text of the table to the text of the netem script" could be taken to cover a packet's delay, and no claim ties that to the packet's two times. Nor does one check the size of a `--unit`. README.md now says so.
+
+## 2027-01-09, of d94b906
+This one looked where the last didn't: at the boundaries, the patterns of loss, rare bursts and the departures. It found two more bugs, both in calls that have scattered loss and bursts together, and both with code 0 and no warning. The program wasn't changed, so bugs 1 and 2 above are still open.
+
+### Bug 3: a few stray losses make a long burst disappear
+A minute's call loses every packet for 200 ms, once. It also loses four single packets, each at least 10 s from any other loss.
+
+```python
+print("sent_ms,received_ms")
+for t in range(0, 60000, 20):
+    lost = 30000 <= t < 30200 or t in (5000, 15000, 45000, 55000)
+    print(f"{t},{'' if lost else t + 30}")
+```
+
+**The right answer** is three phases, with the burst as "every packet" from 30.000 s to 30.200 s, and scattered loss around it. SPEC.md asks for scattered loss to be told from bursts, and for bursts to stay recognizable. README.md gives a leftover phase to a lone burst of over 100 ms, and seven are left over. The program gives just that answer if there's at most one single loss, and calls the four `scattered` if there's no burst.
+
+**The program** gives one phase, with `5 bursts of 2.8 packets`, and the script has no scattered loss at all:
+
+    phase 59.981 delay 30ms loss gemodel 0.167448% 35.714286% 100% 0%  # from 0.000 s: bursts
+
+In a simulation of those settings, 9% of replays lost 10 packets in a row, as the call did. Two single losses are enough to cause it. The departures do show 20% of loss in that second.
+
+It's common on a good link. In 100 such calls with 0.1% of random loss, a burst of 200 ms got no phase in 59, and one of 400 ms in 25. With 0.5% of loss it was 2 for each, and with none, 0.
+
+### Bug 4: with both kinds of loss, a boundary misses a 100 ms change of delay
+This video call has 1,000 packets a second. Its mean delay is 33 ms, but 133 ms from 100 s to 200 s. All through, it loses 2% at random, and has a burst of 400 ms once a minute.
+
+```python
+import random
+r = random.Random(0)
+print("sent_ms,received_ms")
+for t in range(300000):
+    lost = r.random() < 0.02 or 58600 <= t % 60000 < 59000
+    received = t + (130 if 100000 <= t < 200000 else 30) + r.expovariate(1 / 3)
+    print(f"{t}," if lost else f"{t},{received:.3f}")
+```
+
+**The right answer** has boundaries at 100 s and 200 s, and 33 ms before the first and after the second, by rule 8 of NOTES.md. SPEC.md asks for the boundaries that best fit the changes, and README.md gives rare bursts only the phases that are left over. Without the random loss, or without the bursts, the program finds both boundaries exactly.
+
+**The program** has no boundary at 200 s, though two bursts get phases of their own. It has one at 183.012 s, where nothing happens:
+
+    Phase   From s     To s  Packets  Delay ms  Jitter ms  Loss %  Pattern
+        4  100.000  183.012    83012     133.0        3.0    3.00  2 bursts of 400.0 packets, and 2.06% scattered
+        5  183.012  238.600    55588      63.5       46.2    2.00  scattered
+
+So 39 quiet seconds replay with 63.5 ms of delay and 46 ms of jitter, where the call had 33 and 3. The departures do point to that phase. `-n 3`, which is just enough, cuts at 100 s and 178.6 s, and `-n 9` finds both changes.
+
+With a change of 30 ms and five bursts at random times, a boundary was over 2 s out in 12 of 20 calls. None was out at 500 packets a second or fewer. With a burst each minute, a change of 10 ms was missed at 250 packets a second too, but not at 50.
+
+### For the owner to decide
+README.md or NOTES.md names each of these limits, at least in general. Each was tried, and could hurt a user. Unless it says otherwise, the call has a packet every 20 ms and a delay of 30 ms, and there's no warning.
+- **A coarse clock hides its drift.** If the receiver's clock ticks every 4 ms and gains 80 ppm, a steady five-minute call says `0 ppm`, and climbs through six phases from 33.6 to 53.7 ms. With ticks of 4, 5 or 10 ms and up to 100 ppm, 37 of 40 calls were over 2 ms out, and the worst by 29 ms. If the sender's timing varies by 1 ms, it's 9, 11 and 29 of 40. Ticks of 1 ms were fine. README.md only mentions whole milliseconds and evenly spaced changes of route, so a user wouldn't expect it.
+- **One late packet before a hold sets the delay for all of it.** A packet that takes 430 ms, and then a minute's silence, replay as a minute at 430 ms. The report says "The profile doesn't depart from the recording."
+- **A stall after an outage and a hold takes in the hold.** A freeze of 3 s became 62 s with 3,030 ms of delay, and the report says the same.
+- **A mark for loss in the first rows gets no hint about `--lost`.** With times since 1970, and 0 in the first ten rows, the rest of the call has a delay of 54 years. With -1 for the first 800 ms of a call that counts from 0, it has 811 ms. The report says that the clocks disagree, and suggests `--base-delay-ms`, which wouldn't mend it.
+- **Quick changes get no phases, however many are allowed.** A delay that goes between 30 and 130 ms every second, with no noise, is one phase of 80 ms with 50 ms of jitter, even with `-n 1000`. The departures show it.
+
+### What was tried and held
+- 3,000 made-up calls with frames, silences, stalls, outages and both kinds of loss. In the 2,823 that weren't too complex, each departure and each mean length of a burst matched a separate model. Nothing panicked.
+- A single spike of delay, from 100 ms to 3 s long, got its phase in all of 180 calls of 20 s to an hour.
+- The real `tc` of iproute2 6.1 parsed all of 721 lines from the scripts. It was given a device that doesn't exist, so nothing was replayed.
+- Tables with notes, stray quotes, decimal commas, row names, blank lines, bare CRs, Latin-1 and UTF-16 were read rightly or refused with code 2, but for one. Two lone ditto marks (`"`) in a column of notes swallow the rows between them, outage and all, since that's valid CSV. A TSV is refused if a column's name and its values have several commas.
+- `--stall-ms 0` and `--outage-ms 0`, on 1.8 million packets with up to 324,540 phases, took at most 6 s. The slowest run was 28 s, for two hours with 1,355 phases.
