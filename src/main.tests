@@ -1225,3 +1225,60 @@ test "a straggler only gets a warning in a part that has it" with scenarios {
     expect run_command("late.csv {each("--to 4", "--from 6")}").stdout.contains(" ppm\n\nPhase")
   })
 }
+
+fn strays_call() -> Text {
+  table_with(60_000, ms => {
+    if 30_000 <= ms < 30_200 or [5_000, 15_000, 45_000, 55_000].has(ms) { none } else { 30 }
+  })
+}
+
+test "stray losses don't cost a burst its phase" with scenarios {
+  with_tool(() => {
+    write_file("strays.csv", strays_call())
+    expect run_command("strays.csv") == CommandResult {
+      stdout: """
+        strays.csv: 3,000 packets in 59.981 s, as 3 phases
+        Clock drift removed: 0 ppm
+
+        Phase  From s    To s  Packets  Delay ms  Jitter ms  Loss %  Pattern
+            1   0.000  30.000     1500      30.0        0.0    0.13  scattered
+            2  30.000  30.200       10         -          -  100.00  every packet
+            3  30.200  59.981     1490      30.0        0.0    0.13  scattered
+
+        Departs most in  Phase  From s   To s  Packets  Recorded  Profile
+        loss                 1   4.020  5.020       50      2.0%     0.1%
+
+        Saved as profiles/strays.json
+
+
+        """,
+    }
+  })
+}
+
+test "stray losses stay scattered in a phase that keeps its burst" with scenarios {
+  with_tool(() => {
+    write_file("strays.csv", strays_call())
+    expect run_command("strays.csv -n 1") == CommandResult {
+      stdout: """
+        strays.csv: 3,000 packets in 59.981 s, as 1 phase
+        Clock drift removed: 0 ppm
+
+        Phase  From s    To s  Packets  Delay ms  Jitter ms  Loss %  Pattern
+            1   0.000  59.981     3000      30.0        0.0    0.47  1 burst of 10.0 packets, and 0.13% scattered
+
+        Departs most in  Phase  From s    To s  Packets  Recorded  Profile
+        loss                 1  29.200  30.200       50     20.0%     0.5%
+
+        Saved as profiles/strays.json
+
+
+        """,
+    }
+
+    expect run_command("strays.csv -n 1 --format netem").exit_code == 0
+    expect (read_file("profiles/strays.sh") else "").contains(
+      " loss gemodel 0.033445% 10% 100% 0.133779% "
+    )
+  })
+}
