@@ -37,8 +37,18 @@ pub fn Tally.cost(self) -> F64 {
   if @scattered == 0 { burst_cost } else { burst_cost + scattered_cost + evidence_needed }
 }
 
+// How many runs of two or more lost packets there are.
+pub spec fn longer_runs(packets: [Packet]) -> Int {
+  range_list(1, packets.size).count(at => {
+    packets[at].is_lost()
+      and packets[at - 1].is_lost()
+      and (at == 1 or not packets[at - 2].is_lost())
+  })
+}
+
 // The lengths of the runs of lost packets.
 fn run_lengths(packets: [Packet]) -> List<Size> {
+  claim result.count(length => length >= 2) == longer_runs(packets)
   claim result.sum() == packets.count(packet => packet.is_lost())
   claim result.size <= packets.size - result.sum() + 1
 
@@ -46,6 +56,10 @@ fn run_lengths(packets: [Packet]) -> List<Size> {
   for at, packet in packets {
     invariant length >= 0 and runs.sum() + length == packets[..at].count(each => each.is_lost())
     invariant runs.size + runs.sum() + length <= at
+    invariant length <= at
+    invariant (length >= 1) == (at >= 1 and packets[at - 1].is_lost())
+    invariant (length >= 2) == (at >= 2 and packets[at - 1].is_lost() and packets[at - 2].is_lost())
+    invariant runs.count(run => run >= 2) + Int(length >= 2) == longer_runs(packets[..at])
 
     if packet.is_lost() {
       length += 1
@@ -65,6 +79,7 @@ pub fn fit(packets: [Packet]) -> Tally {
   claim result.delivered + result.lost() == packets.size
   claim if result.bursts == 0 { result.lost_in_bursts == 0 } else { result.has_true_bursts() }
   claim if result.delivered == 0 { result.bursts == 0 }
+  claim if longer_runs(packets) <= 2 { result.bursts <= longer_runs(packets) }
 
   runs = run_lengths(packets).sorted()
   lost = runs.sum()

@@ -1,3 +1,4 @@
+import random
 import ./calls { Conditions, Steps, drawn, recorded, stepped }
 
 fn fit_call(conditions: Conditions, seed: Int) -> Tally {
@@ -58,4 +59,29 @@ test "each burst is found, and no scattered loss with it" {
   picture = "..x..".repeat(20) + "x".repeat(30) + "..x..".repeat(20) + "x".repeat(25)
   expect burst_starts(drawn(picture).packets) == [100, 230]
   expect burst_starts(drawn("..x..".repeat(20)).packets) == []
+}
+
+type LongerRun = Int where 2 <= it <= 40
+type LongerRuns = List<LongerRun> where it.size <= 2
+type SingleCount = Int where 0 <= it <= 12
+
+test "a single loss is never a burst among at most two longer runs" (
+  longer: LongerRuns,
+  singles: SingleCount,
+  seed: u8,
+) {
+  var rng = random.new(Int(seed)), runs = longer.map(run => Int(run)) + List.filled(singles, 1)
+  rng.shuffle(edit runs)
+  gap = ".".repeat(each(1, 20, 500))
+  picture = "{each("", gap)}{runs.map(run => "x".repeat(run)).join(gap)}{each("", gap)}"
+  if picture.is_empty() { return }
+
+  tally = fit_picture(picture)
+  expect tally.scattered >= singles and tally.bursts <= longer.size
+  expect burst_starts(drawn(picture).packets).all(at => picture[at..].starts_with("xx"))
+}
+
+test "among more, a burst may end after one packet" {
+  picture = [1, 4, 1, 6, 5].map(run => "x".repeat(run).pad_end(500, '.')).join("")
+  expect fit_picture(picture) == Tally { delivered: 2_483, bursts: 5, lost_in_bursts: 17 }
 }

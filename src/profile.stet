@@ -149,6 +149,12 @@ spec fn loses_as_recorded(phase: Phase) -> Bool {
     }
 }
 
+// Among one or two longer runs of loss, no single loss is counted as one more burst.
+spec fn has_no_stray_bursts(phase: Phase, call: Recording) -> Bool {
+  runs = loss.longer_runs(call.sent_during(phase.start_ms, phase.end_ms()))
+  runs > 2 or (phase.bursts?.count else 0) <= runs
+}
+
 proof fn chances_replay_the_loss(phase: Phase, bursts: Bursts, in_bursts: Int) {
   require has_chances_of(phase, bursts, in_bursts)
   claim replays_its_loss(phase, bursts)
@@ -196,6 +202,7 @@ fn measure(call: Recording, span: Span, found_stalls: [Stall]) -> Phase {
   claim (result.loss_kind == :outage) == span.is_outage
   claim counts_its_own(result, call.packets)
   claim loses_as_recorded(result)
+  claim has_no_stray_bursts(result, call)
   claim if span.is_outage { loses_everything(result) }
   claim result.packets == call.count_before(span.end_ms) - call.count_before(span.start_ms)
 
@@ -244,6 +251,10 @@ pub fn Profile.new(call: Recording, limits: Limits, found_stalls: [Stall] = []) 
     every phase in result.phases {
       counts_its_own(phase, call.packets) and loses_as_recorded(phase)
     }
+  }
+
+  claim if succeeds {
+    every phase in result.phases { has_no_stray_bursts(phase, call) }
   }
 
   claim if succeeds {

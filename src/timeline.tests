@@ -126,6 +126,20 @@ test "with phases to spare, a call's only bursts are replayed when they happened
   }
 }
 
+test "however much is lost at random, a lone burst gets its phase unless chance made two more runs" {
+  (seed, burst_ms) = (each(0..20), each(120, 200, 400))
+  around = Conditions { ms: 1_000 * (10 + seed), loss: each(0.0005, 0.001, 0.002, 0.005, 0.01) }
+  edge = Conditions { ms: 20 }
+  call = recorded([around, edge, Conditions { ms: burst_ms, loss: 1.0 }, edge, around], seed)
+  if call.packets.split_where(packet => not packet.is_lost()).count(run => run.size > 1) > 2 {
+    return
+  }
+
+  start_ms = around.ms + edge.ms
+  burst = Span { start_ms, end_ms: start_ms + burst_ms, is_outage: false }
+  expect divided(call, 8, 500).has(burst)
+}
+
 // The burst is so much of the call's first phase that its loss counts as scattered.
 fn fills_first_phase(burst: Span, phase: Span, call: Recording) -> Bool {
   tally = loss.fit(call.sent_during(phase.start_ms, phase.end_ms))
