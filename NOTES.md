@@ -22,6 +22,7 @@ With `--from` or `--to`, the recording in rules 1, 4 and 6 is the part that I ch
 14. A skipped stall adds no delay or jitter to a phase that delivered other packets.
 15. An outage outside the part never gets a recording rejected.
 16. Without `--from` and `--to`, I get the profile of the whole recording, and a report that mentions no part.
+17. A single lost packet is never a burst in a phase with at most two longer runs.
 
 ## Other rules
 - A packet that's listed twice counts twice.

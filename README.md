@@ -46,6 +46,8 @@ Two lost packets in a row whose milliseconds are more than `--pause-ms` (2000) a
 
 A **stall** is a time in which the link holds packets, and then releases them in a rush. See [Stalls](#stalls).
 
+In a phase with at most two runs of two or more lost packets, single losses are always scattered, both in choosing rare bursts and in the phase's pattern and settings.
+
 Once the phases are chosen, any that are left over go to **rare bursts**: those that last over 100 ms, in a phase with only one or two bursts. Each gets its own phase, longest first and the earlier on a tie, which starts and ends as an outage would, and has the pattern "every packet". A burst is skipped if it has a pause in it, lies in a stall's phase, or needs more phases than are left.
 
 If the two clocks weren't synchronized, pass the quickest packet's true delay as `--base-delay-ms`. If you know the drift, pass `--drift-ppm`.
@@ -139,7 +141,8 @@ These rules are proved for every profile that's saved. They don't say that its d
 - Only an outage's phase loses all of its packets for longer than `--outage-ms`, unless the whole recording was lost. For a part that lost every packet, that's checked on every run.
 - Each stall that was found either has exactly one phase of its own, or counts as left out. Its phase has the whole stall and no other delivered packet, with the stall's hold, its longest wait as the delay, and no jitter. No other phase is called a stall. Finding and measuring the stalls, choosing which get phases, and the numbers in the warning are only tested.
 - A skipped stall adds no delay or jitter to a phase that also delivered packets outside any stall.
-- Each phase's settings lose the same share of packets as the recording did in that phase, in the long run. Rounding moves that by at most 0.002 of a percentage point, if its bursts average at most 1,000 packets. Telling bursts from scattered loss is only tested.
+- Each phase's settings lose the same share of packets as the recording did in that phase, in the long run. Rounding moves that by at most 0.002 of a percentage point, if its bursts average at most 1,000 packets.
+- A phase with at most two runs of two or more lost packets has no more bursts than it has such runs. Which runs are its bursts, and the rest of telling bursts from scattered loss, is only tested.
 - The netem script has a fixed start, and then just one line for each phase, in order, with that phase's duration, delay, jitter and loss. Jitter that's more than the delay is cut to it. The fixed start, which runs `sleep` and `tc` and cleans up, is only tested, against stand-ins for both. It hasn't been run on a real device.
 - A profile isn't saved if the file system says that its path is one of this run's recordings, or a profile that this run has saved. A path that can't be looked up counts as a different file. Nothing else changes a file, except to make the folder for the profiles.
 

@@ -5,6 +5,9 @@ import ./recording { Packet }
 // What each further setting has to save in surprise. Chance does that about once in 400 times.
 const evidence_needed = 4.0
 
+// With no more runs of two or more than this, nothing shows that a burst may end after one packet.
+const max_few_runs = 2
+
 // One way to explain some packets' fates.
 pub data Tally { delivered: Size, scattered: Size = 0, bursts: Size = 0, lost_in_bursts: Size = 0 }
 
@@ -84,9 +87,13 @@ pub fn fit(packets: [Packet]) -> Tally {
   runs = run_lengths(packets).sorted()
   lost = runs.sum()
   delivered = packets.size - lost
+  shortest_burst = if runs.count(length => length >= 2) <= max_few_runs { 2 } else { 1 }
   var best = Tally { delivered, scattered: lost }, scattered = 0
   for at, length in runs {
-    if at == 0 or length > runs[at - 1] {
+    invariant shortest_burst == 1 or best.bursts <= runs.count(run => run >= 2)
+
+    if length >= shortest_burst and (at == 0 or length > runs[at - 1]) {
+      prove length < 2 or runs[at..].count(run => run >= 2) == runs.size - at
       tally = Tally {
         delivered,
         scattered,
