@@ -1282,3 +1282,67 @@ test "stray losses stay scattered in a phase that keeps its burst" with scenario
     )
   })
 }
+
+test "a queue that jumps between levels isn't removed as drift" with scenarios {
+  with_tool(() => {
+    levels_ms = [
+      80, 19, 54, 86, 87, 46, 21, 75, 54, 60, 63, 12, 14, 23, 66, 93, 38, 54, 20, 73, 52, 87, 79,
+      63, 35, 67, 31, 38, 65, 62, 96, 97, 82, 77, 35, 79, 96, 64, 48, 45, 75, 38, 62, 70, 76, 28,
+      49, 48,
+    ]
+
+    text = table_of(300_000, 50, 0, ms => {
+      if ms < 60_000 { 0 } else { 1_000 * levels_ms[(ms - 60_000) / 5_000] }
+    })
+
+    write_file("jumps.csv", text)
+    expect run_command("jumps.csv --to 60") == CommandResult {
+      stdout: """
+        jumps.csv: 1,200 packets in 59.951 s, as 1 phase
+        Part used: 0.000 s to 59.951 s, of 299.951 s
+        Clock drift removed: 0 ppm
+
+        Phase  From s    To s  Packets  Delay ms  Jitter ms  Loss %  Pattern
+            1   0.000  59.951     1200      30.0        0.0    0.00  none
+
+        The profile doesn't depart from the recording.
+
+        Saved as profiles/jumps.json
+
+
+        """,
+    }
+  })
+}
+
+test "a queue that jumps between levels doesn't hide drift" with scenarios {
+  with_tool(() => {
+    levels_ms = [
+      25, 29, 16, 35, 40, 19, 15, 14, 11, 35, 45, 28, 13, 24, 43, 44, 33, 27, 21, 16, 26, 23, 11,
+      26, 27, 22, 20, 29, 28, 50, 33, 15, 48, 31, 34, 42, 25, 21, 25, 40, 27, 15, 45, 29, 10, 28,
+      46, 29,
+    ]
+
+    text = table_of(300_000, 50, 40, ms => {
+      if ms < 240_000 { 1_000 * levels_ms[ms / 5_000] } else { 0 }
+    })
+
+    write_file("gaining.csv", text)
+    expect run_command("gaining.csv --from 240") == CommandResult {
+      stdout: """
+        gaining.csv: 1,200 packets in 59.951 s, as 1 phase
+        Part used: 240.000 s to 299.951 s, of 299.951 s
+        Clock drift removed: 40 ppm
+
+        Phase  From s    To s  Packets  Delay ms  Jitter ms  Loss %  Pattern
+            1   0.000  59.951     1200      30.0        0.0    0.00  none
+
+        The profile doesn't depart from the recording.
+
+        Saved as profiles/gaining.json
+
+
+        """,
+    }
+  })
+}
