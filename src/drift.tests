@@ -433,3 +433,63 @@ test "a slope that's lost in the noise is 0, and isn't uncertain" {
   rows = call(with_noise(quiet(20_000), 3.0), each(0..5), drift_ppm: 0.1)
   expect estimate(rows) == Drift { ppm: 0, is_uncertain: false }
 }
+
+// A queue of 10 ms or more, which jumps to a new whole number of milliseconds at each step.
+fn jumping(edit rng: random.Rng, ms: Int, step_ms: Int, top_ms: Int) -> List<Conditions> {
+  List.filled_by(ms.ceil_div(step_ms), step => Conditions {
+    ms: min(step_ms, ms - step * step_ms),
+    delay_ms: 40.0 + F64(rng.between(10, top_ms)),
+  })
+}
+
+// A third of them are perfect. Without noise, that leaves a table of whole milliseconds.
+fn drawn_ppm(edit rng: random.Rng) -> F64 {
+  if rng.below(3) == 0 { 0.0 } else { F64(rng.between(-100, 100)) }
+}
+
+test "beside a quiet fifth, a queue that jumps adds at most 2 ms of error, and none without noise" {
+  set_time_limit(120s)
+  (ms, step_ms) = (each(120_000, 300_000), each(1_000, 2_000, 3_000, 5_000, 10_000))
+  (wait_ms, bound_ms) = each((0.0, 0.0), (3.0, 2.0))
+  before_ms = each(0, 2, 4) * ms / 5
+  errors = errors_ms(seed => {
+    var rng = random.stream(seed, ms + step_ms + before_ms)
+    top_ms = [50, 100][seed % 2]
+    script = jumping(edit rng, before_ms, step_ms, top_ms)
+      + quiet(ms / 5)
+      + jumping(edit rng, 4 * ms / 5 - before_ms, step_ms, top_ms)
+    total_error_ms(with_noise(script, wait_ms), seed, drawn_ppm(edit rng))
+  })
+
+  expect errors[39] <= bound_ms
+}
+
+test "quiet stretches get the same delay, however a queue jumps between them" {
+  set_time_limit(120s)
+  (queue_ms, step_ms) = (each(80_000, 260_000), each(3_000, 5_000, 10_000, 15_000))
+  wait_ms = each(0.0, 3.0)
+  errors = errors_ms(seed => {
+    var rng = random.stream(seed, queue_ms + step_ms)
+    queue = jumping(edit rng, queue_ms, step_ms, [50, 100][seed % 2])
+    script = with_noise(quiet(20_000) + queue + quiet(20_000), wait_ms)
+    replayed_change_ms(call(script, seed, drawn_ppm(edit rng)), 20_000).abs()
+  })
+
+  expect errors[39] <= 2.0
+}
+
+// The gentle queue has nothing below it either, and lasts longer than they do.
+test "two short quiet stretches still show the drift, where a gentle queue ends the call" {
+  set_time_limit(120s)
+  wait_ms = each(0.0, 3.0)
+  errors = errors_ms(seed => {
+    var rng = random.new(seed)
+    script = quiet(12_000)
+      + congested(edit rng, 176_000)
+      + quiet(12_000)
+      + [Conditions { ms: 100_000, growth_ms: 0.1 + 0.8 * rng.float() }]
+    total_error_ms(with_noise(script, wait_ms), seed, drawn_ppm(edit rng))
+  })
+
+  expect errors[39] <= 2.0
+}
