@@ -89,7 +89,7 @@ These are the limits:
 - In a replay, later packets overtake the held ones. Every packet of a stall's phase gets the same delay, so they don't arrive in a rush, but among the next phase's.
 
 ## Clock drift
-Drift is the slope of the line that the quickest packets lie on while the call is quiet. A queue lifts them above that line and a change of route moves them to a parallel one, so neither counts as drift. Where jitter makes packets early as well as late, the line goes through averages of the quickest quarter.
+Drift is the slope of the line that the quickest packets lie on while the call is quiet. A queue lifts them above that line and a change of route moves them to a parallel one, so neither counts as drift. Where a queue jumps between levels, only the quiet line under them counts. Where jitter makes packets early as well as late, the line goes through averages of the quickest quarter.
 
 Take a call of two minutes or more, with a packet every 20 ms and random waits that average 3 ms. If it keeps one route and is quiet for a fifth of its length, the drift's error adds up to at most 2 ms, wherever the quiet part lies, unless its queue changes as slowly as a clock could. Without noise the drift is exact, as far as times in whole microseconds can show it.
 
@@ -109,6 +109,8 @@ The worst in the last column had a queue that changed as slowly as a clock could
 - A slope of over 1,000 ppm is always a queue. One under that is taken for drift if the call has no quiet part to show otherwise, or if it's opposite to the real drift and leaves a gentler slope. A quiet part counts by its packets and not its seconds, so a long one with few packets may be overlooked. Evenly spaced changes of route that cancel the drift can hide it in the same way.
 - A slope fits if it's quiet for a sixth of the delivered packets, or for two separate stretches with nothing below them, or if the queue empties down to it in every quarter of the call. If the quickest packets stray from it by over 1 ms, and by more than jitter explains, it has to hold for three fifths of the packets.
 - A quiet stretch is only seen if it has 2 to 4% of the delivered packets. Two stretches that lie on one line, within their noise, are taken to be on one route. So a change of route can pass for drift if it's under 2 ms, or if it lies between short or noisy quiet stretches. Calls whose first and last 5 s were on other routes than the rest were often out by the difference between those two, and calls with several routes and several gentle queues were up to 320 ms out, even without noise. Six routes of 50 s each that go up and down left errors of up to 14 ms, with 1 to 10 ms of jitter.
+- The levels of a queue that jumps can still line up, and pass for drift. That never happened in 60,000 five-minute calls with a quiet minute and a jump every 5 s. With other lengths and steps it did in about one call in 1,000, and the worst was 87 ms out. With 1 to 5 ms of normal jitter, the worst was 180 ms.
+- A level that lasts over a quarter as long as all the quiet may count as a route. In two minutes with 24 s of quiet and levels of 10 to 30 s, up to 2% of calls were out, by up to 7 ms. In ten minutes with 20 s of quiet at each end and levels of 10 s, 4% were, by up to 110 ms.
 - Waits or jitter that grow slowly through a jittery call move even its quickest packets, and that passes for drift. With 3 ms of jitter, waits that grew from 0 to 10 ms added 4 ms, and at worst 7.
 - The error is larger with fewer packets, or with times in whole milliseconds. With only 24 s of quiet in two minutes, it has reached 6 to 10 ms. With a packet every 250 ms, 2 ms of jitter has left errors of 30 ms, and with 10 ms of jitter, routes that are 10 ms apart usually pass for drift.
 

@@ -61,6 +61,11 @@ fn is_believable(slope: F64) -> Bool { (slope * 1e9).round().abs() <= max_believ
 fn measure(packets: [Point]) -> F64? {
   floor = Floor.new(packets)
   span_us = floor.span_us()
+  if line_under_levels(floor) is some(base) {
+    slope = own_slope(base, floor.points_along(packets, base.slope))
+    return beyond_noise(Line { ..base, slope }, span_us)
+  }
+
   found = find_lines(floor)
   bottom = bottom_line(floor.points, span_us)
   guide = try choose_guide(found, bottom, floor)
@@ -90,6 +95,29 @@ fn beyond_noise(line: Line, span_us: F64) -> F64 {
   if line.slope.abs() * span_us > line.scatter_us { line.slope } else { 0.0 }
 }
 
+// A queue that jumps between levels leaves short stretches that are parallel to the quiet line, and
+// above it. By chance some of them line up, or merge into a slope, so only that line is trusted.
+fn line_under_levels(floor: Floor) -> Line? {
+  quiet = floor.stretches.filter(line => is_believable(line.slope) and is_quiet(line, floor))
+  base = try lines.through_each(quiet, floor.points)
+    .filter(line => is_believable(line.slope) and is_quiet(line, floor))
+    .filter(line => is_lowest(line, floor.stretches, floor))
+    .max_by(line => line.indexes.size)
+
+  // Chance doesn't line stretches up to the microsecond.
+  if base.is_exact() and base.is_resumed() { return base }
+
+  others = quiet.filter(line => {
+    not base.indexes.has(line.indexes[0]) and line.may_be_as_steady_as(base)
+  })
+
+  levels = others.count(line => {
+    line.is_parallel_to(base) and 4 * line.indexes.size <= base.indexes.size
+  })
+
+  if levels > 3 and 2 * levels > others.size { base } else { none }
+}
+
 fn find_lines(floor: Floor) -> List<Line> {
   if is_all_routes(floor) { floor.stretches } else { lines.joined(floor.stretches, floor.points) }
 }
@@ -115,12 +143,14 @@ fn bottom_line(floor: [Point], span_us: F64) -> Line? {
     heights = slopes.heights_above(floor, earlier, slope)
     if is_believable(slope) and is_bottom(heights) {
       indexes = List.filled_by(floor.size, at => at).filter(at => is_touching(heights[at]))
+      scatter_us = indexes.map(at => heights[at].abs()).sorted_by(us => us)[indexes.size / 2]
       return Line {
         indexes,
         center: earlier,
         slope,
         slope_error: touch_us / 2.0 / span_us,
-        scatter_us: indexes.map(at => heights[at].abs()).sorted_by(us => us)[indexes.size / 2],
+        scatter_us,
+        seen_scatter_us: scatter_us,
       }
     }
 
@@ -165,11 +195,19 @@ fn choose_guide(found: [Line], bottom: Line?, floor: Floor) -> Line? {
   // Failing that sign, the gentler slope is the likelier one for a clock.
   lowest = candidates.filter(line => is_quiet(line, floor) and is_lowest(line, found, floor))
   if not lowest.is_empty() {
-    return lowest.min_by(line => (not line.is_resumed(), line.slope.abs()))
+    return lowest.min_by(line => (not is_returned_to(line, lowest), line.slope.abs()))
   }
 
   if bottom is some(low) and not is_staircase(low, candidates, floor) { candidates.push(low) }
   candidates.min_by(line => line.slope_error)
+}
+
+// Whether the delay comes back to this line. One that's much rougher than a longer rival only
+// passes near a few levels of a queue.
+fn is_returned_to(line: Line, rivals: [Line]) -> Bool {
+  line.is_resumed() and not rivals.any(rival => {
+    rival.indexes.size > line.indexes.size and line.is_rougher_than(rival)
+  })
 }
 
 // Whether the bottom line only touches the corners of noisy routes, whose own slope is gentler. A
@@ -205,12 +243,28 @@ fn is_gentle_sawtooth(found: [Line], floor: Floor) -> Bool {
   teeth.size > 3 and 6 * windows_on(teeth) >= floor.points.size
 }
 
+// The lines that are parallel to the guide. If it and a long one are exact, any with scatter has
+// steps in it. Those are a queue's, unless they could be the stairs that rounding makes, and hold
+// as much of the call as the exact lines do.
+fn voters(guide: Line, found: [Line], floor: [Point]) -> List<Line> {
+  parallel = found.filter(line => line.is_parallel_to(guide))
+  exact = parallel.filter(line => line.is_exact())
+  if not guide.is_exact() or exact.all(line => 6 * line.indexes.size < floor.size) {
+    return parallel
+  }
+
+  stairs = parallel.filter(line => line.may_be_stairs())
+  if windows_on(exact) > windows_on(stairs) { exact } else { parallel }
+}
+
+fn own_slope(line: Line, floor: [Point]) -> F64 {
+  slopes.best_slope(line.indexes.map(at => floor[at])) else line.slope
+}
+
 // Averages the slopes of the lines that are parallel to the guide, by how exact each is.
 fn pooled_slope(guide: Line, found: [Line], bottom: Line?, floor: [Point]) -> F64 {
-  var votes = found.filter(line => line.is_parallel_to(guide)).map(line => Vote {
-    slope: slopes.best_slope(line.indexes.map(at => floor[at])) else line.slope,
-    weight: line.slope_error.powi(-2),
-  })
+  var votes = voters(guide, found, floor)
+    .map(line => Vote { slope: own_slope(line, floor), weight: line.slope_error.powi(-2) })
 
   if bottom is some(low) and low.is_parallel_to(guide) {
     votes.push(Vote { slope: low.slope, weight: low.slope_error.powi(-2) })

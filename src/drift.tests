@@ -493,3 +493,15 @@ test "two short quiet stretches still show the drift, where a gentle queue ends 
 
   expect errors[39] <= 2.0
 }
+
+// A step of 6 s then seldom fills four windows, so few of the levels show as stretches.
+test "a rough line through a few levels doesn't outrank the quiet fifth of a ten-minute call" {
+  set_time_limit(120s)
+  errors = errors_ms(seed => {
+    var rng = random.stream(seed, 1)
+    script = with_noise(quiet(120_000) + jumping(edit rng, 480_000, 6_000, 50), 3.0)
+    total_error_ms(script, seed, drawn_ppm(edit rng))
+  })
+
+  expect errors[39] <= 2.0
+}

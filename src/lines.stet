@@ -13,6 +13,12 @@ const stray_scatter_us = 100_000.0
 
 const min_stretch_points = 4
 
+// What rounding to microseconds leaves, which is the least scatter that any line is given.
+const finest_scatter_us = 0.3
+
+// Chance seldom makes one line's scatter this many times another's.
+const max_scatter_ratio = 3.0
+
 // Many tables round their times to milliseconds, which turns a slope into stairs, and real clocks
 // wander a little. So a whole series that's this close to a line isn't split.
 const max_straight_scatter_us = 400.0
@@ -24,8 +30,9 @@ pub data Line {
   indexes: List<Int>,  // of its points, in order
   center: Point,
   slope: F64,
-  slope_error: F64,  // the slope's standard error
-  scatter_us: F64,   // the points' standard deviation about the line
+  slope_error: F64,      // the slope's standard error
+  scatter_us: F64,       // the points' standard deviation about the line
+  seen_scatter_us: F64,  // the same, without any that coarse rounding may have hidden
 }
 
 pub fn Line.height_of(self, point: Point) -> F64 {
@@ -47,6 +54,23 @@ pub fn Line.clearance_above(self, other: Line) -> F64 {
 // Whether the series leaves this line for a stretch, and comes back to it.
 pub fn Line.is_resumed(self) -> Bool {
   @indexes[@indexes.size - 1] - @indexes[0] >= @indexes.size + min_stretch_points
+}
+
+// Whether its points have no noise, as far as whole microseconds can show.
+pub fn Line.is_exact(self) -> Bool { @seen_scatter_us < 0.5 }
+
+// Whether it could be an unbroken slope, whose only noise is from rounding to milliseconds.
+pub fn Line.may_be_stairs(self) -> Bool {
+  not @is_exact() and not @is_resumed() and @scatter_us <= max_straight_scatter_us
+}
+
+pub fn Line.is_rougher_than(self, other: Line) -> Bool {
+  @seen_scatter_us > max_scatter_ratio * other.seen_scatter_us
+}
+
+// Unlike `is_rougher_than`, this allows for scatter that rounding may have hidden in the other.
+pub fn Line.may_be_as_steady_as(self, other: Line) -> Bool {
+  @scatter_us <= max_scatter_ratio * other.scatter_us
 }
 
 fn Line.center_error_us(self) -> F64 { @scatter_us / F64(@indexes.size).sqrt() }
@@ -94,7 +118,7 @@ fn rounding_scatter_us(points: [Point]) -> F64 {
     if is_rounded { return 0.3 * digit_us }
   }
 
-  0.3
+  finest_scatter_us
 }
 
 // Fits a line by least squares.
@@ -107,7 +131,8 @@ fn fit(points: [Point], take indexes: List<Int>, rounding_us: F64) -> Line? {
   span_us = points[indexes[indexes.size - 1]].time_us - points[indexes[0]].time_us
   slope_error = (scatter_us / sums.time_squares.sqrt()).hypot(rounding_us / span_us)
   slope = sums.products / sums.time_squares
-  Line { indexes, center: sums.mean, slope, slope_error, scatter_us }
+  seen_scatter_us = try sums.scatter_us(finest_scatter_us)
+  Line { indexes, center: sums.mean, slope, slope_error, scatter_us, seen_scatter_us }
 }
 
 fn indexes_between(from: Int, to: Int) -> List<Int> { List.filled_by(to - from, at => from + at) }
@@ -176,6 +201,26 @@ pub fn joined(parts: [Line], points: [Point]) -> List<Line> {
   }
 
   found
+}
+
+// A line from each stretch, through all the others that lie on it. The longest are tried first,
+// since a short one fits many lines.
+pub fn through_each(parts: [Line], points: [Point]) -> List<Line> {
+  rounding_us = rounding_scatter_us(points)
+  longest_first = parts.sorted_by(stretch => -stretch.indexes.size)
+  parts.map(start => {
+    var line = start
+    for stretch in longest_first {
+      if stretch == start { continue }
+      var indexes = copy line.indexes
+      indexes.extend(stretch.indexes)
+      indexes.sort()
+      both = fit(points, indexes, rounding_us) else continue
+      if fit_together(line, stretch, both) { line = both }
+    }
+
+    line
+  })
 }
 
 // A line through each two of the stretches, however badly it fits them.

@@ -56,3 +56,21 @@ test "no point is on two lines" (delays: List<i32>) {
   indexes = find(series(delays.size, at => Int(delays[at]))).flat_map(line => line.indexes)
   expect Set.of(indexes).size == indexes.size
 }
+
+test "a line through each stretch takes in the longest that fits, and not the first" {
+  // In whole milliseconds, the short stretch in the middle could be on either end's line.
+  points = series(200, at => if at < 12 or at >= 188 {
+    0
+  } else if 98 <= at < 102 {
+    2_000
+  } else {
+    50_000 + 20_000 * (at % 2)
+  })
+
+  flat = stretches(points).filter(line => line.is_exact())
+  expect flat.map(line => line.indexes.size) == [12, 4, 12]
+  expect joined(flat, points)[0].indexes.size == 16
+
+  first = through_each(flat, points)[0]
+  expect first.indexes.size == 24 and first.is_exact() and first.is_resumed()
+}
