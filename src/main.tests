@@ -1346,3 +1346,32 @@ test "a queue that jumps between levels doesn't hide drift" with scenarios {
     }
   })
 }
+
+test "a change of delay gets its boundaries under both kinds of loss" with scenarios {
+  with_tool(() => {
+    text = table_of(24_000, 1, 0, ms => {
+      if ms % 10 == 5 or 6_700 <= ms % 8_000 < 7_000 { return none }
+      if 8_000 <= ms < 16_000 { 30_000 } else { 0 }
+    })
+
+    write_file("mixed.csv", text)
+    expect run_command("mixed.csv -n 3 --drift-ppm 0") == CommandResult {
+      stdout: """
+        mixed.csv: 24,000 packets in 24.000 s, as 3 phases
+        Clock drift removed: 0 ppm
+
+        Phase  From s    To s  Packets  Delay ms  Jitter ms  Loss %  Pattern
+            1   0.000   8.000     8000      30.0        0.0   13.38  1 burst of 300.0 packets, and 10.00% scattered
+            2   8.000  16.000     8000      60.0        0.0   13.38  1 burst of 300.0 packets, and 10.00% scattered
+            3  16.000  24.000     8000      30.0        0.0   13.38  1 burst of 300.0 packets, and 10.00% scattered
+
+        Departs most in  Phase  From s   To s  Packets  Recorded  Profile
+        loss                 1   6.000  7.000     1000     37.0%    13.4%
+
+        Saved as profiles/mixed.json
+
+
+        """,
+    }
+  })
+}
