@@ -129,3 +129,43 @@ test "on a long and busy recording, the grid comes within 1% of trying every tic
   found = choose(series, [0], max_cuts).map(ms => series.tick_at(ms))
   expect total_cost(series, merged(fixed, found)) <= 1.01 * total_cost(series, merged(fixed, best))
 }
+
+// Scattered loss, with long bursts at drawn times. None is within a second of either end.
+fn with_long_bursts(edit rng: random.Rng, around: Conditions, count: Int) -> List<Conditions> {
+  share_ms = around.ms / count
+  List
+    .filled_by(count, _ => {
+      (before_ms, burst_ms) = (4 * rng.between(250, share_ms / 4 - 400), 4 * rng.between(25, 120))
+      [
+        Conditions { ..around, ms: before_ms },
+        Conditions { ms: burst_ms, loss: 1.0 },
+        Conditions { ..around, ms: share_ms - before_ms - burst_ms },
+      ]
+    })
+    .flat_map(parts => parts)
+}
+
+test "a change of delay gets its boundaries, whatever loss goes on all through the call" {
+  set_time_limit(120s)
+  (loss, change_ms) = (each(0.0, 0.005, 0.02, 0.1, 0.3), each(10.0, 30.0, 100.0))
+  (interval_ms, seed) = (each(1, 4), each(0..3))
+  var rng = random.stream(seed, interval_ms)
+  script = [0.0, change_ms, 0.0].flat_map(extra_ms => {
+    around = Conditions { ms: 24_000, delay_ms: 30.0 + extra_ms, queue_ms: 3.0, loss }
+    with_long_bursts(edit rng, around, 1 + seed)
+  })
+
+  // Any cuts to spare aren't spent on the bursts either.
+  expect are_near(cuts_of(script, each(2, 7), seed, interval_ms), [24_000, 48_000], 100)
+}
+
+test "so it does where the scattered loss and the bursts differ from one delay to the next" {
+  set_time_limit(120s)
+  seed = each(0..6)
+  var rng = random.new(seed)
+  path = Conditions { ms: 24_000, queue_ms: 3.0 }
+  script = with_long_bursts(edit rng, Conditions { ..path, loss: 0.2 }, 2)
+    + with_long_bursts(edit rng, Conditions { ..path, loss: 0.2, delay_ms: 60.0 }, 2)
+    + [Conditions { ..path, loss: 0.01, burst_start: 0.02, burst_end: 0.2 }]
+  expect are_near(cuts_of(script, 2, seed, interval_ms: 1), [24_000, 48_000], 100)
+}
