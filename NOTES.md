@@ -42,6 +42,7 @@ With `--from` or `--to`, the recording in rules 1, 4 and 6 is the part that I ch
 - A clock that's set during a call shows as a change of delay. A packet that arrives over a second before an earlier one gets a warning, but the profile is still written. If the part has no such pair, one elsewhere gets the warning only if delays are counted from the quickest packet, which it may have spoiled. Its time still counts from the part's start, so it can be negative.
 - The clocks are believed to agree at the first packet if the quickest packet took 0 to 10 s. Otherwise it's taken to need 0 ms, and the report says so.
 - A phase is added only for an outage, a stall, a rare burst or a change that's beyond noise, so a profile may have fewer than allowed. There's no shortest phase.
+- Given enough phases, a clear change of delay gets its boundary, under scattered loss, bursts or both.
 - Loss counts as bursts only if its runs are beyond chance, and average at least 1.5 packets.
 - Rare bursts are looked for once, so one that only stands out in what's left of a phase gets none. Nor does a run that's so much of its phase that the loss counts as scattered. Brief bursts and those with pauses count toward a phase's one or two. A burst that crosses a boundary is taken whole.
 - A departure is the worst second within a phase, or the worst half of a phase under 2 s, of those that start at a packet or end with the phase. There's one each for delay, jitter and loss, unless it's at most 0.05.

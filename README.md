@@ -154,6 +154,6 @@ Checked on every run: that no delay is negative, and that the search for boundar
 
 Also only tested: that a valid table is accepted, reading the options, each phase's mean delay and jitter, which bursts get their own phases, the departures, the warnings, how well the boundaries fit, and that a stall's delays don't move them. The drift is tested only on made-up calls.
 
-The boundaries are the best possible, by the search's own measure, if packets were sent in at most 1,024 different milliseconds. Beyond that the search refines a grid, and may miss the very best. And a boundary is left out if it would make a long blackout of losses with a pause between them, without another being sought in its place.
+The search for boundaries judges each phase's loss as scattered, as bursts or as both, whichever fits best, so a steady mix of the two draws no boundary. The boundaries are the best possible, by the search's own measure, if packets were sent in at most 1,024 different milliseconds. Beyond that the search refines a grid, and may miss the very best. And a boundary is left out if it would make a long blackout of losses with a pause between them, without another being sought in its place.
 
-An hour at 1,000 packets a second takes about 5 seconds and 310 MB.
+An hour at 1,000 packets a second takes about 5 seconds and 350 MB, or 7 seconds and 375 MB if a third of them are lost.

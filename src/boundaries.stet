@@ -4,7 +4,6 @@
 // plus a fixed price, so that noise doesn't buy a phase. Dynamic programming finds the cheapest
 // cuts among some candidate ticks. In a short recording every tick is one. In a long one they start
 // as a grid, and each round adds the ticks that would best improve on the last round's answer.
-import ./loss { Tally }
 import ./series { Series }
 
 pub type CutCount = Int where it >= 0
@@ -42,14 +41,11 @@ fn Costs.new(series: Series) -> Costs {
 // The cost of a phase made of the ticks in `from..to`.
 fn Costs.of_phase(self, from: Int, to: Int) -> F64 {
   summary = @series.summary(from, to)
-  delivered = summary.delivered()
-  if delivered == 0 { return @phase_price }
+  if summary.delivered() == 0 { return @phase_price }
 
   variance = if summary.delays == 0 { 0.0 } else { summary.delay_variance() }
   delay_cost = F64(summary.delays) / 2.0 * (1.0 + variance / variance_floor).ln()
-  as_scattered = Tally { delivered, scattered: summary.lost }
-  as_bursts = Tally { delivered, bursts: summary.loss_runs, lost_in_bursts: summary.lost }
-  @phase_price + @delay_weight * delay_cost + min(as_scattered.cost(), as_bursts.cost())
+  @phase_price + @delay_weight * delay_cost + @series.loss_cost(from, to)
 }
 
 // The tick that best cuts `from..to` in two, if there's one inside it.

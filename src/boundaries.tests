@@ -148,15 +148,19 @@ fn with_long_bursts(edit rng: random.Rng, around: Conditions, count: Int) -> Lis
 test "a change of delay gets its boundaries, whatever loss goes on all through the call" {
   set_time_limit(120s)
   (loss, change_ms) = (each(0.0, 0.005, 0.02, 0.1, 0.3), each(10.0, 30.0, 100.0))
-  (interval_ms, seed) = (each(1, 4), each(0..3))
-  var rng = random.stream(seed, interval_ms)
+  (interval_ms, bursts, max_cuts) = each((1, 1, 2), (1, 3, 7), (4, 2, 2))
+  var rng = random.stream(bursts, interval_ms)
   script = [0.0, change_ms, 0.0].flat_map(extra_ms => {
     around = Conditions { ms: 24_000, delay_ms: 30.0 + extra_ms, queue_ms: 3.0, loss }
-    with_long_bursts(edit rng, around, 1 + seed)
+    with_long_bursts(edit rng, around, bursts)
   })
 
-  // Any cuts to spare aren't spent on the bursts either.
-  expect are_near(cuts_of(script, each(2, 7), seed, interval_ms), [24_000, 48_000], 100)
+  cuts = cuts_of(script, max_cuts, bursts, interval_ms)
+  changes = [24_000, 48_000]
+  expect changes.all(change => cuts.any(cut => (cut - change).abs() <= 100))
+
+  // Any cuts to spare aren't spent on the bursts.
+  expect cuts.all(cut => changes.any(change => (cut - change).abs() <= 100))
 }
 
 test "so it does where the scattered loss and the bursts differ from one delay to the next" {

@@ -21,22 +21,29 @@ pub fn Tally.has_true_bursts(self) -> Bool {
     and @bursts * @lost_in_bursts < (@lost_in_bursts - @bursts) * @outside_bursts()
 }
 
+// All that a cost needs to know of a count.
+pub fn times_log(count: Int) -> F64 {
+  if count == 0 { 0.0 } else { F64(count) * F64(count).ln() }
+}
+
 // The negative log-likelihood of so many hits, in so many tries at the likeliest rate.
-fn surprise(hits: Int, tries: Int) -> F64 {
-  if hits == 0 or hits == tries { return 0.0 }
-  rate = F64(hits) / F64(tries)
-  -F64(hits) * rate.ln() - F64(tries - hits) * (1.0 - rate).ln()
+fn surprise(hits: Int, tries: Int, times_log_of: fn(Int) -> F64) -> F64 {
+  times_log_of(tries) - times_log_of(hits) - times_log_of(tries - hits)
 }
 
 // How badly this explains the packets, in nats.
-pub fn Tally.cost(self) -> F64 {
-  scattered_cost = surprise(@scattered, @outside_bursts())
+pub fn Tally.cost(self) -> F64 { @cost_by(times_log) }
+
+// The same, for a caller that can look up `times_log`.
+pub fn Tally.cost_by(self, times_log_of: fn(Int) -> F64) -> F64 {
+  if @bursts > 0 and not @has_true_bursts() { return F64.infinity() }
+
+  scattered_cost = surprise(@scattered, @outside_bursts(), times_log_of)
   if @bursts == 0 { return scattered_cost }
 
-  if not @has_true_bursts() { return F64.infinity() }
-
-  burst_cost =
-    surprise(@bursts, @outside_bursts()) + surprise(@bursts, @lost_in_bursts) + evidence_needed
+  burst_cost = surprise(@bursts, @outside_bursts(), times_log_of)
+    + surprise(@bursts, @lost_in_bursts, times_log_of)
+    + evidence_needed
   if @scattered == 0 { burst_cost } else { burst_cost + scattered_cost + evidence_needed }
 }
 
@@ -50,7 +57,7 @@ pub spec fn longer_runs(packets: [Packet]) -> Int {
 }
 
 // The lengths of the runs of lost packets.
-fn run_lengths(packets: [Packet]) -> List<Size> {
+pub fn run_lengths(packets: [Packet]) -> List<Size> {
   claim result.count(length => length >= 2) == longer_runs(packets)
   claim result.sum() == packets.count(packet => packet.is_lost())
   claim result.size <= packets.size - result.sum() + 1

@@ -3,6 +3,7 @@
 // A tick is a millisecond in which packets were sent. Ticks are numbered from 0, and a phase can
 // only start at one, since the packets of one millisecond can't be told apart by time.
 import ./recording { Recording }
+import ./runs { Runs }
 import ./stalls { Stall }
 
 // The delays are added up in whole steps. In floats, one huge delay would swamp all that follow.
@@ -18,7 +19,6 @@ data Totals {
 pub type Summary {
   pub readonly packets: Size,
   pub readonly lost: Size,
-  pub readonly loss_runs: Size,
   pub readonly delays: Size,  // how many of the delivered packets' delays count
   delay_sum: Int,
   delay_squares: i128,
@@ -39,7 +39,7 @@ pub fn Summary.delay_variance(self) -> F64 {
 data Tick { ms: Int, before: Totals, continues_loss_run: Bool }
 
 // The last entry is the recording's end.
-pub type Series { ticks: List<Tick>, step_ms: F64 }
+pub type Series { ticks: List<Tick>, runs: Runs, step_ms: F64 }
 
 // The finest step in which the sum of the delays is sure to fit an Int. In an hour of video, it's 1
 // unless some packet seems to take weeks.
@@ -75,7 +75,7 @@ pub fn Series.new(call: Recording, left_out: [Stall] = []) -> Series {
   }
 
   ticks.push(Tick { ms: call.duration_ms(), before: total, continues_loss_run: false })
-  Series { ticks, step_ms: F64(step_us) / 1000.0 }
+  Series { ticks, runs: Runs.new(call.packets), step_ms: F64(step_us) / 1000.0 }
 }
 
 pub fn Series.tick_count(self) -> Int { @ticks.size - 1 }
@@ -93,10 +93,26 @@ pub fn Series.summary(self, from: Int, to: Int) -> Summary {
   Summary {
     packets: end.before.packets - start.before.packets,
     lost: end.before.lost - start.before.lost,
-    loss_runs: end.before.loss_runs - start.before.loss_runs + Int(start.continues_loss_run),
     delays: end.before.delays - start.before.delays,
     delay_sum: end.before.delay_sum - start.before.delay_sum,
     delay_squares: end.before.delay_squares - start.before.delay_squares,
     step_ms: @step_ms,
   }
+}
+
+// How badly the best pattern of loss explains the ticks in `from..to`, in nats.
+pub fn Series.loss_cost(self, from: Int, to: Int) -> F64 {
+  require from < to
+
+  start = @ticks[from]
+  end = @ticks[to]
+  first_run = start.before.loss_runs - Int(start.continues_loss_run)
+  lost = end.before.lost - start.before.lost
+  @runs.cost(runs.Stretch {
+    first_run,
+    runs: end.before.loss_runs - first_run,
+    first_lost: start.before.lost,
+    lost,
+    delivered: end.before.packets - start.before.packets - lost,
+  })
 }

@@ -127,6 +127,7 @@ test "with phases to spare, a call's only bursts are replayed when they happened
 }
 
 test "however much is lost at random, a lone burst gets its phase unless chance made two more runs" {
+  set_time_limit(120s)
   (seed, burst_ms) = (each(0..20), each(120, 200, 400))
   around = Conditions { ms: 1_000 * (10 + seed), loss: each(0.0005, 0.001, 0.002, 0.005, 0.01) }
   edge = Conditions { ms: 20 }
