@@ -1,3 +1,4 @@
+import random
 import ./calls { Conditions, Gap, Step, Steps, drawn, freeze, recorded, rows_of, stalling, stepped }
 import ./drift { Ppm }
 import ./records { Record }
@@ -258,4 +259,27 @@ test "a part is rejected only for outages that reach into it, and counts just it
 
   expect fitted.phases.sum(phase => phase.packets) == own.size
   expect fitted.phases.sum(phase => phase.lost_packets) == own.count(packet => packet.is_lost())
+}
+
+type Order = lost_last | lost_first | shuffled
+
+test "random loss stays scattered, however a table of frames is sorted" {
+  set_time_limit(120s)
+  (size, chance) = (each(2, 3, 10, 30), each(0.03, 0.1, 0.5, 0.8))
+  var rng = random.new(size)
+  var rows = List.filled_by(6_000, at => {
+    sent_ms = at / size * 33
+    (sent_ms, if rng.chance(chance) { none } else { some(sent_ms + 30 + rng.below(10)) })
+  })
+
+  match each(Order.all) {
+    :lost_last => rows.sort_by(row => row.1 else Int.max_value())
+    :lost_first => rows.sort_by(row => row.1 else -1)
+    :shuffled => rng.shuffle(edit rows)
+  }
+
+  text = rows.map(((sent, received)) => "{sent},{received.map(ms => "{ms}") else ""}\n").join("")
+  call = Recording.new(records.parse("sent_ms,received_ms\n{text}", records.Layout {}), 0, none)
+  phases = Profile.new(call, Limits { max_phases: 8, outage_ms: 2_000 }).phases
+  expect phases.map(phase => phase.loss_kind) == [LossKind.scattered]
 }

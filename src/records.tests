@@ -67,16 +67,55 @@ fn Row.line(self, separator: Str) -> Text {
 }
 
 // The proof is about tables that are accepted, so this shows that they are.
-test "every row is a packet, even one that repeats another" (first: Row, rest: List<Row>) {
+test "every row is a packet, and ties keep their order only if they stand together" (
+  first: Row,
+  rest: List<Row>,
+) {
   (separator, ending) = (each(",", ";", "\t"), each("\n", "\r\n"))
   rows = rest + [first]
   var text = ["sent_ms", "note", "received_ms"].join(separator)
   for row in rows { text.add("{ending}{row.line(separator)}") }
 
-  expected = rows.sorted_by(row => row.sent_ms).map(row => Record {
+  listed = rows.map(row => Record {
     sent_us: row.sent_ms * 1000,
     received_us: row.received_ms.map(ms => ms * 1000),
   })
 
-  expect parse(text, Layout { lost_mark: "NA" }) == expected
+  parsed = parse(text, Layout { lost_mark: "NA" })
+  expect parsed.map(record => record.sent_us) == listed.map(record => record.sent_us).sorted()
+  for frame in parsed.chunks_by(record => record.sent_us) {
+    time_us = frame[0].sent_us
+    own = listed.filter(record => record.sent_us == time_us)
+    if listed.split_where(record => record.sent_us != time_us).size == 1 {
+      expect frame == own
+    } else {
+      expect arrivals(frame) == arrivals(own) and is_evenly_lost(frame)
+    }
+  }
+}
+
+fn arrivals(rows: [Record]) -> List<Micros> { rows.filter_map(record => record.received_us) }
+
+// Every stretch of the rows has its share of the losses, to within less than one.
+fn is_evenly_lost(rows: [Record]) -> Bool {
+  lost = rows.size - arrivals(rows).size
+  for to in 1..=rows.size {
+    for from in 0..to {
+      own = to - from - arrivals(rows[from..to]).size
+      if (own * rows.size - lost * (to - from)).abs() >= rows.size { return false }
+    }
+  }
+
+  true
+}
+
+test "a frame's losses are spread evenly if even one other row stands among its rows" {
+  (size, lost) = (each(2, 3, 7, 20), each(0..=20))
+  if lost > size { return }
+
+  rows = List.filled_by(size, at => if at < lost { "0,\n" } else { "0,{99 - at}\n" })
+  together = parse_rows(rows.join("") + "5,35\n")[..size]
+  apart = parse_rows(rows[0] + "5,35\n" + rows[1..].join(""))[..size]
+  expect together[..lost].all(record => record.received_us is none)
+  expect arrivals(apart) == arrivals(together) and is_evenly_lost(apart)
 }
