@@ -23,9 +23,11 @@ With `--from` or `--to`, the recording in rules 1, 4 and 6 is the part that I ch
 15. An outage outside the part never gets a recording rejected.
 16. Without `--from` and `--to`, I get the profile of the whole recording, and a report that mentions no part.
 17. A single lost packet is never a burst in a phase with at most two longer runs.
+18. Random loss stays scattered when my table is sorted by received time.
 
 ## Other rules
 - A packet that's listed twice counts twice.
+- Where a frame's losses count as spread evenly, each is in the middle of an equal share of its rows, and its delivered packets keep the table's order. Sent times are the same if they round to the same microsecond.
 - Only lost packets make an outage. Packets that were held up and arrived late are a stall, or else count as delay.
 - A rise has to end within three holds to be a stall, even if an outage starts sooner. So packets that are held just before a longer outage count as delay. Once an outage has ended a stall, the next rise can start another.
 - A stall includes all the packets of its first millisecond, and none of the one in which it ends. A rise in that one can start another.

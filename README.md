@@ -38,6 +38,8 @@ A recording is a CSV or TSV table with a row for each packet, in any order. A lo
     20,
     40,72.14
 
+Rows with the same sent time, such as a video frame's, keep the table's order only if they all stand together in it. Otherwise their losses count as spread evenly among them, so random loss stays scattered in a table that's sorted by received time. The table can't settle that order, so this rule has limits: sorting can hide a burst within a frame, and lost rows that were moved to the end of their own frame look like one.
+
 Time counts from when the first packet was sent, and ends with the last one's millisecond. A packet belongs to the phase in which it was sent.
 
 An **outage** is a time in which every packet sent was lost. It lasts from the first lost packet until the next delivered one is sent. But if the silence after the last lost packet is longer than the losses lasted, the outage ends with that packet's millisecond. One that's longer than `--outage-ms` (500) gets its own phase. If those outages and the stretches around them need more than `--max-phases` (8), the recording is too complex.
@@ -135,7 +137,7 @@ netem can't delay a packet by less than 0, so in the script a phase's jitter is 
 ## What's proved and what's tested
 These rules are proved for every profile that's saved. They don't say that its delays are right: **working out a packet's delay from its two times is only tested**, and so are the drift and `--base-delay-ms`. They hold for the netem script as it's written, but writing the JSON and the report is only tested.
 
-- Each row below the header becomes exactly one packet, with that row's times, and it's lost just if the row says so. Guessing the separator, and the size of each `--unit`, are outside the proof.
+- Each row below the header becomes exactly one packet, with that row's times, and it's lost just if the row says so. Guessing the separator, the size of each `--unit`, and the order of rows with the same sent time are outside the proof.
 - The profile is made from just the packets that were sent in the part, and counts from the millisecond of the first. Choosing a part changes no packet's delay or loss. Without `--from` and `--to`, the part is the whole recording.
 - The phases cover the part exactly, in whole milliseconds, with no gap or overlap, and there are never more than `--max-phases`.
 - Every packet of the part counts toward exactly one phase, the one in which it was sent, and so does every loss. No other packet counts toward any.

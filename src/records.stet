@@ -124,6 +124,60 @@ fn read_rows(text: Str, layout: Layout) -> List<Record> {
   records
 }
 
+// The sent times whose rows don't all stand together in the table.
+fn parted_times(rows: [Record]) -> List<Micros> {
+  var starts = List<Micros>()
+  for at in 0..rows.size {
+    if at == 0 or rows[at].sent_us != rows[at - 1].sent_us { starts.push(rows[at].sent_us) }
+  }
+
+  starts.sort()
+  var parted = List<Micros>()
+  for at in 1..starts.size {
+    if starts[at] == starts[at - 1] { parted.push(starts[at]) }
+  }
+
+  parted.dedup()
+  parted
+}
+
+// Puts each loss in the middle of an equal share of the rows. The others keep their order.
+fn spread_losses(edit rows: [Record]) {
+  claim is_permutation(rows, old rows) and rows.size == old rows.size
+
+  rows.sort_by_int(row => Int(row.received_us is not none))
+  lost = rows.count(row => row.received_us is none)
+
+  // The losses that are still to be placed lie in `at..next_delivered`.
+  var next_delivered = lost
+  for at in 0..rows.size {
+    invariant is_permutation(rows, old rows)
+
+    placed = lost - (next_delivered - at)
+    is_due = (2 * placed + 1) * rows.size <= 2 * (at + 1) * lost
+    if not is_due {
+      rows.swap(at, next_delivered)
+      next_delivered += 1
+    }
+  }
+}
+
+// Rows with one sent time only show the order of sending if they stand together. Otherwise the
+// table was sorted by something else, which may have gathered their losses.
+fn put_in_order(edit rows: List<Record>) {
+  claim is_in_order(rows) and is_permutation(rows, old rows)
+
+  parted = parted_times(rows)
+  rows.sort_by_int(row => row.sent_us)
+  for time_us in parted {
+    invariant is_in_order(rows) and is_permutation(rows, old rows)
+
+    from = rows.partition_point(row => row.sent_us < time_us)
+    to = rows.partition_point(row => row.sent_us <= time_us)
+    spread_losses(edit rows[from..to])
+  }
+}
+
 // Returns a record for each row, in the order in which the packets were sent.
 pub fn parse(text: Str, layout: Layout) -> List<Record> {
   claim if succeeds { result.size > 0 and is_in_order(result) }
@@ -138,6 +192,6 @@ pub fn parse(text: Str, layout: Layout) -> List<Record> {
   if text.is_blank() { fail BadTable.no_packets }
   var records = read_rows(text, layout)
   if records.is_empty() { fail BadTable.no_packets }
-  records.sort_by_int(record => record.sent_us)
+  put_in_order(edit records)
   records
 }

@@ -5,7 +5,7 @@ test "an empty received time is a lost packet" {
     == [Record { sent_us: 0, received_us: 40_250 }, Record { sent_us: 20_000, received_us: none }]
 }
 
-test "rows are put in sending order, and ties keep the table's order" {
+test "rows are put in sending order, and ties that stand together keep the table's order" {
   expect parse_rows("5,9\n1,8\n1,7\n").map(record => record.received_us else 0)
     == [8_000, 7_000, 9_000]
 }
@@ -86,7 +86,7 @@ test "every row is a packet, and ties keep their order only if they stand togeth
   for frame in parsed.chunks_by(record => record.sent_us) {
     time_us = frame[0].sent_us
     own = listed.filter(record => record.sent_us == time_us)
-    if listed.split_where(record => record.sent_us != time_us).size == 1 {
+    if listed.chunks_by(record => record.sent_us).count(run => run[0].sent_us == time_us) == 1 {
       expect frame == own
     } else {
       expect arrivals(frame) == arrivals(own) and is_evenly_lost(frame)
