@@ -1459,3 +1459,34 @@ test "a frame whose rows stand together keeps its burst" with scenarios {
     }
   })
 }
+
+// The receiver's clock is set back by 3 s, at 15 s.
+fn set_back_call() -> Text {
+  table_with(20_000, ms => if ms < 15_000 { 30 } else { -2_970 })
+}
+
+test "the advice about a clock says that a part isn't enough" with scenarios {
+  with_tool(() => {
+    write_file("setback.csv", set_back_call())
+    expect run_command("setback.csv --to 10 --drift-ppm 0") == CommandResult {
+      stdout: """
+        setback.csv: 500 packets in 9.981 s, as 1 phase
+        Part used: 0.000 s to 9.981 s, of 19.981 s
+        Clock drift removed: 0 ppm
+        The clocks disagree: the quickest packet seems to need -2970 ms.
+        It's taken to need 0 ms. If you know better, pass --base-delay-ms.
+        Warning: the packet sent at 15.000 s arrived 2.980 s before an earlier one.
+        If its time is a mark for loss, pass --lost. If a clock was set back, split the file itself: --from and --to aren't enough.
+
+        Phase  From s   To s  Packets  Delay ms  Jitter ms  Loss %  Pattern
+            1   0.000  9.981      500    3000.0        0.0    0.00  none
+
+        The profile doesn't depart from the recording.
+
+        Saved as profiles/setback.json
+
+
+        """,
+    }
+  })
+}
