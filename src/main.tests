@@ -1490,3 +1490,23 @@ test "the advice about a clock says that a part isn't enough" with scenarios {
     }
   })
 }
+
+const clock_advice = "If its time is a mark for loss, pass --lost. If a clock was set back, split the file itself: --from and --to aren't enough."
+
+test "every wrongly timed packet gets that advice, whatever the options" with scenarios {
+  with_tool(() => {
+    marked = table_with(20_000, ms => if ms == 15_000 { -15_001 } else { 30 })
+    write_file("call.csv", each(set_back_call(), marked))
+    part = each("", " --to 10", " --from 16", " --from 14 --to 16")
+    report = run_command("call.csv{part}{each("", " --base-delay-ms 30 --format netem")}").stdout
+    expect report.contains(" before an earlier one.\n{clock_advice}\n")
+  })
+}
+
+test "splitting the file where the clock was set back gives the true delay" with scenarios {
+  with_tool(() => {
+    write_file("first.csv", set_back_call().lines()[..751].join("\n"))
+    expect only_row("first.csv") == "1 0.000 14.981 750 30.0 0.0 0.00 none"
+    expect not run_command("first.csv").stdout.contains("Warning")
+  })
+}
