@@ -913,7 +913,7 @@ test "the warning about stalls comes after those about the clocks, and before th
     )
     write_file("call.csv", text)
     expect run_command("call.csv -n 1 --format netem").stdout.contains("""
-      split the recording.
+      --from and --to aren't enough.
       Warning: stalls left out: 1 of 1. To replay them all, pass --max-phases 3.
       Warning: the script cuts
       """)

@@ -36,7 +36,7 @@ pub fn clock_lines(whole: Recording, part: Part, clocks: Drift) -> List<Text> {
     lead = seconds(suspect.lead_us / 1000)
     lines.push("Warning: the packet sent at {sent} s arrived {lead} s before an earlier one.")
     lines.push(
-      "If its time is a mark for loss, pass --lost. If a clock was set back, split the recording."
+      "If its time is a mark for loss, pass --lost. If a clock was set back, split the file itself: --from and --to aren't enough."
     )
   }
 
