@@ -1,7 +1,7 @@
 # Notes
 
 ## Open questions
-- What should a part get if it's longer than the threshold, and has only losses with pauses that aren't an outage? Its profile would be one long blackout, which rule 9 forbids unless the whole recording was lost. So for now it gets none, and the code is 2. If rule 9's exception should cover such a part too, it would be one `total` phase.
+None.
 
 ## Rules that must always hold
 With `--from` or `--to`, the recording in rules 1, 4 and 6 is the part that I chose, and outages, stalls and bursts are those found within it.
