@@ -66,7 +66,6 @@ pub fn run_lengths(packets: [Packet]) -> List<Size> {
   for at, packet in packets {
     invariant length >= 0 and runs.sum() + length == packets[..at].count(each => each.is_lost())
     invariant runs.size + runs.sum() + length <= at
-    invariant length <= at
     invariant (length >= 1) == (at >= 1 and packets[at - 1].is_lost())
     invariant (length >= 2) == (at >= 2 and packets[at - 1].is_lost() and packets[at - 2].is_lost())
     invariant runs.count(run => run >= 2) + Int(length >= 2) == longer_runs(packets[..at])

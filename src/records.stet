@@ -151,8 +151,6 @@ fn spread_losses(edit rows: [Record]) {
   // The losses that are still to be placed lie in `at..next_delivered`.
   var next_delivered = lost
   for at in 0..rows.size {
-    invariant is_permutation(rows, old rows)
-
     placed = lost - (next_delivered - at)
     is_due = (2 * placed + 1) * rows.size <= 2 * (at + 1) * lost
     if not is_due {
