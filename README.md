@@ -111,7 +111,7 @@ The worst in the last column had a queue that changed as slowly as a clock could
 - A slope of over 1,000 ppm is always a queue. One under that is taken for drift if the call has no quiet part to show otherwise, or if it's opposite to the real drift and leaves a gentler slope. A quiet part counts by its packets and not its seconds, so a long one with few packets may be overlooked. Evenly spaced changes of route that cancel the drift can hide it in the same way.
 - A slope fits if it's quiet for a sixth of the delivered packets, or for two separate stretches with nothing below them, or if the queue empties down to it in every quarter of the call. If the quickest packets stray from it by over 1 ms, and by more than jitter explains, it has to hold for three fifths of the packets.
 - A quiet stretch is only seen if it has 2 to 4% of the delivered packets. Two stretches that lie on one line, within their noise, are taken to be on one route. So a change of route can pass for drift if it's under 2 ms, or if it lies between short or noisy quiet stretches. Calls whose first and last 5 s were on other routes than the rest were often out by the difference between those two, and calls with several routes and several gentle queues were up to 320 ms out, even without noise. Six routes of 50 s each that go up and down left errors of up to 14 ms, with 1 to 10 ms of jitter.
-- The levels of a queue that jumps can still line up, and pass for drift. That never happened in 60,000 five-minute calls with a quiet minute and a jump every 5 s. With other lengths and steps it did in about one call in 1,000, and the worst was 87 ms out. With 1 to 5 ms of normal jitter, the worst was 180 ms.
+- The levels of a queue that jumps can still line up, and pass for drift. That never happened in 60,000 five-minute calls with a quiet minute and a jump every 5 s. With other lengths and steps it did in up to about one call in 1,000, and the worst was 87 ms out. With 1 to 5 ms of normal jitter, the worst was 180 ms.
 - A level that lasts over a quarter as long as all the quiet may count as a route. In two minutes with 24 s of quiet and levels of 10 to 30 s, up to 2% of calls were out, by up to 7 ms. In ten minutes with 20 s of quiet at each end and levels of 10 s, 4% were, by up to 110 ms.
 - Waits or jitter that grow slowly through a jittery call move even its quickest packets, and that passes for drift. With 3 ms of jitter, waits that grew from 0 to 10 ms added 4 ms, and at worst 7.
 - The error is larger with fewer packets, or with times in whole milliseconds. With only 24 s of quiet in two minutes, it has reached 6 to 10 ms. With a packet every 250 ms, 2 ms of jitter has left errors of 30 ms, and with 10 ms of jitter, routes that are 10 ms apart usually pass for drift.
@@ -158,4 +158,4 @@ Also only tested: that a valid table is accepted, reading the options, each phas
 
 The search for boundaries judges each phase's loss as scattered, as bursts or as both, whichever fits best, so a steady mix of the two draws no boundary. The boundaries are the best possible, by the search's own measure, if packets were sent in at most 1,024 different milliseconds. Beyond that the search refines a grid, and may miss the very best. And a boundary is left out if it would make a long blackout of losses with a pause between them, without another being sought in its place.
 
-An hour at 1,000 packets a second takes about 5 seconds and 350 MB, or 7 seconds and 375 MB if a third of them are lost.
+An hour at 1,000 packets a second takes about 5 seconds and 350 MB, or 7 to 12 seconds and 375 MB if a third of them are lost.
