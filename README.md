@@ -62,7 +62,7 @@ To replay only part of a call, pass `--from`, `--to` or both. They're seconds si
     Part used: 18.000 s to 27.481 s, of 39.981 s
     ...
 
-The **part** is the packets sent from `--from` (0) up to, but not including, `--to`, which has to be above it and may lie past the end. The profile starts with the millisecond of the part's first packet, and ends with its last one's. Apart from the line `Part used`, the times in the report, the JSON and the script count from that start. The profile keeps its name, so use `--out` to keep several parts of one call.
+The **part** is the packets sent from `--from` (0) up to, but not including, `--to`, which has to be above it and may lie past the end. The profile starts with the millisecond of the part's first packet, and ends with its last one's. The report only has the line `Part used` if you pass one of these options. Apart from that line, the times in the report, the JSON and the script count from that start. The profile keeps its name, so use `--out` to keep several parts of one call.
 
 Outages, stalls and bursts are found within the part:
 - An outage that an edge cuts counts only for what's inside, and one outside the part never gets a recording rejected.
