@@ -1510,3 +1510,176 @@ test "splitting the file where the clock was set back gives the true delay" with
     expect not run_command("first.csv").stdout.contains("Warning")
   })
 }
+
+// Its outages last 600 ms and 1,000 ms.
+fn gaps_call() -> Text {
+  table_with(5_000, ms => if 1_000 <= ms < 1_600 or 3_000 <= ms < 4_000 { none } else { 40 })
+}
+
+test "a recording that's too complex doesn't cost the next one its profile" with scenarios {
+  with_tool(() => {
+    write_file("gaps.csv", gaps_call())
+    write_file("flat.csv", table_with(3_000, _ => 30))
+    expect run_command("gaps.csv flat.csv -n 4") == CommandResult {
+      exit_code: 1,
+      stderr: "phasefit: gaps.csv: too complex: with 2 outages of over 500 ms it needs 5 phases, and --max-phases is 4\n",
+      stdout: """
+        flat.csv: 150 packets in 2.981 s, as 1 phase
+        Clock drift removed: 0 ppm
+
+        Phase  From s   To s  Packets  Delay ms  Jitter ms  Loss %  Pattern
+            1   0.000  2.981      150      30.0        0.0    0.00  none
+
+        The profile doesn't depart from the recording.
+
+        Saved as profiles/flat.json
+
+
+        """,
+    }
+  })
+}
+
+test "losses that last just --outage-ms are a burst" with scenarios {
+  with_tool(() => {
+    write_file("gaps.csv", gaps_call())
+    expect run_command("gaps.csv -n 3 --outage-ms 600 --drift-ppm 0") == CommandResult {
+      stdout: """
+        gaps.csv: 250 packets in 4.981 s, as 3 phases
+        Clock drift removed: 0 ppm
+
+        Phase  From s   To s  Packets  Delay ms  Jitter ms  Loss %  Pattern
+            1   0.000  3.000      150      40.0        0.0   20.00  1 burst of 30.0 packets
+            2   3.000  4.000       50         -          -  100.00  OUTAGE
+            3   4.000  4.981       50      40.0        0.0    0.00  none
+
+        Departs most in  Phase  From s   To s  Packets  Recorded  Profile
+        loss                 1   0.600  1.600       50     60.0%    20.0%
+
+        Saved as profiles/gaps.json
+
+
+        """,
+    }
+  })
+}
+
+test "a table may have other columns, and count seconds since 1970" with scenarios {
+  with_tool(() => {
+    var text = "seq\ttx\trx\n"
+    for at in 0..150 {
+      sent_ms = 1_800_000_000_000 + 20 * at
+      received: Text = if at == 50 { "NA" } else { units.seconds(sent_ms + 45) }
+      text.add("{at}\t{units.seconds(sent_ms)}\t{received}\n")
+    }
+
+    write_file("lab.tsv", text)
+    expect run_command("lab.tsv --sent tx --received rx --unit s --lost NA -o out")
+      == CommandResult {
+        stdout: """
+          lab.tsv: 150 packets in 2.981 s, as 1 phase
+          Clock drift removed: 0 ppm
+
+          Phase  From s   To s  Packets  Delay ms  Jitter ms  Loss %  Pattern
+              1   0.000  2.981      150      45.0        0.0    0.67  scattered
+
+          Departs most in  Phase  From s   To s  Packets  Recorded  Profile
+          loss                 1   0.020  1.020       50      2.0%     0.7%
+
+          Saved as out/lab.json
+
+
+          """,
+      }
+  })
+}
+
+test "clocks that are an hour apart are corrected by the drift and the delay that were given"
+    with scenarios {
+  with_tool(() => {
+    text = table_of(4_000, 20, 50, ms => 1_000 * if ms < 2_000 { 3_599_970 } else { 3_600_030 })
+    write_file("apart.csv", text)
+    expect run_command("apart.csv --drift-ppm 50 --base-delay-ms 25") == CommandResult {
+      stdout: """
+        apart.csv: 200 packets in 3.981 s, as 2 phases
+        Clock drift removed: 50 ppm
+        The quickest packet is taken to need 25 ms.
+
+        Phase  From s   To s  Packets  Delay ms  Jitter ms  Loss %  Pattern
+            1   0.000  2.000      100      25.0        0.0    0.00  none
+            2   2.000  3.981      100      85.0        0.0    0.00  none
+
+        The profile doesn't depart from the recording.
+
+        Saved as profiles/apart.json
+
+
+        """,
+    }
+  })
+}
+
+test "a profile doesn't overwrite its own recording, and the highest exit code wins"
+    with scenarios {
+  with_tool(() => {
+    flat = table_with(3_000, _ => 30)
+    write_file("bad.csv", "sent_ms,received_ms\n0,30\n20,soon\n")
+    write_file("flat.json", flat)
+    expect run_command("bad.csv flat.json -o .") == CommandResult {
+      exit_code: 3,
+      stderr: """
+        phasefit: bad.csv: line 3: received_ms isn't a time: 'soon'
+        phasefit: flat.json: its profile wasn't saved: it would overwrite flat.json
+
+        """,
+    }
+
+    expect read_file("flat.json") == flat
+  })
+}
+
+test "a call that lost everything is one outage" with scenarios {
+  with_tool(() => {
+    write_file("dead.csv", table_with(2_000, _ => none))
+    expect run_command("dead.csv -n 1") == CommandResult {
+      stdout: """
+        dead.csv: 100 packets in 1.981 s, as 1 phase
+        Clock drift removed: 0 ppm
+        Warning: the drift is uncertain. If you know it, pass --drift-ppm.
+
+        Phase  From s   To s  Packets  Delay ms  Jitter ms  Loss %  Pattern
+            1   0.000  1.981      100         -          -  100.00  OUTAGE
+
+        The profile doesn't depart from the recording.
+
+        Saved as profiles/dead.json
+
+
+        """,
+    }
+  })
+}
+
+test "a silence is no outage, and belongs to the phase before it" with scenarios {
+  with_tool(() => {
+    var text = table_with(2_000, _ => 30)
+    for ms in 12_000..14_000 by 20 { text.add("{ms},{ms + 90}\n") }
+    write_file("silent.csv", text)
+    expect run_command("silent.csv --drift-ppm 0") == CommandResult {
+      stdout: """
+        silent.csv: 200 packets in 13.981 s, as 2 phases
+        Clock drift removed: 0 ppm
+
+        Phase  From s    To s  Packets  Delay ms  Jitter ms  Loss %  Pattern
+            1   0.000  12.000      100      30.0        0.0    0.00  none
+            2  12.000  13.981      100      90.0        0.0    0.00  none
+
+        The profile doesn't depart from the recording.
+
+        Saved as profiles/silent.json
+
+
+        """,
+    }
+  })
+}
