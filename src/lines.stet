@@ -16,6 +16,9 @@ const min_stretch_points = 4
 // What rounding to microseconds leaves, which is the least scatter that any line is given.
 const finest_scatter_us = 0.3
 
+// Chance seldom moves a slope or a height by this many standard errors.
+const max_chance_errors = 3.0
+
 // Chance seldom makes one line's scatter this many times another's.
 const max_scatter_ratio = 3.0
 
@@ -41,14 +44,14 @@ pub fn Line.height_of(self, point: Point) -> F64 {
 
 // Whether the two slopes differ by no more than chance allows.
 pub fn Line.is_parallel_to(self, other: Line) -> Bool {
-  (@slope - other.slope).abs() <= 3.0 * @slope_error.hypot(other.slope_error)
+  (@slope - other.slope).abs() <= max_chance_errors * @slope_error.hypot(other.slope_error)
 }
 
 // How far below this line the other's center is, beyond what chance allows.
 pub fn Line.clearance_above(self, other: Line) -> F64 {
   tilt_us = @slope_error * (other.center.time_us - @center.time_us)
   error_us = tilt_us.hypot(@center_error_us()).hypot(other.center_error_us())
-  0.0 - @height_of(other.center) - 3.0 * error_us
+  0.0 - @height_of(other.center) - max_chance_errors * error_us
 }
 
 // Whether the series leaves this line for a stretch, and comes back to it.
@@ -121,18 +124,42 @@ fn rounding_scatter_us(points: [Point]) -> F64 {
   finest_scatter_us
 }
 
+// Fits lines through some of a series' points, allowing for how the whole series was rounded.
+data Fitter { points: [Point], rounding_us: F64 }
+
+fn Fitter.new(points: [Point]) -> Fitter {
+  Fitter { points, rounding_us: rounding_scatter_us(points) }
+}
+
 // Fits a line by least squares.
-fn fit(points: [Point], take indexes: List<Int>, rounding_us: F64) -> Line? {
+fn Fitter.fit(self, take indexes: List<Int>) -> Line? {
   var sums = Sums {}
-  for at in indexes { sums.add(points[at]) }
-  scatter_us = try sums.scatter_us(rounding_us)
+  for at in indexes { sums.add(@points[at]) }
+  scatter_us = try sums.scatter_us(@rounding_us)
 
   // Neighbors are often rounded alike, so more points don't average that error away.
-  span_us = points[indexes[indexes.size - 1]].time_us - points[indexes[0]].time_us
-  slope_error = (scatter_us / sums.time_squares.sqrt()).hypot(rounding_us / span_us)
+  span_us = @points[indexes[indexes.size - 1]].time_us - @points[indexes[0]].time_us
+  slope_error = (scatter_us / sums.time_squares.sqrt()).hypot(@rounding_us / span_us)
   slope = sums.products / sums.time_squares
   seen_scatter_us = try sums.scatter_us(finest_scatter_us)
   Line { indexes, center: sums.mean, slope, slope_error, scatter_us, seen_scatter_us }
+}
+
+// The line through the points of both, however badly it fits them.
+fn Fitter.through_both(self, first: Line, second: Line) -> Line? {
+  var indexes = first.indexes + second.indexes
+  indexes.sort()
+  @fit(indexes)
+}
+
+// The same line, if it fits them about as well as their own lines do.
+fn Fitter.merged(self, first: Line, second: Line) -> Line? {
+  both = try @through_both(first, second)
+  count = both.indexes.size
+  shared_cost = cost_of(count, ((first.squares() + second.squares()) / F64(count - 4)).sqrt())
+  shares_line = both.cost() - shared_cost <= max_line_cost
+  shares_scatter = shared_cost - first.cost() - second.cost() <= max_scatter_cost
+  if shares_line and shares_scatter { both } else { none }
 }
 
 fn indexes_between(from: Int, to: Int) -> List<Int> { List.filled_by(to - from, at => from + at) }
@@ -142,8 +169,8 @@ data Split { cost: F64, from: Int }
 
 // Splits the points into straight stretches, in order, and leaves out those that fit none.
 pub fn stretches(points: [Point]) -> List<Line> {
-  rounding_us = rounding_scatter_us(points)
-  whole = fit(points, indexes_between(0, points.size), rounding_us) else return []
+  fitter = Fitter.new(points)
+  whole = fitter.fit(indexes_between(0, points.size)) else return []
   if whole.scatter_us <= max_straight_scatter_us { return [whole] }
 
   var splits: List<Split> = [Split { cost: 0.0, from: 0 }]
@@ -152,7 +179,7 @@ pub fn stretches(points: [Point]) -> List<Line> {
     var sums = Sums {}
     for from in reverse 0..=last {
       sums.add(points[from])
-      scatter_us = sums.scatter_us(rounding_us) else continue
+      scatter_us = sums.scatter_us(fitter.rounding_us) else continue
       cost = splits[from].cost + stretch_cost + cost_of(sums.count, scatter_us)
       if cost < best.cost { best = Split { cost, from } }
     }
@@ -163,60 +190,40 @@ pub fn stretches(points: [Point]) -> List<Line> {
   var found = List<Line>(), to = points.size
   while to > 0 {
     from = splits[to].from
-    if fit(points, indexes_between(from, to), rounding_us) is some(line) { found.push(line) }
+    if fitter.fit(indexes_between(from, to)) is some(line) { found.push(line) }
     to = from
   }
 
   found.reversed()
 }
 
-fn fit_together(first: Line, second: Line, both: Line) -> Bool {
-  count = both.indexes.size
-  shared_cost = cost_of(count, ((first.squares() + second.squares()) / F64(count - 4)).sqrt())
-  both.cost() - shared_cost <= max_line_cost
-    and shared_cost - first.cost() - second.cost() <= max_scatter_cost
-}
-
-// Adds the stretch to the latest line that it lies on. Returns false if there's none.
-fn join(edit found: [Line], stretch: Line, points: [Point], rounding_us: F64) -> Bool {
+// Adds the stretch to the latest line that it lies on, or else as a line of its own.
+fn join(edit found: List<Line>, stretch: Line, fitter: Fitter) {
   for at in reverse 0..found.size {
-    var indexes = copy found[at].indexes
-    indexes.extend(stretch.indexes)
-    both = fit(points, indexes, rounding_us) else continue
-    if fit_together(found[at], stretch, both) {
-      found[at] = both
-      return true
-    }
+    found[at] = fitter.merged(found[at], stretch) else continue
+    return
   }
 
-  false
+  found.push(stretch)
 }
 
 // Joins the stretches that lie on one line.
 pub fn joined(parts: [Line], points: [Point]) -> List<Line> {
-  rounding_us = rounding_scatter_us(points)
+  fitter = Fitter.new(points)
   var found = List<Line>()
-  for stretch in parts {
-    if not join(edit found, stretch, points, rounding_us) { found.push(stretch) }
-  }
-
+  for stretch in parts { join(edit found, stretch, fitter) }
   found
 }
 
 // A line from each stretch, through all the others that lie on it. The longest are tried first,
 // since a short one fits many lines.
 pub fn through_each(parts: [Line], points: [Point]) -> List<Line> {
-  rounding_us = rounding_scatter_us(points)
+  fitter = Fitter.new(points)
   longest_first = parts.sorted_by(stretch => -stretch.indexes.size)
   parts.map(start => {
     var line = start
     for stretch in longest_first {
-      if stretch == start { continue }
-      var indexes = copy line.indexes
-      indexes.extend(stretch.indexes)
-      indexes.sort()
-      both = fit(points, indexes, rounding_us) else continue
-      if fit_together(line, stretch, both) { line = both }
+      if stretch != start and fitter.merged(line, stretch) is some(both) { line = both }
     }
 
     line
@@ -225,14 +232,10 @@ pub fn through_each(parts: [Line], points: [Point]) -> List<Line> {
 
 // A line through each two of the stretches, however badly it fits them.
 pub fn through_pairs(parts: [Line], points: [Point]) -> List<Line> {
-  rounding_us = rounding_scatter_us(points)
+  fitter = Fitter.new(points)
   var found = List<Line>()
   for at, later in parts {
-    for earlier in parts[..at] {
-      var indexes = copy earlier.indexes
-      indexes.extend(later.indexes)
-      if fit(points, indexes, rounding_us) is some(line) { found.push(line) }
-    }
+    found.append(parts[..at].filter_map(earlier => fitter.through_both(earlier, later)))
   }
 
   found
