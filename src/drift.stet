@@ -4,9 +4,10 @@
 // quiet stretches the quickest packets lie on a line whose slope is the drift. A queue only lifts
 // them above that line, and a change of route moves them to a parallel one. Congestion may take up
 // most of a call, so no line is chosen just because most packets are on it.
-import ./floors { Floor }
+import ./floors { Floor, min_quiet_share }
 import ./lines { Line, Point }
 import ./records { Record }
+import ./shares { Share }
 import ./slopes { Vote }
 import ./units { Thousandths }
 
@@ -29,6 +30,27 @@ const max_tilt_us = 5.0 * touch_us
 
 // How many packets may be wrongly timed, so that they seem quicker than the path allows.
 const max_wild_times = 3
+
+// How much of the call the delay may stay off the bottom line for, at a time.
+const max_absence_share = Share { parts: 1, out_of: 4 }
+
+// A queue jumps if it leaves this many levels, which are over this share of the steady stretches.
+const min_levels = 4
+const level_majority = Share { parts: 1, out_of: 2 }
+
+// A level that's longer than this share of the quiet line may be a route.
+const max_level_share = Share { parts: 1, out_of: 4 }
+
+// A call is all routes if this many quiet, parallel stretches take up this share of it.
+const min_routes = 4
+const min_routes_share = Share { parts: 9, out_of: 10 }
+
+// How much of the call has to have the slope of a line that isn't quiet.
+const min_noisy_share = Share { parts: 3, out_of: 5 }
+
+// A sawtooth has this many teeth, which are over this many times as steep as the line under them.
+const min_teeth = 4
+const tooth_steepness = 2.0
 
 pub data Drift { ppm: Ppm, is_uncertain: Bool }
 
@@ -67,14 +89,14 @@ fn measure(packets: [Point]) -> F64? {
   }
 
   found = find_lines(floor)
-  bottom = bottom_line(floor.points, span_us)
+  bottom = bottom_line(floor)
   guide = try choose_guide(found, bottom, floor)
   if guide == bottom { return beyond_noise(guide, span_us) }
 
   // A gentle queue that keeps filling and emptying slopes between its steps too, but gets nowhere.
   // Taking that slope away would tilt the whole call.
   if bottom is some(low) and is_gentle_sawtooth(found, floor) {
-    if guide.slope.abs() > 2.0 * low.slope.abs() and is_tilted(guide, low, floor) {
+    if guide.slope.abs() > tooth_steepness * low.slope.abs() and is_tilted(guide, low, floor) {
       return beyond_noise(low, span_us)
     }
   }
@@ -86,7 +108,7 @@ fn measure(packets: [Point]) -> F64? {
     }
   }
 
-  slope = pooled_slope(guide, found, bottom, floor.points_along(packets, guide.slope))
+  slope = pooled_slope(guide, found, bottom, floor, packets)
   beyond_noise(Line { ..guide, slope }, span_us)
 }
 
@@ -98,10 +120,10 @@ fn beyond_noise(line: Line, span_us: F64) -> F64 {
 // A queue that jumps between levels leaves short stretches that are parallel to the quiet line, and
 // above it. By chance some of them line up, or merge into a slope, so only that line is trusted.
 fn line_under_levels(floor: Floor) -> Line? {
-  quiet = floor.stretches.filter(line => is_believable(line.slope) and is_quiet(line, floor))
+  quiet = floor.stretches.filter(line => is_believable(line.slope) and floor.is_quiet(line))
   base = try lines.through_each(quiet, floor.points)
-    .filter(line => is_believable(line.slope) and is_quiet(line, floor))
-    .filter(line => is_lowest(line, floor.stretches, floor))
+    .filter(line => is_believable(line.slope) and floor.is_quiet(line))
+    .filter(line => floor.is_lowest(line, floor.stretches))
     .max_by(line => line.indexes.size)
 
   // Chance doesn't line stretches up to the microsecond.
@@ -112,10 +134,10 @@ fn line_under_levels(floor: Floor) -> Line? {
   })
 
   levels = others.count(line => {
-    line.is_parallel_to(base) and 4 * line.indexes.size <= base.indexes.size
+    line.is_parallel_to(base) and line.indexes.size <= max_level_share.within(base.indexes.size)
   })
 
-  if levels > 3 and 2 * levels > others.size { base } else { none }
+  if levels >= min_levels and levels > level_majority.within(others.size) { base } else { none }
 }
 
 fn find_lines(floor: Floor) -> List<Line> {
@@ -125,30 +147,28 @@ fn find_lines(floor: Floor) -> List<Line> {
 // Where nearly all of the call is quiet at several levels, those are routes. Two of them may lie on
 // one line by chance, and joining them would take the difference between them for drift.
 fn is_all_routes(floor: Floor) -> Bool {
-  quiet = floor.stretches.filter(line => is_quiet(line, floor))
+  quiet = floor.stretches.filter(line => floor.is_quiet(line))
   longest = quiet.find_max_by(line => line.indexes.size) else return false
   parallel = quiet.filter(line => line.is_parallel_to(quiet[longest]))
-  parallel.size > 3 and 10 * windows_on(parallel) >= 9 * floor.points.size
+  parallel.size >= min_routes and floor.is_covered_by(parallel, min_routes_share)
 }
-
-fn windows_on(found: [Line]) -> Int { found.sum(line => line.indexes.size) }
 
 // A line under all the points but a few wild ones, which the delay comes back to in every quarter
 // of the call. That shows drift even where a queue empties only for a moment.
-fn bottom_line(floor: [Point], span_us: F64) -> Line? {
-  var points = copy floor
+fn bottom_line(floor: Floor) -> Line? {
+  var points = copy floor.points
   for _ in 0..=max_wild_times {
     (earlier, later) = try slopes.lowest_chord(points)
     slope = slopes.slope_between(earlier, later)
-    heights = slopes.heights_above(floor, earlier, slope)
+    heights = slopes.heights_above(floor.points, earlier, slope)
     if is_believable(slope) and is_bottom(heights) {
-      indexes = List.filled_by(floor.size, at => at).filter(at => is_touching(heights[at]))
+      indexes = List.filled_by(heights.size, at => at).filter(at => is_touching(heights[at]))
       scatter_us = indexes.map(at => heights[at].abs()).sorted_by(us => us)[indexes.size / 2]
       return Line {
         indexes,
         center: earlier,
         slope,
-        slope_error: touch_us / 2.0 / span_us,
+        slope_error: touch_us / 2.0 / floor.span_us(),
         scatter_us,
         seen_scatter_us: scatter_us,
       }
@@ -164,24 +184,17 @@ fn is_touching(height_us: F64) -> Bool { height_us.abs() <= touch_us }
 
 fn is_bottom(heights: [F64]) -> Bool {
   heights.count(us => us < -touch_us) <= max_wild_times
-    and heights.split_where(is_touching).all(absence => absence.size <= heights.size / 4)
-}
-
-fn is_quiet(line: Line, floor: Floor) -> Bool { line.scatter_us <= floor.quiet_scatter_us() }
-
-fn is_lowest(line: Line, found: [Line], floor: Floor) -> Bool {
-  found.all(other => line.clearance_above(other) <= floor.quiet_scatter_us())
+    and heights.split_where(is_touching)
+      .all(absence => absence.size <= max_absence_share.within(heights.size))
 }
 
 // Whether enough of the call has this line's slope for it not to be a passing feature of a queue.
 fn is_supported(line: Line, found: [Line], floor: Floor) -> Bool {
   parallel = found.filter(other => other.is_parallel_to(line))
-  if not is_quiet(line, floor) { return 5 * windows_on(parallel) >= 3 * floor.points.size }
+  if not floor.is_quiet(line) { return floor.is_covered_by(parallel, min_noisy_share) }
 
-  if line.is_resumed() and is_lowest(line, found, floor) { return true }
-
-  // A sixth, so that a quiet fifth is enough without the windows at its edges.
-  6 * windows_on(parallel.filter(other => is_quiet(other, floor))) >= floor.points.size
+  if line.is_resumed() and floor.is_lowest(line, found) { return true }
+  floor.is_covered_by(parallel.filter(other => floor.is_quiet(other)), min_quiet_share)
 }
 
 // Chooses the line whose slope is taken for drift: a quiet one with nothing below it, or else the
@@ -193,7 +206,7 @@ fn choose_guide(found: [Line], bottom: Line?, floor: Floor) -> Line? {
 
   // A queue that fills gently makes a line too, but the delay doesn't come back to that one.
   // Failing that sign, the gentler slope is the likelier one for a clock.
-  lowest = candidates.filter(line => is_quiet(line, floor) and is_lowest(line, found, floor))
+  lowest = candidates.filter(line => floor.is_quiet(line) and floor.is_lowest(line, found))
   if not lowest.is_empty() {
     return lowest.min_by(line => (not is_returned_to(line, lowest), line.slope.abs()))
   }
@@ -214,7 +227,7 @@ fn is_returned_to(line: Line, rivals: [Line]) -> Bool {
 // line with more scatter than a touch runs through congestion.
 fn is_staircase(bottom: Line, supported: [Line], floor: Floor) -> Bool {
   supported.any(line => {
-    not is_quiet(line, floor)
+    not floor.is_quiet(line)
       and line.scatter_us <= touch_us
       and line.slope.abs() < bottom.slope.abs()
       and is_tilted(line, bottom, floor)
@@ -224,11 +237,11 @@ fn is_staircase(bottom: Line, supported: [Line], floor: Floor) -> Bool {
 // A quiet line through two separate stretches that slope otherwise than the guide, with nothing
 // below them. Noise or a small change of route may have kept them from being joined.
 fn quiet_line_below(guide: Line, found: [Line], floor: Floor) -> Line? {
-  if is_lowest(guide, found, floor) { return none }
+  if floor.is_lowest(guide, found) { return none }
 
   others = floor.stretches.filter(line => not line.is_parallel_to(guide))
   lines.through_pairs(others, floor.points)
-    .filter(line => line.is_resumed() and is_quiet(line, floor) and is_lowest(line, found, floor))
+    .filter(line => line.is_resumed() and floor.is_quiet(line) and floor.is_lowest(line, found))
     .min_by(line => line.slope_error)
 }
 
@@ -239,32 +252,33 @@ fn is_tilted(line: Line, bottom: Line, floor: Floor) -> Bool {
 // Whether the call has many separate lines, each no steeper than drift could be. Jitter hides some
 // of them, so they only have to hold as much of it as would support a slope.
 fn is_gentle_sawtooth(found: [Line], floor: Floor) -> Bool {
-  teeth = found.filter(line => is_quiet(line, floor) and is_believable(line.slope))
-  teeth.size > 3 and 6 * windows_on(teeth) >= floor.points.size
+  teeth = found.filter(line => floor.is_quiet(line) and is_believable(line.slope))
+  teeth.size >= min_teeth and floor.is_covered_by(teeth, min_quiet_share)
 }
 
 // The lines that are parallel to the guide. If it and a long one are exact, any with scatter has
 // steps in it. Those are a queue's, unless they could be the stairs that rounding makes, and hold
 // as much of the call as the exact lines do.
-fn voters(guide: Line, found: [Line], floor: [Point]) -> List<Line> {
+fn voters(guide: Line, found: [Line], floor: Floor) -> List<Line> {
   parallel = found.filter(line => line.is_parallel_to(guide))
   exact = parallel.filter(line => line.is_exact())
-  if not guide.is_exact() or exact.all(line => 6 * line.indexes.size < floor.size) {
+  if not guide.is_exact() or not exact.any(line => floor.is_covered_by([line], min_quiet_share)) {
     return parallel
   }
 
   stairs = parallel.filter(line => line.may_be_stairs())
-  if windows_on(exact) > windows_on(stairs) { exact } else { parallel }
+  if lines.points_on(exact) > lines.points_on(stairs) { exact } else { parallel }
 }
 
-fn own_slope(line: Line, floor: [Point]) -> F64 {
-  slopes.best_slope(line.indexes.map(at => floor[at])) else line.slope
+fn own_slope(line: Line, points: [Point]) -> F64 {
+  slopes.best_slope(line.indexes.map(at => points[at])) else line.slope
 }
 
 // Averages the slopes of the lines that are parallel to the guide, by how exact each is.
-fn pooled_slope(guide: Line, found: [Line], bottom: Line?, floor: [Point]) -> F64 {
+fn pooled_slope(guide: Line, found: [Line], bottom: Line?, floor: Floor, packets: [Point]) -> F64 {
+  points = floor.points_along(packets, guide.slope)
   var votes = voters(guide, found, floor)
-    .map(line => Vote { slope: own_slope(line, floor), weight: line.slope_error.powi(-2) })
+    .map(line => Vote { slope: own_slope(line, points), weight: line.slope_error.powi(-2) })
 
   if bottom is some(low) and low.is_parallel_to(guide) {
     votes.push(Vote { slope: low.slope, weight: low.slope_error.powi(-2) })

@@ -5,10 +5,15 @@
 // point is the average of the quickest quarter.
 import sorted
 import ./lines { Line, Point }
+import ./shares { Share }
 
 const usual_window_packets = 25
 const min_windows = 100
 const max_windows = 200
+
+// How much of a call has to be quiet to show its drift. A quiet fifth then is enough, even without
+// the windows at its edges.
+pub const min_quiet_share = Share { parts: 1, out_of: 6 }
 
 // On a quiet path, the floor stays this close to its line, unless jitter is heavy.
 const usual_quiet_scatter_us = 1_000.0
@@ -62,9 +67,14 @@ fn picked(packets: [Point], pick: Pick) -> Floor {
 
 pub fn Floor.span_us(self) -> F64 { @points[@points.size - 1].time_us - @points[0].time_us }
 
-// The scatter of its steadiest sixth, since the rest may be congested.
+// Whether these lines together take up at least this share of the call.
+pub fn Floor.is_covered_by(self, found: [Line], share: Share) -> Bool {
+  share.is_reached_by(lines.points_on(found), @points.size)
+}
+
+// The scatter of as much of it as has to be quiet, since the rest may be congested.
 fn Floor.noise_us(self) -> F64 {
-  var windows_left = @points.size / 6
+  var windows_left = min_quiet_share.within(@points.size)
   for line in @stretches.sorted_by(each => each.scatter_us) {
     windows_left -= line.indexes.size
     if windows_left <= 0 { return line.scatter_us }
@@ -80,6 +90,13 @@ pub fn Floor.quiet_scatter_us(self) -> F64 {
     :quickest => usual_quiet_scatter_us
     :quickest_quarter => max(usual_quiet_scatter_us, scatter_margin * @noise_us())
   }
+}
+
+pub fn Floor.is_quiet(self, line: Line) -> Bool { line.scatter_us <= @quiet_scatter_us() }
+
+// Whether none of the others lies below this line, by more than a quiet line may stray.
+pub fn Floor.is_lowest(self, line: Line, others: [Line]) -> Bool {
+  others.all(other => line.clearance_above(other) <= @quiet_scatter_us())
 }
 
 // Within a window, drift itself decides which packets look quickest. This picks them again.

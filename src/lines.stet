@@ -76,6 +76,8 @@ pub fn Line.may_be_as_steady_as(self, other: Line) -> Bool {
   @scatter_us <= max_scatter_ratio * other.scatter_us
 }
 
+pub fn points_on(found: [Line]) -> Int { found.sum(line => line.indexes.size) }
+
 fn Line.center_error_us(self) -> F64 { @scatter_us / F64(@indexes.size).sqrt() }
 fn Line.squares(self) -> F64 { @scatter_us.powi(2) * F64(@indexes.size - 2) }
 fn Line.cost(self) -> F64 { cost_of(@indexes.size, @scatter_us) }
