@@ -6,6 +6,7 @@
 import sorted
 import ./lines { Line, Point }
 import ./shares { Share }
+import ./slopes
 
 const usual_window_packets = 25
 const min_windows = 100
@@ -93,6 +94,11 @@ pub fn Floor.quiet_scatter_us(self) -> F64 {
 }
 
 pub fn Floor.is_quiet(self, line: Line) -> Bool { line.scatter_us <= @quiet_scatter_us() }
+
+// Whether the line is quiet, and no steeper than drift could be.
+pub fn Floor.could_show_drift(self, line: Line) -> Bool {
+  slopes.is_believable(line.slope) and @is_quiet(line)
+}
 
 // Whether none of the others lies below this line, by more than a quiet line may stray.
 pub fn Floor.is_lowest(self, line: Line, others: [Line]) -> Bool {

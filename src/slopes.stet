@@ -2,6 +2,12 @@
 // better than least squares.
 import ./lines { Point }
 
+// Time daemons slew a clock by up to 500 ppm, and there are two clocks. A steeper slope is a queue.
+const max_believable_ppm = 1_000.0
+
+// Judges the slope as it would be reported, in thousandths of a ppm.
+pub fn is_believable(slope: F64) -> Bool { (slope * 1e9).round().abs() <= max_believable_ppm * 1e3 }
+
 // Of the lines with no point below them, the one that's closest to the points on average. Returns
 // two points that it passes through.
 pub fn lowest_chord(points: [Point]) -> (Point, Point)? {
