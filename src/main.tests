@@ -1,6 +1,9 @@
 // These tests run the real main on a simulated machine.
 import json
 import server/scenarios { CommandResult, check_all_or_nothing, read_file, run_command, write_file }
+import ./command/tables {
+  freeze_call, paused_call, stalled_delay_ms, table_of_delays_ms, table_of_extra_us,
+}
 
 const steady_call = "sent_ms,received_ms\n0,40\n20,60\n40,80\n60,100\n"
 
@@ -216,21 +219,6 @@ test "a wrong command line is refused" with scenarios {
   })
 }
 
-// A table for a path of 30 ms. `extra_us` gives each packet's further delay, or none if it's lost.
-fn table_of(length_ms: Int, interval_ms: Int, drift_ppm: Int, extra_us: fn(Int) -> Int?) -> Text {
-  var text = "sent_ms,received_ms\n"
-  for index in 0..length_ms / interval_ms {
-    ms = index * interval_ms
-    received = extra_us(ms).map(us => {
-      units.Thousandths.units((ms + 30) * 1000 + us + ms * drift_ppm / 1000).text()
-    })
-
-    text.add("{ms},{received else ""}\n")
-  }
-
-  text
-}
-
 // A queue that's empty at each of these seconds, and between them fills by 20 ms a second.
 fn queue_us(ms: Int, empty_at: [Int]) -> Int {
   next = empty_at.partition_point(second => second * 1000 <= ms)
@@ -239,7 +227,7 @@ fn queue_us(ms: Int, empty_at: [Int]) -> Int {
 
 test "a queue between two quiet minutes isn't removed as drift" with scenarios {
   with_tool(() => {
-    text = table_of(300_000, 250, 0, ms => queue_us(ms, [60, 84, 113, 152, 183, 207, 240]))
+    text = table_of_extra_us(300_000, 250, 0, ms => queue_us(ms, [60, 84, 113, 152, 183, 207, 240]))
     write_file("nodrift.csv", text)
     expect run_command("nodrift.csv -n 3") == CommandResult {
       stdout: """
@@ -265,7 +253,8 @@ test "a queue between two quiet minutes isn't removed as drift" with scenarios {
 
 test "a queue between two quiet minutes doesn't hide drift" with scenarios {
   with_tool(() => {
-    text = table_of(300_000, 250, 100, ms => queue_us(ms, [60, 84, 115, 141, 168, 210, 240]))
+    text =
+      table_of_extra_us(300_000, 250, 100, ms => queue_us(ms, [60, 84, 115, 141, 168, 210, 240]))
     write_file("gains.csv", text)
     expect run_command("gains.csv -n 3") == CommandResult {
       stdout: """
@@ -291,7 +280,9 @@ test "a queue between two quiet minutes doesn't hide drift" with scenarios {
 
 test "a receiver that loses time is found in a congested call" with scenarios {
   with_tool(() => {
-    text = table_of(200_000, 100, -50, ms => queue_us(ms, [20, 39, 57, 74, 87, 103, 119, 135, 146]))
+    text = table_of_extra_us(200_000, 100, -50, ms => queue_us(ms, [
+      20, 39, 57, 74, 87, 103, 119, 135, 146,
+    ]))
     write_file("loses.csv", text)
     expect run_command("loses.csv -n 1") == CommandResult {
       stdout: """
@@ -315,7 +306,7 @@ test "a receiver that loses time is found in a congested call" with scenarios {
 
 test "drift is found in a congested call with an outage" with scenarios {
   with_tool(() => {
-    text = table_of(300_000, 250, 40, ms => {
+    text = table_of_extra_us(300_000, 250, 40, ms => {
       if 270_000 <= ms < 272_000 {
         none
       } else {
@@ -350,7 +341,7 @@ test "drift is found in a congested call with an outage" with scenarios {
 
 test "a change of route is replayed, and its drift isn't" with scenarios {
   with_tool(() => {
-    text = table_of(200_000, 200, 80, ms => if ms < 120_000 { 0 } else { 15_000 })
+    text = table_of_extra_us(200_000, 200, 80, ms => if ms < 120_000 { 0 } else { 15_000 })
     write_file("route.csv", text)
     expect run_command("route.csv") == CommandResult {
       stdout: """
@@ -373,7 +364,7 @@ test "a change of route is replayed, and its drift isn't" with scenarios {
 
 test "a queue that fills all call long is replayed" with scenarios {
   with_tool(() => {
-    text = table_of(60_000, 200, 0, ms => 2 * max(ms - 1_000, 0))
+    text = table_of_extra_us(60_000, 200, 0, ms => 2 * max(ms - 1_000, 0))
     write_file("filling.csv", text)
     expect run_command("filling.csv -n 1") == CommandResult {
       stdout: """
@@ -412,11 +403,9 @@ test "a burst before a pause in sending isn't replayed for the whole pause" with
   })
 }
 
-const held_call = "sent_ms,received_ms\n0,30\n20,\n60020,\n60040,60070\n"
-
 test "two losses around a minute on hold aren't an outage" with scenarios {
   with_tool(() => {
-    write_file("hold.csv", held_call)
+    write_file("hold.csv", paused_call)
     expect run_command("hold.csv -n 1") == CommandResult {
       stdout: """
         hold.csv: 4 packets in 60.041 s, as 1 phase
@@ -439,7 +428,7 @@ test "two losses around a minute on hold aren't an outage" with scenarios {
 
 test "with a longer --pause-ms, they are" with scenarios {
   with_tool(() => {
-    write_file("hold.csv", held_call)
+    write_file("hold.csv", paused_call)
     expect run_command("hold.csv --pause-ms 60000 --drift-ppm 0") == CommandResult {
       stdout: """
         hold.csv: 4 packets in 60.041 s, as 3 phases
@@ -473,7 +462,8 @@ test "a pause is over 2 s by default" with scenarios {
 
 test "an outage goes on while its sender only retries now and then" with scenarios {
   with_tool(() => {
-    var text = table_of(2_600, 20, 0, ms => if ms < 2_000 { 0 } else { none }) + "7000,\n14980,\n"
+    var text =
+      table_of_extra_us(2_600, 20, 0, ms => if ms < 2_000 { 0 } else { none }) + "7000,\n14980,\n"
     for ms in 15_000..17_000 by 20 { text.add("{ms},{ms + 30}\n") }
     write_file("retry.csv", text)
     expect run_command("retry.csv") == CommandResult {
@@ -498,7 +488,7 @@ test "an outage goes on while its sender only retries now and then" with scenari
 
 test "a lone burst is replayed when it happened" with scenarios {
   with_tool(() => {
-    write_file("lone.csv", table_of(20_000, 20, 0, ms => if 8_000 <= ms < 8_400 {
+    write_file("lone.csv", table_of_extra_us(20_000, 20, 0, ms => if 8_000 <= ms < 8_400 {
       none
     } else {
       0
@@ -529,7 +519,7 @@ test "a lone burst is replayed when it happened" with scenarios {
 
 test "of two bursts, the longer gets the phases that are left" with scenarios {
   with_tool(() => {
-    text = table_of(20_000, 20, 0, ms => {
+    text = table_of_extra_us(20_000, 20, 0, ms => {
       if 4_000 <= ms < 4_200 or 12_000 <= ms < 12_300 { none } else { 0 }
     })
 
@@ -558,7 +548,7 @@ test "of two bursts, the longer gets the phases that are left" with scenarios {
 test "the script's jitter is at most its delay, and the report says where it was cut"
     with scenarios {
   with_tool(() => {
-    write_file("spiky.csv", table_of(20_000, 100, 0, ms => if ms % 1_000 == 900 {
+    write_file("spiky.csv", table_of_extra_us(20_000, 100, 0, ms => if ms % 1_000 == 900 {
       1_000_000
     } else {
       0
@@ -592,8 +582,8 @@ test "the script's jitter is at most its delay, and the report says where it was
 
 test "a drift of over 200 ppm is uncertain" with scenarios {
   with_tool(() => {
-    write_file("usual.csv", table_of(120_000, 500, 200, _ => 0))
-    write_file("odd.csv", table_of(120_000, 500, -250, _ => 0))
+    write_file("usual.csv", table_of_extra_us(120_000, 500, 200, _ => 0))
+    write_file("odd.csv", table_of_extra_us(120_000, 500, -250, _ => 0))
     expect run_command("usual.csv odd.csv") == CommandResult {
       stdout: """
         usual.csv: 240 packets in 119.501 s, as 1 phase
@@ -635,7 +625,7 @@ test "a drift without a warning is the true one, from enough packets, and usual 
 ) with scenarios {
   with_tool(() => {
     lost_from_ms = 1_000 * delivered
-    text = table_of(lost_from_ms + 5_000, 1_000, ppm, ms => if ms < lost_from_ms {
+    text = table_of_extra_us(lost_from_ms + 5_000, 1_000, ppm, ms => if ms < lost_from_ms {
       1_000_000
     } else {
       none
@@ -652,18 +642,6 @@ test "a drift without a warning is the true one, from enough packets, and usual 
     expect run_command("call.csv --drift-ppm {ppm}").stdout.contains(": {ppm} ppm\n\n")
   })
 }
-
-// A table with a packet every 20 ms. `delay_ms` gives each one's delay, or none if it's lost.
-fn table_with(length_ms: Int, delay_ms: fn(Int) -> Int?) -> Text {
-  table_of(length_ms, 20, 0, ms => delay_ms(ms).map(delay => (delay - 30) * 1000))
-}
-
-// The delay on a path of 40 ms, which holds what's sent in each of these times until it's over.
-fn held_ms(ms: Int, freezes: [(Int, Int)]) -> Int {
-  40 + freezes.sum(((start_ms, end_ms)) => if start_ms <= ms < end_ms { end_ms - ms } else { 0 })
-}
-
-fn freeze_call() -> Text { table_with(12_000, ms => held_ms(ms, [(5_000, 8_000)])) }
 
 test "a freeze is replayed as one" with scenarios {
   with_tool(() => {
@@ -719,7 +697,9 @@ test "a hold of just --stall-ms is only delay" with scenarios {
 test "a stall's hold is over 500 ms by default" with scenarios {
   with_tool(() => {
     hold_ms = each(500, 501)
-    write_file("call.csv", table_with(4_000, ms => held_ms(ms, [(1_000, 1_000 + hold_ms)])))
+    write_file("call.csv", table_of_delays_ms(4_000, ms => stalled_delay_ms(ms, [
+      (1_000, 1_000 + hold_ms),
+    ])))
     expect run_command("call.csv").stdout.contains("STALL") == (hold_ms == 501)
     expect run_command("call.csv --stall-ms 0").stdout.contains("STALL of {hold_ms} ms\n")
   })
@@ -727,7 +707,7 @@ test "a stall's hold is over 500 ms by default" with scenarios {
 
 test "a stall lasts until its queue has nearly drained" with scenarios {
   with_tool(() => {
-    text = table_with(10_000, ms => {
+    text = table_of_delays_ms(10_000, ms => {
       if ms == 5_000 { return none }
       if ms < 4_000 { 40 } else { max(2_040 - (ms - 4_000) * 3 / 4, 100) }
     })
@@ -761,7 +741,11 @@ test "a stall lasts until its queue has nearly drained" with scenarios {
 }
 
 fn handover_call() -> Text {
-  table_with(12_000, ms => if 5_400 <= ms < 8_000 { none } else { held_ms(ms, [(5_000, 8_000)]) })
+  table_of_delays_ms(12_000, ms => if 5_400 <= ms < 8_000 {
+    none
+  } else {
+    stalled_delay_ms(ms, [(5_000, 8_000)])
+  })
 }
 
 test "a stall ends where an outage starts" with scenarios {
@@ -790,9 +774,9 @@ test "a stall ends where an outage starts" with scenarios {
 
 test "a burst doesn't divide a stall's phase" with scenarios {
   with_tool(() => {
-    text = table_with(16_000, ms => {
+    text = table_of_delays_ms(16_000, ms => {
       if 4_000 <= ms < 4_200 or 11_000 <= ms < 11_200 { return none }
-      held_ms(ms, [(3_000, 6_000)])
+      stalled_delay_ms(ms, [(3_000, 6_000)])
     })
 
     write_file("bursts.csv", text)
@@ -821,7 +805,14 @@ test "a burst doesn't divide a stall's phase" with scenarios {
 
 test "a straggler and a change of route are replayed as delay" with scenarios {
   with_tool(() => {
-    text = table_with(12_000, ms => if ms == 2_000 { 900 } else if ms < 6_000 { 40 } else { 840 })
+    text = table_of_delays_ms(12_000, ms => if ms == 2_000 {
+      900
+    } else if ms < 6_000 {
+      40
+    } else {
+      840
+    })
+
     write_file("nostall.csv", text)
     expect run_command("nostall.csv -n 2 --drift-ppm 0") == CommandResult {
       stdout: """
@@ -847,7 +838,7 @@ test "a straggler and a change of route are replayed as delay" with scenarios {
 test "the longest stalls get the phases, and the report counts the rest" with scenarios {
   with_tool(() => {
     freezes = [(2_000, 2_800), (6_000, 6_800), (11_000, 12_500)]
-    write_file("three.csv", table_with(16_000, ms => held_ms(ms, freezes)))
+    write_file("three.csv", table_of_delays_ms(16_000, ms => stalled_delay_ms(ms, freezes)))
     expect run_command("three.csv -n 6 --drift-ppm 0") == CommandResult {
       stdout: """
         three.csv: 800 packets in 15.981 s, as 5 phases
@@ -907,9 +898,9 @@ test "a stall doesn't take a phase that an outage needs" with scenarios {
 test "the warning about stalls comes after those about the clocks, and before the script's"
     with scenarios {
   with_tool(() => {
-    text = table_with(
+    text = table_of_delays_ms(
       12_000,
-      ms => held_ms(ms, [(5_000, 8_000)]) + if ms % 200 == 100 { 1_500 } else { 0 },
+      ms => stalled_delay_ms(ms, [(5_000, 8_000)]) + if ms % 200 == 100 { 1_500 } else { 0 },
     )
     write_file("call.csv", text)
     expect run_command("call.csv -n 1 --format netem").stdout.contains("""
@@ -920,7 +911,7 @@ test "the warning about stalls comes after those about the clocks, and before th
   })
 }
 
-fn flat_call() -> Text { table_with(8_000, _ => 30) }
+fn flat_call() -> Text { table_of_delays_ms(8_000, _ => 30) }
 
 // It has four outages, and its clock doesn't start at 0.
 fn tunnels_call() -> Text {
@@ -935,7 +926,7 @@ fn tunnels_call() -> Text {
 
 test "a part's times count from its start" with scenarios {
   with_tool(() => {
-    write_file("steps.csv", table_with(30_000, ms => 30 + ms / 10_000 * 50))
+    write_file("steps.csv", table_of_delays_ms(30_000, ms => 30 + ms / 10_000 * 50))
     expect run_command("steps.csv --from 5 --to 15 --drift-ppm 0") == CommandResult {
       stdout: """
         steps.csv: 500 packets in 9.981 s, as 2 phases
@@ -1041,7 +1032,7 @@ test "an outage that an edge cuts counts only for what's inside" with scenarios 
 test "the warning counts just the part's stalls" with scenarios {
   with_tool(() => {
     freezes = [(2_000, 5_000), (8_000, 9_000), (12_000, 14_000)]
-    write_file("freezes.csv", table_with(17_000, ms => held_ms(ms, freezes)))
+    write_file("freezes.csv", table_of_delays_ms(17_000, ms => stalled_delay_ms(ms, freezes)))
     expect run_command("freezes.csv --from 6 -n 3 --drift-ppm 0") == CommandResult {
       stdout: """
         freezes.csv: 550 packets in 10.981 s, as 3 phases
@@ -1068,7 +1059,7 @@ test "the warning counts just the part's stalls" with scenarios {
 
 test "a recording whose part is empty gets no profile, and the others do" with scenarios {
   with_tool(() => {
-    write_file("short.csv", table_with(3_000, _ => 25))
+    write_file("short.csv", table_of_delays_ms(3_000, _ => 25))
     write_file("flat.csv", flat_call())
     expect run_command("short.csv flat.csv --from 4 --to 100 --drift-ppm 0") == CommandResult {
       exit_code: 2,
@@ -1135,7 +1126,7 @@ fn only_row(arguments: Str) -> Text {
 test "a part's drift is the whole call's, even if it's short or all queue" with scenarios {
   with_tool(() => {
     // From 100 s to 160 s, a queue fills as slowly as a clock could drift.
-    text = table_of(300_000, 250, 100, ms => if 100_000 <= ms < 160_000 {
+    text = table_of_extra_us(300_000, 250, 100, ms => if 100_000 <= ms < 160_000 {
       (ms - 100_000) / 2
     } else {
       0
@@ -1151,7 +1142,12 @@ test "a part's drift is the whole call's, even if it's short or all queue" with 
 
 test "a part's delays count from the whole call's quickest packet" with scenarios {
   with_tool(() => {
-    write_file("apart.csv", table_with(4_000, ms => if ms < 2_000 { 60_000 } else { 60_200 }))
+    write_file("apart.csv", table_of_delays_ms(4_000, ms => if ms < 2_000 {
+      60_000
+    } else {
+      60_200
+    }))
+
     expect only_row("apart.csv --from 2 --drift-ppm 0") == "1 0.000 1.981 100 200.0 0.0 0.00 none"
     expect only_row("apart.csv --from 2 --drift-ppm 0 --base-delay-ms 25")
       == "1 0.000 1.981 100 225.0 0.0 0.00 none"
@@ -1171,8 +1167,8 @@ test "a stall that an edge cuts or touches isn't seen" with scenarios {
 test "packets held just before a longer outage are no stall, however much of it the part has"
     with scenarios {
   with_tool(() => {
-    text = table_with(14_000, ms => {
-      if 5_400 <= ms < 10_400 { none } else { held_ms(ms, [(5_000, 6_000)]) }
+    text = table_of_delays_ms(14_000, ms => {
+      if 5_400 <= ms < 10_400 { none } else { stalled_delay_ms(ms, [(5_000, 6_000)]) }
     })
 
     write_file("held.csv", text)
@@ -1192,7 +1188,7 @@ test "a part that lost everything is one phase" with scenarios {
 test "a part with only two losses around a hold isn't replayed as a minute's blackout"
     with scenarios {
   with_tool(() => {
-    write_file("hold.csv", held_call)
+    write_file("hold.csv", paused_call)
     part = "hold.csv --from 0.02 --to 60.04"
     expect run_command(part) == refusal(
       2,
@@ -1211,7 +1207,7 @@ test "a part with only two losses around a hold isn't replayed as a minute's bla
 
 test "a wrongly timed packet gets its warning wherever it affects the part" with scenarios {
   with_tool(() => {
-    write_file("marked.csv", table_with(9_000, ms => if ms == 5_000 { -5_001 } else { 40 }))
+    write_file("marked.csv", table_of_delays_ms(9_000, ms => if ms == 5_000 { -5_001 } else { 40 }))
     (from, sent) = each(("2", "3.000"), ("5", "0.000"), ("7", "-2.000"))
     expect run_command("marked.csv --from {from}").stdout
       .contains("Warning: the packet sent at {sent} s arrived 5.021 s before")
@@ -1220,14 +1216,14 @@ test "a wrongly timed packet gets its warning wherever it affects the part" with
 
 test "a straggler only gets a warning in a part that has it" with scenarios {
   with_tool(() => {
-    write_file("late.csv", table_with(9_000, ms => if ms == 5_000 { 2_000 } else { 40 }))
+    write_file("late.csv", table_of_delays_ms(9_000, ms => if ms == 5_000 { 2_000 } else { 40 }))
     expect run_command("late.csv --from 2").stdout.contains("Warning: the packet sent at 3.020 s")
     expect run_command("late.csv {each("--to 4", "--from 6")}").stdout.contains(" ppm\n\nPhase")
   })
 }
 
 fn strays_call() -> Text {
-  table_with(60_000, ms => {
+  table_of_delays_ms(60_000, ms => {
     if 30_000 <= ms < 30_200 or [5_000, 15_000, 45_000, 55_000].has(ms) { none } else { 30 }
   })
 }
@@ -1291,7 +1287,7 @@ test "a queue that jumps between levels isn't removed as drift" with scenarios {
       49, 48,
     ]
 
-    text = table_of(300_000, 50, 0, ms => {
+    text = table_of_extra_us(300_000, 50, 0, ms => {
       if ms < 60_000 { 0 } else { 1_000 * levels_ms[(ms - 60_000) / 5_000] }
     })
 
@@ -1323,7 +1319,7 @@ test "a queue that jumps between levels doesn't hide drift" with scenarios {
       46, 29,
     ]
 
-    text = table_of(300_000, 50, 40, ms => {
+    text = table_of_extra_us(300_000, 50, 40, ms => {
       if ms < 240_000 { 1_000 * levels_ms[ms / 5_000] } else { 0 }
     })
 
@@ -1349,7 +1345,7 @@ test "a queue that jumps between levels doesn't hide drift" with scenarios {
 
 test "a change of delay gets its boundaries under both kinds of loss" with scenarios {
   with_tool(() => {
-    text = table_of(24_000, 1, 0, ms => {
+    text = table_of_extra_us(24_000, 1, 0, ms => {
       if ms % 10 == 5 or 6_700 <= ms % 8_000 < 7_000 { return none }
       if 8_000 <= ms < 16_000 { 30_000 } else { 0 }
     })
@@ -1462,7 +1458,7 @@ test "a frame whose rows stand together keeps its burst" with scenarios {
 
 // The receiver's clock is set back by 3 s, at 15 s.
 fn set_back_call() -> Text {
-  table_with(20_000, ms => if ms < 15_000 { 30 } else { -2_970 })
+  table_of_delays_ms(20_000, ms => if ms < 15_000 { 30 } else { -2_970 })
 }
 
 test "the advice about a clock says that a part isn't enough" with scenarios {
@@ -1495,7 +1491,7 @@ const clock_advice = "If its time is a mark for loss, pass --lost. If a clock wa
 
 test "every wrongly timed packet gets that advice, whatever the options" with scenarios {
   with_tool(() => {
-    marked = table_with(20_000, ms => if ms == 15_000 { -15_001 } else { 30 })
+    marked = table_of_delays_ms(20_000, ms => if ms == 15_000 { -15_001 } else { 30 })
     write_file("call.csv", each(set_back_call(), marked))
     part = each("", " --to 10", " --from 16", " --from 14 --to 16")
     report = run_command("call.csv{part}{each("", " --base-delay-ms 30 --format netem")}").stdout
@@ -1513,13 +1509,17 @@ test "splitting the file where the clock was set back gives the true delay" with
 
 // Its outages last 600 ms and 1,000 ms.
 fn gaps_call() -> Text {
-  table_with(5_000, ms => if 1_000 <= ms < 1_600 or 3_000 <= ms < 4_000 { none } else { 40 })
+  table_of_delays_ms(5_000, ms => if 1_000 <= ms < 1_600 or 3_000 <= ms < 4_000 {
+    none
+  } else {
+    40
+  })
 }
 
 test "a recording that's too complex doesn't cost the next one its profile" with scenarios {
   with_tool(() => {
     write_file("gaps.csv", gaps_call())
-    write_file("flat.csv", table_with(3_000, _ => 30))
+    write_file("flat.csv", table_of_delays_ms(3_000, _ => 30))
     expect run_command("gaps.csv flat.csv -n 4") == CommandResult {
       exit_code: 1,
       stderr: "phasefit: gaps.csv: too complex: with 2 outages of over 500 ms it needs 5 phases, and --max-phases is 4\n",
@@ -1597,7 +1597,8 @@ test "a table may have other columns, and count seconds since 1970" with scenari
 test "clocks that are an hour apart are corrected by the drift and the delay that were given"
     with scenarios {
   with_tool(() => {
-    text = table_of(4_000, 20, 50, ms => 1_000 * if ms < 2_000 { 3_599_970 } else { 3_600_030 })
+    text =
+      table_of_extra_us(4_000, 20, 50, ms => 1_000 * if ms < 2_000 { 3_599_970 } else { 3_600_030 })
     write_file("apart.csv", text)
     expect run_command("apart.csv --drift-ppm 50 --base-delay-ms 25") == CommandResult {
       stdout: """
@@ -1622,7 +1623,7 @@ test "clocks that are an hour apart are corrected by the drift and the delay tha
 test "a profile doesn't overwrite its own recording, and the highest exit code wins"
     with scenarios {
   with_tool(() => {
-    flat = table_with(3_000, _ => 30)
+    flat = table_of_delays_ms(3_000, _ => 30)
     write_file("bad.csv", "sent_ms,received_ms\n0,30\n20,soon\n")
     write_file("flat.json", flat)
     expect run_command("bad.csv flat.json -o .") == CommandResult {
@@ -1640,7 +1641,7 @@ test "a profile doesn't overwrite its own recording, and the highest exit code w
 
 test "a call that lost everything is one outage" with scenarios {
   with_tool(() => {
-    write_file("dead.csv", table_with(2_000, _ => none))
+    write_file("dead.csv", table_of_delays_ms(2_000, _ => none))
     expect run_command("dead.csv -n 1") == CommandResult {
       stdout: """
         dead.csv: 100 packets in 1.981 s, as 1 phase
@@ -1662,7 +1663,7 @@ test "a call that lost everything is one outage" with scenarios {
 
 test "a silence is no outage, and belongs to the phase before it" with scenarios {
   with_tool(() => {
-    var text = table_with(2_000, _ => 30)
+    var text = table_of_delays_ms(2_000, _ => 30)
     for ms in 12_000..14_000 by 20 { text.add("{ms},{ms + 90}\n") }
     write_file("silent.csv", text)
     expect run_command("silent.csv --drift-ppm 0") == CommandResult {
