@@ -1,85 +1,28 @@
 // These tests run the real main on a simulated machine.
 import json
-import server/scenarios { CommandResult, check_all_or_nothing, read_file, run_command, write_file }
+import server/scenarios { CommandResult, read_file, run_command, write_file }
 import ./command/tables {
   freeze_call, paused_call, stalled_delay_ms, table_of_delays_ms, table_of_extra_us,
 }
 
-const steady_call = "sent_ms,received_ms\n0,40\n20,60\n40,80\n60,100\n"
+pub const steady_call = "sent_ms,received_ms\n0,40\n20,60\n40,80\n60,100\n"
 
-fn with_tool(scene: fn()) {
+pub fn with_tool(scene: fn()) {
   scenarios.run(main, autostart: false, files: [("steady.csv", steady_call)], scene)
 }
 
-fn refusal(exit_code: Int, message: Str) -> CommandResult {
+pub fn refusal(exit_code: Int, message: Str) -> CommandResult {
   CommandResult { exit_code, stderr: "phasefit: {message}\n" }
 }
 
-test "the profile is saved under the recording's name" with scenarios {
-  with_tool(() => {
-    expect run_command("steady.csv").exit_code == 0
-    expect read_file("profiles/steady.json") == """
-      \{
-        "duration_ms": 61,
-        "drift_ppm": 0.000,
-        "phases": [
-          \{
-            "start_ms": 0,
-            "duration_ms": 61,
-            "packets": 4,
-            "lost_packets": 0,
-            "delay_ms": 40.000,
-            "jitter_ms": 0.000,
-            "loss_kind": "clean",
-            "loss_percent": 0.000000,
-            "scattered_percent": 0.000000
-          }
-        ]
-      }
-
-      """
-    expect run_command("steady.csv -o lab/new").stdout.contains("Saved as lab/new/steady.json\n")
-    expect read_file("lab/new/steady.json") == read_file("profiles/steady.json")
-  })
+// The report's row for the only phase that these arguments give.
+pub fn only_row(arguments: Str) -> Text {
+  report = run_command("{arguments} -n 1").stdout
+  row = report.lines().first_where(line => line.starts_with("    1 ")) else panic("it has a phase")
+  row.words().list().join(" ")
 }
 
 expect stem("a.b/call.1.csv") == "call.1" and stem("a.b/call") == "call" and stem(".csv") == ".csv"
-
-test "a profile doesn't overwrite a recording, even one that hasn't been read yet" with scenarios {
-  with_tool(() => {
-    write_file("steady.json", steady_call)
-    outcome = run_command("steady.csv steady.json -o .")
-    expect outcome.exit_code == 3
-    expect outcome.stderr.starts_with(
-      "phasefit: steady.csv: its profile wasn't saved: it would overwrite steady.json\n"
-    )
-    expect read_file("steady.json") == steady_call
-  })
-}
-
-test "of two recordings with one name, the second doesn't overwrite the first's profile"
-    with scenarios {
-  with_tool(() => {
-    write_file("steady.txt", "sent_ms,received_ms\n0,99\n")
-    expect run_command("steady.csv steady.txt").exit_code == 3
-    expect (read_file("profiles/steady.json") else "").contains(`"packets": 4`)
-  })
-}
-
-test "a profile that can't be saved isn't reported as saved" with scenarios {
-  with_tool(() => {
-    write_file("taken", "")
-    outcome = run_command("steady.csv -o taken")
-    expect outcome.exit_code == 3 and outcome.stdout == ""
-  })
-}
-
-test "whatever fails, a profile is the old one or the new one" with scenarios {
-  with_tool(() => {
-    expect run_command("steady.csv --base-delay-ms 5").exit_code == 0
-    check_all_or_nothing("steady.csv")
-  })
-}
 
 test "the report has the phases, and where they depart" with scenarios {
   with_tool(() => {
@@ -140,14 +83,6 @@ test "README.md's example gives the report that it shows" with scenarios {
   })
 }
 
-test "a recording that can't be read is named, with the reason" with scenarios {
-  with_tool(() => {
-    write_file("bad.csv", "sent_ms,received_ms\n0,soon\n")
-    expect run_command("bad.csv") == refusal(2, "bad.csv: line 2: received_ms isn't a time: 'soon'")
-    expect run_command("gone.csv") == refusal(2, "gone.csv: no such file or folder")
-  })
-}
-
 test "a recording whose outages don't fit is rejected" with scenarios {
   with_tool(() => {
     write_file("gap.csv", "sent_ms,received_ms\n0,40\n100,\n400,\n601,641\n")
@@ -158,22 +93,6 @@ test "a recording whose outages don't fit is rejected" with scenarios {
     expect read_file("profiles/gap.json") is none
     expect run_command("gap.csv -n 3").stdout.contains("as 3 phases")
     expect run_command("gap.csv -n 1 --outage-ms 501").stdout.contains("as 1 phase")
-  })
-}
-
-test "one bad recording doesn't stop the others" with scenarios {
-  with_tool(() => {
-    outcome = run_command("gone.csv steady.csv")
-    expect outcome.exit_code == 2
-    expect outcome.stdout.starts_with("steady.csv: 4 packets")
-  })
-}
-
-test "the options describe another layout" with scenarios {
-  with_tool(() => {
-    write_file("other.tsv", "tx\trx\n0.00\t0.04\n0.02\tNA\n")
-    outcome = run_command("other.tsv --sent tx --received rx --unit s --lost NA")
-    expect outcome.stdout.starts_with("other.tsv: 2 packets")
   })
 }
 
@@ -193,29 +112,6 @@ test "a mark for lost packets that wasn't declared gets a warning" with scenario
     expect not run_command("marked.csv --lost -1").stdout
       .replace(drift_warning, "")
       .contains("Warning")
-  })
-}
-
-test "a wrong command line is refused" with scenarios {
-  with_tool(() => {
-    outcome = run_command(
-      each(
-        "",
-        "steady.csv --unit h",
-        "steady.csv -n 0",
-        "steady.csv --outage-ms -1",
-        "steady.csv --pause-ms 1.5",
-        "steady.csv --stall-ms=-1",
-        "steady.csv --stall-ms 1.5",
-        "steady.csv --sent received_ms",
-        "steady.csv --from=-0.001",
-        "steady.csv --from 0.0001",
-        "steady.csv --from soon",
-        "steady.csv --to=-1",
-        "steady.csv --to 1.0001",
-      )
-    )
-    expect outcome.exit_code == 2 and outcome.stdout == ""
   })
 }
 
@@ -1116,13 +1012,6 @@ test "--to has to be above --from" with scenarios {
   })
 }
 
-// The report's row for the only phase that these arguments give.
-fn only_row(arguments: Str) -> Text {
-  report = run_command("{arguments} -n 1").stdout
-  row = report.lines().first_where(line => line.starts_with("    1 ")) else panic("it has a phase")
-  row.words().list().join(" ")
-}
-
 test "a part's drift is the whole call's, even if it's short or all queue" with scenarios {
   with_tool(() => {
     // From 100 s to 160 s, a queue fills as slowly as a clock could drift.
@@ -1564,36 +1453,6 @@ test "losses that last just --outage-ms are a burst" with scenarios {
   })
 }
 
-test "a table may have other columns, and count seconds since 1970" with scenarios {
-  with_tool(() => {
-    var text = "seq\ttx\trx\n"
-    for at in 0..150 {
-      sent_ms = 1_800_000_000_000 + 20 * at
-      received: Text = if at == 50 { "NA" } else { units.seconds(sent_ms + 45) }
-      text.add("{at}\t{units.seconds(sent_ms)}\t{received}\n")
-    }
-
-    write_file("lab.tsv", text)
-    expect run_command("lab.tsv --sent tx --received rx --unit s --lost NA -o out")
-      == CommandResult {
-        stdout: """
-          lab.tsv: 150 packets in 2.981 s, as 1 phase
-          Clock drift removed: 0 ppm
-
-          Phase  From s   To s  Packets  Delay ms  Jitter ms  Loss %  Pattern
-              1   0.000  2.981      150      45.0        0.0    0.67  scattered
-
-          Departs most in  Phase  From s   To s  Packets  Recorded  Profile
-          loss                 1   0.020  1.020       50      2.0%     0.7%
-
-          Saved as out/lab.json
-
-
-          """,
-      }
-  })
-}
-
 test "clocks that are an hour apart are corrected by the drift and the delay that were given"
     with scenarios {
   with_tool(() => {
@@ -1617,25 +1476,6 @@ test "clocks that are an hour apart are corrected by the drift and the delay tha
 
         """,
     }
-  })
-}
-
-test "a profile doesn't overwrite its own recording, and the highest exit code wins"
-    with scenarios {
-  with_tool(() => {
-    flat = table_of_delays_ms(3_000, _ => 30)
-    write_file("bad.csv", "sent_ms,received_ms\n0,30\n20,soon\n")
-    write_file("flat.json", flat)
-    expect run_command("bad.csv flat.json -o .") == CommandResult {
-      exit_code: 3,
-      stderr: """
-        phasefit: bad.csv: line 3: received_ms isn't a time: 'soon'
-        phasefit: flat.json: its profile wasn't saved: it would overwrite flat.json
-
-        """,
-    }
-
-    expect read_file("flat.json") == flat
   })
 }
 
