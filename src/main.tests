@@ -7,6 +7,8 @@ import ./command/tables {
 
 pub const steady_call = "sent_ms,received_ms\n0,40\n20,60\n40,80\n60,100\n"
 
+pub const drift_warning = "Warning: the drift is uncertain. If you know it, pass --drift-ppm.\n"
+
 pub fn with_tool(scene: fn()) {
   scenarios.run(main, autostart: false, files: [("steady.csv", steady_call)], scene)
 }
@@ -93,193 +95,6 @@ test "a recording whose outages don't fit is rejected" with scenarios {
     expect read_file("profiles/gap.json") is none
     expect run_command("gap.csv -n 3").stdout.contains("as 3 phases")
     expect run_command("gap.csv -n 1 --outage-ms 501").stdout.contains("as 1 phase")
-  })
-}
-
-test "the options replace what's measured of the clocks" with scenarios {
-  with_tool(() => {
-    report = run_command("steady.csv --drift-ppm -12.5 --base-delay-ms 7.5").stdout
-    expect report.contains("Clock drift removed: -12.5 ppm\n")
-    expect report.contains("The quickest packet is taken to need 7.5 ms.")
-  })
-}
-
-test "a mark for lost packets that wasn't declared gets a warning" with scenarios {
-  with_tool(() => {
-    write_file("marked.csv", "sent_ms,received_ms\n5000,5040\n5020,-1\n5040,5080\n")
-    expect run_command("marked.csv").stdout
-      .contains("Warning: the packet sent at 0.020 s arrived 5.041 s before")
-    expect not run_command("marked.csv --lost -1").stdout
-      .replace(drift_warning, "")
-      .contains("Warning")
-  })
-}
-
-// A queue that's empty at each of these seconds, and between them fills by 20 ms a second.
-fn queue_us(ms: Int, empty_at: [Int]) -> Int {
-  next = empty_at.partition_point(second => second * 1000 <= ms)
-  if 0 < next < empty_at.size { 20 * (ms - empty_at[next - 1] * 1000) } else { 0 }
-}
-
-test "a queue between two quiet minutes isn't removed as drift" with scenarios {
-  with_tool(() => {
-    text = table_of_extra_us(300_000, 250, 0, ms => queue_us(ms, [60, 84, 113, 152, 183, 207, 240]))
-    write_file("nodrift.csv", text)
-    expect run_command("nodrift.csv -n 3") == CommandResult {
-      stdout: """
-        nodrift.csv: 1,200 packets in 299.751 s, as 3 phases
-        Clock drift removed: 0 ppm
-
-        Phase   From s     To s  Packets  Delay ms  Jitter ms  Loss %  Pattern
-            1    0.000   60.250      241      30.0        0.0    0.00  none
-            2   60.250  240.000      719     337.0      188.5    0.00  none
-            3  240.000  299.751      240      30.0        0.0    0.00  none
-
-        Departs most in  Phase   From s     To s  Packets  Recorded   Profile
-        delay                2  151.000  152.000        4  797.5 ms  337.0 ms
-        jitter               2  151.500  152.500        4  385.0 ms  188.5 ms
-
-        Saved as profiles/nodrift.json
-
-
-        """,
-    }
-  })
-}
-
-test "a queue between two quiet minutes doesn't hide drift" with scenarios {
-  with_tool(() => {
-    text =
-      table_of_extra_us(300_000, 250, 100, ms => queue_us(ms, [60, 84, 115, 141, 168, 210, 240]))
-    write_file("gains.csv", text)
-    expect run_command("gains.csv -n 3") == CommandResult {
-      stdout: """
-        gains.csv: 1,200 packets in 299.751 s, as 3 phases
-        Clock drift removed: 100 ppm
-
-        Phase   From s     To s  Packets  Delay ms  Jitter ms  Loss %  Pattern
-            1    0.000   60.250      241      30.0        0.0    0.00  none
-            2   60.250  240.000      719     339.4      194.2    0.00  none
-            3  240.000  299.751      240      30.0        0.0    0.00  none
-
-        Departs most in  Phase   From s     To s  Packets  Recorded   Profile
-        delay                2  209.000  210.000        4  857.5 ms  339.4 ms
-        jitter               2  209.500  210.500        4  415.0 ms  194.2 ms
-
-        Saved as profiles/gains.json
-
-
-        """,
-    }
-  })
-}
-
-test "a receiver that loses time is found in a congested call" with scenarios {
-  with_tool(() => {
-    text = table_of_extra_us(200_000, 100, -50, ms => queue_us(ms, [
-      20, 39, 57, 74, 87, 103, 119, 135, 146,
-    ]))
-    write_file("loses.csv", text)
-    expect run_command("loses.csv -n 1") == CommandResult {
-      stdout: """
-        loses.csv: 2,000 packets in 199.901 s, as 1 phase
-        Clock drift removed: -50 ppm
-
-        Phase  From s     To s  Packets  Delay ms  Jitter ms  Loss %  Pattern
-            1   0.000  199.901     2000     131.0      109.0    0.00  none
-
-        Departs most in  Phase  From s    To s  Packets  Recorded   Profile
-        delay                1  38.000  39.000       10  399.0 ms  131.0 ms
-        jitter               1   0.000   1.000       10    0.0 ms  109.0 ms
-
-        Saved as profiles/loses.json
-
-
-        """,
-    }
-  })
-}
-
-test "drift is found in a congested call with an outage" with scenarios {
-  with_tool(() => {
-    text = table_of_extra_us(300_000, 250, 40, ms => {
-      if 270_000 <= ms < 272_000 {
-        none
-      } else {
-        queue_us(ms, [60, 96, 122, 145, 165, 189, 207, 240])
-      }
-    })
-
-    write_file("outage.csv", text)
-    expect run_command("outage.csv -n 5") == CommandResult {
-      stdout: """
-        outage.csv: 1,200 packets in 299.751 s, as 5 phases
-        Clock drift removed: 40 ppm
-
-        Phase   From s     To s  Packets  Delay ms  Jitter ms  Loss %  Pattern
-            1    0.000   60.250      241      30.0        0.0    0.00  none
-            2   60.250  240.000      719     299.5      172.7    0.00  none
-            3  240.000  270.000      120      30.0        0.0    0.00  none
-            4  270.000  272.000        8         -          -  100.00  OUTAGE
-            5  272.000  299.751      112      30.0        0.0    0.00  none
-
-        Departs most in  Phase  From s    To s  Packets  Recorded   Profile
-        delay                2  95.000  96.000        4  737.5 ms  299.5 ms
-        jitter               2  95.500  96.500        4  355.0 ms  172.7 ms
-
-        Saved as profiles/outage.json
-
-
-        """,
-    }
-  })
-}
-
-test "a change of route is replayed, and its drift isn't" with scenarios {
-  with_tool(() => {
-    text = table_of_extra_us(200_000, 200, 80, ms => if ms < 120_000 { 0 } else { 15_000 })
-    write_file("route.csv", text)
-    expect run_command("route.csv") == CommandResult {
-      stdout: """
-        route.csv: 1,000 packets in 199.801 s, as 2 phases
-        Clock drift removed: 80 ppm
-
-        Phase   From s     To s  Packets  Delay ms  Jitter ms  Loss %  Pattern
-            1    0.000  120.000      600      30.0        0.0    0.00  none
-            2  120.000  199.801      400      45.0        0.0    0.00  none
-
-        The profile doesn't depart from the recording.
-
-        Saved as profiles/route.json
-
-
-        """,
-    }
-  })
-}
-
-test "a queue that fills all call long is replayed" with scenarios {
-  with_tool(() => {
-    text = table_of_extra_us(60_000, 200, 0, ms => 2 * max(ms - 1_000, 0))
-    write_file("filling.csv", text)
-    expect run_command("filling.csv -n 1") == CommandResult {
-      stdout: """
-        filling.csv: 300 packets in 59.801 s, as 1 phase
-        Clock drift removed: 0 ppm
-        Warning: the drift is uncertain. If you know it, pass --drift-ppm.
-
-        Phase  From s    To s  Packets  Delay ms  Jitter ms  Loss %  Pattern
-            1   0.000  59.801      300      87.8       34.6    0.00  none
-
-        Departs most in  Phase  From s    To s  Packets  Recorded  Profile
-        delay                1  58.801  59.801        5  146.8 ms  87.8 ms
-        jitter               1   0.000   1.000        5    0.0 ms  34.6 ms
-
-        Saved as profiles/filling.json
-
-
-        """,
-    }
   })
 }
 
@@ -473,69 +288,6 @@ test "the script's jitter is at most its delay, and the report says where it was
 
     expect not run_command("spiky.csv -n 1 --drift-ppm 0").stdout.contains("Warning")
     expect json.decode<Profile>(read_file("profiles/spiky.json") else "").phases[0].jitter_ms == 300
-  })
-}
-
-test "a drift of over 200 ppm is uncertain" with scenarios {
-  with_tool(() => {
-    write_file("usual.csv", table_of_extra_us(120_000, 500, 200, _ => 0))
-    write_file("odd.csv", table_of_extra_us(120_000, 500, -250, _ => 0))
-    expect run_command("usual.csv odd.csv") == CommandResult {
-      stdout: """
-        usual.csv: 240 packets in 119.501 s, as 1 phase
-        Clock drift removed: 200 ppm
-
-        Phase  From s     To s  Packets  Delay ms  Jitter ms  Loss %  Pattern
-            1   0.000  119.501      240      30.0        0.0    0.00  none
-
-        The profile doesn't depart from the recording.
-
-        Saved as profiles/usual.json
-
-        odd.csv: 240 packets in 119.501 s, as 1 phase
-        Clock drift removed: -250 ppm
-        Warning: the drift is uncertain. If you know it, pass --drift-ppm.
-
-        Phase  From s     To s  Packets  Delay ms  Jitter ms  Loss %  Pattern
-            1   0.000  119.501      240      30.0        0.0    0.00  none
-
-        The profile doesn't depart from the recording.
-
-        Saved as profiles/odd.json
-
-
-        """,
-    }
-  })
-}
-
-const drift_warning = "Warning: the drift is uncertain. If you know it, pass --drift-ppm.\n"
-
-type PacketCount = Int where 0 <= it <= 300
-type SlopePpm = Int where -3_000 <= it <= 3_000
-
-// The slope may be a clock's or a queue's. The call ends with some lost packets, which don't count.
-test "a drift without a warning is the true one, from enough packets, and usual for a clock" (
-  delivered: PacketCount,
-  ppm: SlopePpm,
-) with scenarios {
-  with_tool(() => {
-    lost_from_ms = 1_000 * delivered
-    text = table_of_extra_us(lost_from_ms + 5_000, 1_000, ppm, ms => if ms < lost_from_ms {
-      1_000_000
-    } else {
-      none
-    })
-
-    write_file("call.csv", text)
-    report = run_command("call.csv --base-delay-ms 5").stdout
-    if delivered >= 100 and ppm.abs() <= 200 {
-      expect report.contains("Clock drift removed: {ppm} ppm\nThe quickest packet")
-    } else {
-      expect report.contains(" ppm\n{drift_warning}The quickest packet")
-    }
-
-    expect run_command("call.csv --drift-ppm {ppm}").stdout.contains(": {ppm} ppm\n\n")
   })
 }
 
@@ -1168,70 +920,6 @@ test "stray losses stay scattered in a phase that keeps its burst" with scenario
   })
 }
 
-test "a queue that jumps between levels isn't removed as drift" with scenarios {
-  with_tool(() => {
-    levels_ms = [
-      80, 19, 54, 86, 87, 46, 21, 75, 54, 60, 63, 12, 14, 23, 66, 93, 38, 54, 20, 73, 52, 87, 79,
-      63, 35, 67, 31, 38, 65, 62, 96, 97, 82, 77, 35, 79, 96, 64, 48, 45, 75, 38, 62, 70, 76, 28,
-      49, 48,
-    ]
-
-    text = table_of_extra_us(300_000, 50, 0, ms => {
-      if ms < 60_000 { 0 } else { 1_000 * levels_ms[(ms - 60_000) / 5_000] }
-    })
-
-    write_file("jumps.csv", text)
-    expect run_command("jumps.csv --to 60") == CommandResult {
-      stdout: """
-        jumps.csv: 1,200 packets in 59.951 s, as 1 phase
-        Part used: 0.000 s to 59.951 s, of 299.951 s
-        Clock drift removed: 0 ppm
-
-        Phase  From s    To s  Packets  Delay ms  Jitter ms  Loss %  Pattern
-            1   0.000  59.951     1200      30.0        0.0    0.00  none
-
-        The profile doesn't depart from the recording.
-
-        Saved as profiles/jumps.json
-
-
-        """,
-    }
-  })
-}
-
-test "a queue that jumps between levels doesn't hide drift" with scenarios {
-  with_tool(() => {
-    levels_ms = [
-      25, 29, 16, 35, 40, 19, 15, 14, 11, 35, 45, 28, 13, 24, 43, 44, 33, 27, 21, 16, 26, 23, 11,
-      26, 27, 22, 20, 29, 28, 50, 33, 15, 48, 31, 34, 42, 25, 21, 25, 40, 27, 15, 45, 29, 10, 28,
-      46, 29,
-    ]
-
-    text = table_of_extra_us(300_000, 50, 40, ms => {
-      if ms < 240_000 { 1_000 * levels_ms[ms / 5_000] } else { 0 }
-    })
-
-    write_file("gaining.csv", text)
-    expect run_command("gaining.csv --from 240") == CommandResult {
-      stdout: """
-        gaining.csv: 1,200 packets in 59.951 s, as 1 phase
-        Part used: 240.000 s to 299.951 s, of 299.951 s
-        Clock drift removed: 40 ppm
-
-        Phase  From s    To s  Packets  Delay ms  Jitter ms  Loss %  Pattern
-            1   0.000  59.951     1200      30.0        0.0    0.00  none
-
-        The profile doesn't depart from the recording.
-
-        Saved as profiles/gaining.json
-
-
-        """,
-    }
-  })
-}
-
 test "a change of delay gets its boundaries under both kinds of loss" with scenarios {
   with_tool(() => {
     text = table_of_extra_us(24_000, 1, 0, ms => {
@@ -1345,57 +1033,6 @@ test "a frame whose rows stand together keeps its burst" with scenarios {
   })
 }
 
-// The receiver's clock is set back by 3 s, at 15 s.
-fn set_back_call() -> Text {
-  table_of_delays_ms(20_000, ms => if ms < 15_000 { 30 } else { -2_970 })
-}
-
-test "the advice about a clock says that a part isn't enough" with scenarios {
-  with_tool(() => {
-    write_file("setback.csv", set_back_call())
-    expect run_command("setback.csv --to 10 --drift-ppm 0") == CommandResult {
-      stdout: """
-        setback.csv: 500 packets in 9.981 s, as 1 phase
-        Part used: 0.000 s to 9.981 s, of 19.981 s
-        Clock drift removed: 0 ppm
-        The clocks disagree: the quickest packet seems to need -2970 ms.
-        It's taken to need 0 ms. If you know better, pass --base-delay-ms.
-        Warning: the packet sent at 15.000 s arrived 2.980 s before an earlier one.
-        If its time is a mark for loss, pass --lost. If a clock was set back, split the file itself: --from and --to aren't enough.
-
-        Phase  From s   To s  Packets  Delay ms  Jitter ms  Loss %  Pattern
-            1   0.000  9.981      500    3000.0        0.0    0.00  none
-
-        The profile doesn't depart from the recording.
-
-        Saved as profiles/setback.json
-
-
-        """,
-    }
-  })
-}
-
-const clock_advice = "If its time is a mark for loss, pass --lost. If a clock was set back, split the file itself: --from and --to aren't enough."
-
-test "every wrongly timed packet gets that advice, whatever the options" with scenarios {
-  with_tool(() => {
-    marked = table_of_delays_ms(20_000, ms => if ms == 15_000 { -15_001 } else { 30 })
-    write_file("call.csv", each(set_back_call(), marked))
-    part = each("", " --to 10", " --from 16", " --from 14 --to 16")
-    report = run_command("call.csv{part}{each("", " --base-delay-ms 30 --format netem")}").stdout
-    expect report.contains(" before an earlier one.\n{clock_advice}\n")
-  })
-}
-
-test "splitting the file where the clock was set back gives the true delay" with scenarios {
-  with_tool(() => {
-    write_file("first.csv", set_back_call().lines()[..751].join("\n"))
-    expect only_row("first.csv") == "1 0.000 14.981 750 30.0 0.0 0.00 none"
-    expect not run_command("first.csv").stdout.contains("Warning")
-  })
-}
-
 // Its outages last 600 ms and 1,000 ms.
 fn gaps_call() -> Text {
   table_of_delays_ms(5_000, ms => if 1_000 <= ms < 1_600 or 3_000 <= ms < 4_000 {
@@ -1446,32 +1083,6 @@ test "losses that last just --outage-ms are a burst" with scenarios {
         loss                 1   0.600  1.600       50     60.0%    20.0%
 
         Saved as profiles/gaps.json
-
-
-        """,
-    }
-  })
-}
-
-test "clocks that are an hour apart are corrected by the drift and the delay that were given"
-    with scenarios {
-  with_tool(() => {
-    text =
-      table_of_extra_us(4_000, 20, 50, ms => 1_000 * if ms < 2_000 { 3_599_970 } else { 3_600_030 })
-    write_file("apart.csv", text)
-    expect run_command("apart.csv --drift-ppm 50 --base-delay-ms 25") == CommandResult {
-      stdout: """
-        apart.csv: 200 packets in 3.981 s, as 2 phases
-        Clock drift removed: 50 ppm
-        The quickest packet is taken to need 25 ms.
-
-        Phase  From s   To s  Packets  Delay ms  Jitter ms  Loss %  Pattern
-            1   0.000  2.000      100      25.0        0.0    0.00  none
-            2   2.000  3.981      100      85.0        0.0    0.00  none
-
-        The profile doesn't depart from the recording.
-
-        Saved as profiles/apart.json
 
 
         """,
