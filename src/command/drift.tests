@@ -1,7 +1,6 @@
 // Telling clock drift from queues and changes of route.
 import server/scenarios { CommandResult, run_command, write_file }
 import ../main { drift_warning, with_tool }
-import ../profile { Profile }
 import ./tables { table_of_extra_us }
 
 type PacketCount = Int where 0 <= it <= 300

@@ -1,7 +1,6 @@
 // Reading the command line and the tables, and going on after a bad recording.
 import server/scenarios { CommandResult, run_command, write_file }
 import ../main { refusal, with_tool }
-import ../profile { Profile }
 import ../units
 
 test "a wrong command line is refused" with scenarios {

@@ -1,7 +1,6 @@
 // Outages, pauses and silences, and recordings that are too complex.
 import server/scenarios { CommandResult, read_file, run_command, write_file }
 import ../main { refusal, with_tool }
-import ../profile { Profile }
 import ./tables { paused_call, table_of_delays_ms, table_of_extra_us }
 
 // Its outages last 600 ms and 1,000 ms.
