@@ -58,7 +58,7 @@ pub fn recorded(script: [Conditions], seed: Int = 1, interval_ms: Int = 20) -> R
 }
 
 // A call with a packet every 20 ms: a dot is delivered, an x is lost, and a space isn't sent.
-pub fn drawn(picture: Str) -> Recording {
+pub fn pictured(picture: Str) -> Recording {
   var rows = List<Record>()
   for at, mark in picture.bytes {
     sent_us = at * 20_000

@@ -94,7 +94,8 @@ fn total_error_ms(script: [Conditions], seed: Int, drift_ppm: F64) -> F64 {
 
 fn quiet(ms: Int) -> List<Conditions> { [Conditions { ms }] }
 
-fn with_noise(script: [Conditions], queue_ms: F64) -> List<Conditions> {
+// Each packet waits for a random time, with this mean.
+fn with_waits(script: [Conditions], queue_ms: F64) -> List<Conditions> {
   script.map(part => Conditions { ..part, queue_ms })
 }
 
@@ -135,7 +136,7 @@ test "wherever a congested call's quiet fifth lies, the error adds up to at most
   (ms, seed) = (each(120_000, 300_000, 900_000), each(0..6))
   place = each(QuietPart.all)
   var rng = random.stream(seed, ms + Int(place))
-  script = with_noise(mostly_congested(edit rng, ms, place), 3.0)
+  script = with_waits(mostly_congested(edit rng, ms, place), 3.0)
   expect total_error_ms(script, seed, 200.0 * rng.float() - 100.0) <= 2.0
 }
 
@@ -185,7 +186,7 @@ test "quiet stretches get the same delay, whatever congestion lies between them"
   (kind, seed) = (each(Congestion.all), each(0..4))
   var rng = random.stream(seed, Int(kind))
   script = quiet(20_000) + congestion(edit rng, each(80_000, 260_000), kind) + quiet(20_000)
-  rows = call(with_noise(script, each(0.0, 3.0)), seed, 200.0 * rng.float() - 100.0)
+  rows = call(with_waits(script, each(0.0, 3.0)), seed, 200.0 * rng.float() - 100.0)
   expect replayed_change_ms(rows, 20_000).abs() <= 2.0
 }
 
@@ -199,7 +200,7 @@ test "a change of route during congestion is replayed in full" {
     delay_ms: part.delay_ms + change_ms,
   })
 
-  rows = call(with_noise(before + after, each(0.0, 3.0)), seed, each(-80.0, 0.0, 80.0))
+  rows = call(with_waits(before + after, each(0.0, 3.0)), seed, each(-80.0, 0.0, 80.0))
   expect (replayed_change_ms(rows, 60_000) - change_ms).abs() <= 2.0
 }
 
@@ -258,7 +259,7 @@ test "a quiet fifth is enough, even if the queue never empties in the rest of th
   var rng = random.new(seed)
   queue = congested(edit rng, 240_000)
     .map(part => Conditions { ..part, delay_ms: 40.0 + 40.0 * rng.float() })
-  script = with_noise(each(quiet(60_000) + queue, queue + quiet(60_000)), 3.0)
+  script = with_waits(each(quiet(60_000) + queue, queue + quiet(60_000)), 3.0)
   expect total_error_ms(script, seed, 200.0 * rng.float() - 100.0) <= 2.0
 }
 
@@ -278,9 +279,10 @@ test "a change of route isn't drift, even where the two cancel out" {
   (before_ms, change_ms) = (each(15_000, 30_000, 60_000), each(-10.0, -5.0, -3.0, 3.0, 5.0, 10.0))
   script = quiet(before_ms) + [Conditions { ms: 120_000 - before_ms, delay_ms: 40.0 + change_ms }]
   drift_ppm = -change_ms * 1e6 / F64(120_000 - before_ms)
-  expect total_error_ms(with_noise(script, each(0.0, 3.0)), 1, drift_ppm) <= 0.5
+  expect total_error_ms(with_waits(script, each(0.0, 3.0)), 1, drift_ppm) <= 0.5
 }
 
+// Each packet is early or late by normal noise, with this standard deviation.
 fn with_jitter(script: [Conditions], jitter_ms: F64) -> List<Conditions> {
   script.map(part => Conditions { ..part, jitter_ms })
 }
@@ -300,16 +302,19 @@ fn routes(delays_ms: [Int]) -> List<Conditions> {
   delays_ms.map(delay_ms => Conditions { ms: 300_000 / delays_ms.size, delay_ms: F64(delay_ms) })
 }
 
-// The drift's errors in 40 calls, from the least to the worst.
-fn errors_ms(error_ms: fn(Int) -> F64) -> List<F64> {
-  List.filled_by(40, seed => error_ms(seed)).sorted_by(ms => ms)
+// The drift's errors in many calls.
+data Errors { all_ms: List<F64>, median_ms: F64, worst_ms: F64 }
+
+fn errors_in_40_calls(error_ms: fn(Int) -> F64) -> Errors {
+  all_ms = List.filled_by(40, seed => error_ms(seed)).sorted_by(ms => ms)
+  Errors { all_ms, median_ms: all_ms[all_ms.size / 2], worst_ms: all_ms[all_ms.size - 1] }
 }
 
 test "three routes aren't drift, with up to 10 ms of jitter" {
   set_time_limit(120s)
   (jitter_ms, bound_ms) = each((2.0, 2.0), (3.0, 2.0), (5.0, 2.0), (10.0, 5.0))
   script = with_jitter(routes([50, 60, 70]), jitter_ms)
-  expect errors_ms(seed => total_error_ms(script, seed, 0.0))[39] <= bound_ms
+  expect errors_in_40_calls(seed => total_error_ms(script, seed, 0.0)).worst_ms <= bound_ms
 }
 
 test "nor are other changes of route, up or down, with jitter and drift" {
@@ -341,13 +346,13 @@ test "with 2 ms of jitter, quiet stretches still get the same delay" {
 test "a congested call's quiet fifth is found through jitter" {
   set_time_limit(120s)
   jitter_ms = each(2.0, 3.0)
-  errors = errors_ms(seed => {
+  errors = errors_in_40_calls(seed => {
     var rng = random.new(seed)
     script = mostly_congested(edit rng, 300_000, QuietPart.all[seed % 5])
     total_error_ms(with_jitter(script, jitter_ms), seed, 200.0 * rng.float() - 100.0)
   })
 
-  expect errors[20] <= jitter_ms / 2.0 and errors[39] <= 2.0 * jitter_ms
+  expect errors.median_ms <= jitter_ms / 2.0 and errors.worst_ms <= 2.0 * jitter_ms
 }
 
 // Waits that grow lift even the quickest packets of a jittery call, as drift would.
@@ -367,21 +372,22 @@ test "congestion isn't taken for jitter" {
 }
 
 test "routes aren't drift even where packets are too few and too noisy for any to be quiet" {
-  script = with_noise(routes(each([50, 60, 70], [70, 60, 50])), 20.0)
-  errors = errors_ms(seed => 0.3 * F64(estimate(call(script, seed, interval_ms: 250)).ppm).abs())
-  expect errors[20] <= 2.0 and errors.count(ms => ms > 5.0) <= 8
+  script = with_waits(routes(each([50, 60, 70], [70, 60, 50])), 20.0)
+  errors =
+    errors_in_40_calls(seed => 0.3 * F64(estimate(call(script, seed, interval_ms: 250)).ppm).abs())
+  expect errors.median_ms <= 2.0 and errors.all_ms.count(ms => ms > 5.0) <= 8
 }
 
 // A window is then a little longer than each quiet moment, so the floor has few straight stretches.
 test "nor is the congestion of a ten-minute call taken for routes" {
   set_time_limit(120s)
-  errors = errors_ms(seed => {
+  errors = errors_in_40_calls(seed => {
     var rng = random.new(seed)
-    script = with_noise(mostly_congested(edit rng, 600_000, :scattered), 3.0)
+    script = with_waits(mostly_congested(edit rng, 600_000, :scattered), 3.0)
     total_error_ms(script, seed, 200.0 * rng.float() - 100.0)
   })
 
-  expect errors[39] <= 2.0
+  expect errors.worst_ms <= 2.0
 }
 
 // With these seeds, noise keeps the two quiet stretches from quite lying on one line.
@@ -416,7 +422,7 @@ test "between two quiet stretches, a gentle queue's slope is never taken for dri
   ]
 
   script = quiet(20_000) + queue + [Conditions { ms: 20_000, delay_ms: 40.0 + change_ms }]
-  noisy = each(with_noise(script, 3.0), with_jitter(script, 1.0))
+  noisy = each(with_waits(script, 3.0), with_jitter(script, 1.0))
   rows = call(noisy, seed, 200.0 * rng.float() - 100.0)
   expect (replayed_change_ms(rows, 20_000) - change_ms).abs() <= change_ms.abs() + 2.0
 }
@@ -430,7 +436,7 @@ test "a drift is uncertain below 100 delivered packets, and over 200 ppm either 
 }
 
 test "a slope that's lost in the noise is 0, and isn't uncertain" {
-  rows = call(with_noise(quiet(20_000), 3.0), each(0..5), drift_ppm: 0.1)
+  rows = call(with_waits(quiet(20_000), 3.0), each(0..5), drift_ppm: 0.1)
   expect estimate(rows) == Drift { ppm: 0, is_uncertain: false }
 }
 
@@ -442,8 +448,9 @@ fn jumping(edit rng: random.Rng, ms: Int, step_ms: Int, top_ms: Int) -> List<Con
   })
 }
 
-// A third of them are perfect. Without noise, that leaves a table of whole milliseconds.
-fn drawn_ppm(edit rng: random.Rng) -> F64 {
+// A clock's drift. A third of clocks are perfect. Without noise, that leaves a table of whole
+// milliseconds.
+fn random_ppm(edit rng: random.Rng) -> F64 {
   if rng.below(3) == 0 { 0.0 } else { F64(rng.between(-100, 100)) }
 }
 
@@ -452,56 +459,56 @@ test "beside a quiet fifth, a queue that jumps adds at most 2 ms of error, and n
   (ms, step_ms) = (each(120_000, 300_000), each(1_000, 2_000, 3_000, 5_000, 10_000))
   (wait_ms, bound_ms) = each((0.0, 0.0), (3.0, 2.0))
   before_ms = each(0, 2, 4) * ms / 5
-  errors = errors_ms(seed => {
+  errors = errors_in_40_calls(seed => {
     var rng = random.stream(seed, ms + step_ms + before_ms)
     top_ms = [50, 100][seed % 2]
     script = jumping(edit rng, before_ms, step_ms, top_ms)
       + quiet(ms / 5)
       + jumping(edit rng, 4 * ms / 5 - before_ms, step_ms, top_ms)
-    total_error_ms(with_noise(script, wait_ms), seed, drawn_ppm(edit rng))
+    total_error_ms(with_waits(script, wait_ms), seed, random_ppm(edit rng))
   })
 
-  expect errors[39] <= bound_ms
+  expect errors.worst_ms <= bound_ms
 }
 
 test "quiet stretches get the same delay, however a queue jumps between them" {
   set_time_limit(120s)
   (queue_ms, step_ms) = (each(80_000, 260_000), each(3_000, 5_000, 10_000, 15_000))
   wait_ms = each(0.0, 3.0)
-  errors = errors_ms(seed => {
+  errors = errors_in_40_calls(seed => {
     var rng = random.stream(seed, queue_ms + step_ms)
     queue = jumping(edit rng, queue_ms, step_ms, [50, 100][seed % 2])
-    script = with_noise(quiet(20_000) + queue + quiet(20_000), wait_ms)
-    replayed_change_ms(call(script, seed, drawn_ppm(edit rng)), 20_000).abs()
+    script = with_waits(quiet(20_000) + queue + quiet(20_000), wait_ms)
+    replayed_change_ms(call(script, seed, random_ppm(edit rng)), 20_000).abs()
   })
 
-  expect errors[39] <= 2.0
+  expect errors.worst_ms <= 2.0
 }
 
 // The gentle queue has nothing below it either, and lasts longer than they do.
 test "two short quiet stretches still show the drift, where a gentle queue ends the call" {
   set_time_limit(120s)
   wait_ms = each(0.0, 3.0)
-  errors = errors_ms(seed => {
+  errors = errors_in_40_calls(seed => {
     var rng = random.new(seed)
     script = quiet(12_000)
       + congested(edit rng, 176_000)
       + quiet(12_000)
       + [Conditions { ms: 100_000, growth_ms: 0.1 + 0.8 * rng.float() }]
-    total_error_ms(with_noise(script, wait_ms), seed, drawn_ppm(edit rng))
+    total_error_ms(with_waits(script, wait_ms), seed, random_ppm(edit rng))
   })
 
-  expect errors[39] <= 2.0
+  expect errors.worst_ms <= 2.0
 }
 
 // A step of 6 s then seldom fills four windows, so few of the levels show as stretches.
 test "a rough line through a few levels doesn't outrank the quiet fifth of a ten-minute call" {
   set_time_limit(120s)
-  errors = errors_ms(seed => {
+  errors = errors_in_40_calls(seed => {
     var rng = random.stream(seed, 1)
-    script = with_noise(quiet(120_000) + jumping(edit rng, 480_000, 6_000, 50), 3.0)
-    total_error_ms(script, seed, drawn_ppm(edit rng))
+    script = with_waits(quiet(120_000) + jumping(edit rng, 480_000, 6_000, 50), 3.0)
+    total_error_ms(script, seed, random_ppm(edit rng))
   })
 
-  expect errors[39] <= 2.0
+  expect errors.worst_ms <= 2.0
 }

@@ -1,11 +1,11 @@
 import random
-import ./calls { Conditions, Steps, drawn, recorded, stepped }
+import ./calls { Conditions, Steps, pictured, recorded, stepped }
 
 fn fit_call(conditions: Conditions, seed: Int) -> Tally {
   fit(recorded([conditions], seed).packets)
 }
 
-fn fit_picture(picture: Str) -> Tally { fit(drawn(picture).packets) }
+fn fit_picture(picture: Str) -> Tally { fit(pictured(picture).packets) }
 
 test "the same amount of loss is scattered or a burst by how it's arranged" {
   expect fit_picture(".....x....".repeat(8)) == Tally { delivered: 72, scattered: 8 }
@@ -57,8 +57,8 @@ test "a burst's chances of starting and ending are below 1" (steps: Steps) {
 
 test "each burst is found, and no scattered loss with it" {
   picture = "..x..".repeat(20) + "x".repeat(30) + "..x..".repeat(20) + "x".repeat(25)
-  expect burst_starts(drawn(picture).packets) == [100, 230]
-  expect burst_starts(drawn("..x..".repeat(20)).packets) == []
+  expect burst_starts(pictured(picture).packets) == [100, 230]
+  expect burst_starts(pictured("..x..".repeat(20)).packets) == []
 }
 
 type LongerRun = Int where 2 <= it <= 40
@@ -78,7 +78,7 @@ test "a single loss is never a burst among at most two longer runs" (
 
   tally = fit_picture(picture)
   expect tally.scattered >= singles and tally.bursts <= longer.size
-  expect burst_starts(drawn(picture).packets).all(at => picture[at..].starts_with("xx"))
+  expect burst_starts(pictured(picture).packets).all(at => picture[at..].starts_with("xx"))
 }
 
 test "among more, a burst may end after one packet" {

@@ -1,4 +1,4 @@
-import ./calls { Conditions, drawn, recorded }
+import ./calls { Conditions, pictured, recorded }
 import ./recording { Recording }
 import ./timeline { Limits }
 
@@ -7,7 +7,7 @@ fn lines(call: Recording, max_phases: timeline.PhaseCount = 1, outage_ms: Size =
 }
 
 test "each phase is a line, and an outage drops everything" {
-  expect lines(drawn("..xxx..x."), 3, 30) == """
+  expect lines(pictured("..xxx..x."), 3, 30) == """
     phase 0.040 delay 40ms loss random 0%  # from 0.000 s: clean
     phase 0.060 delay 0ms loss random 100%  # from 0.040 s: outage
     phase 0.061 delay 40ms loss random 25%  # from 0.100 s: scattered
@@ -16,8 +16,8 @@ test "each phase is a line, and an outage drops everything" {
 }
 
 test "bursts use the Gilbert-Elliott model" {
-  expect lines(drawn(".".repeat(50) + "x".repeat(8))).contains(" loss gemodel 2% 12.5% 100% 0% ")
-  expect lines(drawn("..x..".repeat(40) + "x".repeat(25)))
+  expect lines(pictured(".".repeat(50) + "x".repeat(8))).contains(" loss gemodel 2% 12.5% 100% 0% ")
+  expect lines(pictured("..x..".repeat(40) + "x".repeat(25)))
     .contains(" loss gemodel 0.5% 4% 100% 20% ")
 }
 

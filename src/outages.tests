@@ -1,40 +1,40 @@
-import ./calls { Step, Steps, drawn, stepped }
+import ./calls { Step, Steps, pictured, stepped }
 
 fn times(call: Recording, outage_ms: Size, pause_ms: Pause = 2_000) -> List<(Int, Int)> {
   find(call, Rule { outage_ms, pause_ms }).map(outage => (outage.start_ms, outage.end_ms))
 }
 
 test "an outage lasts until a packet gets through, and has to be longer than the threshold" {
-  expect times(drawn("..xxx.."), 59) == [(40, 100)]
-  expect times(drawn("..xxx.."), 60) == []
+  expect times(pictured("..xxx.."), 59) == [(40, 100)]
+  expect times(pictured("..xxx.."), 60) == []
 }
 
 test "an outage may start or end a recording, or be all of it" {
-  expect times(drawn("xxx.xxx"), 30) == [(0, 60), (80, 121)]
-  expect times(drawn("xxx"), 30) == [(0, 41)]
+  expect times(pictured("xxx.xxx"), 30) == [(0, 60), (80, 121)]
+  expect times(pictured("xxx"), 30) == [(0, 41)]
 }
 
 test "a silence isn't an outage, unless packets are lost on both sides of it" {
-  expect times(drawn("..          .."), 50) == []
-  expect times(drawn("..x         .."), 50) == []
-  expect times(drawn(".xxxx       .."), 50) == [(20, 81)]
-  expect times(drawn("..x        x.."), 50) == [(40, 240)]
+  expect times(pictured("..          .."), 50) == []
+  expect times(pictured("..x         .."), 50) == []
+  expect times(pictured(".xxxx       .."), 50) == [(20, 81)]
+  expect times(pictured("..x        x.."), 50) == [(40, 240)]
 }
 
 test "a pause between two lost packets doesn't count toward an outage" {
-  expect times(drawn("..x        x.."), 50, pause_ms: 180) == [(40, 240)]
-  expect times(drawn("..x        x.."), 50, pause_ms: 179) == []
+  expect times(pictured("..x        x.."), 50, pause_ms: 180) == [(40, 240)]
+  expect times(pictured("..x        x.."), 50, pause_ms: 179) == []
 
   // This pause is shorter than the losses before it, and still isn't added to them.
-  expect times(drawn(".xxxxx x."), 81, pause_ms: 20) == []
-  expect times(drawn(".xxxxx x."), 80, pause_ms: 20) == [(20, 160)]
+  expect times(pictured(".xxxxx x."), 81, pause_ms: 20) == []
+  expect times(pictured(".xxxxx x."), 80, pause_ms: 20) == [(20, 160)]
 }
 
 test "one long part makes its whole run an outage, which ends by the whole run's length" {
-  expect times(drawn(".xxxx    x    x."), 50, pause_ms: 20) == [(20, 300)]
-  expect times(drawn(".x    xxxx    x  ."), 50, pause_ms: 20) == [(20, 340)]
-  expect times(drawn(".x    x    xxx."), 59, pause_ms: 20) == [(20, 280)]
-  expect times(drawn(".x    x    xxx  ."), 59, pause_ms: 20) == []
+  expect times(pictured(".xxxx    x    x."), 50, pause_ms: 20) == [(20, 300)]
+  expect times(pictured(".x    xxxx    x  ."), 50, pause_ms: 20) == [(20, 340)]
+  expect times(pictured(".x    x    xxx."), 59, pause_ms: 20) == [(20, 280)]
+  expect times(pictured(".x    x    xxx  ."), 59, pause_ms: 20) == []
 }
 
 test "a millisecond in which a packet got through is no part of an outage" {

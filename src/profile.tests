@@ -1,5 +1,7 @@
 import random
-import ./calls { Conditions, Gap, Step, Steps, drawn, freeze, recorded, rows_of, stalling, stepped }
+import ./calls {
+  Conditions, Gap, Step, Steps, pictured, freeze, recorded, rows_of, stalling, stepped,
+}
 import ./drift { Ppm }
 import ./records { Record }
 
@@ -32,15 +34,15 @@ test "a higher base delay adds to a phase's delay, and leaves its jitter alone" 
 }
 
 test "each kind of loss is named" {
-  expect only_phase(drawn("....")).loss_kind == :clean
-  expect only_phase(drawn("..x.")).loss_kind == :scattered
-  expect only_phase(drawn("xxxx")).loss_kind == :total
-  expect only_phase(drawn("....................xxxxxxxx")).loss_kind == :bursts
-  expect only_phase(drawn("..x..".repeat(40) + "x".repeat(30))).loss_kind == :mixed
+  expect only_phase(pictured("....")).loss_kind == :clean
+  expect only_phase(pictured("..x.")).loss_kind == :scattered
+  expect only_phase(pictured("xxxx")).loss_kind == :total
+  expect only_phase(pictured("....................xxxxxxxx")).loss_kind == :bursts
+  expect only_phase(pictured("..x..".repeat(40) + "x".repeat(30))).loss_kind == :mixed
 }
 
 test "an outage loses everything" {
-  outage = Profile.new(drawn("..xxx.."), Limits { max_phases: 3, outage_ms: 30 }).phases[1]
+  outage = Profile.new(pictured("..xxx.."), Limits { max_phases: 3, outage_ms: 30 }).phases[1]
   expect outage.loss_kind == :outage and outage.packets == 3
   expect outage.loss_percent == 100 and outage.scattered_percent == 100 and outage.bursts is none
 }

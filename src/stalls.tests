@@ -53,7 +53,7 @@ test "an outage ends a stall, but doesn't make one of a rise that lasts over thr
   expect stalls_in([quiet, held, Conditions { ms: 2_620, loss: 1.0 }, quiet]) == []
 }
 
-// From the ticket's words.
+// From the words under Stalls in README.md.
 fn plain_stalls(call: Recording, rule: Rule, threshold_ms: Int) -> List<Stall> {
   packets = call.packets
     .filter_map(packet => packet.delay_us.map(us => (Int(packet.sent_ms), us / 1000)))

@@ -1,4 +1,4 @@
-import ./calls { Conditions, Step, drawn, recorded, stepped, freeze, stalling, timed }
+import ./calls { Conditions, Step, pictured, recorded, stepped, freeze, stalling, timed }
 import ./loss
 import ./records { Record }
 
@@ -7,7 +7,7 @@ fn divided(call: Recording, max_phases: PhaseCount, outage_ms: Size = 30) -> Lis
 }
 
 fn starts(picture: Str, max_phases: PhaseCount) -> List<Int> {
-  divided(drawn(picture), max_phases).map(span => span.start_ms)
+  divided(pictured(picture), max_phases).map(span => span.start_ms)
 }
 
 test "each outage needs a phase, and so does each stretch around it" {
@@ -21,7 +21,7 @@ test "an outage at either end needs no phase beyond it" {
 }
 
 test "one packet makes one phase of a millisecond" {
-  expect divided(drawn(each(".", "x")), 8) == [Span { start_ms: 0, end_ms: 1, is_outage: false }]
+  expect divided(pictured(each(".", "x")), 8) == [Span { start_ms: 0, end_ms: 1, is_outage: false }]
 }
 
 test "the phases that outages leave over go to whichever stretch needs them most" {
@@ -91,7 +91,7 @@ test "a few losses are never an outage, however long the pauses between them" (s
 test "losses around a hold share a phase with delivered packets, wherever they lie" {
   held = "x".repeat(20) + " ".repeat(3_000) + "x".repeat(20)
   (clean, lossy) = (".".repeat(500), "....x".repeat(100))
-  call = drawn(each(held + clean, clean + held, lossy + held + clean, lossy + held + lossy))
+  call = pictured(each(held + clean, clean + held, lossy + held + clean, lossy + held + lossy))
   for span in divided(call, 8, 500) {
     expect call.sent_during(span.start_ms, span.end_ms).any(packet => not packet.is_lost())
   }
@@ -160,7 +160,7 @@ test "a phase that's mostly one run of losses has no burst, and stays whole" {
 // Where the phases start in a clean call with these bursts, which come every 4 s.
 fn starts_around(losses: [Int], max_phases: PhaseCount) -> List<Int> {
   picture = losses.map(lost => "x".repeat(lost).pad_end(200, '.')).join("")
-  divided(drawn(".".repeat(200) + picture), max_phases, 500).map(span => span.start_ms)
+  divided(pictured(".".repeat(200) + picture), max_phases, 500).map(span => span.start_ms)
 }
 
 test "only a phase's one or two bursts get their own, and only if they last over 100 ms" {
@@ -180,11 +180,11 @@ test "on a tie the earlier burst comes first, and none takes a phase from an out
 
 test "a burst that needs one phase gets it, though a longer one was skipped" {
   picture = "x".repeat(6) + ".".repeat(200) + "x".repeat(10) + ".".repeat(200)
-  expect divided(drawn(picture), 2, 500).map(span => span.start_ms) == [0, 120]
+  expect divided(pictured(picture), 2, 500).map(span => span.start_ms) == [0, 120]
 }
 
 test "a burst with a pause in it is skipped" {
-  call = drawn(".".repeat(200) + "xxxx    xxxx" + ".".repeat(200))
+  call = pictured(".".repeat(200) + "xxxx    xxxx" + ".".repeat(200))
   expect divide(call, Limits { max_phases: 8, outage_ms: 500, pause_ms: 99 }).size == 1
   expect divide(call, Limits { max_phases: 8, outage_ms: 500, pause_ms: 100 }).size == 3
 }
@@ -274,7 +274,7 @@ test "the silence between a rare burst and a stall goes to the stall's phase" {
 }
 
 // The stalls that get phases, in order, and the edges that they and the outages need. It's from the
-// ticket's words.
+// words under Stalls in README.md.
 fn plain_sharing(call: Recording, limits: Limits, found: [Stall]) -> (List<Stall>, Set<Int>) {
   gaps = outages.find(call, limits.rule())
   var edges = Set.of([0, call.duration_ms()] + gaps.flat_map(gap => [gap.start_ms, gap.end_ms]))
