@@ -1,9 +1,38 @@
 import random
 import ./calls { Conditions, call }
+import ./networks {
+  Congestion, QuietPart, congested, congestion, jumping, mostly_congested, quiet, random_ppm,
+  routes, with_jitter, with_waits,
+}
 import ./recording { Recording }
 
 fn error_ppm(script: [Conditions], seed: Int, drift_ppm: F64) -> F64 {
   (F64(estimate(call(script, seed, drift_ppm)).ppm) - drift_ppm).abs()
+}
+
+// How much the drift's error adds up to by the end of the call.
+fn total_error_ms(script: [Conditions], seed: Int, drift_ppm: F64) -> F64 {
+  error_ppm(script, seed, drift_ppm) * F64(script.sum(part => part.ms)) / 1e6
+}
+
+// How much more delay the last `ms` of a call are replayed with than the first.
+fn replayed_change_ms(rows: [Record], ms: Int) -> F64 {
+  replayed = Recording.new(rows, estimate(rows).ppm, none)
+  end_ms = replayed.duration_ms()
+  means = [0, end_ms - ms].map(from_ms => {
+    delays = replayed.sent_during(from_ms, from_ms + ms).filter_map(packet => packet.delay_us)
+    F64(delays.sum()) / F64(delays.size) / 1000.0
+  })
+
+  means[1] - means[0]
+}
+
+// The drift's errors in many calls.
+data Errors { all_ms: List<F64>, median_ms: F64, worst_ms: F64 }
+
+fn errors_in_40_calls(error_ms: fn(Int) -> F64) -> Errors {
+  all_ms = List.filled_by(40, seed => error_ms(seed)).sorted_by(ms => ms)
+  Errors { all_ms, median_ms: all_ms[all_ms.size / 2], worst_ms: all_ms[all_ms.size - 1] }
 }
 
 test "drift on a quiet path is measured exactly" {
@@ -87,50 +116,6 @@ test "any times give a believable drift" (pattern: List<Record>) {
   expect -1_000 <= estimate(rows).ppm <= 1_000
 }
 
-// How much the drift's error adds up to by the end of the call.
-fn total_error_ms(script: [Conditions], seed: Int, drift_ppm: F64) -> F64 {
-  error_ppm(script, seed, drift_ppm) * F64(script.sum(part => part.ms)) / 1e6
-}
-
-fn quiet(ms: Int) -> List<Conditions> { [Conditions { ms }] }
-
-// Each packet waits for a random time, with this mean.
-fn with_waits(script: [Conditions], queue_ms: F64) -> List<Conditions> {
-  script.map(part => Conditions { ..part, queue_ms })
-}
-
-// A queue that grows by 10 to 30 ms a second, and empties every 6 to 14 s.
-fn congested(edit rng: random.Rng, ms: Int) -> List<Conditions> {
-  var script = List<Conditions>(), left_ms = ms
-  while left_ms > 0 {
-    part_ms = min(left_ms, 6_000 + 20 * rng.below(401))
-    script.push(Conditions { ms: part_ms, growth_ms: 10.0 + 20.0 * rng.float() })
-    left_ms -= part_ms
-  }
-
-  script
-}
-
-type QuietPart = start | middle | end | both_ends | scattered
-
-// A call that's quiet for a fifth of its length.
-fn mostly_congested(edit rng: random.Rng, ms: Int, place: QuietPart) -> List<Conditions> {
-  fifth = ms / 5
-  match place {
-    :start => quiet(fifth) + congested(edit rng, 4 * fifth)
-    :end => congested(edit rng, 4 * fifth) + quiet(fifth)
-    :middle => {
-      before = 1_000 * rng.below(4 * fifth / 1_000)
-      congested(edit rng, before) + quiet(fifth) + congested(edit rng, 4 * fifth - before)
-    }
-    :both_ends => {
-      before = 1_000 * rng.below(fifth / 1_000)
-      quiet(before) + congested(edit rng, 4 * fifth) + quiet(fifth - before)
-    }
-    :scattered => congested(edit rng, 4 * fifth).flat_map(part => quiet(part.ms / 4) + [part])
-  }
-}
-
 test "wherever a congested call's quiet fifth lies, the error adds up to at most 2 ms" {
   set_time_limit(120s)
   (ms, seed) = (each(120_000, 300_000, 900_000), each(0..6))
@@ -148,37 +133,6 @@ test "without noise, a congested call's drift is exact" {
   script = mostly_congested(edit rng, ms, place)
   ppm = rng.below(201) - 100
   expect estimate(call(script, seed, F64(ppm), interval_ms: each(20, 250))).ppm == Ppm(ppm)
-}
-
-type Congestion = emptying | never_empty | standing | creeping | draining | there_and_back
-
-// The last three change the delay no faster than a clock could.
-fn congestion(edit rng: random.Rng, ms: Int, kind: Congestion) -> List<Conditions> {
-  growth_ms = 0.1 + 0.8 * rng.float()
-  peak_ms = 40.0 + growth_ms * F64(ms) / 2_000.0
-  match kind {
-    :emptying => congested(edit rng, ms)
-    :never_empty => congested(edit rng, ms).map(part => Conditions { ..part, delay_ms: 90.0 })
-    :standing => [Conditions { ms, delay_ms: peak_ms }]
-    :creeping => [Conditions { ms, growth_ms }]
-    :draining => [Conditions { ms, delay_ms: peak_ms, growth_ms: -growth_ms / 2.0 }]
-    :there_and_back => [
-      Conditions { ms: ms / 2, growth_ms },
-      Conditions { ms: ms / 2, delay_ms: peak_ms, growth_ms: -growth_ms },
-    ]
-  }
-}
-
-// How much more delay the last `ms` of a call are replayed with than the first.
-fn replayed_change_ms(rows: [Record], ms: Int) -> F64 {
-  replayed = Recording.new(rows, estimate(rows).ppm, none)
-  end_ms = replayed.duration_ms()
-  means = [0, end_ms - ms].map(from_ms => {
-    delays = replayed.sent_during(from_ms, from_ms + ms).filter_map(packet => packet.delay_us)
-    F64(delays.sum()) / F64(delays.size) / 1000.0
-  })
-
-  means[1] - means[0]
 }
 
 test "quiet stretches get the same delay, whatever congestion lies between them" {
@@ -282,11 +236,6 @@ test "a change of route isn't drift, even where the two cancel out" {
   expect total_error_ms(with_waits(script, each(0.0, 3.0)), 1, drift_ppm) <= 0.5
 }
 
-// Each packet is early or late by normal noise, with this standard deviation.
-fn with_jitter(script: [Conditions], jitter_ms: F64) -> List<Conditions> {
-  script.map(part => Conditions { ..part, jitter_ms })
-}
-
 test "a gentle queue that keeps emptying isn't drift, though jitter hides most of its teeth" {
   set_time_limit(120s)
   seed = each(0..15)
@@ -295,19 +244,6 @@ test "a gentle queue that keeps emptying isn't drift, though jitter hides most o
     .map(part => Conditions { ms: 2 * part.ms, growth_ms: part.growth_ms / 35.0 })
   script = with_jitter(gentle, each(1.0, 3.0))
   expect total_error_ms(script, seed, 200.0 * rng.float() - 100.0) <= 5.0
-}
-
-// Five minutes, shared equally between routes with these delays.
-fn routes(delays_ms: [Int]) -> List<Conditions> {
-  delays_ms.map(delay_ms => Conditions { ms: 300_000 / delays_ms.size, delay_ms: F64(delay_ms) })
-}
-
-// The drift's errors in many calls.
-data Errors { all_ms: List<F64>, median_ms: F64, worst_ms: F64 }
-
-fn errors_in_40_calls(error_ms: fn(Int) -> F64) -> Errors {
-  all_ms = List.filled_by(40, seed => error_ms(seed)).sorted_by(ms => ms)
-  Errors { all_ms, median_ms: all_ms[all_ms.size / 2], worst_ms: all_ms[all_ms.size - 1] }
 }
 
 test "three routes aren't drift, with up to 10 ms of jitter" {
@@ -438,20 +374,6 @@ test "a drift is uncertain below 100 delivered packets, and over 200 ppm either 
 test "a slope that's lost in the noise is 0, and isn't uncertain" {
   rows = call(with_waits(quiet(20_000), 3.0), each(0..5), drift_ppm: 0.1)
   expect estimate(rows) == Drift { ppm: 0, is_uncertain: false }
-}
-
-// A queue of 10 ms or more, which jumps to a new whole number of milliseconds at each step.
-fn jumping(edit rng: random.Rng, ms: Int, step_ms: Int, top_ms: Int) -> List<Conditions> {
-  List.filled_by(ms.ceil_div(step_ms), step => Conditions {
-    ms: min(step_ms, ms - step * step_ms),
-    delay_ms: 40.0 + F64(rng.between(10, top_ms)),
-  })
-}
-
-// A clock's drift. A third of clocks are perfect. Without noise, that leaves a table of whole
-// milliseconds.
-fn random_ppm(edit rng: random.Rng) -> F64 {
-  if rng.below(3) == 0 { 0.0 } else { F64(rng.between(-100, 100)) }
 }
 
 test "beside a quiet fifth, a queue that jumps adds at most 2 ms of error, and none without noise" {
