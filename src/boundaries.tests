@@ -130,7 +130,7 @@ test "on a long and busy recording, the grid comes within 1% of trying every tic
   expect total_cost(series, merged(fixed, found)) <= 1.01 * total_cost(series, merged(fixed, best))
 }
 
-// Scattered loss, with long bursts at drawn times. None is within a second of either end.
+// Scattered loss, with long bursts at random times. None is within a second of either end.
 fn with_long_bursts(edit rng: random.Rng, around: Conditions, count: Int) -> List<Conditions> {
   share_ms = around.ms / count
   List

@@ -1,4 +1,5 @@
 import ./calls { Conditions, Steps, recorded, stepped }
+import ./moments { plain_moments }
 import ./timeline { Limits }
 
 fn departures_of(script: [Conditions], max_phases: timeline.PhaseCount) -> List<Departure> {
@@ -68,17 +69,11 @@ test "so is a burst, in the phase that it's in" {
 
 fn plain_measure(call: Recording, measure: Measure, start_ms: Int, end_ms: Int) -> F64? {
   packets = call.packets.filter(packet => start_ms <= packet.sent_ms < end_ms)
-  delays = packets.filter_map(packet => packet.delay_us.map(us => F64(us) / 1000.0))
-  if measure == :loss {
-    return 100.0 * F64(packets.size - delays.size) / F64(packets.size)
-  }
-
-  if delays.size < (if measure == :jitter { 2 } else { 1 }) { return none }
-  mean = delays.sum() / F64(delays.size)
-  if measure == :delay {
-    mean
-  } else {
-    (delays.sum(delay => (delay - mean).powi(2)) / F64(delays.size)).sqrt()
+  moments = plain_moments(packets)
+  match measure {
+    :delay => if moments.delivered >= 1 { moments.mean_ms } else { none }
+    :jitter => if moments.delivered >= 2 { moments.deviation_ms() } else { none }
+    :loss => 100.0 * F64(packets.size - moments.delivered) / F64(packets.size)
   }
 }
 

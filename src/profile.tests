@@ -3,10 +3,17 @@ import ./calls {
   Conditions, Gap, Step, Steps, pictured, freeze, recorded, rows_of, stalling, stepped,
 }
 import ./drift { Ppm }
+import ./moments { plain_moments }
 import ./records { Record }
 
 fn only_phase(call: Recording) -> Phase {
   Profile.new(call, Limits { max_phases: 1, outage_ms: 60_000 }).phases[0]
+}
+
+fn expect_delays_of(phase: Phase, packets: [Packet]) {
+  expected = plain_moments(packets)
+  expect (F64(phase.delay_ms) - expected.mean_ms).abs() < 0.001
+  expect (F64(phase.jitter_ms) - expected.deviation_ms()).abs() < 0.001
 }
 
 test "delay and jitter are the mean and standard deviation of the delivered packets" {
@@ -119,11 +126,7 @@ test "each phase has the delay of its own packets, and its bursts are their long
   call = patterned(patterns)
   for phase in Profile.new(call, Limits { max_phases, outage_ms: 60_000 }).phases {
     own = call.packets.filter(packet => phase.start_ms <= packet.sent_ms < phase.end_ms())
-    delays = own.filter_map(packet => packet.delay_us.map(us => F64(us) / 1000.0))
-    mean = delays.sum() / F64(max(delays.size, 1))
-    variance = delays.sum(delay => delay * delay) / F64(max(delays.size, 1)) - mean * mean
-    expect (F64(phase.delay_ms) - mean).abs() < 0.001
-    expect (F64(phase.jitter_ms) - max(variance, 0.0).sqrt()).abs() < 0.001
+    expect_delays_of(phase, own)
 
     bursts = phase.bursts else continue
     runs = own.split_where(packet => packet.delay_us is not none).map(run => run.size).sorted()
@@ -213,12 +216,7 @@ test "each phase has its stall's longest wait, or else the delay of its packets 
     own = call.sent_during(phase.start_ms, phase.end_ms()).filter(packet => not packet.is_lost())
     others =
       own.filter(packet => not found.any(stall => stall.start_ms <= packet.sent_ms < stall.end_ms))
-    counted = if others.is_empty() { own } else { others }
-    delays = counted.filter_map(packet => packet.delay_us.map(us => F64(us) / 1000.0))
-    mean = delays.sum() / F64(max(delays.size, 1))
-    variance = delays.sum(delay => (delay - mean).powi(2)) / F64(max(delays.size, 1))
-    expect (F64(phase.delay_ms) - mean).abs() < 0.001
-    expect (F64(phase.jitter_ms) - variance.sqrt()).abs() < 0.001
+    expect_delays_of(phase, if others.is_empty() { own } else { others })
   }
 }
 

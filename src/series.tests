@@ -1,6 +1,7 @@
 import random
 import ./calls { Step, Steps, rows_of, stepped }
 import ./loss
+import ./moments { plain_moments }
 import ./recording { Packet }
 import ./records { Micros, Record }
 import ./units { Millis }
@@ -14,14 +15,12 @@ test "a summary agrees with the packets that it covers" (steps: Steps, start: u8
 
   summary = series.summary(from, to)
   packets = call.packets.filter(packet => series.ms_of(from) <= packet.sent_ms < series.ms_of(to))
-  delays = packets.filter_map(packet => packet.delay_us.map(us => F64(us) / 1000.0))
-  expect summary.packets == packets.size and summary.delivered() == delays.size
-  if delays.is_empty() { return }
+  expected = plain_moments(packets)
+  expect summary.packets == packets.size and summary.delivered() == expected.delivered
+  if expected.delivered == 0 { return }
 
-  mean = delays.sum() / F64(delays.size)
-  variance = delays.sum(delay => (delay - mean).powi(2)) / F64(delays.size)
-  expect (summary.mean_delay() - mean).abs() < 1e-6
-  expect (summary.delay_variance() - variance).abs() < 1e-6
+  expect (summary.mean_delay() - expected.mean_ms).abs() < 1e-6
+  expect (summary.delay_variance() - expected.variance).abs() < 1e-6
 }
 
 test "a summary doesn't depend on the delays before it, nor its jitter on the delays' level" (
