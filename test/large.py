@@ -1,7 +1,8 @@
 #!/usr/bin/env python3
 # Runs the built program on an hour of video, at 1,000 packets a second, and checks the profile
 # against the table itself.
-import bisect, json, os, random, subprocess
+import bisect, random
+from harness import condense
 
 START_MS = 1_799_471_759_000
 DRIFT_PPM = 37
@@ -33,10 +34,7 @@ with open("hour.csv", "w") as table:
                 table.write(f"{START_MS + ms},{arrival:.3f}\n")
         start = end
 
-subprocess.run([os.environ["PROGRAM"], "hour.csv"], check=True)
-with open("profiles/hour.json") as file:
-    profile = json.load(file)
-
+_, profile = condense("hour.csv")
 assert abs(profile["drift_ppm"] - DRIFT_PPM) < 0.1, profile["drift_ppm"]
 assert len(profile["phases"]) == len(STORY)
 start = 0
@@ -53,11 +51,7 @@ for phase, (end, delay, _, _, kind) in zip(profile["phases"], STORY):
 assert start == profile["duration_ms"] == 3_600_000
 
 # A minute of the congested stretch and its outage fit two phases, with the whole hour's drift.
-part = ["--from", "1740.003", "--to", "1800.504", "-n", "2"]
-subprocess.run([os.environ["PROGRAM"], "hour.csv", *part], check=True)
-with open("profiles/hour.json") as file:
-    minute = json.load(file)
-
+_, minute = condense("hour.csv", "--from", "1740.003", "--to", "1800.504", "-n", 2)
 congested, outage = minute["phases"]
 assert minute["drift_ppm"] == profile["drift_ppm"] and minute["duration_ms"] == 60_501
 assert congested["packets"] == 60_000 and abs(congested["delay_ms"] - 143) < 0.2, congested

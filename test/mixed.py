@@ -1,7 +1,8 @@
 #!/usr/bin/env python3
 # Runs the built program on an hour of video with both kinds of loss, at 1,000 packets a second. Each
 # frame's packets share a sent time, and the table is sorted by received time, with lost rows last.
-import json, os, random, subprocess
+import random
+from harness import condense
 
 FRAME_MS = 4
 ROUTE_MS = 600_000
@@ -20,10 +21,8 @@ with open("hour.csv", "w") as table:
     table.writelines(f"{ms},{arrival:.3f}\n" for arrival, ms in sorted(arrived))
     table.writelines(f"{ms},\n" for ms in lost)
 
-subprocess.run([os.environ["PROGRAM"], "hour.csv"], check=True)
-with open("profiles/hour.json") as file:
-    phases = json.load(file)["phases"]
-
+_, profile = condense("hour.csv")
+phases = profile["phases"]
 assert [phase["start_ms"] for phase in phases] == list(range(0, 3_600_000, ROUTE_MS)), phases
 for at, phase in enumerate(phases):
     assert abs(phase["delay_ms"] - (33 + at % 2 * 20)) < 0.2, phase

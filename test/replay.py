@@ -1,8 +1,9 @@
 #!/usr/bin/env python3
 # Plays the netem scripts of made-up calls against stand-ins for tc and sleep, and checks what those
 # were asked against each call's own table and its JSON profile.
-import json, os, random, re, statistics, subprocess
+import random, re, statistics, subprocess
 from decimal import Decimal
+from harness import condense, install_stand_ins, run_program
 
 # The sleep takes a moment, so that a phase that doesn't wait for it shows in the log's order.
 FAKES = {
@@ -35,11 +36,9 @@ def draw_call(rng):
     return packets
 
 
-def play(script):
+def play(script, env):
     """Returns each phase's (ms, tc command)."""
     open("log", "w").close()
-    path = os.environ["PATH"]
-    env = {"PATH": f"{os.getcwd()}/fakes:{path}", "REAL_PATH": path}
     subprocess.run(["sh", script, "lab0"], env=env, check=True)
     with open("log") as log:
         *calls, last = log.read().splitlines()
@@ -72,12 +71,7 @@ def check_phase(tc, own, phase):
     assert phase["loss_kind"] != "outage" or tc.endswith(" loss random 100%"), tc
 
 
-os.mkdir("fakes")
-for name, body in FAKES.items():
-    with open(f"fakes/{name}", "w") as fake:
-        fake.write(f"#!/bin/sh\n{body}\n")
-    os.chmod(f"fakes/{name}", 0o755)
-
+env = install_stand_ins(FAKES)
 kinds, cut_counts = set(), set()
 for seed in range(12):
     rng = random.Random(seed)
@@ -87,15 +81,13 @@ for seed in range(12):
         for sent, delay in rng.sample(packets, len(packets)):
             table.write(f"{sent},\n" if delay is None else f"{sent},{sent + delay:.3f}\n")
 
-    max_phases, reports = 3 + seed % 6, {}
-    for kind in ["json", "netem"]:
-        options = f"call.csv --format {kind} -n {max_phases} --outage-ms 3000 --drift-ppm 0"
-        command = [os.environ["PROGRAM"], *options.split()]
-        reports[kind] = subprocess.run(command, check=True, capture_output=True, text=True).stdout
-    with open("profiles/call.json") as file:
-        phases = json.load(file)["phases"]
+    max_phases = 3 + seed % 6
+    options = ["-n", max_phases, "--outage-ms", 3000, "--drift-ppm", 0]
+    json_report, profile = condense("call.csv", "--format", "json", *options)
+    netem_report = run_program("call.csv", "--format", "netem", *options)
+    phases = profile["phases"]
 
-    played = play("profiles/call.sh")
+    played = play("profiles/call.sh", env)
     assert len(played) == len(phases) <= max_phases
     now = 0
     for (ms, tc), phase in zip(played, phases):
@@ -112,8 +104,8 @@ for seed in range(12):
         for at, phase in enumerate(phases)
         if phase["jitter_ms"] > phase["delay_ms"]
     )
-    expected = reports["json"].replace("\nPhase ", cuts + "\nPhase ").replace("call.json", "call.sh")
-    assert reports["netem"] == expected, reports
+    expected = json_report.replace("\nPhase ", cuts + "\nPhase ").replace("call.json", "call.sh")
+    assert netem_report == expected, (netem_report, json_report)
     cut_counts.add(cuts.count("\n"))
 
 assert kinds >= {"clean", "scattered", "bursts", "mixed", "outage"}, kinds

@@ -1,7 +1,8 @@
 #!/usr/bin/env python3
 # Runs the built program on an hour of video, at 1,000 packets a second, that freezes every 2 s, and
 # then takes the advice in its warning.
-import json, os, random, subprocess
+import random
+from harness import condense
 
 # Each freeze's start and length, in ms. They get longer, and then start again from the shortest.
 FREEZES = {start: 600 + start // 2000 % 300 for start in range(1000, 3_600_000, 2000)}
@@ -18,11 +19,8 @@ with open("frozen.csv", "w") as table:
 
 def run(max_phases):
     """Checks each phase, and returns the report and when the stalls with phases start."""
-    command = [os.environ["PROGRAM"], "frozen.csv", "--drift-ppm", "0", "-n", str(max_phases)]
-    report = subprocess.run(command, check=True, capture_output=True, text=True).stdout
-    with open("profiles/frozen.json") as file:
-        phases = json.load(file)["phases"]
-
+    report, profile = condense("frozen.csv", "--drift-ppm", 0, "-n", max_phases)
+    phases = profile["phases"]
     assert len(phases) <= max_phases
     assert sum(phase["packets"] for phase in phases) == 3_600_000
     for phase in phases:

@@ -2,6 +2,7 @@
 # Stops a netem script at each step, in each way, against stand-ins for tc and sleep. However it's
 # stopped, it has to say so, play no more phases, and leave nothing on the device or running.
 import itertools, os, resource, shutil, signal, subprocess
+from harness import install_stand_ins, run_program
 
 PHASES = 3
 SIGNALS = ["HUP", "INT", "QUIT", "PIPE", "TERM"]
@@ -48,9 +49,7 @@ def play(shell, step, phase, mishap):
     case = f"{shell}: `{mishap}` at {step} in phase {phase}"
     for name in ["timed", "played"]:
         open(name, "w").close()
-    path = os.environ["PATH"]
-    env = {"PATH": f"{os.getcwd()}/fakes:{path}", "REAL_PATH": path}
-    env |= {"STEP": step, "PHASE": str(phase), "MISHAP": mishap}
+    env = stand_ins_env | {"STEP": step, "PHASE": str(phase), "MISHAP": mishap}
     script = subprocess.Popen(
         [shell, "profiles/call.sh", "lab0"],
         env=env, stdout=subprocess.PIPE, stderr=subprocess.STDOUT, preexec_fn=as_from_a_terminal,
@@ -67,15 +66,10 @@ def play(shell, step, phase, mishap):
         return script.returncode, len(played.readlines())
 
 
-os.mkdir("fakes")
-for name, body in FAKES.items():
-    with open(f"fakes/{name}", "w") as fake:
-        fake.write(f"#!/bin/sh\n{body}\n")
-    os.chmod(f"fakes/{name}", 0o755)
-
+stand_ins_env = install_stand_ins(FAKES)
 with open("call.csv", "w") as table:
     table.write("sent_ms,received_ms\n0,40\n1000,\n2999,\n3000,3040\n5999,6039\n")
-subprocess.run([os.environ["PROGRAM"], "call.csv", "--format", "netem"], check=True)
+run_program("call.csv", "--format", "netem")
 
 # A signal goes to the script alone, as from kill, or to its children too, as from a terminal.
 kills = [f"kill -s {name} -- {group}$PPID" for name in SIGNALS for group in ["", "-"]]
