@@ -1,8 +1,9 @@
 // Finds the bursts that are too rare to be left to chance. An emulator would replay them at any
 // time, or not at all.
 import ./loss
-import ./outages { Rule, Span, has_delivery, is_long_outage }
+import ./outages { Rule, has_delivery, is_long_outage }
 import ./recording { Recording }
+import ./spans { Span }
 
 // A phase with more bursts than this replays them well enough at random.
 const max_rare_bursts = 2
@@ -16,8 +17,7 @@ pub data Burst { span: Span, after_ms: Int, before_ms: Int }
 pub spec fn is_short_run(burst: Burst, call: Recording, rule: Rule) -> Bool {
   (after_ms, span, before_ms) = (burst.after_ms, burst.span, burst.before_ms)
   -1 <= after_ms < span.start_ms < span.end_ms <= before_ms <= call.duration_ms()
-    and not span.is_outage
-    and not span.is_stall
+    and span.kind == :ordinary
     and span.end_ms - span.start_ms <= rule.outage_ms
     and outages.is_all_lost(call.packets, after_ms + 1, before_ms)
     and (if after_ms == -1 {

@@ -1,10 +1,6 @@
 // Finds the times when nothing got through.
 import ./recording { Packet, Recording }
-
-// The milliseconds from `start_ms` up to, but not including, `end_ms`.
-pub data Span { start_ms: Int, end_ms: Int, is_outage: Bool, is_stall: Bool = false }
-
-pub fn Span.length_ms(self) -> Int { @end_ms - @start_ms }
+import ./spans { Span }
 
 pub type Pause = Int where it >= 0
 
@@ -69,7 +65,7 @@ pub spec fn is_long_outage(packets: [Packet], rule: Rule, start_ms: Int, end_ms:
 
 pub spec fn holds_outage(spans: [Span], start_ms: Int, end_ms: Int) -> Bool {
   any span in spans {
-    span.is_outage and span.start_ms <= start_ms and end_ms <= span.end_ms
+    span.kind == :outage and span.start_ms <= start_ms and end_ms <= span.end_ms
   }
 }
 
@@ -79,7 +75,7 @@ pub spec fn isolates_outages(spans: [Span], packets: [Packet], rule: Rule) -> Bo
     if is_long_outage(packets, rule, start_ms, end_ms) { holds_outage(spans, start_ms, end_ms) }
   })
     and every span in spans {
-      if span.is_outage { is_long_outage(packets, rule, span.start_ms, span.end_ms) }
+      if span.kind == :outage { is_long_outage(packets, rule, span.start_ms, span.end_ms) }
     }
 }
 
@@ -96,7 +92,7 @@ pub fn run_between(call: Recording, after_ms: Int, before_ms: Int) -> Span? {
 
   start_ms = call.packets[from].sent_ms
   end_ms = end_of_run(start_ms, call.packets[to - 1].sent_ms, before_ms)
-  Span { start_ms, end_ms, is_outage: false }
+  Span { start_ms, end_ms, kind: :ordinary }
 }
 
 // Whether the sender paused between this lost packet and the lost one before it.
@@ -145,8 +141,7 @@ fn outage_between(call: Recording, rule: Rule, after_ms: Int, before_ms: Int) ->
   proved require has_delivery(call.packets, before_ms, before_ms + 1)
     or before_ms == call.duration_ms()
   claim if result is some(outage) {
-    outage.is_outage
-      and not outage.is_stall
+    outage.kind == :outage
       and after_ms < outage.start_ms < outage.end_ms <= before_ms
       and is_long_outage(call.packets, rule, outage.start_ms, outage.end_ms)
       and (after_ms != -1 or outage.start_ms == 0)
@@ -163,13 +158,13 @@ fn outage_between(call: Recording, rule: Rule, after_ms: Int, before_ms: Int) ->
 
   if before_ms - after_ms <= rule.outage_ms { return none }
   run = try run_between(call, after_ms, before_ms)
-  if has_long_part(call, rule, run, before_ms) { Span { ..run, is_outage: true } } else { none }
+  if has_long_part(call, rule, run, before_ms) { Span { ..run, kind: :outage } } else { none }
 }
 
 // The outages are in order, within the recording, and never touch.
 pub spec fn are_apart(outages: [Span], duration_ms: Int) -> Bool {
   (every outage in outages {
-    outage.is_outage and not outage.is_stall and 0 <= outage.start_ms < outage.end_ms <= duration_ms
+    outage.kind == :outage and 0 <= outage.start_ms < outage.end_ms <= duration_ms
   }) and every at in 1..outages.size { outages[at - 1].end_ms < outages[at].start_ms }
 }
 

@@ -1,8 +1,9 @@
 // The emulator's settings for each phase of a recording.
 import json { Json }
 import ./loss
-import ./outages { Span }
+import ./outages
 import ./recording { Delay, Packet, Recording }
+import ./spans { Span, covers }
 import ./stalls { Stall }
 import ./timeline { Limits }
 import ./units { Percent, Thousandths, is_percent, percent, whole_units }
@@ -80,8 +81,13 @@ spec fn span_of(phase: Phase) -> Span {
   Span {
     start_ms: phase.start_ms,
     end_ms: phase.end_ms(),
-    is_outage: phase.loss_kind == :outage,
-    is_stall: phase.stall_ms is not none,
+    kind: if phase.loss_kind == :outage {
+      :outage
+    } else if phase.stall_ms is not none {
+      :stall
+    } else {
+      :ordinary
+    },
   }
 }
 
@@ -181,34 +187,34 @@ proof fn chances_replay_the_loss(phase: Phase, bursts: Bursts, in_bursts: Int) {
 
 fn measure(call: Recording, span: Span, found_stalls: [Stall]) -> Phase {
   proved require 0 <= span.start_ms < span.end_ms
-  proved require if span.is_outage {
+  proved require if span.kind == :outage {
     outages.is_all_lost(call.packets, span.start_ms, span.end_ms)
   }
 
   proved require stalls.are_in_order(found_stalls)
   proved require timeline.keeps_stalls_whole([span], call, found_stalls)
 
-  claim (result.stall_ms is not none) == span.is_stall
-  claim if span.is_stall {
+  claim (result.stall_ms is not none) == (span.kind == :stall)
+  claim if span.kind == :stall {
     any stall in found_stalls { is_phase_of(result, stall, call) }
   }
 
-  claim if not span.is_stall {
+  claim if span.kind != :stall {
     others = delays_outside(call.sent_during(span.start_ms, span.end_ms), found_stalls)
     others.size == 0 or (result.delay_ms, result.jitter_ms) == delay_and_jitter(others)
   }
 
   claim result.start_ms == span.start_ms and result.duration_ms == span.end_ms - span.start_ms
-  claim (result.loss_kind == :outage) == span.is_outage
+  claim (result.loss_kind == :outage) == (span.kind == :outage)
   claim counts_its_own(result, call.packets)
   claim loses_as_recorded(result)
   claim has_no_stray_bursts(result, call)
-  claim if span.is_outage { loses_everything(result) }
+  claim if span.kind == :outage { loses_everything(result) }
   claim result.packets == call.count_before(span.end_ms) - call.count_before(span.start_ms)
 
   packets = call.sent_during(span.start_ms, span.end_ms)
   tally = loss.fit(packets)
-  stall = if span.is_stall { stalls.during(found_stalls, span.end_ms - 1) } else { none }
+  stall = if span.kind == :stall { stalls.during(found_stalls, span.end_ms - 1) } else { none }
   (delay_ms, jitter_ms) = if stall is some(own) {
     (Thousandths.units(1000 * own.longest_wait_ms), Thousandths.units(0))
   } else {
@@ -223,7 +229,7 @@ fn measure(call: Recording, span: Span, found_stalls: [Stall]) -> Phase {
     delay_ms,
     jitter_ms,
     stall_ms: stall?.hold_ms,
-    loss_kind: if span.is_outage { :outage } else { loss_kind(tally) },
+    loss_kind: if span.kind == :outage { :outage } else { loss_kind(tally) },
     loss_percent: percent(tally.lost(), packets.size),
     scattered_percent: percent(tally.scattered, tally.outside_bursts()),
     bursts: bursts_of(tally),
@@ -331,7 +337,7 @@ pub fn Profile.new(call: Recording, limits: Limits, found_stalls: [Stall] = []) 
 // Whether this stall, which is one that the profile was made with, got its phase.
 pub fn Profile.replays(self, stall: Stall) -> Bool {
   claim every duration_ms: Int {
-    if timeline.covers(@phases.map(phase => span_of(phase)), duration_ms) and stall.start_ms >= 0 {
+    if covers(@phases.map(phase => span_of(phase)), duration_ms) and stall.start_ms >= 0 {
       result == any phase in @phases {
         phase.stall_ms is not none
           and phase.start_ms <= stall.start_ms < phase.start_ms + phase.duration_ms

@@ -1,6 +1,7 @@
 // Finds the times when the link held its packets, and then released them in a rush.
-import ./outages { Rule, Span, has_delivery, is_long_outage }
+import ./outages { Rule, has_delivery, is_long_outage }
 import ./recording { Delay, Packet, Recording }
+import ./spans { Span }
 
 pub type Threshold = Int where it >= 0
 

@@ -1,9 +1,10 @@
 // Divides a recording's time into the spans that become its phases.
 import ./boundaries
 import ./bursts { Burst }
-import ./outages { Span, are_apart, holds_outage, is_long_outage, isolates_outages }
+import ./outages { are_apart, holds_outage, is_long_outage, isolates_outages }
 import ./recording { Packet, Recording }
 import ./series { Series }
+import ./spans { Span, covers }
 import ./stalls { Stall }
 
 pub type PhaseCount = Int where it >= 1
@@ -22,20 +23,6 @@ pub fn Limits.rule(self) -> outages.Rule {
 
 pub data TooComplex { outage_count: Int, phases_needed: Int }
 
-// The spans run from 0 to the end, each starting where the last one ended, and none is empty.
-pub spec fn covers(spans: [Span], duration_ms: Int) -> Bool {
-  (if spans.size == 0 {
-    duration_ms == 0
-  } else {
-    spans[0].start_ms == 0 and spans[spans.size - 1].end_ms == duration_ms
-  })
-    and (every span in spans { 0 <= span.start_ms < span.end_ms <= duration_ms })
-    and (every at in 1..spans.size { spans[at - 1].end_ms == spans[at].start_ms })
-    and every later in 0..spans.size {
-      every earlier in 0..later { spans[earlier].end_ms <= spans[later].start_ms }
-    }
-}
-
 // All that SPEC.md asks of a recording's phases.
 pub spec fn is_allowed(spans: [Span], call: Recording, limits: Limits) -> Bool {
   // This doesn't call Limits.rule, so that a slip there can't change the claims too.
@@ -48,7 +35,7 @@ pub spec fn is_allowed(spans: [Span], call: Recording, limits: Limits) -> Bool {
 // No span but an outage loses everything for longer than the threshold, unless all was lost.
 pub spec fn has_no_blackout(spans: [Span], call: Recording, threshold_ms: Int) -> Bool {
   outages.is_all_lost(call.packets, 0, call.duration_ms()) or every span in spans {
-    span.is_outage
+    span.kind == :outage
       or span.end_ms - span.start_ms <= threshold_ms
       or outages.has_delivery(call.packets, span.start_ms, span.end_ms)
   }
@@ -64,7 +51,7 @@ pub spec fn is_span_of(span: Span, stall: Stall, call: Recording) -> Bool {
 // Each span that's marked as a stall's is the span of one of these.
 pub spec fn keeps_stalls_whole(spans: [Span], call: Recording, found_stalls: [Stall]) -> Bool {
   every span in spans {
-    if span.is_stall {
+    if span.kind == :stall {
       any stall in found_stalls { is_span_of(span, stall, call) }
     }
   }
@@ -102,13 +89,13 @@ fn fill_gaps(found: [Span], duration_ms: Size) -> List<Span> {
   claim covers(result, duration_ms)
   claim every outage in found { result.has(outage) }
   claim every span in result {
-    if span.is_outage { found.has(span) }
+    if span.kind == :outage { found.has(span) }
   }
 
-  claim every at in 1..result.size { result[at - 1].is_outage or result[at].is_outage }
-  claim every span in result { span.is_outage or is_gap(span, found, duration_ms) }
+  claim every at in 1..result.size { result[at - 1].kind == :outage or result[at].kind == :outage }
+  claim every span in result { span.kind == :outage or is_gap(span, found, duration_ms) }
   claim every span in result {
-    if span.is_stall { found.has(span) }
+    if span.kind == :stall { found.has(span) }
   }
 
   var spans = List<Span>(), covered_ms = 0
@@ -117,7 +104,7 @@ fn fill_gaps(found: [Span], duration_ms: Size) -> List<Span> {
     invariant covers(spans, covered_ms)
 
     if covered_ms < outage.start_ms {
-      spans.push(Span { start_ms: covered_ms, end_ms: outage.start_ms, is_outage: false })
+      spans.push(Span { start_ms: covered_ms, end_ms: outage.start_ms, kind: :ordinary })
     }
 
     spans.push(outage)
@@ -125,7 +112,7 @@ fn fill_gaps(found: [Span], duration_ms: Size) -> List<Span> {
   }
 
   if covered_ms < duration_ms {
-    spans.push(Span { start_ms: covered_ms, end_ms: duration_ms, is_outage: false })
+    spans.push(Span { start_ms: covered_ms, end_ms: duration_ms, kind: :ordinary })
   }
 
   spans
@@ -142,22 +129,25 @@ proof fn none_has_fewer(
 ) {
   require covers(fewest, duration_ms), isolates_outages(fewest, packets, rule)
   require covers(other, duration_ms), isolates_outages(other, packets, rule)
-  require every index in 1..fewest.size { fewest[index - 1].is_outage or fewest[index].is_outage }
+  require every index in 1..fewest.size {
+    fewest[index - 1].kind == :outage or fewest[index].kind == :outage
+  }
+
   require 0 <= at < fewest.size
   decreases at
   claim at < other.size and other[at].start_ms <= fewest[at].start_ms
 
   if at > 0 {
     none_has_fewer(fewest, other, packets, rule, duration_ms, at - 1)
-    outage = if fewest[at].is_outage { fewest[at] } else { fewest[at - 1] }
+    outage = if fewest[at].kind == :outage { fewest[at] } else { fewest[at - 1] }
     prove holds_outage(other, outage.start_ms, outage.end_ms)
     prove every span in other {
-      if span.is_outage { holds_outage(fewest, span.start_ms, span.end_ms) }
+      if span.kind == :outage { holds_outage(fewest, span.start_ms, span.end_ms) }
     }
 
     // Each division's outages lie within the other's, so they're the same.
     prove any span in other {
-      span.is_outage and span.start_ms == outage.start_ms and span.end_ms == outage.end_ms
+      span.kind == :outage and span.start_ms == outage.start_ms and span.end_ms == outage.end_ms
     }
   }
 }
@@ -176,7 +166,7 @@ fn set_apart(edit spans: List<Span>, call: Recording, limits: Limits, stall: Sta
   }
 
   claim every span in spans {
-    if span.is_stall { (old spans).has(span) or is_span_of(span, stall, call) }
+    if span.kind == :stall { (old spans).has(span) or is_span_of(span, stall, call) }
   }
 
   claim every span in spans {
@@ -187,7 +177,7 @@ fn set_apart(edit spans: List<Span>, call: Recording, limits: Limits, stall: Sta
 
   at = spans.partition_point(span => span.end_ms <= stall.start_ms)
   whole = spans[at]
-  prove not whole.is_outage
+  prove whole.kind != :outage
   has_before = call.sent_during(whole.start_ms, stall.start_ms).any(packet => not packet.is_lost())
   has_after = stall.end_ms < whole.end_ms
   prove has_before == outages.has_delivery(call.packets, whole.start_ms, stall.start_ms)
@@ -195,13 +185,13 @@ fn set_apart(edit spans: List<Span>, call: Recording, limits: Limits, stall: Sta
   if spans.size + Int(has_before) + Int(has_after) > limits.max_phases { return }
 
   start_ms = if has_before { stall.start_ms } else { whole.start_ms }
-  spans[at] = Span { start_ms, end_ms: stall.end_ms, is_outage: false, is_stall: true }
+  spans[at] = Span { start_ms, end_ms: stall.end_ms, kind: :stall }
   if has_after {
-    spans.insert(at + 1, Span { start_ms: stall.end_ms, end_ms: whole.end_ms, is_outage: false })
+    spans.insert(at + 1, Span { start_ms: stall.end_ms, end_ms: whole.end_ms, kind: :ordinary })
   }
 
   if has_before {
-    spans.insert(at, Span { start_ms: whole.start_ms, end_ms: start_ms, is_outage: false })
+    spans.insert(at, Span { start_ms: whole.start_ms, end_ms: start_ms, kind: :ordinary })
   }
 }
 
@@ -282,16 +272,16 @@ fn cut(edit spans: List<Span>, call: Recording, threshold_ms: Size, at_ms: Int) 
   }
 
   claim every span in old spans {
-    if span.is_outage or span.is_stall { spans.has(span) }
+    if span.kind != :ordinary { spans.has(span) }
   }
 
   claim every span in spans {
-    if span.is_outage or span.is_stall { (old spans).has(span) }
+    if span.kind != :ordinary { (old spans).has(span) }
   }
 
   at = spans.partition_point(span => span.end_ms <= at_ms)
   whole = spans[at]
-  if whole.is_outage or whole.is_stall or at_ms <= whole.start_ms {
+  if whole.kind != :ordinary or at_ms <= whole.start_ms {
     panic("a cut only pays inside a span that delivered packets, and none is sought in a stall's")
   }
 
@@ -324,7 +314,7 @@ fn isolate(edit spans: List<Span>, call: Recording, limits: Limits, burst: Burst
   if from + 1 + spans.size - to > limits.max_phases { return }
 
   // A stall's span keeps the losses that follow its packets, and any that it took in at the start.
-  if spans[max(from - 1, 0)].is_stall { return }
+  if spans[max(from - 1, 0)].kind == :stall { return }
 
   spans = spans[..from] + [burst.span] + spans[to..]
   if from > 0 { spans[from - 1].end_ms = burst.span.start_ms }
@@ -365,7 +355,7 @@ fn divide_by_changes(call: Recording, limits: Limits, found_stalls: [Stall] = []
 
   add_stalls(edit spans, call, limits, found_stalls)
   starts_ms = spans.map(span => span.start_ms)
-  whole_ms = spans.filter(span => span.is_stall).map(span => span.start_ms)
+  whole_ms = spans.filter(span => span.kind == :stall).map(span => span.start_ms)
   series = Series.new(call, found_stalls)
   cuts = boundaries.choose(series, starts_ms, limits.max_phases - spans.size, whole_ms)
   for at, cut_ms in cuts {

@@ -21,7 +21,7 @@ test "an outage at either end needs no phase beyond it" {
 }
 
 test "one packet makes one phase of a millisecond" {
-  expect divided(pictured(each(".", "x")), 8) == [Span { start_ms: 0, end_ms: 1, is_outage: false }]
+  expect divided(pictured(each(".", "x")), 8) == [Span { start_ms: 0, end_ms: 1, kind: :ordinary }]
 }
 
 test "the phases that outages leave over go to whichever stretch needs them most" {
@@ -78,14 +78,14 @@ test "only an outage drops everything for longer than the threshold" (spurts: Sp
     own = call.sent_during(span.start_ms, span.end_ms)
     is_long = span.end_ms - span.start_ms > limits.outage_ms
     expect not own.is_empty()
-    expect (is_long and own.all(packet => packet.is_lost())) == span.is_outage
+    expect (is_long and own.all(packet => packet.is_lost())) == (span.kind == :outage)
   }
 }
 
 test "a few losses are never an outage, however long the pauses between them" (spurts: Spurts) {
   call = in_spurts(spurts.map(spurt => Spurt { ..spurt, pause_ms: max(spurt.pause_ms, 10) }))
   spans = divide(call, Limits { max_phases: each(1, 8), outage_ms: 120, pause_ms: 10 })
-  expect not spans.any(span => span.is_outage)
+  expect not spans.any(span => span.kind == :outage)
 }
 
 test "losses around a hold share a phase with delivered packets, wherever they lie" {
@@ -113,7 +113,7 @@ test "with phases to spare, a call's only bursts are replayed when they happened
   for blip in blips {
     start_ms = script.sum(part => part.ms)
     length_ms = if blip.is_silent_after { 20 * blip.lost - 19 } else { 20 * blip.lost }
-    expected.push(Span { start_ms, end_ms: start_ms + length_ms, is_outage: false })
+    expected.push(Span { start_ms, end_ms: start_ms + length_ms, kind: :ordinary })
     script.push(Conditions { ms: 20 * blip.lost, loss: 1.0 })
     if blip.is_silent_after { script.push(Conditions { ms: 60_000, is_silent: true }) }
     script.push(Conditions { ms: 20 * blip.delivered, delay_ms: F64(blip.delay_ms) })
@@ -137,7 +137,7 @@ test "however much is lost at random, a lone burst gets its phase unless chance 
   }
 
   start_ms = around.ms + edge.ms
-  burst = Span { start_ms, end_ms: start_ms + burst_ms, is_outage: false }
+  burst = Span { start_ms, end_ms: start_ms + burst_ms, kind: :ordinary }
   expect divided(call, 8, 500).has(burst)
 }
 
@@ -194,7 +194,7 @@ test "losses in the millisecond before an outage don't make it a burst" {
   lost = Step { gap_ms: 1, delay_ms: 9, is_lost: true }
   edge = List.filled(8, Step { ..lost, gap_ms: 0 })
   call = stepped(delivered + edge + List.filled(300, lost) + delivered)
-  expect divided(call, 8, 200).map(span => span.is_outage) == [false, true, false]
+  expect divided(call, 8, 200).map(span => span.kind) == [:ordinary, :outage, :ordinary]
 }
 
 // The bursts in a phase that should get their own, from the README's words.
@@ -215,7 +215,7 @@ fn plain_bursts(call: Recording, phase: Span, pause_ms: Int) -> List<Span> {
 
     (start_ms, last_ms) = (lost_ms[0], lost_ms[lost_ms.size - 1])
     end_ms = if next_ms - last_ms > last_ms - start_ms { last_ms + 1 } else { next_ms }
-    if end_ms - start_ms > 100 { Span { start_ms, end_ms, is_outage: false } } else { none }
+    if end_ms - start_ms > 100 { Span { start_ms, end_ms, kind: :ordinary } } else { none }
   })
 }
 
@@ -242,7 +242,7 @@ test "bursts get the phases that a plain model gives them" (spurts: Spurts) {
 fn stall_starts(call: Recording, max_phases: PhaseCount) -> List<(Int, Bool)> {
   limits = Limits { max_phases, outage_ms: 500 }
   spans = divide(call, limits, stalls.find(call, limits.rule(), 500))
-  spans.map(span => (span.start_ms, span.is_stall))
+  spans.map(span => (span.start_ms, span.kind == :stall))
 }
 
 const quiet = Conditions { ms: 4_000 }
@@ -307,8 +307,8 @@ test "stalls get the phases that a plain model gives them, and nothing divides t
   expect Set.of(before_bursts + [call.duration_ms()]).has_all(edges)
 
   spans = divide(call, limits, found)
-  expect spans.filter(span => span.is_outage) == without.filter(span => span.is_outage)
-  own = spans.filter(span => span.is_stall)
+  expect spans.filter(span => span.kind == :outage) == without.filter(span => span.kind == :outage)
+  own = spans.filter(span => span.kind == :stall)
   expect own.map(span => span.end_ms) == chosen.map(stall => stall.end_ms)
   for at, span in own {
     expect span.start_ms <= chosen[at].start_ms
