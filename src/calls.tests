@@ -1,7 +1,9 @@
-// Makes up calls over a network whose behavior is known.
+// Makes up calls over a network whose behavior is known, and limits to fit them in.
 import random
+import ./outages { Pause, Rule }
 import ./recording { Recording }
 import ./records { Record }
+import ./timeline { Limits, PhaseCount }
 
 // A time during which the network behaves in one way.
 pub data Conditions {
@@ -125,4 +127,8 @@ pub fn stalling(seed: Int) -> Recording {
   }
 
   Recording.new(rows, 0, none)
+}
+
+pub fn limits_of(max_phases: PhaseCount, outage_ms: Size, pause_ms: Pause = 2_000) -> Limits {
+  Limits { max_phases, outage_rule: Rule { outage_ms, pause_ms } }
 }

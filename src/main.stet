@@ -26,8 +26,7 @@ data Options {
   to: Seconds?,  // use the packets sent before this long after the first
   max_phases: timeline.PhaseCount = 8,  // the most phases that the emulator accepts
   outage_ms: Size = 500,  // a longer outage gets a phase of its own
-  // a longer silence between losses is a pause
-  pause_ms: outages.Pause = timeline.default_pause_ms,
+  pause_ms: outages.Pause = 2_000,  // a longer silence between losses is a pause
   stall_ms: stalls.Threshold = 500,  // a longer hold is a stall
   sent: Text = "sent_ms",  // the column of times when packets were sent
   received: Text = "received_ms",  // the column of times when they were received
@@ -89,7 +88,10 @@ fn Options.layout(self) -> records.Layout {
 }
 
 fn Options.limits(self) -> timeline.Limits {
-  timeline.Limits { max_phases: @max_phases, outage_ms: @outage_ms, pause_ms: @pause_ms }
+  timeline.Limits {
+    max_phases: @max_phases,
+    outage_rule: outages.Rule { outage_ms: @outage_ms, pause_ms: @pause_ms },
+  }
 }
 
 fn Options.names_part(self) -> Bool { @from is not none or @to is not none }
@@ -181,8 +183,8 @@ fn condense(file: cli.File, options: Options, edit kept: List<Path>) {
 
   claim before Profile.new(given, limits, _) {
     limits.max_phases == options.max_phases
-      and limits.outage_ms == options.outage_ms
-      and limits.pause_ms == options.pause_ms
+      and limits.outage_rule.outage_ms == options.outage_ms
+      and limits.outage_rule.pause_ms == options.pause_ms
       and any Recording.part(_, _, _) returned made { made is some(part) and given == part.call }
   }
 
@@ -197,7 +199,7 @@ fn condense(file: cli.File, options: Options, edit kept: List<Path>) {
     any stalls.find(searched, rule, threshold_ms) returned made {
       found == made
         and searched == given
-        and rule == limits.rule()
+        and rule == limits.outage_rule
         and threshold_ms == options.stall_ms
     }
   }
@@ -252,7 +254,7 @@ fn condense(file: cli.File, options: Options, edit kept: List<Path>) {
   has_delivery = whole.packets.any(packet => not packet.is_lost())
 
   call = part.call
-  found_stalls = stalls.find(call, options.limits().rule(), options.stall_ms)
+  found_stalls = stalls.find(call, options.limits().outage_rule, options.stall_ms)
   fitted = Profile.new(call, options.limits(), found_stalls) catch e {
     fail Failure {
       exit_code: exit_too_complex,

@@ -243,7 +243,7 @@ fn measure(call: Recording, span: Span, found_stalls: [Stall]) -> Phase {
 }
 
 pub fn Profile.new(call: Recording, limits: Limits, found_stalls: [Stall] = []) -> Profile {
-  proved require stalls.are_placed(found_stalls, call, limits.rule())
+  proved require stalls.are_placed(found_stalls, call, limits.outage_rule)
   claim if succeeds {
     result.duration_ms == call.duration_ms()
       and timeline.is_allowed(result.phases.map(phase => span_of(phase)), call, limits)
@@ -272,7 +272,7 @@ pub fn Profile.new(call: Recording, limits: Limits, found_stalls: [Stall] = []) 
   // Only an outage loses everything for long, unless the whole recording was lost.
   claim if succeeds and call.packets.any(packet => packet.delay_us is not none) {
     every phase in result.phases {
-      if phase.lost_packets == phase.packets and phase.duration_ms > limits.outage_ms {
+      if phase.lost_packets == phase.packets and phase.duration_ms > limits.outage_rule.outage_ms {
         phase.loss_kind == :outage
       }
     }

@@ -1,13 +1,13 @@
 import random
 import ./calls {
-  Conditions, Gap, Step, Steps, pictured, freeze, recorded, rows_of, stalling, stepped,
+  Conditions, Gap, Step, Steps, pictured, freeze, recorded, rows_of, stalling, stepped, limits_of,
 }
 import ./drift { Ppm }
 import ./moments { plain_moments }
 import ./records { Record }
 
 fn only_phase(call: Recording) -> Phase {
-  Profile.new(call, Limits { max_phases: 1, outage_ms: 60_000 }).phases[0]
+  Profile.new(call, limits_of(max_phases: 1, outage_ms: 60_000)).phases[0]
 }
 
 fn expect_delays_of(phase: Phase, packets: [Packet]) {
@@ -49,7 +49,7 @@ test "each kind of loss is named" {
 }
 
 test "an outage loses everything" {
-  outage = Profile.new(pictured("..xxx.."), Limits { max_phases: 3, outage_ms: 30 }).phases[1]
+  outage = Profile.new(pictured("..xxx.."), limits_of(max_phases: 3, outage_ms: 30)).phases[1]
   expect outage.loss_kind == :outage and outage.packets == 3
   expect outage.loss_percent == 100 and outage.scattered_percent == 100 and outage.bursts is none
 }
@@ -85,7 +85,7 @@ test "any call gets a profile in which each phase has packets, or is too complex
   outage_ms: Gap,
 ) {
   call = stepped(steps.flat_map(step => List.filled(5, step)))
-  fitted = Profile.new(call, Limits { max_phases, outage_ms }) catch e {
+  fitted = Profile.new(call, limits_of(max_phases, outage_ms)) catch e {
     expect e.phases_needed > max_phases
     return
   }
@@ -103,7 +103,7 @@ test "nor do extreme times and settings cause a panic" (
   stall_ms: stalls.Threshold?,
 ) {
   call = Recording.new((rest + [first]).sorted_by(row => row.sent_us), ppm, base)
-  found = stall_ms.map(ms => stalls.find(call, limits.rule(), ms)) else []
+  found = stall_ms.map(ms => stalls.find(call, limits.outage_rule, ms)) else []
   _ = Profile.new(call, limits, found) catch _ { return }
 }
 
@@ -124,7 +124,7 @@ test "each phase has the delay of its own packets, and its bursts are their long
   max_phases: FewPhases,
 ) {
   call = patterned(patterns)
-  for phase in Profile.new(call, Limits { max_phases, outage_ms: 60_000 }).phases {
+  for phase in Profile.new(call, limits_of(max_phases, outage_ms: 60_000)).phases {
     own = call.packets.filter(packet => phase.start_ms <= packet.sent_ms < phase.end_ms())
     expect_delays_of(phase, own)
 
@@ -155,7 +155,7 @@ test "in a call of many phases, each keeps its own kind and amount of loss" {
   first = each(0..5)
   story = parts[first..] + parts[..first]
   call = recorded(story.map(part => part.0), first)
-  phases = Profile.new(call, Limits { max_phases: 5, outage_ms: 2_500 }).phases
+  phases = Profile.new(call, limits_of(max_phases: 5, outage_ms: 2_500)).phases
   expect phases.map(phase => phase.loss_kind) == story.map(part => part.1)
 
   var start_ms = 0
@@ -169,8 +169,8 @@ test "in a call of many phases, each keeps its own kind and amount of loss" {
 }
 
 fn phases_with_stalls(call: Recording, max_phases: timeline.PhaseCount) -> List<Phase> {
-  limits = Limits { max_phases, outage_ms: 500 }
-  Profile.new(call, limits, stalls.find(call, limits.rule(), 500)).phases
+  limits = limits_of(max_phases, outage_ms: 500)
+  Profile.new(call, limits, stalls.find(call, limits.outage_rule, 500)).phases
 }
 
 test "freezes that get no phase neither spoil the others nor draw a boundary" {
@@ -194,14 +194,14 @@ test "a skipped stall's losses can draw a boundary, and its delays count if ther
   held = call.sent_during(4_000, 4_040)
   expect counted_delays_us(
     held,
-    stalls.find(call, Limits { max_phases: 2, outage_ms: 500 }.rule(), 500),
+    stalls.find(call, limits_of(max_phases: 2, outage_ms: 500).outage_rule, 500),
   ) == [4_040_000, 4_020_000]
 }
 
 test "each phase has its stall's longest wait, or else the delay of its packets outside stalls" {
   call = stalling(each(0..60))
-  limits = Limits { max_phases: each(2, 6, 30), outage_ms: each(20, 500), pause_ms: 300 }
-  found = stalls.find(call, limits.rule(), each(0, 30))
+  limits = limits_of(max_phases: each(2, 6, 30), outage_ms: each(20, 500), pause_ms: 300)
+  found = stalls.find(call, limits.outage_rule, each(0, 30))
   fitted = Profile.new(call, limits, found) catch _ { return }
   for phase in fitted.phases {
     if found.first_where(
@@ -222,8 +222,8 @@ test "each phase has its stall's longest wait, or else the delay of its packets 
 
 test "the phases that the warning asks for fit every stall, and one fewer doesn't" {
   call = stalling(each(0..100))
-  limits = Limits { max_phases: 1, outage_ms: each(20, 500), pause_ms: 300 }
-  found = stalls.find(call, limits.rule(), each(0, 30))
+  limits = limits_of(max_phases: 1, outage_ms: each(20, 500), pause_ms: 300)
+  found = stalls.find(call, limits.outage_rule, each(0, 30))
   needed = timeline.phases_for_all(call, limits, found)
   enough = Profile.new(call, Limits { ..limits, max_phases: needed }, found)
   expect enough.phases.count(phase => phase.stall_ms is not none) == found.size
@@ -241,7 +241,7 @@ test "the phases that the warning asks for fit every stall, and one fewer doesn'
 
 test "a part is rejected only for outages that reach into it, and counts just its own packets" {
   whole = stalling(each(0..60))
-  limits = Limits { max_phases: each(1, 3), outage_ms: 20, pause_ms: 300 }
+  limits = limits_of(max_phases: each(1, 3), outage_ms: 20, pause_ms: 300)
   (first, last) = each((0, 1), (1, 2), (2, 5), (4, 5))
   (from_ms, to_ms) = (whole.duration_ms() * first / 5, whole.duration_ms() * last / 5)
   own = whole.packets.filter(packet => from_ms <= packet.sent_ms < to_ms)
@@ -250,8 +250,8 @@ test "a part is rejected only for outages that reach into it, and counts just it
     return
   }
 
-  fitted = Profile.new(part.call, limits, stalls.find(part.call, limits.rule(), 30)) catch e {
-    inside = outages.find(whole, limits.rule())
+  fitted = Profile.new(part.call, limits, stalls.find(part.call, limits.outage_rule, 30)) catch e {
+    inside = outages.find(whole, limits.outage_rule)
       .count(outage => outage.start_ms < to_ms and from_ms < outage.end_ms)
     expect e.outage_count <= inside and 2 * inside + 1 > limits.max_phases
     return
@@ -280,6 +280,6 @@ test "random loss stays scattered, however a table of frames is sorted" {
 
   text = rows.map(((sent, received)) => "{sent},{received.map(ms => "{ms}") else ""}\n").join("")
   call = Recording.new(records.parse("sent_ms,received_ms\n{text}", records.Layout {}), 0, none)
-  phases = Profile.new(call, Limits { max_phases: 8, outage_ms: 2_000 }).phases
+  phases = Profile.new(call, limits_of(max_phases: 8, outage_ms: 2_000)).phases
   expect phases.map(phase => phase.loss_kind) == [LossKind.scattered]
 }

@@ -49,7 +49,7 @@ pub fn stall_warnings(
   found: [Stall],
   fitted: Profile,
 ) -> List<Text> {
-  proved require stalls.are_placed(found, call, limits.rule())
+  proved require stalls.are_placed(found, call, limits.outage_rule)
   claim result.is_empty() == every stall in found { fitted.replays(stall) }
 
   skipped = found.count(stall => not fitted.replays(stall))
@@ -153,7 +153,7 @@ pub fn text(name: Str, call: Recording, fitted: Profile, notes: [Text], saved_as
 
 pub fn rejection(reason: TooComplex, limits: Limits) -> Text {
   outages = reason.outage_count.with_noun("outage", "outages")
-  "too complex: with {outages} of over {limits.outage_ms} ms it needs {reason.phases_needed.with_commas()} phases, "
+  "too complex: with {outages} of over {limits.outage_rule.outage_ms} ms it needs {reason.phases_needed.with_commas()} phases, "
     + "and --max-phases is {limits.max_phases}"
 }
 

@@ -9,27 +9,15 @@ import ./stalls { Stall }
 
 pub type PhaseCount = Int where it >= 1
 
-pub const default_pause_ms = 2_000
-
-pub data Limits {
-  max_phases: PhaseCount,
-  outage_ms: Size,
-  pause_ms: outages.Pause = default_pause_ms,
-}
-
-pub fn Limits.rule(self) -> outages.Rule {
-  outages.Rule { outage_ms: @outage_ms, pause_ms: @pause_ms }
-}
+pub data Limits { max_phases: PhaseCount, outage_rule: outages.Rule }
 
 pub data TooComplex { outage_count: Int, phases_needed: Int }
 
 // All that SPEC.md asks of a recording's phases.
 pub spec fn is_allowed(spans: [Span], call: Recording, limits: Limits) -> Bool {
-  // This doesn't call Limits.rule, so that a slip there can't change the claims too.
-  rule = outages.Rule { outage_ms: limits.outage_ms, pause_ms: limits.pause_ms }
   spans.size <= limits.max_phases
     and covers(spans, call.duration_ms())
-    and isolates_outages(spans, call.packets, rule)
+    and isolates_outages(spans, call.packets, limits.outage_rule)
 }
 
 // No span but an outage loses everything for longer than the threshold, unless all was lost.
@@ -69,10 +57,10 @@ spec fn has_room_for(
   found_stalls: [Stall],
 ) -> Bool {
   covers(spans, call.duration_ms())
-    and isolates_outages(spans, call.packets, limits.rule())
-    and has_no_blackout(spans, call, limits.outage_ms)
+    and isolates_outages(spans, call.packets, limits.outage_rule)
+    and has_no_blackout(spans, call, limits.outage_rule.outage_ms)
     and keeps_stalls_whole(spans, call, found_stalls)
-    and stalls.are_placed(found_stalls, call, limits.rule())
+    and stalls.are_placed(found_stalls, call, limits.outage_rule)
     and every stall in found_stalls { is_undivided(stall, spans) }
 }
 
@@ -156,13 +144,13 @@ proof fn none_has_fewer(
 // that would be left without a delivered packet.
 fn set_apart(edit spans: List<Span>, call: Recording, limits: Limits, stall: Stall) {
   proved require covers(spans, call.duration_ms())
-    and isolates_outages(spans, call.packets, limits.rule())
-  proved require stalls.is_placed(stall, call, limits.rule()) and is_undivided(stall, spans)
+    and isolates_outages(spans, call.packets, limits.outage_rule)
+  proved require stalls.is_placed(stall, call, limits.outage_rule) and is_undivided(stall, spans)
   claim spans.size <= max(old spans.size, limits.max_phases)
   claim covers(spans, call.duration_ms())
-  claim isolates_outages(spans, call.packets, limits.rule())
-  claim if has_no_blackout(old spans, call, limits.outage_ms) {
-    has_no_blackout(spans, call, limits.outage_ms)
+  claim isolates_outages(spans, call.packets, limits.outage_rule)
+  claim if has_no_blackout(old spans, call, limits.outage_rule.outage_ms) {
+    has_no_blackout(spans, call, limits.outage_rule.outage_ms)
   }
 
   claim every span in spans {
@@ -236,9 +224,9 @@ fn add_stalls(edit spans: List<Span>, call: Recording, limits: Limits, found_sta
 
 // The least number of phases that fits every outage and every stall.
 pub fn phases_for_all(call: Recording, limits: Limits, found_stalls: [Stall]) -> Int {
-  proved require stalls.are_placed(found_stalls, call, limits.rule())
+  proved require stalls.are_placed(found_stalls, call, limits.outage_rule)
 
-  spans = fill_gaps(outages.find(call, limits.rule()), call.duration_ms())
+  spans = fill_gaps(outages.find(call, limits.outage_rule), call.duration_ms())
   with_every_stall(spans, call, limits, found_stalls).size
 }
 
@@ -296,14 +284,15 @@ fn cut(edit spans: List<Span>, call: Recording, threshold_ms: Size, at_ms: Int) 
 // Gives the burst a span of its own, if there are enough left. The spans of the delivered packets
 // on each side, which may be the same one, then reach up to it.
 fn isolate(edit spans: List<Span>, call: Recording, limits: Limits, burst: Burst) {
-  proved require is_allowed(spans, call, limits) and bursts.is_short_run(burst, call, limits.rule())
+  proved require is_allowed(spans, call, limits)
+    and bursts.is_short_run(burst, call, limits.outage_rule)
   claim is_allowed(spans, call, limits)
-  claim if has_no_blackout(old spans, call, limits.outage_ms) {
-    has_no_blackout(spans, call, limits.outage_ms)
+  claim if has_no_blackout(old spans, call, limits.outage_rule.outage_ms) {
+    has_no_blackout(spans, call, limits.outage_rule.outage_ms)
   }
 
   claim every found: List<Stall> {
-    if stalls.are_placed(found, call, limits.rule())
+    if stalls.are_placed(found, call, limits.outage_rule)
         and keeps_stalls_whole(old spans, call, found) {
       keeps_stalls_whole(spans, call, found)
     }
@@ -323,9 +312,9 @@ fn isolate(edit spans: List<Span>, call: Recording, limits: Limits, burst: Burst
 
 // Gives each outage a span, then the stalls, and cuts the rest where the network changes most.
 fn divide_by_changes(call: Recording, limits: Limits, found_stalls: [Stall] = []) -> List<Span> {
-  proved require stalls.are_placed(found_stalls, call, limits.rule())
+  proved require stalls.are_placed(found_stalls, call, limits.outage_rule)
   claim if succeeds { is_allowed(result, call, limits) }
-  claim if succeeds { has_no_blackout(result, call, limits.outage_ms) }
+  claim if succeeds { has_no_blackout(result, call, limits.outage_rule.outage_ms) }
   claim if succeeds { keeps_stalls_whole(result, call, found_stalls) }
 
   // A recording is rejected only if there's no way at all to divide it.
@@ -333,9 +322,9 @@ fn divide_by_changes(call: Recording, limits: Limits, found_stalls: [Stall] = []
     every other: List<Span> { not is_allowed(other, call, limits) }
   }
 
-  found = outages.find(call, limits.rule())
+  found = outages.find(call, limits.outage_rule)
   var spans = fill_gaps(found, call.duration_ms())
-  prove isolates_outages(spans, call.packets, limits.rule())
+  prove isolates_outages(spans, call.packets, limits.outage_rule)
   if spans.size > limits.max_phases {
     prove every other: List<Span> { not is_allowed(other, call, limits) } by {
       if is_allowed(other, call, limits) {
@@ -343,7 +332,7 @@ fn divide_by_changes(call: Recording, limits: Limits, found_stalls: [Stall] = []
           spans,
           other,
           call.packets,
-          limits.rule(),
+          limits.outage_rule,
           call.duration_ms(),
           spans.size - 1,
         )
@@ -361,25 +350,25 @@ fn divide_by_changes(call: Recording, limits: Limits, found_stalls: [Stall] = []
   for at, cut_ms in cuts {
     invariant spans.size + cuts.size - at <= limits.max_phases
     invariant covers(spans, call.duration_ms())
-    invariant isolates_outages(spans, call.packets, limits.rule())
+    invariant isolates_outages(spans, call.packets, limits.outage_rule)
 
-    cut(edit spans, call, limits.outage_ms, cut_ms)
+    cut(edit spans, call, limits.outage_rule.outage_ms, cut_ms)
   }
 
   spans
 }
 
 pub fn divide(call: Recording, limits: Limits, found_stalls: [Stall] = []) -> List<Span> {
-  proved require stalls.are_placed(found_stalls, call, limits.rule())
+  proved require stalls.are_placed(found_stalls, call, limits.outage_rule)
   claim if succeeds { is_allowed(result, call, limits) }
-  claim if succeeds { has_no_blackout(result, call, limits.outage_ms) }
+  claim if succeeds { has_no_blackout(result, call, limits.outage_rule.outage_ms) }
   claim if succeeds { keeps_stalls_whole(result, call, found_stalls) }
   claim if fails {
     every other: List<Span> { not is_allowed(other, call, limits) }
   }
 
   var spans = divide_by_changes(call, limits, found_stalls)
-  rare = bursts.find_rare(call, limits.rule(), spans)
+  rare = bursts.find_rare(call, limits.outage_rule, spans)
   for burst in rare { isolate(edit spans, call, limits, burst) }
 
   spans

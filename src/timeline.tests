@@ -1,9 +1,9 @@
-import ./calls { Conditions, Step, pictured, recorded, stepped, freeze, stalling, timed }
+import ./calls { Conditions, Step, pictured, recorded, stepped, freeze, stalling, timed, limits_of }
 import ./loss
 import ./records { Record }
 
 fn divided(call: Recording, max_phases: PhaseCount, outage_ms: Size = 30) -> List<Span> {
-  divide(call, Limits { max_phases, outage_ms })
+  divide(call, limits_of(max_phases, outage_ms))
 }
 
 fn starts(picture: Str, max_phases: PhaseCount) -> List<Int> {
@@ -59,16 +59,14 @@ fn in_spurts(spurts: Spurts, interval_ms: Int = 1) -> Recording {
 
 test "only an outage drops everything for longer than the threshold" (spurts: Spurts) {
   call = in_spurts(spurts)
-  limits = Limits {
-    max_phases: each(9, 20),
-    outage_ms: each(0, 20, 100),
-    pause_ms: each(10, 2_000),
-  }
+  limits =
+    limits_of(max_phases: each(9, 20), outage_ms: each(0, 20, 100), pause_ms: each(10, 2_000))
 
   spans = divide(call, limits)
 
   // If the whole recording was lost, a pause has no other phase to go in.
-  has_pause = spurts[..spurts.size - 1].any(spurt => Int(spurt.pause_ms) + 1 > limits.pause_ms)
+  has_pause =
+    spurts[..spurts.size - 1].any(spurt => Int(spurt.pause_ms) + 1 > limits.outage_rule.pause_ms)
   if has_pause and call.packets.all(packet => packet.is_lost()) {
     expect spans.size == 1
     return
@@ -76,7 +74,7 @@ test "only an outage drops everything for longer than the threshold" (spurts: Sp
 
   for span in spans {
     own = call.sent_during(span.start_ms, span.end_ms)
-    is_long = span.end_ms - span.start_ms > limits.outage_ms
+    is_long = span.end_ms - span.start_ms > limits.outage_rule.outage_ms
     expect not own.is_empty()
     expect (is_long and own.all(packet => packet.is_lost())) == (span.kind == :outage)
   }
@@ -84,7 +82,7 @@ test "only an outage drops everything for longer than the threshold" (spurts: Sp
 
 test "a few losses are never an outage, however long the pauses between them" (spurts: Spurts) {
   call = in_spurts(spurts.map(spurt => Spurt { ..spurt, pause_ms: max(spurt.pause_ms, 10) }))
-  spans = divide(call, Limits { max_phases: each(1, 8), outage_ms: 120, pause_ms: 10 })
+  spans = divide(call, limits_of(max_phases: each(1, 8), outage_ms: 120, pause_ms: 10))
   expect not spans.any(span => span.kind == :outage)
 }
 
@@ -185,8 +183,8 @@ test "a burst that needs one phase gets it, though a longer one was skipped" {
 
 test "a burst with a pause in it is skipped" {
   call = pictured(".".repeat(200) + "xxxx    xxxx" + ".".repeat(200))
-  expect divide(call, Limits { max_phases: 8, outage_ms: 500, pause_ms: 99 }).size == 1
-  expect divide(call, Limits { max_phases: 8, outage_ms: 500, pause_ms: 100 }).size == 3
+  expect divide(call, limits_of(max_phases: 8, outage_ms: 500, pause_ms: 99)).size == 1
+  expect divide(call, limits_of(max_phases: 8, outage_ms: 500, pause_ms: 100)).size == 3
 }
 
 test "losses in the millisecond before an outage don't make it a burst" {
@@ -221,9 +219,9 @@ fn plain_bursts(call: Recording, phase: Span, pause_ms: Int) -> List<Span> {
 
 test "bursts get the phases that a plain model gives them" (spurts: Spurts) {
   call = in_spurts(spurts, interval_ms: 5)
-  limits = Limits { max_phases: each(2, 3, 4, 6, 9), outage_ms: 500, pause_ms: each(50, 2_000) }
+  limits = limits_of(max_phases: each(2, 3, 4, 6, 9), outage_ms: 500, pause_ms: each(50, 2_000))
   phases = divide_by_changes(call, limits) catch _ { return }
-  rare = phases.flat_map(phase => plain_bursts(call, phase, limits.pause_ms))
+  rare = phases.flat_map(phase => plain_bursts(call, phase, limits.outage_rule.pause_ms))
   var edges = phases.map(phase => phase.start_ms) + [call.duration_ms()]
   for burst in rare.sorted_by(span => (span.start_ms - span.end_ms, span.start_ms)) {
     // No phase is left with only the silence after the burst.
@@ -240,8 +238,8 @@ test "bursts get the phases that a plain model gives them" (spurts: Spurts) {
 
 // Where each phase starts, and whether it's a stall's.
 fn stall_starts(call: Recording, max_phases: PhaseCount) -> List<(Int, Bool)> {
-  limits = Limits { max_phases, outage_ms: 500 }
-  spans = divide(call, limits, stalls.find(call, limits.rule(), 500))
+  limits = limits_of(max_phases, outage_ms: 500)
+  spans = divide(call, limits, stalls.find(call, limits.outage_rule, 500))
   spans.map(span => (span.start_ms, span.kind == :stall))
 }
 
@@ -276,7 +274,7 @@ test "the silence between a rare burst and a stall goes to the stall's phase" {
 // The stalls that get phases, in order, and the edges that they and the outages need. It's from the
 // words under Stalls in README.md.
 fn plain_sharing(call: Recording, limits: Limits, found: [Stall]) -> (List<Stall>, Set<Int>) {
-  gaps = outages.find(call, limits.rule())
+  gaps = outages.find(call, limits.outage_rule)
   var edges = Set.of([0, call.duration_ms()] + gaps.flat_map(gap => [gap.start_ms, gap.end_ms]))
   var chosen = List<Stall>()
   for stall in found.sorted_by(each => -each.hold_ms) {
@@ -295,8 +293,8 @@ fn plain_sharing(call: Recording, limits: Limits, found: [Stall]) -> (List<Stall
 
 test "stalls get the phases that a plain model gives them, and nothing divides those" {
   call = stalling(each(0..60))
-  limits = Limits { max_phases: each(2, 5, 8, 30), outage_ms: each(20, 500), pause_ms: 300 }
-  found = stalls.find(call, limits.rule(), each(0, 30))
+  limits = limits_of(max_phases: each(2, 5, 8, 30), outage_ms: each(20, 500), pause_ms: 300)
+  found = stalls.find(call, limits.outage_rule, each(0, 30))
   without = divide(call, limits) catch _ {
     expect divide(call, limits, found) fails TooComplex { .. }
     return
@@ -318,8 +316,8 @@ test "stalls get the phases that a plain model gives them, and nothing divides t
 
 test "the delays in a stall don't move any boundary" {
   call = stalling(each(0..60))
-  limits = Limits { max_phases: each(2, 4, 8), outage_ms: 500 }
-  found = stalls.find(call, limits.rule(), 30)
+  limits = limits_of(max_phases: each(2, 4, 8), outage_ms: 500)
+  found = stalls.find(call, limits.outage_rule, 30)
   rows = call.packets.map(packet => {
     is_held = found.any(stall => stall.start_ms <= packet.sent_ms < stall.end_ms)
     extra_us = if is_held { 1_000 * (packet.sent_ms % 977) } else { 0 }
