@@ -141,7 +141,7 @@ pub fn choose(
   series: Series,
   fixed_starts_ms: [Int],
   max_cuts: CutCount,
-  whole_starts_ms: [Int] = [],
+  whole_starts_ms: [Int],
 ) -> List<Int> {
   claim result.size <= max_cuts
 

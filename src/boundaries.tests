@@ -7,7 +7,12 @@ fn cuts_of(
   seed: Int = 1,
   interval_ms: Int = 20,
 ) -> List<Int> {
-  choose(Series.new(recorded(script, seed, interval_ms)), [0], max_cuts)
+  choose(
+    Series.new(recorded(script, seed, interval_ms), left_out: []),
+    [0],
+    max_cuts,
+    whole_starts_ms: [],
+  )
 }
 
 fn are_near(cuts: [Int], expected: [Int], slack_ms: Int) -> Bool {
@@ -91,11 +96,13 @@ type FewCuts = Int where 0 <= it <= 4
 test "no other choice of cuts is cheaper" (steps: FewSteps, fixed_at: u8, max_cuts: FewCuts) {
   // Many packets in each tick make cuts worth their price.
   series = Series.new(
-    stepped(steps.flat_map(step => [step] + List.filled(15, Step { ..step, gap_ms: 0 })))
+    stepped(steps.flat_map(step => [step] + List.filled(15, Step { ..step, gap_ms: 0 }))),
+    left_out: [],
   )
   ticks = series.tick_count()
   fixed = [0, Int(fixed_at) % ticks, ticks]
-  cuts = choose(series, [0, series.ms_of(fixed[1])], max_cuts).map(ms => series.tick_at(ms))
+  cuts = choose(series, [0, series.ms_of(fixed[1])], max_cuts, whole_starts_ms: [])
+    .map(ms => series.tick_at(ms))
   cost = total_cost(series, merged(fixed, cuts))
   for choice in 0..1 << ticks {
     other = List.filled_by(ticks, tick => tick).filter(tick => ((choice >> tick) & 1) == 1)
@@ -115,7 +122,8 @@ test "on a long and busy recording, the grid comes within 1% of trying every tic
         loss: 0.05 * F64(at % 3),
       }),
       each(0..2),
-    )
+    ),
+    left_out: [],
   )
 
   fixed = [0, series.tick_count()]
@@ -126,7 +134,7 @@ test "on a long and busy recording, the grid comes within 1% of trying every tic
     List.filled_by(series.tick_count() + 1, tick => tick),
     max_cuts,
   )
-  found = choose(series, [0], max_cuts).map(ms => series.tick_at(ms))
+  found = choose(series, [0], max_cuts, whole_starts_ms: []).map(ms => series.tick_at(ms))
   expect total_cost(series, merged(fixed, found)) <= 1.01 * total_cost(series, merged(fixed, best))
 }
 

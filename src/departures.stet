@@ -74,6 +74,7 @@ fn worst_window(series: Series, phases: [Phase], measure: Measure) -> Departure?
 
 // The worst window for each measure in which the profile departs at all.
 pub fn find(call: Recording, fitted: Profile) -> List<Departure> {
-  series = Series.new(call)
+  // A skipped stall is just what the user should be shown, so every delay counts here.
+  series = Series.new(call, left_out: [])
   Measure.all.filter_map(measure => worst_window(series, fitted.phases, measure))
 }

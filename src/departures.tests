@@ -4,7 +4,7 @@ import ./timeline
 
 fn departures_of(script: [Conditions], max_phases: timeline.PhaseCount) -> List<Departure> {
   call = recorded(script)
-  find(call, Profile.new(call, limits_of(max_phases, outage_ms: 500)))
+  find(call, Profile.new(call, limits_of(max_phases, outage_ms: 500), found_stalls: []))
 }
 
 test "a profile that has a phase for everything doesn't depart" {
@@ -24,7 +24,7 @@ test "nor does it if the receiver's clock is set forward, even by decades" {
     Conditions { ms: 100_000, delay_ms: delay_ms + 30.0 },
   ])
 
-  fitted = Profile.new(call, limits_of(max_phases: 8, outage_ms: 500))
+  fitted = Profile.new(call, limits_of(max_phases: 8, outage_ms: 500), found_stalls: [])
   expect fitted.phases.map(phase => phase.start_ms) == [0, 60_000, 200_000]
   expect fitted.phases.all(phase => phase.jitter_ms == 0)
   expect find(call, fitted) == []
@@ -82,9 +82,9 @@ test "a departure is real, and no window that starts at a packet is worse" (
   measure: Measure,
 ) {
   call = stepped(steps)
-  phases = Profile.new(call, limits_of(max_phases: 3, outage_ms: 100_000)).phases
+  phases = Profile.new(call, limits_of(max_phases: 3, outage_ms: 100_000), found_stalls: []).phases
   var largest = min_difference
-  if worst_window(Series.new(call), phases, measure) is some(worst) {
+  if worst_window(Series.new(call, left_out: []), phases, measure) is some(worst) {
     phase = phases[worst.phase_index]
     expect phase.start_ms <= worst.start_ms and worst.end_ms <= phase.end_ms()
     actual = plain_measure(call, measure, worst.start_ms, worst.end_ms) else panic("it's empty")

@@ -3,7 +3,8 @@ import ./recording { Recording }
 import ./timeline
 
 fn lines(call: Recording, max_phases: timeline.PhaseCount = 1, outage_ms: Size = 60_000) -> Text {
-  script(Profile.new(call, limits_of(max_phases, outage_ms))).trim_prefix(script_start)
+  script(Profile.new(call, limits_of(max_phases, outage_ms), found_stalls: []))
+    .trim_prefix(script_start)
 }
 
 test "each phase is a line, and an outage drops everything" {

@@ -242,7 +242,7 @@ fn measure(call: Recording, span: Span, found_stalls: [Stall]) -> Phase {
   phase
 }
 
-pub fn Profile.new(call: Recording, limits: Limits, found_stalls: [Stall] = []) -> Profile {
+pub fn Profile.new(call: Recording, limits: Limits, found_stalls: [Stall]) -> Profile {
   proved require stalls.are_placed(found_stalls, call, limits.outage_rule)
   claim if succeeds {
     result.duration_ms == call.duration_ms()

@@ -7,7 +7,7 @@ import ./moments { plain_moments }
 import ./records { Record }
 
 fn only_phase(call: Recording) -> Phase {
-  Profile.new(call, limits_of(max_phases: 1, outage_ms: 60_000)).phases[0]
+  Profile.new(call, limits_of(max_phases: 1, outage_ms: 60_000), found_stalls: []).phases[0]
 }
 
 fn expect_delays_of(phase: Phase, packets: [Packet]) {
@@ -49,7 +49,11 @@ test "each kind of loss is named" {
 }
 
 test "an outage loses everything" {
-  outage = Profile.new(pictured("..xxx.."), limits_of(max_phases: 3, outage_ms: 30)).phases[1]
+  outage = Profile.new(
+    pictured("..xxx.."),
+    limits_of(max_phases: 3, outage_ms: 30),
+    found_stalls: [],
+  ).phases[1]
   expect outage.loss_kind == :outage and outage.packets == 3
   expect outage.loss_percent == 100 and outage.scattered_percent == 100 and outage.bursts is none
 }
@@ -85,7 +89,7 @@ test "any call gets a profile in which each phase has packets, or is too complex
   outage_ms: Gap,
 ) {
   call = stepped(steps.flat_map(step => List.filled(5, step)))
-  fitted = Profile.new(call, limits_of(max_phases, outage_ms)) catch e {
+  fitted = Profile.new(call, limits_of(max_phases, outage_ms), found_stalls: []) catch e {
     expect e.phases_needed > max_phases
     return
   }
@@ -124,7 +128,11 @@ test "each phase has the delay of its own packets, and its bursts are their long
   max_phases: FewPhases,
 ) {
   call = patterned(patterns)
-  for phase in Profile.new(call, limits_of(max_phases, outage_ms: 60_000)).phases {
+  for phase in Profile.new(
+    call,
+    limits_of(max_phases, outage_ms: 60_000),
+    found_stalls: [],
+  ).phases {
     own = call.packets.filter(packet => phase.start_ms <= packet.sent_ms < phase.end_ms())
     expect_delays_of(phase, own)
 
@@ -155,7 +163,7 @@ test "in a call of many phases, each keeps its own kind and amount of loss" {
   first = each(0..5)
   story = parts[first..] + parts[..first]
   call = recorded(story.map(part => part.0), first)
-  phases = Profile.new(call, limits_of(max_phases: 5, outage_ms: 2_500)).phases
+  phases = Profile.new(call, limits_of(max_phases: 5, outage_ms: 2_500), found_stalls: []).phases
   expect phases.map(phase => phase.loss_kind) == story.map(part => part.1)
 
   var start_ms = 0
@@ -280,6 +288,6 @@ test "random loss stays scattered, however a table of frames is sorted" {
 
   text = rows.map(((sent, received)) => "{sent},{received.map(ms => "{ms}") else ""}\n").join("")
   call = Recording.new(records.parse("sent_ms,received_ms\n{text}", records.Layout {}), 0, none)
-  phases = Profile.new(call, limits_of(max_phases: 8, outage_ms: 2_000)).phases
+  phases = Profile.new(call, limits_of(max_phases: 8, outage_ms: 2_000), found_stalls: []).phases
   expect phases.map(phase => phase.loss_kind) == [LossKind.scattered]
 }

@@ -53,7 +53,7 @@ fn finest_step_us(call: Recording, left_out: [Stall]) -> Int {
 }
 
 // The packets that were sent during these stalls count, but their delays don't.
-pub fn Series.new(call: Recording, left_out: [Stall] = []) -> Series {
+pub fn Series.new(call: Recording, left_out: [Stall]) -> Series {
   step_us = finest_step_us(call, left_out)
   var ticks = List<Tick>(), total = Totals {}
   for at, packet in call.packets {

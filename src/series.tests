@@ -8,7 +8,7 @@ import ./units { Millis }
 
 test "a summary agrees with the packets that it covers" (steps: Steps, start: u8, length: u8) {
   call = stepped(steps)
-  series = Series.new(call)
+  series = Series.new(call, left_out: [])
   from = Int(start) % series.tick_count()
   to = from + 1 + Int(length) % (series.tick_count() - from)
   expect series.tick_at(series.ms_of(from)) == from
@@ -29,13 +29,13 @@ test "a summary doesn't depend on the delays before it, nor its jitter on the de
   level_ms: Millis,
 ) {
   rows = rows_of(steps)
-  plain = Series.new(Recording.new(rows, 0, 0))
+  plain = Series.new(Recording.new(rows, 0, 0), left_out: [])
   expected = plain.summary(0, plain.tick_count())
   if expected.delivered() == 0 { return }
 
   // It's slower than any of the others, whose quickest gets the level.
   wild = Record { sent_us: -1_000, received_us: max(wild_us.abs(), 256_000) }
-  series = Series.new(Recording.new([wild] + rows, 0, level_ms))
+  series = Series.new(Recording.new([wild] + rows, 0, level_ms), left_out: [])
   summary = series.summary(1, series.tick_count())
   expect (summary.mean_delay() - F64(level_ms) - expected.mean_delay()).abs() < 0.01
   expect (summary.delay_variance().sqrt() - expected.delay_variance().sqrt()).abs() < 0.01
@@ -75,7 +75,7 @@ test "the cost of a stretch's loss agrees with its own runs, even those that its
       .flat_map(run => run)[rng.below(12)..]
   )
 
-  series = Series.new(call)
+  series = Series.new(call, left_out: [])
   for to in 1..=series.tick_count() {
     for from in 0..to {
       packets = call.sent_during(series.ms_of(from), series.ms_of(to))

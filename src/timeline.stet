@@ -311,7 +311,7 @@ fn isolate(edit spans: List<Span>, call: Recording, limits: Limits, burst: Burst
 }
 
 // Gives each outage a span, then the stalls, and cuts the rest where the network changes most.
-fn divide_by_changes(call: Recording, limits: Limits, found_stalls: [Stall] = []) -> List<Span> {
+fn divide_by_changes(call: Recording, limits: Limits, found_stalls: [Stall]) -> List<Span> {
   proved require stalls.are_placed(found_stalls, call, limits.outage_rule)
   claim if succeeds { is_allowed(result, call, limits) }
   claim if succeeds { has_no_blackout(result, call, limits.outage_rule.outage_ms) }
@@ -358,7 +358,7 @@ fn divide_by_changes(call: Recording, limits: Limits, found_stalls: [Stall] = []
   spans
 }
 
-pub fn divide(call: Recording, limits: Limits, found_stalls: [Stall] = []) -> List<Span> {
+pub fn divide(call: Recording, limits: Limits, found_stalls: [Stall]) -> List<Span> {
   proved require stalls.are_placed(found_stalls, call, limits.outage_rule)
   claim if succeeds { is_allowed(result, call, limits) }
   claim if succeeds { has_no_blackout(result, call, limits.outage_rule.outage_ms) }

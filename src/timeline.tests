@@ -3,7 +3,7 @@ import ./loss
 import ./records { Record }
 
 fn divided(call: Recording, max_phases: PhaseCount, outage_ms: Size = 30) -> List<Span> {
-  divide(call, limits_of(max_phases, outage_ms))
+  divide(call, limits_of(max_phases, outage_ms), found_stalls: [])
 }
 
 fn starts(picture: Str, max_phases: PhaseCount) -> List<Int> {
@@ -62,7 +62,7 @@ test "only an outage drops everything for longer than the threshold" (spurts: Sp
   limits =
     limits_of(max_phases: each(9, 20), outage_ms: each(0, 20, 100), pause_ms: each(10, 2_000))
 
-  spans = divide(call, limits)
+  spans = divide(call, limits, found_stalls: [])
 
   // If the whole recording was lost, a pause has no other phase to go in.
   has_pause =
@@ -82,7 +82,8 @@ test "only an outage drops everything for longer than the threshold" (spurts: Sp
 
 test "a few losses are never an outage, however long the pauses between them" (spurts: Spurts) {
   call = in_spurts(spurts.map(spurt => Spurt { ..spurt, pause_ms: max(spurt.pause_ms, 10) }))
-  spans = divide(call, limits_of(max_phases: each(1, 8), outage_ms: 120, pause_ms: 10))
+  spans =
+    divide(call, limits_of(max_phases: each(1, 8), outage_ms: 120, pause_ms: 10), found_stalls: [])
   expect not spans.any(span => span.kind == :outage)
 }
 
@@ -183,8 +184,13 @@ test "a burst that needs one phase gets it, though a longer one was skipped" {
 
 test "a burst with a pause in it is skipped" {
   call = pictured(".".repeat(200) + "xxxx    xxxx" + ".".repeat(200))
-  expect divide(call, limits_of(max_phases: 8, outage_ms: 500, pause_ms: 99)).size == 1
-  expect divide(call, limits_of(max_phases: 8, outage_ms: 500, pause_ms: 100)).size == 3
+  expect divide(call, limits_of(max_phases: 8, outage_ms: 500, pause_ms: 99), found_stalls: []).size
+    == 1
+  expect divide(
+    call,
+    limits_of(max_phases: 8, outage_ms: 500, pause_ms: 100),
+    found_stalls: [],
+  ).size == 3
 }
 
 test "losses in the millisecond before an outage don't make it a burst" {
@@ -220,7 +226,7 @@ fn plain_bursts(call: Recording, phase: Span, pause_ms: Int) -> List<Span> {
 test "bursts get the phases that a plain model gives them" (spurts: Spurts) {
   call = in_spurts(spurts, interval_ms: 5)
   limits = limits_of(max_phases: each(2, 3, 4, 6, 9), outage_ms: 500, pause_ms: each(50, 2_000))
-  phases = divide_by_changes(call, limits) catch _ { return }
+  phases = divide_by_changes(call, limits, found_stalls: []) catch _ { return }
   rare = phases.flat_map(phase => plain_bursts(call, phase, limits.outage_rule.pause_ms))
   var edges = phases.map(phase => phase.start_ms) + [call.duration_ms()]
   for burst in rare.sorted_by(span => (span.start_ms - span.end_ms, span.start_ms)) {
@@ -233,7 +239,8 @@ test "bursts get the phases that a plain model gives them" (spurts: Spurts) {
     if wanted.size - 1 <= limits.max_phases { edges = wanted }
   }
 
-  expect divide(call, limits).map(span => span.start_ms) + [call.duration_ms()] == edges
+  expect divide(call, limits, found_stalls: []).map(span => span.start_ms) + [call.duration_ms()]
+    == edges
 }
 
 // Where each phase starts, and whether it's a stall's.
@@ -295,7 +302,7 @@ test "stalls get the phases that a plain model gives them, and nothing divides t
   call = stalling(each(0..60))
   limits = limits_of(max_phases: each(2, 5, 8, 30), outage_ms: each(20, 500), pause_ms: 300)
   found = stalls.find(call, limits.outage_rule, each(0, 30))
-  without = divide(call, limits) catch _ {
+  without = divide(call, limits, found_stalls: []) catch _ {
     expect divide(call, limits, found) fails TooComplex { .. }
     return
   }
