@@ -1,4 +1,5 @@
-// Divides a recording's time into the spans that become its phases.
+// Divides a recording's time into the spans that become its phases. They go to the outages first,
+// and then, while any are left, to the stalls, the changes and the rare bursts.
 import ./boundaries
 import ./bursts { Burst }
 import ./outages { are_apart, holds_outage, is_long_outage, isolates_outages }
@@ -49,8 +50,9 @@ spec fn is_undivided(stall: Stall, spans: [Span]) -> Bool {
   every span in spans { span.end_ms <= stall.start_ms or stall.end_ms <= span.end_ms }
 }
 
-// What holds while the stalls get their spans, however many that makes.
-spec fn has_room_for(
+// The spans cover the call, set each outage apart and divide no stall. That holds while the stalls
+// get their spans, however many that makes.
+spec fn respects_outages_and_stalls(
   spans: [Span],
   call: Recording,
   limits: Limits,
@@ -140,9 +142,47 @@ proof fn none_has_fewer(
   }
 }
 
+// Gives each outage a span, and one to each stretch of time around them.
+fn divide_at_outages(call: Recording, limits: Limits) -> List<Span> {
+  claim if succeeds { is_allowed(result, call, limits) }
+  claim if succeeds { has_no_blackout(result, call, limits.outage_rule.outage_ms) }
+  claim every found_stalls: List<Stall> {
+    if succeeds and stalls.are_placed(found_stalls, call, limits.outage_rule) {
+      respects_outages_and_stalls(result, call, limits, found_stalls)
+    }
+  }
+
+  // A recording is rejected only if there's no way at all to divide it.
+  claim if fails {
+    every other: List<Span> { not is_allowed(other, call, limits) }
+  }
+
+  found = outages.find(call, limits.outage_rule)
+  spans = fill_gaps(found, call.duration_ms())
+  prove isolates_outages(spans, call.packets, limits.outage_rule)
+  if spans.size > limits.max_phases {
+    prove every other: List<Span> { not is_allowed(other, call, limits) } by {
+      if is_allowed(other, call, limits) {
+        none_has_fewer(
+          spans,
+          other,
+          call.packets,
+          limits.outage_rule,
+          call.duration_ms(),
+          spans.size - 1,
+        )
+      }
+    }
+
+    fail TooComplex { outage_count: found.size, phases_needed: spans.size }
+  }
+
+  spans
+}
+
 // Gives the stall a span of its own, if there are enough left. That takes in any time before it
 // that would be left without a delivered packet.
-fn set_apart(edit spans: List<Span>, call: Recording, limits: Limits, stall: Stall) {
+fn add_stall_span(edit spans: List<Span>, call: Recording, limits: Limits, stall: Stall) {
   proved require covers(spans, call.duration_ms())
     and isolates_outages(spans, call.packets, limits.outage_rule)
   proved require stalls.is_placed(stall, call, limits.outage_rule) and is_undivided(stall, spans)
@@ -189,23 +229,25 @@ fn with_every_stall(
   limits: Limits,
   found_stalls: [Stall],
 ) -> List<Span> {
-  proved require has_room_for(spans, call, limits, found_stalls)
-  claim has_room_for(result, call, limits, found_stalls)
+  proved require respects_outages_and_stalls(spans, call, limits, found_stalls)
+  claim respects_outages_and_stalls(result, call, limits, found_stalls)
 
   unlimited = Limits { ..limits, max_phases: Int.max_value() }
   for stall in found_stalls {
-    invariant has_room_for(spans, call, limits, found_stalls)
+    invariant respects_outages_and_stalls(spans, call, limits, found_stalls)
 
-    set_apart(edit spans, call, unlimited, stall)
+    add_stall_span(edit spans, call, unlimited, stall)
   }
 
   spans
 }
 
 // Gives the stalls what spans are left, longest hold first, and the earlier on a tie.
-fn add_stalls(edit spans: List<Span>, call: Recording, limits: Limits, found_stalls: [Stall]) {
-  proved require spans.size <= limits.max_phases and has_room_for(spans, call, limits, found_stalls)
-  claim spans.size <= limits.max_phases and has_room_for(spans, call, limits, found_stalls)
+fn add_stall_spans(edit spans: List<Span>, call: Recording, limits: Limits, found_stalls: [Stall]) {
+  proved require spans.size <= limits.max_phases
+    and respects_outages_and_stalls(spans, call, limits, found_stalls)
+  claim spans.size <= limits.max_phases
+    and respects_outages_and_stalls(spans, call, limits, found_stalls)
 
   // If they all fit, any order will do, and the order of time has far fewer spans to move.
   all = with_every_stall(spans, call, limits, found_stalls)
@@ -215,10 +257,11 @@ fn add_stalls(edit spans: List<Span>, call: Recording, limits: Limits, found_sta
   }
 
   for stall in found_stalls.sorted_by(each => (-each.hold_ms, each.start_ms)) {
-    invariant spans.size <= limits.max_phases and has_room_for(spans, call, limits, found_stalls)
+    invariant spans.size <= limits.max_phases
+      and respects_outages_and_stalls(spans, call, limits, found_stalls)
 
     prove found_stalls.has(stall)
-    set_apart(edit spans, call, limits, stall)
+    add_stall_span(edit spans, call, limits, stall)
   }
 }
 
@@ -281,9 +324,31 @@ fn cut(edit spans: List<Span>, call: Recording, threshold_ms: Size, at_ms: Int) 
   spans.insert(at + 1, Span { ..whole, start_ms: end_ms })
 }
 
+// Cuts the ordinary spans where the network changes most.
+fn cut_at_changes(edit spans: List<Span>, call: Recording, limits: Limits, found_stalls: [Stall]) {
+  proved require is_allowed(spans, call, limits)
+  proved require has_no_blackout(spans, call, limits.outage_rule.outage_ms)
+  proved require keeps_stalls_whole(spans, call, found_stalls)
+  claim is_allowed(spans, call, limits)
+  claim has_no_blackout(spans, call, limits.outage_rule.outage_ms)
+  claim keeps_stalls_whole(spans, call, found_stalls)
+
+  starts_ms = spans.map(span => span.start_ms)
+  whole_ms = spans.filter(span => span.kind == :stall).map(span => span.start_ms)
+  series = Series.new(call, found_stalls)
+  cuts = boundaries.choose(series, starts_ms, limits.max_phases - spans.size, whole_ms)
+  for at, cut_ms in cuts {
+    invariant spans.size + cuts.size - at <= limits.max_phases
+    invariant covers(spans, call.duration_ms())
+    invariant isolates_outages(spans, call.packets, limits.outage_rule)
+
+    cut(edit spans, call, limits.outage_rule.outage_ms, cut_ms)
+  }
+}
+
 // Gives the burst a span of its own, if there are enough left. The spans of the delivered packets
 // on each side, which may be the same one, then reach up to it.
-fn isolate(edit spans: List<Span>, call: Recording, limits: Limits, burst: Burst) {
+fn add_burst_span(edit spans: List<Span>, call: Recording, limits: Limits, burst: Burst) {
   proved require is_allowed(spans, call, limits)
     and bursts.is_short_run(burst, call, limits.outage_rule)
   claim is_allowed(spans, call, limits)
@@ -310,54 +375,6 @@ fn isolate(edit spans: List<Span>, call: Recording, limits: Limits, burst: Burst
   if from + 1 < spans.size { spans[from + 1].start_ms = burst.span.end_ms }
 }
 
-// Gives each outage a span, then the stalls, and cuts the rest where the network changes most.
-fn divide_by_changes(call: Recording, limits: Limits, found_stalls: [Stall]) -> List<Span> {
-  proved require stalls.are_placed(found_stalls, call, limits.outage_rule)
-  claim if succeeds { is_allowed(result, call, limits) }
-  claim if succeeds { has_no_blackout(result, call, limits.outage_rule.outage_ms) }
-  claim if succeeds { keeps_stalls_whole(result, call, found_stalls) }
-
-  // A recording is rejected only if there's no way at all to divide it.
-  claim if fails {
-    every other: List<Span> { not is_allowed(other, call, limits) }
-  }
-
-  found = outages.find(call, limits.outage_rule)
-  var spans = fill_gaps(found, call.duration_ms())
-  prove isolates_outages(spans, call.packets, limits.outage_rule)
-  if spans.size > limits.max_phases {
-    prove every other: List<Span> { not is_allowed(other, call, limits) } by {
-      if is_allowed(other, call, limits) {
-        none_has_fewer(
-          spans,
-          other,
-          call.packets,
-          limits.outage_rule,
-          call.duration_ms(),
-          spans.size - 1,
-        )
-      }
-    }
-
-    fail TooComplex { outage_count: found.size, phases_needed: spans.size }
-  }
-
-  add_stalls(edit spans, call, limits, found_stalls)
-  starts_ms = spans.map(span => span.start_ms)
-  whole_ms = spans.filter(span => span.kind == :stall).map(span => span.start_ms)
-  series = Series.new(call, found_stalls)
-  cuts = boundaries.choose(series, starts_ms, limits.max_phases - spans.size, whole_ms)
-  for at, cut_ms in cuts {
-    invariant spans.size + cuts.size - at <= limits.max_phases
-    invariant covers(spans, call.duration_ms())
-    invariant isolates_outages(spans, call.packets, limits.outage_rule)
-
-    cut(edit spans, call, limits.outage_rule.outage_ms, cut_ms)
-  }
-
-  spans
-}
-
 pub fn divide(call: Recording, limits: Limits, found_stalls: [Stall]) -> List<Span> {
   proved require stalls.are_placed(found_stalls, call, limits.outage_rule)
   claim if succeeds { is_allowed(result, call, limits) }
@@ -367,9 +384,12 @@ pub fn divide(call: Recording, limits: Limits, found_stalls: [Stall]) -> List<Sp
     every other: List<Span> { not is_allowed(other, call, limits) }
   }
 
-  var spans = divide_by_changes(call, limits, found_stalls)
+  var spans = divide_at_outages(call, limits)
+  add_stall_spans(edit spans, call, limits, found_stalls)
+  cut_at_changes(edit spans, call, limits, found_stalls)
+
   rare = bursts.find_rare(call, limits.outage_rule, spans)
-  for burst in rare { isolate(edit spans, call, limits, burst) }
+  for burst in rare { add_burst_span(edit spans, call, limits, burst) }
 
   spans
 }

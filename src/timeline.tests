@@ -6,6 +6,14 @@ fn divided(call: Recording, max_phases: PhaseCount, outage_ms: Size = 30) -> Lis
   divide(call, limits_of(max_phases, outage_ms), found_stalls: [])
 }
 
+// The spans in which `divide` looks for rare bursts.
+fn divide_before_bursts(call: Recording, limits: Limits, found_stalls: [Stall]) -> List<Span> {
+  var spans = divide_at_outages(call, limits)
+  add_stall_spans(edit spans, call, limits, found_stalls)
+  cut_at_changes(edit spans, call, limits, found_stalls)
+  spans
+}
+
 fn starts(picture: Str, max_phases: PhaseCount) -> List<Int> {
   divided(pictured(picture), max_phases).map(span => span.start_ms)
 }
@@ -226,7 +234,7 @@ fn plain_bursts(call: Recording, phase: Span, pause_ms: Int) -> List<Span> {
 test "bursts get the phases that a plain model gives them" (spurts: Spurts) {
   call = in_spurts(spurts, interval_ms: 5)
   limits = limits_of(max_phases: each(2, 3, 4, 6, 9), outage_ms: 500, pause_ms: each(50, 2_000))
-  phases = divide_by_changes(call, limits, found_stalls: []) catch _ { return }
+  phases = divide_before_bursts(call, limits, found_stalls: []) catch _ { return }
   rare = phases.flat_map(phase => plain_bursts(call, phase, limits.outage_rule.pause_ms))
   var edges = phases.map(phase => phase.start_ms) + [call.duration_ms()]
   for burst in rare.sorted_by(span => (span.start_ms - span.end_ms, span.start_ms)) {
@@ -308,7 +316,7 @@ test "stalls get the phases that a plain model gives them, and nothing divides t
   }
 
   (chosen, edges) = plain_sharing(call, limits, found)
-  before_bursts = divide_by_changes(call, limits, found).map(span => span.start_ms)
+  before_bursts = divide_before_bursts(call, limits, found).map(span => span.start_ms)
   expect Set.of(before_bursts + [call.duration_ms()]).has_all(edges)
 
   spans = divide(call, limits, found)
