@@ -4,6 +4,7 @@
 // plus a fixed price, so that noise doesn't buy a phase. Dynamic programming finds the cheapest
 // cuts among some candidate ticks. In a short recording every tick is one. In a long one they start
 // as a grid, and each round adds the ticks that would best improve on the last round's answer.
+import ./runs { Runs }
 import ./series { Series }
 
 pub type CutCount = Int where it >= 0
@@ -25,13 +26,14 @@ const samples_per_second = 4.0
 const min_samples = 500.0
 
 // What's weighed against what in one recording.
-data Costs { series: read Series, delay_weight: F64, phase_price: F64 }
+data Costs { series: read Series, runs: read Runs, delay_weight: F64, phase_price: F64 }
 
-fn Costs.new(series: Series) -> Costs {
+fn Costs.new(series: Series, runs: Runs) -> Costs {
   ticks = series.tick_count()
   samples = max(samples_per_second * F64(series.ms_of(ticks)) / 1000.0, min_samples)
   Costs {
     series,
+    runs,
     delay_weight: min(samples / F64(series.summary(0, ticks).packets), max_samples_per_packet),
     // A longer recording has more places where noise can look like a change.
     phase_price: 2.0 + 1.5 * F64(ticks).ln(),
@@ -45,7 +47,7 @@ fn Costs.of_phase(self, from: Int, to: Int) -> F64 {
 
   variance = if summary.delays == 0 { 0.0 } else { summary.delay_variance() }
   delay_cost = F64(summary.delays) / 2.0 * (1.0 + variance / variance_floor).ln()
-  @phase_price + @delay_weight * delay_cost + @series.loss_cost(from, to)
+  @phase_price + @delay_weight * delay_cost + @runs.cost(summary)
 }
 
 // The tick that best cuts `from..to` in two, if there's one inside it.
@@ -139,6 +141,7 @@ fn divides_whole(fixed: [Int], whole: Set<Int>, tick: Int) -> Bool {
 // has to. Some of those may start a phase that has to stay whole.
 pub fn choose(
   series: Series,
+  runs: Runs,
   fixed_starts_ms: [Int],
   max_cuts: CutCount,
   whole_starts_ms: [Int],
@@ -146,7 +149,7 @@ pub fn choose(
   claim result.size <= max_cuts
 
   if max_cuts == 0 { return [] }
-  costs = Costs.new(series)
+  costs = Costs.new(series, runs)
   ticks = series.tick_count()
   fixed = merged(fixed_starts_ms.map(ms => series.tick_at(ms)), [0, ticks])
   whole = Set.of(whole_starts_ms.map(ms => series.tick_at(ms)))

@@ -7,12 +7,8 @@ fn cuts_of(
   seed: Int = 1,
   interval_ms: Int = 20,
 ) -> List<Int> {
-  choose(
-    Series.new(recorded(script, seed, interval_ms), left_out: []),
-    [0],
-    max_cuts,
-    whole_starts_ms: [],
-  )
+  call = recorded(script, seed, interval_ms)
+  choose(Series.new(call, left_out: []), Runs.new(call.packets), [0], max_cuts, whole_starts_ms: [])
 }
 
 fn are_near(cuts: [Int], expected: [Int], slack_ms: Int) -> Bool {
@@ -86,8 +82,8 @@ test "a long recording is cut to the millisecond, even around a spike within one
   expect cuts_of(script, 3, interval_ms: 1) == [33_333, 33_374, 53_381]
 }
 
-fn total_cost(series: Series, edges: [Int]) -> F64 {
-  List.filled_by(edges.size - 1, at => Costs.new(series).of_phase(edges[at], edges[at + 1])).sum()
+fn total_cost(costs: Costs, edges: [Int]) -> F64 {
+  List.filled_by(edges.size - 1, at => costs.of_phase(edges[at], edges[at + 1])).sum()
 }
 
 type FewSteps = List<Step> where 1 <= it.size <= 8
@@ -95,47 +91,39 @@ type FewCuts = Int where 0 <= it <= 4
 
 test "no other choice of cuts is cheaper" (steps: FewSteps, fixed_at: u8, max_cuts: FewCuts) {
   // Many packets in each tick make cuts worth their price.
-  series = Series.new(
-    stepped(steps.flat_map(step => [step] + List.filled(15, Step { ..step, gap_ms: 0 }))),
-    left_out: [],
-  )
+  call = stepped(steps.flat_map(step => [step] + List.filled(15, Step { ..step, gap_ms: 0 })))
+  (series, runs) = (Series.new(call, left_out: []), Runs.new(call.packets))
+  costs = Costs.new(series, runs)
   ticks = series.tick_count()
   fixed = [0, Int(fixed_at) % ticks, ticks]
-  cuts = choose(series, [0, series.ms_of(fixed[1])], max_cuts, whole_starts_ms: [])
+  cuts = choose(series, runs, [0, series.ms_of(fixed[1])], max_cuts, whole_starts_ms: [])
     .map(ms => series.tick_at(ms))
-  cost = total_cost(series, merged(fixed, cuts))
+  cost = total_cost(costs, merged(fixed, cuts))
   for choice in 0..1 << ticks {
     other = List.filled_by(ticks, tick => tick).filter(tick => ((choice >> tick) & 1) == 1)
     if other.size <= max_cuts {
-      expect cost <= total_cost(series, merged(fixed, other)) + 1e-9
+      expect cost <= total_cost(costs, merged(fixed, other)) + 1e-9
     }
   }
 }
 
 test "on a long and busy recording, the grid comes within 1% of trying every tick" {
-  series = Series.new(
-    recorded(
-      List.filled_by(30, at => Conditions {
-        ms: 300 + at * 977 % 3_000,
-        delay_ms: F64(30 + at * 53 % 90),
-        queue_ms: F64(1 + at % 7),
-        loss: 0.05 * F64(at % 3),
-      }),
-      each(0..2),
-    ),
-    left_out: [],
-  )
+  script = List.filled_by(30, at => Conditions {
+    ms: 300 + at * 977 % 3_000,
+    delay_ms: F64(30 + at * 53 % 90),
+    queue_ms: F64(1 + at % 7),
+    loss: 0.05 * F64(at % 3),
+  })
 
+  call = recorded(script, each(0..2))
+  (series, runs) = (Series.new(call, left_out: []), Runs.new(call.packets))
+  costs = Costs.new(series, runs)
   fixed = [0, series.tick_count()]
   max_cuts = each(3, 12)
-  best = cheapest_cuts(
-    Costs.new(series),
-    fixed,
-    List.filled_by(series.tick_count() + 1, tick => tick),
-    max_cuts,
-  )
-  found = choose(series, [0], max_cuts, whole_starts_ms: []).map(ms => series.tick_at(ms))
-  expect total_cost(series, merged(fixed, found)) <= 1.01 * total_cost(series, merged(fixed, best))
+  best =
+    cheapest_cuts(costs, fixed, List.filled_by(series.tick_count() + 1, tick => tick), max_cuts)
+  found = choose(series, runs, [0], max_cuts, whole_starts_ms: []).map(ms => series.tick_at(ms))
+  expect total_cost(costs, merged(fixed, found)) <= 1.01 * total_cost(costs, merged(fixed, best))
 }
 
 // Scattered loss, with long bursts at random times. None is within a second of either end.

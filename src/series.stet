@@ -3,14 +3,12 @@
 // A tick is a millisecond in which packets were sent. Ticks are numbered from 0, and a phase can
 // only start at one, since the packets of one millisecond can't be told apart by time.
 import ./recording { Recording }
-import ./runs { Runs }
 import ./stalls { Stall }
 
 // The delays are added up in whole steps. In floats, one huge delay would swamp all that follow.
 data Totals {
   packets: Size = 0,
   lost: Size = 0,
-  loss_runs: Size = 0,
   delays: Size = 0,
   delay_sum: Int = 0,
   delay_squares: i128 = 0,
@@ -19,7 +17,8 @@ data Totals {
 pub type Summary {
   pub readonly packets: Size,
   pub readonly lost: Size,
-  pub readonly delays: Size,  // how many of the delivered packets' delays count
+  pub readonly lost_before: Size,  // in all of the recording before the stretch
+  pub readonly delays: Size,       // how many of the delivered packets' delays count
   delay_sum: Int,
   delay_squares: i128,
   step_ms: F64,
@@ -36,10 +35,10 @@ pub fn Summary.delay_variance(self) -> F64 {
   F64(spread) * (@step_ms / F64(@delays)).powi(2)
 }
 
-data Tick { ms: Int, before: Totals, continues_loss_run: Bool }
+data Tick { ms: Int, before: Totals }
 
 // The last entry is the recording's end.
-pub type Series { ticks: List<Tick>, runs: Runs, step_ms: F64 }
+pub type Series { ticks: List<Tick>, step_ms: F64 }
 
 // The finest step in which the sum of the delays is sure to fit an Int. In an hour of video, it's 1
 // unless some packet seems to take weeks.
@@ -57,9 +56,8 @@ pub fn Series.new(call: Recording, left_out: [Stall]) -> Series {
   step_us = finest_step_us(call, left_out)
   var ticks = List<Tick>(), total = Totals {}
   for at, packet in call.packets {
-    continues_loss_run = packet.is_lost() and at > 0 and call.packets[at - 1].is_lost()
     if at == 0 or packet.sent_ms > call.packets[at - 1].sent_ms {
-      ticks.push(Tick { ms: packet.sent_ms, before: total, continues_loss_run })
+      ticks.push(Tick { ms: packet.sent_ms, before: total })
     }
 
     total.packets += 1
@@ -70,12 +68,11 @@ pub fn Series.new(call: Recording, left_out: [Stall]) -> Series {
       total.delay_squares += i128(steps) * steps
     } else if packet.is_lost() {
       total.lost += 1
-      if not continues_loss_run { total.loss_runs += 1 }
     }
   }
 
-  ticks.push(Tick { ms: call.duration_ms(), before: total, continues_loss_run: false })
-  Series { ticks, runs: Runs.new(call.packets), step_ms: F64(step_us) / 1000.0 }
+  ticks.push(Tick { ms: call.duration_ms(), before: total })
+  Series { ticks, step_ms: F64(step_us) / 1000.0 }
 }
 
 pub fn Series.tick_count(self) -> Int { @ticks.size - 1 }
@@ -93,26 +90,10 @@ pub fn Series.summary(self, from: Int, to: Int) -> Summary {
   Summary {
     packets: end.before.packets - start.before.packets,
     lost: end.before.lost - start.before.lost,
+    lost_before: start.before.lost,
     delays: end.before.delays - start.before.delays,
     delay_sum: end.before.delay_sum - start.before.delay_sum,
     delay_squares: end.before.delay_squares - start.before.delay_squares,
     step_ms: @step_ms,
   }
-}
-
-// How badly the best pattern of loss explains the ticks in `from..to`, in nats.
-pub fn Series.loss_cost(self, from: Int, to: Int) -> F64 {
-  require from < to
-
-  start = @ticks[from]
-  end = @ticks[to]
-  first_run = start.before.loss_runs - Int(start.continues_loss_run)
-  lost = end.before.lost - start.before.lost
-  @runs.cost(runs.Stretch {
-    first_run,
-    runs: end.before.loss_runs - first_run,
-    first_lost: start.before.lost,
-    lost,
-    delivered: end.before.packets - start.before.packets - lost,
-  })
 }

@@ -1,8 +1,5 @@
-import random
-import ./calls { Step, Steps, rows_of, stepped }
-import ./loss
+import ./calls { Steps, rows_of, stepped }
 import ./moments { plain_moments }
-import ./recording { Packet }
 import ./records { Micros, Record }
 import ./units { Millis }
 
@@ -39,47 +36,4 @@ test "a summary doesn't depend on the delays before it, nor its jitter on the de
   summary = series.summary(1, series.tick_count())
   expect (summary.mean_delay() - F64(level_ms) - expected.mean_delay()).abs() < 0.01
   expect (summary.delay_variance().sqrt() - expected.delay_variance().sqrt()).abs() < 0.01
-}
-
-// Every way to explain the packets in which the shortest burst may be a power of 2.
-fn plain_loss_cost(packets: [Packet]) -> F64 {
-  lengths = packets.split_where(packet => not packet.is_lost()).map(run => run.size)
-  var lowest = F64.infinity()
-  for power in 0..16 {
-    bursts = lengths.filter(length => length >= 1 << power)
-    tally = loss.Tally {
-      delivered: packets.size - lengths.sum(),
-      scattered: lengths.sum() - bursts.sum(),
-      bursts: bursts.size,
-      lost_in_bursts: bursts.sum(),
-    }
-
-    lowest = min(lowest, tally.cost())
-  }
-
-  lowest
-}
-
-test "the cost of a stretch's loss agrees with its own runs, even those that its edges cut" {
-  var rng = random.new(each(0..30))
-  call = stepped(
-    List
-      .filled_by(12, at => {
-        length = if at % 2 == 0 { 1 + rng.below(40) } else { [1, 1, 2, 3, 4, 9, 33][rng.below(7)] }
-        List.filled_by(length, _ => Step {
-          gap_ms: rng.below(2),
-          delay_ms: 9,
-          is_lost: at % 2 == 1,
-        })
-      })
-      .flat_map(run => run)[rng.below(12)..]
-  )
-
-  series = Series.new(call, left_out: [])
-  for to in 1..=series.tick_count() {
-    for from in 0..to {
-      packets = call.sent_during(series.ms_of(from), series.ms_of(to))
-      expect series.loss_cost(from, to) == plain_loss_cost(packets)
-    }
-  }
 }

@@ -4,6 +4,7 @@ import ./boundaries
 import ./bursts { Burst }
 import ./outages { are_apart, holds_outage, is_long_outage, isolates_outages }
 import ./recording { Packet, Recording }
+import ./runs { Runs }
 import ./series { Series }
 import ./spans { Span, covers }
 import ./stalls { Stall }
@@ -336,7 +337,8 @@ fn cut_at_changes(edit spans: List<Span>, call: Recording, limits: Limits, found
   starts_ms = spans.map(span => span.start_ms)
   whole_ms = spans.filter(span => span.kind == :stall).map(span => span.start_ms)
   series = Series.new(call, found_stalls)
-  cuts = boundaries.choose(series, starts_ms, limits.max_phases - spans.size, whole_ms)
+  runs = Runs.new(call.packets)
+  cuts = boundaries.choose(series, runs, starts_ms, limits.max_phases - spans.size, whole_ms)
   for at, cut_ms in cuts {
     invariant spans.size + cuts.size - at <= limits.max_phases
     invariant covers(spans, call.duration_ms())
