@@ -45,7 +45,7 @@ fn Costs.of_phase(self, from: Int, to: Int) -> F64 {
   summary = @series.summary(from, to)
   if summary.delivered() == 0 { return @phase_price }
 
-  variance = if summary.delays == 0 { 0.0 } else { summary.delay_variance() }
+  variance = summary.delay_variance() else 0.0
   delay_cost = F64(summary.delays) / 2.0 * (1.0 + variance / variance_floor).ln()
   @phase_price + @delay_weight * delay_cost + @runs.cost(summary)
 }

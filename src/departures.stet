@@ -26,8 +26,8 @@ pub data Departure {
 
 fn Measure.recorded(self, window: Summary) -> F64? {
   match self {
-    :delay => if window.delivered() >= 1 { window.mean_delay() } else { none }
-    :jitter => if window.delivered() >= 2 { window.delay_variance().sqrt() } else { none }
+    :delay => window.mean_delay()
+    :jitter => if window.delays >= 2 { (try window.delay_variance()).sqrt() } else { none }
     :loss => window.loss_percent()
   }
 }

@@ -27,10 +27,14 @@ pub type Summary {
 pub fn Summary.delivered(self) -> Int { @packets - @lost }
 pub fn Summary.loss_percent(self) -> F64 { 100.0 * F64(@lost) / F64(@packets) }
 
-// The mean and the variance are in milliseconds, and need a delay that counts.
-pub fn Summary.mean_delay(self) -> F64 { F64(@delay_sum) * @step_ms / F64(@delays) }
+// The mean and the variance are in milliseconds, and are none if no delay counts.
+pub fn Summary.mean_delay(self) -> F64? {
+  if @delays == 0 { none } else { F64(@delay_sum) * @step_ms / F64(@delays) }
+}
 
-pub fn Summary.delay_variance(self) -> F64 {
+pub fn Summary.delay_variance(self) -> F64? {
+  if @delays == 0 { return none }
+
   spread = @delay_squares * @delays - i128(@delay_sum) * @delay_sum
   F64(spread) * (@step_ms / F64(@delays)).powi(2)
 }
