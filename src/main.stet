@@ -2,6 +2,7 @@
 import cli
 import io
 import system
+import ./departures
 import ./drift
 import ./netem
 import ./outages
@@ -164,6 +165,20 @@ fn save(folder: Path, name: Str, contents: Str, edit kept: List<Path>) -> Path {
   target
 }
 
+fn stall_warnings(
+  call: Recording,
+  limits: timeline.Limits,
+  found: [stalls.Stall],
+  fitted: Profile,
+) -> List<Text> {
+  proved require stalls.are_placed(found, call, limits.outage_rule)
+  claim result.is_empty() == every stall in found { fitted.replays(stall) }
+
+  skipped = found.count(stall => not fitted.replays(stall))
+  if skipped == 0 { return [] }
+  [report.stall_warning(skipped, found.size, timeline.phases_for_all(call, limits, found))]
+}
+
 fn condense(file: cli.File, options: Options, edit kept: List<Path>) {
   // What's saved is the profile of the chosen part of this file's rows, within the limits that the
   // user gave.
@@ -250,7 +265,7 @@ fn condense(file: cli.File, options: Options, edit kept: List<Path>) {
 
   // These come early, so that the whole recording's memory is free for the search.
   part_lines: List<Text> = if options.names_part() { [report.part_line(whole, part)] } else { [] }
-  notes = part_lines + report.clock_lines(whole, part, clocks)
+  notes = part_lines + report.clock_lines(whole, clocks, part.suspect_packet(whole))
   has_delivery = whole.packets.any(packet => not packet.is_lost())
 
   call = part.call
@@ -273,9 +288,10 @@ fn condense(file: cli.File, options: Options, edit kept: List<Path>) {
     fail Failure { ..e, message: "{file.text()}: its profile wasn't saved: {e.message}" }
   }
 
-  warnings = report.stall_warnings(call, options.limits(), found_stalls, fitted)
-    + options.format.warnings(fitted)
-  Console.print(report.text(file.text(), call, fitted, notes + warnings, target.display()))
+  warnings =
+    stall_warnings(call, options.limits(), found_stalls, fitted) + options.format.warnings(fitted)
+  worst = departures.find(call, fitted)
+  Console.print(report.text(file.text(), call, fitted, notes + warnings, worst, target.display()))
 }
 
 fn main() -> u8 {

@@ -1,12 +1,11 @@
-// What the user reads about each recording.
+// Words what the user reads about each recording. It's handed all that has to be searched for.
 import printf
 import unicode
 import ./departures { Departure }
 import ./drift { Drift }
 import ./netem
 import ./profile { Phase, Profile }
-import ./recording { Part, Recording }
-import ./stalls { Stall }
+import ./recording { Overtaking, Part, Recording }
 import ./timeline { Limits, TooComplex }
 import ./units { Thousandths, brief, seconds }
 
@@ -15,7 +14,7 @@ pub fn part_line(whole: Recording, part: Part) -> Text {
   "Part used: {seconds(part.start_ms)} s to {seconds(end_ms)} s, of {seconds(whole.duration_ms())} s"
 }
 
-pub fn clock_lines(whole: Recording, part: Part, clocks: Drift) -> List<Text> {
+pub fn clock_lines(whole: Recording, clocks: Drift, overtaking: Overtaking?) -> List<Text> {
   var lines: List<Text> = ["Clock drift removed: {brief(whole.drift_ppm)} ppm"]
   if clocks.is_uncertain {
     lines.push("Warning: the drift is uncertain. If you know it, pass --drift-ppm.")
@@ -31,7 +30,7 @@ pub fn clock_lines(whole: Recording, part: Part, clocks: Drift) -> List<Text> {
     }
   }
 
-  if part.suspect_packet(whole) is some(suspect) {
+  if overtaking is some(suspect) {
     sent = seconds(suspect.sent_ms)
     lead = seconds(suspect.lead_us / 1000)
     lines.push("Warning: the packet sent at {sent} s arrived {lead} s before an earlier one.")
@@ -43,21 +42,8 @@ pub fn clock_lines(whole: Recording, part: Part, clocks: Drift) -> List<Text> {
   lines
 }
 
-pub fn stall_warnings(
-  call: Recording,
-  limits: Limits,
-  found: [Stall],
-  fitted: Profile,
-) -> List<Text> {
-  proved require stalls.are_placed(found, call, limits.outage_rule)
-  claim result.is_empty() == every stall in found { fitted.replays(stall) }
-
-  skipped = found.count(stall => not fitted.replays(stall))
-  if skipped == 0 { return [] }
-  needed = timeline.phases_for_all(call, limits, found)
-  [
-    "Warning: stalls left out: {skipped} of {found.size}. To replay them all, pass --max-phases {needed}.",
-  ]
+pub fn stall_warning(skipped: Int, found: Int, phases_needed: Int) -> Text {
+  "Warning: stalls left out: {skipped} of {found}. To replay them all, pass --max-phases {phases_needed}."
 }
 
 pub fn script_warnings(fitted: Profile) -> List<Text> {
@@ -137,7 +123,14 @@ fn departure_table(found: [Departure]) -> Text {
 }
 
 // The notes are the lines between the first one and the tables.
-pub fn text(name: Str, call: Recording, fitted: Profile, notes: [Text], saved_as: Str) -> Text {
+pub fn text(
+  name: Str,
+  call: Recording,
+  fitted: Profile,
+  notes: [Text],
+  worst: [Departure],
+  saved_as: Str,
+) -> Text {
   packets = call.packets.size.with_noun("packet", "packets")
   phases = fitted.phases.size.with_noun("phase", "phases")
   """
@@ -145,7 +138,7 @@ pub fn text(name: Str, call: Recording, fitted: Profile, notes: [Text], saved_as
     {notes.join("\n")}
 
     {phase_table(fitted.phases)}
-    {departure_table(departures.find(call, fitted))}
+    {departure_table(worst)}
     Saved as {printf.replace_control_chars(saved_as)}
 
     """
