@@ -87,6 +87,12 @@ pub fn Recording.duration_ms(self) -> Int {
   @packets[@packets.size - 1].sent_ms + 1
 }
 
+pub fn Recording.has_delivery(self) -> Bool {
+  claim result == any packet in @packets { packet.delay_us is not none }
+
+  @packets.any(packet => not packet.is_lost())
+}
+
 // How many packets were sent before this millisecond.
 pub fn Recording.count_before(self, ms: Int) -> Size {
   claim result <= @packets.size
