@@ -47,7 +47,7 @@ The compiler proves these rules for every profile that's saved:
 - The phases cover the recording, or the part that you chose, exactly and in whole milliseconds. There are never more than you allow.
 - Every packet in that time counts toward exactly one phase, and each phase's settings lose the same share of packets as the recording did, apart from rounding.
 - Every outage that's longer than your threshold gets its own phase. A recording is rejected as too complex only if its outages can't fit.
-- The netem script has a line with each phase's settings, in order.
+- The netem script has a line with each phase's settings, in order, and never more jitter than delay.
 - A profile isn't saved over a file that the file system identifies as one of the run's recordings or profiles.
 
 **That the delays are right is only tested.** That covers the clock drift, each packet's delay, and each phase's mean and jitter. Finding stalls, telling bursts from scattered loss, how well the boundaries fit, the JSON and the report are only tested too. The netem script hasn't been run on a real device. [The proofs and tests in full](#the-proofs-and-tests-in-full) has the exact terms.

@@ -209,6 +209,8 @@ fn add_stall_span(edit spans: List<Span>, call: Recording, limits: Limits, stall
   prove whole.kind != :outage
   has_before = call.sent_during(whole.start_ms, stall.start_ms).any(packet => not packet.is_lost())
   has_after = stall.end_ms < whole.end_ms
+
+  // So a span that's left before the stall's is never a blackout.
   prove has_before == outages.has_delivery(call.packets, whole.start_ms, stall.start_ms)
 
   if spans.size + Int(has_before) + Int(has_after) > limits.max_phases { return }
